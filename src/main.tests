@@ -1,0 +1,25 @@
+// These tests run the real main on a simulated machine.
+import server/scenarios { CommandResult, run_command }
+
+const tanks_csv = "tank,neighborhood,shape,height_cm,length_cm,width_cm\nA,Hill,box,100,500,200\n"
+
+fn with_tool(scene: fn()) {
+  scenarios.run(main, autostart: false, files: [("tanks.csv", tanks_csv), ("empty.csv", "")], scene)
+}
+
+fn refusal(message: Str) -> CommandResult {
+  CommandResult { exit_code: 2, stderr: "drytanks: {message}\n" }
+}
+
+test "the report lists the tanks" with scenarios {
+  with_tool(() => {
+    expect run_command("tanks.csv").stdout.contains("A     Hill          10,000 L")
+  })
+}
+
+test "bad input is refused, and the file is named" with scenarios {
+  with_tool(() => {
+    expect run_command("gone.csv") == refusal("gone.csv: no such file or folder")
+    expect run_command("empty.csv") == refusal("empty.csv: there's no column called tank")
+  })
+}

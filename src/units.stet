@@ -1,0 +1,17 @@
+// The units that the whole program counts in.
+
+// No tank measures over 100 m, so none holds over a billion liters.
+pub const max_length = 100_000
+pub const max_liters = 1_000_000_000
+
+pub type Millimeters = Int where 0 <= it <= max_length
+pub type Liters = Int where 0 <= it <= max_liters
+
+// Returns none unless the length is from 0 to 100 m.
+pub fn from_centimeters(centimeters: F64) -> Millimeters? {
+  Millimeters.of(try (centimeters * 10.0).round().to_int())
+}
+
+expect from_centimeters(12.34) == 123
+expect from_centimeters(-1.0) is none
+expect from_centimeters(F64.infinity()) is none
