@@ -2,16 +2,22 @@
 import cli
 import io
 import system
+import ./local_time { LocalClock }
+import ./readings
 import ./report
 import ./rows { BadFile }
 import ./tanks
 
 // Rebuilds water deliveries and shortages from the levels in shared tanks.
 data Options {
-  tanks: cli.File,  // CSV of the tanks and their shapes
+  tanks: cli.File,     // CSV of the tanks and their shapes
+  readings: cli.File,  // CSV of the levels in the tanks
+  zone: Text?,         // the local time zone, such as Africa/Nairobi (default: UTC)
 }
 
-Options is cli.Cli { tanks as "TANKS" }
+Options is cli.Cli {
+  tanks as "TANKS", readings as "READINGS", zone as "--zone NAME"
+}
 
 data BadInput { message: Text }
 
@@ -20,8 +26,16 @@ fn read_file<T: Owned>(file: cli.File, parse: fn(Str) -> T fails BadFile) -> T {
   parse(text) catch e { fail BadInput { message: "{file.text()}: {e.message}" } }
 }
 
+fn Options.clock(self) -> LocalClock {
+  name = @zone else return LocalClock.utc()
+  LocalClock.in_zone(name) else fail BadInput { message: "there's no time zone called {name}" }
+}
+
 fn make_report(options: Options) -> Text {
-  report.text(read_file(options.tanks, text => tanks.parse(text)))
+  clock = options.clock()
+  all_tanks = read_file(options.tanks, text => tanks.parse(text))
+  samples = read_file(options.readings, text => readings.parse(text, all_tanks, clock))
+  report.text(all_tanks, samples)
 }
 
 fn main() -> u8 {

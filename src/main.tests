@@ -2,9 +2,15 @@
 import server/scenarios { CommandResult, run_command }
 
 const tanks_csv = "tank,neighborhood,shape,height_cm,length_cm,width_cm\nA,Hill,box,100,500,200\n"
+const readings_csv = "tank,time,level_cm\nA,2027-01-04 06:00,50\n"
 
 fn with_tool(scene: fn()) {
-  scenarios.run(main, autostart: false, files: [("tanks.csv", tanks_csv), ("empty.csv", "")], scene)
+  scenarios.run(
+    main,
+    autostart: false,
+    files: [("tanks.csv", tanks_csv), ("readings.csv", readings_csv), ("empty.csv", "")],
+    scene,
+  )
 }
 
 fn refusal(message: Str) -> CommandResult {
@@ -13,13 +19,16 @@ fn refusal(message: Str) -> CommandResult {
 
 test "the report lists the tanks" with scenarios {
   with_tool(() => {
-    expect run_command("tanks.csv").stdout.contains("A     Hill          10,000 L")
+    expect run_command("tanks.csv readings.csv").stdout
+      .contains("A     Hill          10,000 L         1")
   })
 }
 
 test "bad input is refused, and the file is named" with scenarios {
   with_tool(() => {
-    expect run_command("gone.csv") == refusal("gone.csv: no such file or folder")
-    expect run_command("empty.csv") == refusal("empty.csv: there's no column called tank")
+    expect run_command("gone.csv readings.csv") == refusal("gone.csv: no such file or folder")
+    expect run_command("tanks.csv empty.csv") == refusal("empty.csv: there's no column called tank")
+    expect run_command("tanks.csv readings.csv --zone Mars")
+      == refusal("there's no time zone called Mars")
   })
 }

@@ -7,6 +7,13 @@ pub const max_liters = 1_000_000_000
 pub type Millimeters = Int where 0 <= it <= max_length
 pub type Liters = Int where 0 <= it <= max_liters
 
+// Seconds since 1970, in the years 0 to 9999 with a margin for time zones.
+pub type Time = Int where -63_000_000_000 <= it <= 254_000_000_000
+
+pub const minute = 60
+pub const hour = 3600
+pub const day = 86_400
+
 // Returns none unless the length is from 0 to 100 m.
 pub fn from_centimeters(centimeters: F64) -> Millimeters? {
   Millimeters.of(try (centimeters * 10.0).round().to_int())

@@ -3,5 +3,6 @@
 set -eu
 
 printf 'tank,neighborhood,shape,height_cm,diameter_cm\nA,Hill,upright,100,200\n' > tanks.csv
-"$PROGRAM" tanks.csv | grep -qF '3,142 L'
+printf 'tank,time,level_cm\nA,2027-01-04 06:00,50\n' > readings.csv
+"$PROGRAM" tanks.csv readings.csv | grep -qF '3,142 L'
 "$PROGRAM" --help | grep -qF usage

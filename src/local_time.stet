@@ -1,0 +1,41 @@
+// Reads and shows times by the clocks where the tanks are.
+import tzdata
+import zone
+import ./rows { BadRow }
+import ./units { Time }
+
+// Without a name, the zone is UTC.
+pub type LocalClock { zone: zone.Zone = zone.Zone.new_utc(), name: Text? = none }
+
+pub fn LocalClock.utc() -> LocalClock { LocalClock {} }
+
+pub fn LocalClock.in_zone(name: Str) -> LocalClock? {
+  LocalClock { zone: try tzdata.load(name), name }
+}
+
+pub fn LocalClock.parse(self, text: Str) -> Time {
+  // A date alone would pass for midnight.
+  if text.size <= "2027-01-04".size { fail not_a_time(text) }
+  parsed = zone.parse_iso8601(text) else fail not_a_time(text)
+
+  // Taking such times to be in UTC would look for overnight leaks at the wrong hours.
+  if @name is none and parsed.offset is some(offset) and offset != 0 {
+    fail BadRow { message: "{text} isn't in UTC, so name the local time zone with --zone" }
+  }
+
+  if parsed.moment() is some(moment) { return moment.seconds() }
+  :unique(moment) = parsed.moment_in(@zone)
+    else fail BadRow { message: "the clocks changed at {text}, so add its offset from UTC" }
+
+  moment.seconds()
+}
+
+fn not_a_time(text: Str) -> BadRow {
+  BadRow { message: "expected a time such as 2027-01-04 06:30, but found \"{text}\"" }
+}
+
+pub fn LocalClock.zone_name(self) -> Text { @name else "UTC" }
+
+pub fn LocalClock.show(self, time: Time) -> Text {
+  @zone.format("%Y-%m-%d %H:%M", Moment.from_seconds(time))
+}

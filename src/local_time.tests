@@ -1,0 +1,21 @@
+fn clock_in(name: Str) -> LocalClock { LocalClock.in_zone(name) else panic("that's a zone") }
+
+test "a time without an offset is local" {
+  nairobi = clock_in("Africa/Nairobi")
+  expect nairobi.parse("1970-01-01 04:00") == 3600
+  expect nairobi.parse("1970-01-01T04:00:00Z") == 4 * 3600
+  expect nairobi.show(0) == "1970-01-01 03:00"
+}
+
+test "a time that could mean two things is refused" {
+  expect LocalClock.utc().parse(each("", "2027-01-04", "noon", "2027-02-30 10:00")) fails _
+  expect LocalClock.utc().parse("2027-01-04T06:00+03:00") fails _
+  expect clock_in("Europe/Kyiv").parse(each("2026-10-25 03:30", "2026-03-29 03:30")) fails _
+}
+
+test "the first and last years are in range" {
+  clock = clock_in("Africa/Nairobi")
+  expect clock.parse("0000-01-01T00:00+23:59") < clock.parse("9999-12-31T23:59-23:59")
+}
+
+expect LocalClock.in_zone("Atlantis") is none
