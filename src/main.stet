@@ -2,17 +2,22 @@
 import cli
 import io
 import system
+import ./gauge { Sensor }
 import ./local_time { LocalClock }
 import ./readings
 import ./report
 import ./rows { BadFile }
+import ./screening
 import ./tanks
+import ./units { Millimeters }
 
 // Rebuilds water deliveries and shortages from the levels in shared tanks.
 data Options {
-  tanks: cli.File,     // CSV of the tanks and their shapes
-  readings: cli.File,  // CSV of the levels in the tanks
-  zone: Text?,         // the local time zone, such as Africa/Nairobi (default: UTC)
+  tanks: cli.File,          // CSV of the tanks and their shapes
+  readings: cli.File,       // CSV of the levels in the tanks
+  zone: Text?,              // the local time zone, such as Africa/Nairobi (default: UTC)
+  noise: Millimeters = 10,  // how many millimeters a reading may be off
+  trust_zeros: Bool,        // take even a sudden fall to 0 for an empty tank
 }
 
 Options is cli.Cli {
@@ -35,7 +40,10 @@ fn make_report(options: Options) -> Text {
   clock = options.clock()
   all_tanks = read_file(options.tanks, text => tanks.parse(text))
   samples = read_file(options.readings, text => readings.parse(text, all_tanks, clock))
-  report.text(all_tanks, samples)
+  sensor = Sensor { noise: options.noise, trusts_zeros: options.trust_zeros }
+  report.text(
+    List.filled_by(all_tanks.size, i => screening.screen(all_tanks[i], samples[i], sensor))
+  )
 }
 
 fn main() -> u8 {

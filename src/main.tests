@@ -2,7 +2,7 @@
 import server/scenarios { CommandResult, run_command }
 
 const tanks_csv = "tank,neighborhood,shape,height_cm,length_cm,width_cm\nA,Hill,box,100,500,200\n"
-const readings_csv = "tank,time,level_cm\nA,2027-01-04 06:00,50\n"
+const readings_csv = "tank,time,level_cm\nA,2027-01-04 06:00,50\nA,2027-01-04 07:00,NA\n"
 
 fn with_tool(scene: fn()) {
   scenarios.run(
@@ -19,8 +19,13 @@ fn refusal(message: Str) -> CommandResult {
 
 test "the report lists the tanks" with scenarios {
   with_tool(() => {
-    expect run_command("tanks.csv readings.csv").stdout
-      .contains("A     Hill          10,000 L         1")
+    expect run_command("tanks.csv readings.csv").stdout.contains("A     Hill          10,000 L")
+  })
+}
+
+test "the report counts the readings that were set aside" with scenarios {
+  with_tool(() => {
+    expect run_command("tanks.csv readings.csv").stdout.contains("1 reading with no possible level")
   })
 }
 

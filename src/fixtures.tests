@@ -1,0 +1,27 @@
+// Small tanks and logs for the tests.
+import ./gauge { Gauge, Reading, Sensor }
+import ./tanks { Tank }
+import ./units
+
+// It's 1 m high, and each centimeter holds 100 L.
+pub fn box_tank() -> Tank {
+  Tank { name: "A", neighborhood: "Hill", shape: :box(5000, 2000, 1000) }
+}
+
+// Marks an hour with no reading.
+pub const silent = -1
+
+// A gauge with a level in centimeters for each hour, starting at midnight.
+pub fn hourly(levels: [Int]) -> Gauge { every_few_minutes(60, levels) }
+
+pub fn every_few_minutes(minutes: Int, levels: [Int]) -> Gauge {
+  var readings = List<Reading>()
+  for i, level in levels {
+    time = i * minutes * units.minute
+    if level != silent {
+      readings.push(Reading { time, level: level * 10, liters: level * 100 })
+    }
+  }
+
+  Gauge { tank: box_tank(), sensor: Sensor {}, readings }
+}

@@ -1,0 +1,158 @@
+// Sets aside the readings that come from a faulty sensor. The time that they covered is then
+// treated like any other time with no readings.
+import ./gauge { Gauge, Reading, Sensor }
+import ./readings { Sample }
+import ./tanks { Tank }
+import ./units
+
+pub table Fault | description: Str {
+  no_level      | "with no possible level"
+  conflicting   | "that disagree at one time"
+  spike         | "in a lone spike"
+  false_zero    | "at 0 after a sudden fall"
+  stuck         | "stuck at one level"
+}
+
+// `faults` has an item for each sample that was set aside.
+pub data Screened { gauge: Gauge, faults: List<Fault> }
+
+pub fn screen(tank: Tank, samples: [Sample], sensor: Sensor) -> Screened {
+  var faults = List<Fault>()
+  var kept = one_per_time(with_levels(tank, samples, sensor, edit faults), edit faults)
+  if SuddenFall.learn(tank, kept, sensor) is some(sudden) {
+    kept = without_spikes(kept, sudden, edit faults)
+    if not sensor.trusts_zeros { kept = without_false_zeros(kept, sudden, edit faults) }
+  }
+
+  kept = without_stuck_levels(tank, kept, sensor, edit faults)
+  Screened { gauge: Gauge { tank, sensor, readings: kept }, faults }
+}
+
+fn with_levels(
+  tank: Tank,
+  samples: [Sample],
+  sensor: Sensor,
+  edit faults: List<Fault>,
+) -> List<Reading> {
+  top = tank.shape.height()
+  var kept = List<Reading>()
+  for sample in samples {
+    if sample.level is some(shown) and shown <= top + sensor.noise {
+      level = min(shown, top)  // Noise can put a full tank's level above its top.
+      kept.push(Reading { time: sample.time, level, liters: tank.shape.liters_at(level) })
+    } else {
+      faults.push(:no_level)
+    }
+  }
+
+  kept
+}
+
+fn one_per_time(take readings: List<Reading>, edit faults: List<Fault>) -> List<Reading> {
+  readings.sort_by_int(reading => reading.time)
+  var kept = List<Reading>()
+  for group in readings.chunks_by(reading => reading.time) {
+    if group.all(reading => reading == group[0]) {
+      kept.push(group[0])
+    } else {
+      faults.grow_by(group.size, :conflicting)
+    }
+  }
+
+  kept
+}
+
+// Tells a fall that the taps could have caused from one that they couldn't.
+type SuddenFall { liters_per_second: F64, sensor: Sensor }
+
+// A fall is sudden at three times the tank's own busy rate. Returns none if too few falls were seen
+// to know that rate.
+fn SuddenFall.learn(tank: Tank, readings: [Reading], sensor: Sensor) -> SuddenFall? {
+  var rates = List<F64>()
+  for i in 1..readings.size {
+    before = readings[i - 1]
+    after = readings[i]
+    if after.level < before.level and not sensor.shows_dry(tank, after.level) {
+      rates.push(fall_rate(before, after))
+    }
+  }
+
+  if rates.size < 3 { return none }
+  rates.sort_by(rate => rate)
+  SuddenFall { liters_per_second: 3.0 * rates[(rates.size - 1) * 9 / 10], sensor }
+}
+
+fn fall_rate(before: Reading, after: Reading) -> F64 {
+  F64(before.liters - after.liters) / F64(after.time - before.time)
+}
+
+fn SuddenFall.is_between(self, before: Reading, after: Reading) -> Bool {
+  before.level - after.level > @sensor.tolerance() and fall_rate(before, after) > @liters_per_second
+}
+
+// A spike is one reading that's far above or below two neighbors that agree with each other.
+fn SuddenFall.is_spike(self, before: Reading, reading: Reading, after: Reading) -> Bool {
+  tolerance = @sensor.tolerance()
+  neighbors_agree = after.level - before.level <= tolerance and not @is_between(before, after)
+  is_peak = reading.level - before.level > tolerance and @is_between(reading, after)
+  is_dip = after.level - reading.level > tolerance and @is_between(before, reading)
+  neighbors_agree and (is_peak or is_dip)
+}
+
+fn without_spikes(
+  readings: [Reading],
+  sudden: SuddenFall,
+  edit faults: List<Fault>,
+) -> List<Reading> {
+  var kept = List<Reading>()
+  for i, reading in readings {
+    if kept.last() is some(before)
+        and readings.get(i + 1) is some(after)
+        and sudden.is_spike(before, reading, after) {
+      faults.push(:spike)
+    } else {
+      kept.push(reading)
+    }
+  }
+
+  kept
+}
+
+// Many loggers write 0 once their sensor has died.
+fn without_false_zeros(
+  readings: [Reading],
+  sudden: SuddenFall,
+  edit faults: List<Fault>,
+) -> List<Reading> {
+  var kept = List<Reading>()
+  for run in readings.chunks_by(reading => reading.level) {
+    if run[0].level == 0 and kept.last() is some(before) and sudden.is_between(before, run[0]) {
+      faults.grow_by(run.size, :false_zero)
+    } else {
+      kept.extend(run)
+    }
+  }
+
+  kept
+}
+
+// Others repeat the last level that they got. Only an empty tank stays still for a whole day.
+fn without_stuck_levels(
+  tank: Tank,
+  readings: [Reading],
+  sensor: Sensor,
+  edit faults: List<Fault>,
+) -> List<Reading> {
+  var kept = List<Reading>()
+  for run in readings.chunks_by(reading => reading.level) {
+    is_long = run.size >= 6 and run[run.size - 1].time - run[0].time >= units.day
+    if is_long and not sensor.shows_dry(tank, run[0].level) {
+      kept.push(run[0])
+      faults.grow_by(run.size - 1, :stuck)
+    } else {
+      kept.extend(run)
+    }
+  }
+
+  kept
+}

@@ -1,0 +1,50 @@
+import ./fixtures { box_tank }
+
+fn screen_hourly(levels: [Int], sensor: Sensor = Sensor {}) -> Screened {
+  samples = List.filled_by(levels.size, i => Sample { time: i * 3600, level: levels[i] * 10 })
+  screen(box_tank(), samples, sensor)
+}
+
+fn Screened.centimeters(self) -> List<Int> { @gauge.readings.map(reading => reading.level / 10) }
+
+test "a level above the tank is set aside, unless noise explains it" {
+  screened = screen_hourly([101, 102, 99])
+  expect screened.centimeters() == [100, 99] and screened.faults == [:no_level]
+}
+
+test "rows are sorted, a repeat counts once, and a conflict counts for nothing" {
+  rows = [(120, 300), (0, 500), (60, 400), (0, 500), (60, 0)]
+  screened = screen(box_tank(), rows.map(((time, level)) => Sample { time, level }), Sensor {})
+  expect screened.centimeters() == [50, 30] and screened.faults == [:conflicting, :conflicting]
+}
+
+test "a lone spike is neither a refill nor a dry spell" {
+  screened = screen_hourly([60, 57, 54, 51, each(0, 5, 95), 45, 42])
+  expect screened.centimeters() == [60, 57, 54, 51, 45, 42] and screened.faults == [:spike]
+}
+
+test "a sensor that dies and sends zeros is set aside until it's back" {
+  levels = [60, 57, 54, 51, 0, 0, 0, 0, 80]
+  expect screen_hourly(levels).centimeters() == [60, 57, 54, 51, 80]
+  expect screen_hourly(levels).faults == List.filled(4, Fault.false_zero)
+  expect screen_hourly(levels, Sensor { trusts_zeros: true }).faults.is_empty()
+}
+
+test "a tank that's drawn down to 0 and refilled is believed" {
+  expect screen_hourly([26, 21, 16, 11, 6, 0, 0, 80, 74]).faults.is_empty()
+  expect screen_hourly([26, 21, 16, 11, 6, 0, 7, 2]).faults.is_empty()
+}
+
+test "a level that doesn't move for a day is stuck, unless the tank is empty" {
+  expect screen_hourly(List.filled(25, 50)).centimeters() == [50]
+  expect screen_hourly(List.filled(24, 50)).faults.is_empty()
+  expect screen_hourly(List.filled(100, 0)).faults.is_empty()
+}
+
+test "any log leaves readings that were in it" (tank: Tank, samples: List<Sample>, sensor: Sensor) {
+  screened = screen(tank, samples, sensor)
+  expect screened.gauge.readings.size + screened.faults.size <= samples.size
+  for reading in screened.gauge.readings {
+    expect samples.any(sample => sample.time == reading.time and sample.level is not none)
+  }
+}
