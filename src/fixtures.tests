@@ -1,11 +1,12 @@
 // Small tanks and logs for the tests.
 import ./gauge { Gauge, Reading, Sensor }
+import ./spans { Span }
 import ./tanks { Tank }
-import ./units
+import ./units { Millimeters }
 
 // It's 1 m high, and each centimeter holds 100 L.
-pub fn box_tank() -> Tank {
-  Tank { name: "A", neighborhood: "Hill", shape: :box(5000, 2000, 1000) }
+pub fn box_tank(outlet: Millimeters = 0) -> Tank {
+  Tank { name: "A", neighborhood: "Hill", shape: :box(5000, 2000, 1000), outlet }
 }
 
 // Marks an hour with no reading.
@@ -24,4 +25,11 @@ pub fn every_few_minutes(minutes: Int, levels: [Int]) -> Gauge {
   }
 
   Gauge { tank: box_tank(), sensor: Sensor {}, readings }
+}
+
+// A span in hours from the first midnight.
+pub fn hours(from: F64, to: F64) -> Span { Span { from: seconds(from), to: seconds(to) } }
+
+fn seconds(hour: F64) -> Int {
+  (hour * 3600.0).round().to_int() else panic("that's a small number")
 }

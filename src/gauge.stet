@@ -1,4 +1,5 @@
 // A tank's trusted readings, and what they can tell.
+import ./spans { Span }
 import ./tanks { Tank }
 import ./units { Liters, Millimeters, Time }
 
@@ -22,3 +23,24 @@ pub fn Sensor.shows_dry(self, tank: Tank, level: Millimeters) -> Bool {
 
 pub data Gauge { tank: Tank, sensor: Sensor, readings: List<Reading> }
   where every i in 1..readings.size { readings[i - 1].time < readings[i].time }
+
+// The methods below name a reading by its position.
+
+pub fn Gauge.time(self, at: Size) -> Time { @readings[at].time }
+
+pub fn Gauge.span(self, first: Size, last: Size) -> Span {
+  Span { from: @time(first), to: @time(last) }
+}
+
+pub fn Gauge.is_dry(self, at: Size) -> Bool { @sensor.shows_dry(@tank, @readings[at].level) }
+
+// The last reading is followed by silence too.
+pub fn Gauge.is_silent_after(self, at: Size) -> Bool {
+  at + 1 >= @readings.size or @time(at + 1) - @time(at) > @sensor.max_gap
+}
+
+pub proof fn Gauge.times_rise(self) {
+  claim every i in 0..@readings.size {
+    every j in i + 1..@readings.size { @readings[i].time < @readings[j].time }
+  }
+}

@@ -2,12 +2,12 @@
 import cli
 import io
 import system
+import ./findings { Assumptions, Records }
 import ./gauge { Sensor }
 import ./local_time { LocalClock }
 import ./readings
 import ./report
 import ./rows { BadFile }
-import ./screening
 import ./tanks
 import ./units { Millimeters }
 
@@ -16,6 +16,7 @@ data Options {
   tanks: cli.File,          // CSV of the tanks and their shapes
   readings: cli.File,       // CSV of the levels in the tanks
   zone: Text?,              // the local time zone, such as Africa/Nairobi (default: UTC)
+  max_gap: Interval = 2h,   // a sensor that says nothing for longer is silent
   noise: Millimeters = 10,  // how many millimeters a reading may be off
   trust_zeros: Bool,        // take even a sudden fall to 0 for an empty tank
 }
@@ -23,6 +24,8 @@ data Options {
 Options is cli.Cli {
   tanks as "TANKS", readings as "READINGS", zone as "--zone NAME"
 }
+
+type Interval = Duration where 1s <= it <= 24h, "must be from 1s to 24h"
 
 data BadInput { message: Text }
 
@@ -36,14 +39,19 @@ fn Options.clock(self) -> LocalClock {
   LocalClock.in_zone(name) else fail BadInput { message: "there's no time zone called {name}" }
 }
 
+fn Options.assumptions(self) -> Assumptions {
+  Assumptions {
+    clock: @clock(),
+    sensor: Sensor { noise: @noise, max_gap: @max_gap.seconds(), trusts_zeros: @trust_zeros },
+  }
+}
+
 fn make_report(options: Options) -> Text {
-  clock = options.clock()
+  assumptions = options.assumptions()
+  clock = assumptions.clock
   all_tanks = read_file(options.tanks, text => tanks.parse(text))
   samples = read_file(options.readings, text => readings.parse(text, all_tanks, clock))
-  sensor = Sensor { noise: options.noise, trusts_zeros: options.trust_zeros }
-  report.text(
-    List.filled_by(all_tanks.size, i => screening.screen(all_tanks[i], samples[i], sensor))
-  )
+  report.text(findings.work_out(Records { tanks: all_tanks, samples }, assumptions), clock)
 }
 
 fn main() -> u8 {

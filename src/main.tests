@@ -2,7 +2,14 @@
 import server/scenarios { CommandResult, run_command }
 
 const tanks_csv = "tank,neighborhood,shape,height_cm,length_cm,width_cm\nA,Hill,box,100,500,200\n"
-const readings_csv = "tank,time,level_cm\nA,2027-01-04 06:00,50\nA,2027-01-04 07:00,NA\n"
+const readings_csv = """
+  tank,time,level_cm
+  A,2027-01-04 06:00,5
+  A,2027-01-04 07:00,0
+  A,2027-01-04 08:00,0
+  A,2027-01-04 09:00,NA
+  A,2027-01-04 12:00,0
+  """
 
 fn with_tool(scene: fn()) {
   scenarios.run(
@@ -20,6 +27,19 @@ fn refusal(message: Str) -> CommandResult {
 test "the report lists the tanks" with scenarios {
   with_tool(() => {
     expect run_command("tanks.csv readings.csv").stdout.contains("A     Hill          10,000 L")
+  })
+}
+
+test "--max-gap says how long a sensor may say nothing" with scenarios {
+  with_tool(() => {
+    strict = run_command("tanks.csv readings.csv").stdout
+    expect strict.contains("06:30  2027-01-04 08:00  1.5 h     1.0 h  unknown after\n")
+    expect strict.contains("A     2027-01-04 08:00  2027-01-04 12:00  4.0 h\n")
+
+    lenient = run_command("tanks.csv readings.csv --max-gap 4h").stdout
+    expect lenient.contains("06:30  2027-01-04 12:00  5.5 h")
+    expect lenient.contains("SILENT SENSORS\nNone found.")
+    expect run_command("tanks.csv readings.csv --max-gap 0s").exit_code == 2
   })
 }
 

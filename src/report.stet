@@ -1,41 +1,90 @@
-// Lays out the report as plain text.
-import unicode { Align }
-import ./screening { Fault, Screened }
+// Words the findings for the agency's staff.
+import ./findings { Findings }
+import ./history { History }
+import ./layout { hours, liters, section }
+import ./local_time { LocalClock }
+import ./screening { Fault }
+import ./spans
+import ./spells { DrySpell }
 
-pub fn text(tanks: [Screened]) -> Text { [tanks_section(tanks), faults_section(tanks)].join("\n") }
+pub fn text(found: Findings, clock: LocalClock) -> Text {
+  period = "{clock.show(found.period.from)} to {clock.show(found.period.to)}"
+  sections = [
+    "Water from {period} ({clock.zone_name()})\n",
+    tanks_section(found.histories),
+    dry_section(found.histories, clock),
+    silences_section(found.histories, clock),
+    faults_section(found.histories),
+  ]
 
-fn tanks_section(tanks: [Screened]) -> Text {
-  var rows = List<List<Text>>()
-  for screened in tanks {
-    tank = screened.gauge.tank
-    rows.push([tank.name, tank.neighborhood, liters(tank.shape.liters_at(tank.shape.height()))])
-  }
-
-  section("TANKS", ["Tank", "Neighborhood", ">Holds"], rows)
+  sections.join("\n")
 }
 
-fn faults_section(tanks: [Screened]) -> Text {
+fn tanks_section(histories: [History]) -> Text {
+  rows: List<List<Text>> = histories.map(history => [
+    history.tank.name,
+    history.tank.neighborhood,
+    liters(history.tank.shape.liters_at(history.tank.shape.height())),
+    hours(spans.total_seconds(history.dry_spans())),
+    hours(spans.total_seconds(history.silences)),
+  ])
+
+  section("TANKS", ["Tank", "Neighborhood", ">Holds", ">Dry", ">Unknown"], rows)
+}
+
+fn dry_section(histories: [History], clock: LocalClock) -> Text {
   var rows = List<List<Text>>()
-  for screened in tanks {
+  for history in histories {
+    for spell in history.dry_spells {
+      rows.push([
+        history.tank.name,
+        clock.show(spell.span.from),
+        clock.show(spell.span.to),
+        hours(spell.span.seconds()),
+        hours(spell.seen.seconds()),
+        open_ends(spell),
+      ])
+    }
+  }
+
+  section("DRY SPELLS", ["Tank", "From", "To", ">About", ">At least", "Note"], rows)
+}
+
+fn open_ends(spell: DrySpell) -> Text {
+  match (spell.may_start_earlier, spell.may_end_later) {
+    (false, false) => ""
+    (true, false) => "unknown before"
+    (false, true) => "unknown after"
+    (true, true) => "unknown before and after"
+  }
+}
+
+fn silences_section(histories: [History], clock: LocalClock) -> Text {
+  var rows = List<List<Text>>()
+  for history in histories {
+    for span in history.silences {
+      rows.push([
+        history.tank.name,
+        clock.show(span.from),
+        clock.show(span.to),
+        hours(span.seconds()),
+      ])
+    }
+  }
+
+  section("UNKNOWN: SILENT SENSORS", ["Tank", "From", "To", ">For"], rows)
+}
+
+fn faults_section(histories: [History]) -> Text {
+  var rows = List<List<Text>>()
+  for history in histories {
     for fault in Fault.all {
-      count = screened.faults.count(found => found == fault)
+      count = history.faults.count(found => found == fault)
       if count > 0 {
-        rows.push([screened.gauge.tank.name, "{count.with_noun("reading")} {fault.description}"])
+        rows.push([history.tank.name, "{count.with_noun("reading")} {fault.description}"])
       }
     }
   }
 
   section("READINGS SET ASIDE", ["Tank", "Fault"], rows)
 }
-
-// A column whose heading starts with > is aligned to the right.
-fn section(title: Str, headings: [Str], rows: [List<Text>]) -> Text {
-  if rows.is_empty() { return "{title}\nNone found.\n" }
-
-  var lines: List<List<Text>> = [headings.map(heading => "{heading.trim_prefix(">")}")]
-  lines.extend(rows)
-  alignments = headings.map(heading => if heading.starts_with(">") { Align.right } else { :left })
-  "{title}\n{unicode.format_table(lines, alignments)}"
-}
-
-fn liters(amount: Int) -> Text { "{amount.with_commas()} L" }

@@ -1,0 +1,29 @@
+// Works out all that the report shows.
+import ./gauge { Sensor }
+import ./history { History }
+import ./local_time { LocalClock }
+import ./readings { Sample }
+import ./spans { Span }
+import ./tanks { Tank }
+
+// `samples` has a list for each tank.
+pub data Records { tanks: List<Tank>, samples: List<List<Sample>> }
+
+pub data Assumptions { clock: LocalClock, sensor: Sensor = Sensor {} }
+
+// `histories` is in the order of the tanks.
+pub data Findings { period: Span, histories: List<History> }
+
+pub fn work_out(records: Records, assumptions: Assumptions) -> Findings {
+  period = records.period()
+  histories = List.filled_by(records.tanks.size, i => {
+    history.rebuild(records.tanks[i], records.samples[i], assumptions.sensor, period)
+  })
+
+  Findings { period, histories }
+}
+
+fn Records.period(self) -> Span {
+  times = @samples.flat_map(own => own.map(sample => sample.time))
+  spans.around(times) else panic("a log with no readings is refused")
+}

@@ -1,0 +1,20 @@
+// The report's tables and amounts, as plain text.
+import unicode { Align }
+import ./units
+
+// A column whose heading starts with > is aligned to the right.
+pub fn section(title: Str, headings: [Str], rows: [List<Text>]) -> Text {
+  if rows.is_empty() { return "{title}\nNone found.\n" }
+
+  var lines: List<List<Text>> = [headings.map(heading => "{heading.trim_prefix(">")}")]
+  lines.extend(rows)
+  alignments = headings.map(heading => if heading.starts_with(">") { Align.right } else { :left })
+  "{title}\n{unicode.format_table(lines, alignments)}"
+}
+
+pub fn liters(amount: Int) -> Text { "{amount.with_commas()} L" }
+
+pub fn hours(seconds: Int) -> Text { "{(F64(seconds) / F64(units.hour)).to_fixed(1)} h" }
+
+expect section("A", ["Tank", ">Holds"], [["B", "5 L"]]) == "A\nTank  Holds\nB       5 L\n"
+expect hours(5400) == "1.5 h"
