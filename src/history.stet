@@ -1,6 +1,7 @@
 // Puts together all that one tank's readings say.
 import ./gauge { Sensor }
 import ./readings { Sample }
+import ./rises { Rise }
 import ./screening { Fault }
 import ./spans { Span }
 import ./spells { DrySpell }
@@ -11,6 +12,7 @@ pub data History {
   faults: List<Fault>,
   silences: List<Span>,
   dry_spells: List<DrySpell>,
+  rises: List<Rise>,
 }
 
 pub fn rebuild(tank: Tank, samples: [Sample], sensor: Sensor, period: Span) -> History {
@@ -20,6 +22,7 @@ pub fn rebuild(tank: Tank, samples: [Sample], sensor: Sensor, period: Span) -> H
     faults: screened.faults,
     silences: spells.silences(screened.gauge, period),
     dry_spells: spells.dry_spells(screened.gauge),
+    rises: rises.find(screened.gauge),
   }
 }
 

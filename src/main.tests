@@ -9,6 +9,7 @@ const readings_csv = """
   A,2027-01-04 08:00,0
   A,2027-01-04 09:00,NA
   A,2027-01-04 12:00,0
+  A,2027-01-04 13:00,60
   """
 
 fn with_tool(scene: fn()) {
@@ -37,9 +38,15 @@ test "--max-gap says how long a sensor may say nothing" with scenarios {
     expect strict.contains("A     2027-01-04 08:00  2027-01-04 12:00  4.0 h\n")
 
     lenient = run_command("tanks.csv readings.csv --max-gap 4h").stdout
-    expect lenient.contains("06:30  2027-01-04 12:00  5.5 h")
+    expect lenient.contains("06:30  2027-01-04 12:30  6.0 h")
     expect lenient.contains("SILENT SENSORS\nNone found.")
     expect run_command("tanks.csv readings.csv --max-gap 0s").exit_code == 2
+  })
+}
+
+test "the report lists the refills" with scenarios {
+  with_tool(() => {
+    expect run_command("tanks.csv readings.csv").stdout.contains("12:00  2027-01-04 13:00  6,000 L")
   })
 }
 

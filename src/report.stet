@@ -14,6 +14,7 @@ pub fn text(found: Findings, clock: LocalClock) -> Text {
     tanks_section(found.histories),
     dry_section(found.histories, clock),
     silences_section(found.histories, clock),
+    refills_section(found.histories, clock),
     faults_section(found.histories),
   ]
 
@@ -73,6 +74,22 @@ fn silences_section(histories: [History], clock: LocalClock) -> Text {
   }
 
   section("UNKNOWN: SILENT SENSORS", ["Tank", "From", "To", ">For"], rows)
+}
+
+fn refills_section(histories: [History], clock: LocalClock) -> Text {
+  var rows = List<List<Text>>()
+  for history in histories {
+    for rise in history.rises {
+      rows.push([
+        history.tank.name,
+        clock.show(rise.span.from),
+        clock.show(rise.span.to),
+        liters(rise.liters),
+      ])
+    }
+  }
+
+  section("REFILLS", ["Tank", "After", "Before", ">Rise"], rows)
 }
 
 fn faults_section(histories: [History]) -> Text {

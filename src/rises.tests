@@ -1,0 +1,28 @@
+import ./fixtures { every_few_minutes, hourly, hours, silent }
+
+fn gains(gauge: Gauge) -> List<Int> { find(gauge).map(rise => rise.liters) }
+
+test "a rise runs from the last low reading to the peak" {
+  expect find(hourly([30, 20, 50, 80, 75]))
+    == [Rise { span: hours(1.0, 3.0), liters: 6000, noise: 200, is_watched: true }]
+}
+
+test "noise is no rise, and doesn't stretch one" {
+  expect gains(hourly([30, 32, 30, 31, 32])).is_empty()
+  expect gains(every_few_minutes(1, [30, 31, 29, 31, 30, 29, 31])).is_empty()
+  expect find(hourly([30, 31, 70, 71])).map(rise => rise.span) == [hours(1.0, 2.0)]
+}
+
+test "a slow fill with frequent readings is one rise" {
+  expect gains(every_few_minutes(1, [30, 30, 31, 33, 32, 34, 36, 36, 38, 37])) == [800]
+}
+
+test "two deliveries with a wait between them are two rises" {
+  expect gains(hourly([10, 40, 39, 80])) == [3000, 4100]
+  expect gains(every_few_minutes(5, [10, 40, 40, 40, 40, 80])) == [3000, 4000]
+}
+
+test "a higher level after a silence is a rise that nobody watched" {
+  rises = find(hourly([10, 30, silent, silent, 70]))
+  expect rises.map(rise => (rise.liters, rise.is_watched)) == [(2000, true), (4000, false)]
+}
