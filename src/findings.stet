@@ -1,7 +1,6 @@
 // Works out all that the report shows.
-import ./gauge { Sensor }
+import ./assumptions { Assumptions }
 import ./history { History }
-import ./local_time { LocalClock }
 import ./readings { Sample }
 import ./spans { Span }
 import ./tanks { Tank }
@@ -9,15 +8,13 @@ import ./tanks { Tank }
 // `samples` has a list for each tank.
 pub data Records { tanks: List<Tank>, samples: List<List<Sample>> }
 
-pub data Assumptions { clock: LocalClock, sensor: Sensor = Sensor {} }
-
 // `histories` is in the order of the tanks.
 pub data Findings { period: Span, histories: List<History> }
 
 pub fn work_out(records: Records, assumptions: Assumptions) -> Findings {
   period = records.period()
   histories = List.filled_by(records.tanks.size, i => {
-    history.rebuild(records.tanks[i], records.samples[i], assumptions.sensor, period)
+    history.rebuild(records.tanks[i], records.samples[i], period, assumptions)
   })
 
   Findings { period, histories }

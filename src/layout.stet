@@ -1,5 +1,6 @@
 // The report's tables and amounts, as plain text.
 import unicode { Align }
+import ./demand { Estimate }
 import ./units
 
 // A column whose heading starts with > is aligned to the right.
@@ -14,7 +15,17 @@ pub fn section(title: Str, headings: [Str], rows: [List<Text>]) -> Text {
 
 pub fn liters(amount: Int) -> Text { "{amount.with_commas()} L" }
 
+pub fn estimate(amount: Estimate) -> Text {
+  match amount.basis {
+    :measured => liters(amount.liters)
+    :borrowed => "roughly {liters(amount.liters)}"
+    :partial if amount.liters > 0 => "{liters(amount.liters)} + unknown"
+    :partial => "unknown"
+  }
+}
+
 pub fn hours(seconds: Int) -> Text { "{(F64(seconds) / F64(units.hour)).to_fixed(1)} h" }
 
 expect section("A", ["Tank", ">Holds"], [["B", "5 L"]]) == "A\nTank  Holds\nB       5 L\n"
+expect estimate(Estimate { basis: :partial }) == "unknown"
 expect hours(5400) == "1.5 h"

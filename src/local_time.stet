@@ -2,6 +2,7 @@
 import tzdata
 import zone
 import ./rows { BadRow }
+import ./spans { Span }
 import ./units { Time }
 
 // Without a name, the zone is UTC.
@@ -39,3 +40,23 @@ pub fn LocalClock.zone_name(self) -> Text { @name else "UTC" }
 pub fn LocalClock.show(self, time: Time) -> Text {
   @zone.format("%Y-%m-%d %H:%M", Moment.from_seconds(time))
 }
+
+// Cuts a span at each full hour, and passes on each piece's hour of the day and its seconds.
+pub fn LocalClock.each_hour(self, span: Span, handle: fn(Hour, Int)) {
+  var at: Int = span.from
+  while at < span.to {
+    since_midnight = (at + @zone.offset_at(Moment.from_seconds(at)).seconds).floor_mod(units.day)
+    seconds = min(units.hour - since_midnight % units.hour, span.to - at)
+    handle(since_midnight / units.hour, seconds)
+    at += seconds
+  }
+}
+
+pub type Hour = Int where 0 <= it <= 23
+
+// The hours when hardly anyone fetches water. They may run across midnight.
+pub data Night { starts: Hour = 0, ends: Hour = 4 }
+
+pub fn Night.hours(self) -> Int { (@ends - @starts).floor_mod(24) }
+
+pub fn Night.has(self, hour: Hour) -> Bool { (hour - @starts).floor_mod(24) < @hours() }

@@ -19,3 +19,15 @@ test "the first and last years are in range" {
 }
 
 expect LocalClock.in_zone("Atlantis") is none
+
+test "a span is cut at the local hours" {
+  var pieces = List<(Int, Int)>()
+  clock_in("Asia/Kabul")
+    .each_hour(Span { from: 0, to: 6000 }, (hour, seconds) => pieces.push((hour, seconds)))
+  expect pieces == [(4, 1800), (5, 3600), (6, 600)]
+}
+
+test "a night may run across midnight" {
+  night = Night { starts: 23, ends: 2 }
+  expect [22, 23, 0, 1, 2].map(hour => night.has(hour)) == [false, true, true, true, false]
+}

@@ -2,7 +2,8 @@
 import cli
 import io
 import system
-import ./findings { Assumptions, Records }
+import ./assumptions { Assumptions }
+import ./findings { Records }
 import ./gauge { Sensor }
 import ./local_time { LocalClock }
 import ./readings

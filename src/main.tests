@@ -34,7 +34,7 @@ test "the report lists the tanks" with scenarios {
 test "--max-gap says how long a sensor may say nothing" with scenarios {
   with_tool(() => {
     strict = run_command("tanks.csv readings.csv").stdout
-    expect strict.contains("06:30  2027-01-04 08:00  1.5 h     1.0 h  unknown after\n")
+    expect strict.contains("06:30  2027-01-04 08:00  1.5 h     1.0 h  unknown  unknown after\n")
     expect strict.contains("A     2027-01-04 08:00  2027-01-04 12:00  4.0 h\n")
 
     lenient = run_command("tanks.csv readings.csv --max-gap 4h").stdout

@@ -1,7 +1,7 @@
 // Words the findings for the agency's staff.
 import ./findings { Findings }
 import ./history { History }
-import ./layout { hours, liters, section }
+import ./layout { estimate, hours, liters, section }
 import ./local_time { LocalClock }
 import ./screening { Fault }
 import ./spans
@@ -28,27 +28,30 @@ fn tanks_section(histories: [History]) -> Text {
     liters(history.tank.shape.liters_at(history.tank.shape.height())),
     hours(spans.total_seconds(history.dry_spans())),
     hours(spans.total_seconds(history.silences)),
+    estimate(history.unmet()),
   ])
 
-  section("TANKS", ["Tank", "Neighborhood", ">Holds", ">Dry", ">Unknown"], rows)
+  section("TANKS", ["Tank", "Neighborhood", ">Holds", ">Dry", ">Unknown", ">Unmet"], rows)
 }
 
 fn dry_section(histories: [History], clock: LocalClock) -> Text {
   var rows = List<List<Text>>()
   for history in histories {
-    for spell in history.dry_spells {
+    for shortage in history.shortages {
+      spell = shortage.spell
       rows.push([
         history.tank.name,
         clock.show(spell.span.from),
         clock.show(spell.span.to),
         hours(spell.span.seconds()),
         hours(spell.seen.seconds()),
+        estimate(shortage.unmet),
         open_ends(spell),
       ])
     }
   }
 
-  section("DRY SPELLS", ["Tank", "From", "To", ">About", ">At least", "Note"], rows)
+  section("DRY SPELLS", ["Tank", "From", "To", ">About", ">At least", ">Unmet", "Note"], rows)
 }
 
 fn open_ends(spell: DrySpell) -> Text {

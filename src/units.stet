@@ -19,6 +19,9 @@ pub fn from_centimeters(centimeters: F64) -> Millimeters? {
   Millimeters.of(try (centimeters * 10.0).round().to_int())
 }
 
+// Rounds an estimate to whole liters.
+pub fn whole(liters: F64) -> Int { liters.round().to_int() else panic("an estimate is finite") }
+
 expect from_centimeters(12.34) == 123
 expect from_centimeters(-1.0) is none
 expect from_centimeters(F64.infinity()) is none

@@ -1,0 +1,42 @@
+// Picks the readings that show how fast water leaves a tank. Demand is learned from these alone.
+import ./gauge { Gauge }
+import ./rises { Rise }
+import ./spans { Span }
+
+// What left between two readings in a row. Noise can make `liters` negative, and it has to stay so,
+// or the errors wouldn't cancel out.
+pub type Draw { pub readonly span: Span, pub readonly liters: Int }
+
+// `rises` are in order of time.
+pub fn find(gauge: Gauge, rises: [Rise]) -> List<Draw> {
+  // A draw is the fall between two readings that both show water, with no silence between them.
+  claim every draw in result {
+    any i in 1..gauge.readings.size {
+      before = gauge.readings[i - 1]
+      after = gauge.readings[i]
+      draw.span.from == before.time
+        and draw.span.to == after.time
+        and draw.liters == before.liters - after.liters
+        and min(before.level, after.level) > gauge.tank.outlet + gauge.sensor.noise
+        and after.time - before.time <= gauge.sensor.max_gap
+    }
+  }
+
+  var draws = List<Draw>(), next_rise = 0
+  for i in 1..gauge.readings.size {
+    span = gauge.span(i - 1, i)
+    while next_rise < rises.size and rises[next_rise].span.to <= span.from { next_rise += 1 }
+    is_rising = rises.get(next_rise) is some(rise) and rise.span.from <= span.from
+
+    // A tank that ends up empty may have been so for most of the time.
+    if is_rising or gauge.is_dry(i - 1) or gauge.is_dry(i) or gauge.is_silent_after(i - 1) {
+      continue
+    }
+
+    draws.push(Draw { span, liters: gauge.readings[i - 1].liters - gauge.readings[i].liters })
+  }
+
+  draws
+}
+
+pub fn Draw.liters_per_second(self) -> F64 { F64(@liters) / F64(@span.seconds()) }
