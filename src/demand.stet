@@ -1,5 +1,6 @@
 // Learns how much a tank's users draw at each hour of the day, when there's water to draw.
 import ./draws { Draw }
+import ./leaks { Leak }
 import ./local_time { LocalClock, Night }
 import ./spans { Span }
 import ./units
@@ -40,11 +41,12 @@ fn Usage.rate(self, basis: Basis) -> Rate {
   Rate { liters_per_second: max(@liters, 0.0) / F64(@seconds), basis }
 }
 
-pub fn Demand.learn(draws: [Draw], clock: LocalClock, night: Night) -> Demand {
+pub fn Demand.learn(draws: [Draw], known_leaks: [Leak], clock: LocalClock, night: Night) -> Demand {
   var usage = List.filled(24, Usage {})
   for draw in draws {
+    fetched = F64(draw.liters) - leaks.liters_during(known_leaks, [draw.span])
     clock.each_hour(draw.span, (hour, seconds) => {
-      usage[hour].liters += draw.liters_per_second() * F64(seconds)
+      usage[hour].liters += fetched * F64(seconds) / F64(draw.span.seconds())
       usage[hour].seconds += seconds
     })
   }

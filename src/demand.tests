@@ -5,7 +5,7 @@ import ./rises
 fn demand_for(levels: [Int], span: Span) -> Estimate {
   gauge = hourly(levels)
   clock = LocalClock.utc()
-  Demand.learn(draws.find(gauge, rises.find(gauge)), clock, Night {}).during([span], clock)
+  Demand.learn(draws.find(gauge, rises.find(gauge)), [], clock, Night {}).during([span], clock)
 }
 
 // Nothing is drawn until 04:00, then 200 L in one hour and 1,000 L in the next.

@@ -4,8 +4,8 @@ import ./rises { Rise }
 import ./spans { Span }
 
 // What left between two readings in a row. Noise can make `liters` negative, and it has to stay so,
-// or the errors wouldn't cancel out.
-pub type Draw { pub readonly span: Span, pub readonly liters: Int }
+// or the errors wouldn't cancel out. `noise` is how many liters it may be off.
+pub type Draw { pub readonly span: Span, pub readonly liters: Int, pub readonly noise: Int }
 
 // `rises` are in order of time.
 pub fn find(gauge: Gauge, rises: [Rise]) -> List<Draw> {
@@ -33,10 +33,12 @@ pub fn find(gauge: Gauge, rises: [Rise]) -> List<Draw> {
       continue
     }
 
-    draws.push(Draw { span, liters: gauge.readings[i - 1].liters - gauge.readings[i].liters })
+    draws.push(Draw {
+      span,
+      liters: gauge.readings[i - 1].liters - gauge.readings[i].liters,
+      noise: gauge.noise_in_liters(i - 1) + gauge.noise_in_liters(i),
+    })
   }
 
   draws
 }
-
-pub fn Draw.liters_per_second(self) -> F64 { F64(@liters) / F64(@span.seconds()) }

@@ -39,6 +39,13 @@ pub fn Gauge.is_silent_after(self, at: Size) -> Bool {
   at + 1 >= @readings.size or @time(at + 1) - @time(at) > @sensor.max_gap
 }
 
+pub fn Gauge.noise_in_liters(self, at: Size) -> Int {
+  level = @readings[at].level
+  above = @tank.shape.liters_at(min(level + @sensor.noise, @tank.shape.height()))
+  below = @tank.shape.liters_at(max(level - @sensor.noise, 0))
+  (above - below) / 2
+}
+
 pub proof fn Gauge.times_rise(self) {
   claim every i in 0..@readings.size {
     every j in i + 1..@readings.size { @readings[i].time < @readings[j].time }

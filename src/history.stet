@@ -2,21 +2,27 @@
 import ./assumptions { Assumptions }
 import ./demand { Demand, Estimate }
 import ./draws
+import ./leaks { Leak }
 import ./readings { Sample }
 import ./rises { Rise }
 import ./screening { Fault }
 import ./spans { Span }
 import ./spells { DrySpell }
 import ./tanks { Tank }
+import ./units
 
 // `unmet` is what people would have drawn in the spell if there had been water.
 pub data Shortage { spell: DrySpell, unmet: Estimate }
+
+// `liters` is what leaked out while the tank was known to have water.
+pub data Loss { leak: Leak, liters: Int }
 
 pub data History {
   tank: Tank,
   faults: List<Fault>,
   silences: List<Span>,
   shortages: List<Shortage>,
+  losses: List<Loss>,
   rises: List<Rise>,
 }
 
@@ -24,17 +30,23 @@ pub fn rebuild(tank: Tank, samples: [Sample], period: Span, assumed: Assumptions
   screened = screening.screen(tank, samples, assumed.sensor)
   gauge = screened.gauge
   all_rises = rises.find(gauge)
-  usual = Demand.learn(draws.find(gauge, all_rises), assumed.clock, assumed.night)
-  shortages = spells.dry_spells(gauge)
-    .map(spell => Shortage { spell, unmet: usual.during([spell.span], assumed.clock) })
+  all_draws = draws.find(gauge, all_rises)
+  all_leaks = leaks.find(all_draws, period, assumed)
+  usual = Demand.learn(all_draws, all_leaks, assumed.clock, assumed.night)
 
-  History {
-    tank,
-    faults: screened.faults,
-    silences: spells.silences(gauge, period),
-    shortages,
-    rises: all_rises,
-  }
+  silences = spells.silences(gauge, period)
+  dry_spells = spells.dry_spells(gauge)
+  dry = dry_spells.map(spell => spell.span)
+  shortages = dry_spells.map(spell => {
+    Shortage { spell, unmet: usual.during([spell.span], assumed.clock) }
+  })
+
+  losses = all_leaks.map(leak => {
+    with_water = leak.span.without(dry + silences)
+    Loss { leak, liters: units.whole(leaks.liters_during([leak], with_water)) }
+  })
+
+  History { tank, faults: screened.faults, silences, shortages, losses, rises: all_rises }
 }
 
 pub fn History.dry_spans(self) -> List<Span> { @shortages.map(shortage => shortage.spell.span) }

@@ -41,11 +41,16 @@ pub fn LocalClock.show(self, time: Time) -> Text {
   @zone.format("%Y-%m-%d %H:%M", Moment.from_seconds(time))
 }
 
+// What the clocks show, as seconds since they showed the start of 1970.
+fn LocalClock.wall_time(self, time: Time) -> Int {
+  time + @zone.offset_at(Moment.from_seconds(time)).seconds
+}
+
 // Cuts a span at each full hour, and passes on each piece's hour of the day and its seconds.
 pub fn LocalClock.each_hour(self, span: Span, handle: fn(Hour, Int)) {
   var at: Int = span.from
   while at < span.to {
-    since_midnight = (at + @zone.offset_at(Moment.from_seconds(at)).seconds).floor_mod(units.day)
+    since_midnight = @wall_time(at).floor_mod(units.day)
     seconds = min(units.hour - since_midnight % units.hour, span.to - at)
     handle(since_midnight / units.hour, seconds)
     at += seconds
@@ -60,3 +65,10 @@ pub data Night { starts: Hour = 0, ends: Hour = 4 }
 pub fn Night.hours(self) -> Int { (@ends - @starts).floor_mod(24) }
 
 pub fn Night.has(self, hour: Hour) -> Bool { (hour - @starts).floor_mod(24) < @hours() }
+
+// If the whole span is in one night, returns the number of the day on which that night starts.
+pub fn LocalClock.night_around(self, span: Span, night: Night) -> Int? {
+  date = (@wall_time(span.from) - night.starts * units.hour).floor_div(units.day)
+  ends = date * units.day + (night.starts + night.hours()) * units.hour
+  if max(@wall_time(span.from), @wall_time(span.to)) <= ends { date } else { none }
+}

@@ -30,4 +30,8 @@ test "a span is cut at the local hours" {
 test "a night may run across midnight" {
   night = Night { starts: 23, ends: 2 }
   expect [22, 23, 0, 1, 2].map(hour => night.has(hour)) == [false, true, true, true, false]
+  clock = LocalClock.utc()
+  expect clock.night_around(Span { from: 23 * 3600, to: 26 * 3600 }, night) == 0
+  expect clock.night_around(Span { from: 23 * 3600 - 1, to: 24 * 3600 }, night) is none
+  expect clock.night_around(Span { from: 25 * 3600, to: 26 * 3600 + 1 }, night) is none
 }

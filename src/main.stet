@@ -5,12 +5,12 @@ import system
 import ./assumptions { Assumptions }
 import ./findings { Records }
 import ./gauge { Sensor }
-import ./local_time { LocalClock }
+import ./local_time { Hour, LocalClock, Night }
 import ./readings
 import ./report
 import ./rows { BadFile }
 import ./tanks
-import ./units { Millimeters }
+import ./units { Liters, Millimeters }
 
 // Rebuilds water deliveries and shortages from the levels in shared tanks.
 data Options {
@@ -20,7 +20,10 @@ data Options {
   max_gap: Interval = 2h,   // a sensor that says nothing for longer is silent
   noise: Millimeters = 10,  // how many millimeters a reading may be off
   trust_zeros: Bool,        // take even a sudden fall to 0 for an empty tank
-}
+  night_starts: Hour = 0,   // the hour from which hardly anyone fetches water
+  night_ends: Hour = 4,     // the hour at which they begin again
+  leak_rate: Liters = 20,   // a leak loses more liters than this in an hour
+} where night_starts != night_ends, "the night can't start and end at the same hour"
 
 Options is cli.Cli {
   tanks as "TANKS", readings as "READINGS", zone as "--zone NAME"
@@ -44,6 +47,8 @@ fn Options.assumptions(self) -> Assumptions {
   Assumptions {
     clock: @clock(),
     sensor: Sensor { noise: @noise, max_gap: @max_gap.seconds(), trusts_zeros: @trust_zeros },
+    night: Night { starts: @night_starts, ends: @night_ends },
+    leak_rate: @leak_rate,
   }
 }
 

@@ -6,6 +6,7 @@ import ./local_time { LocalClock }
 import ./screening { Fault }
 import ./spans
 import ./spells { DrySpell }
+import ./units
 
 pub fn text(found: Findings, clock: LocalClock) -> Text {
   period = "{clock.show(found.period.from)} to {clock.show(found.period.to)}"
@@ -14,6 +15,7 @@ pub fn text(found: Findings, clock: LocalClock) -> Text {
     tanks_section(found.histories),
     dry_section(found.histories, clock),
     silences_section(found.histories, clock),
+    leaks_section(found.histories, clock),
     refills_section(found.histories, clock),
     faults_section(found.histories),
   ]
@@ -77,6 +79,25 @@ fn silences_section(histories: [History], clock: LocalClock) -> Text {
   }
 
   section("UNKNOWN: SILENT SENSORS", ["Tank", "From", "To", ">For"], rows)
+}
+
+fn leaks_section(histories: [History], clock: LocalClock) -> Text {
+  var rows = List<List<Text>>()
+  for history in histories {
+    for loss in history.losses {
+      nights = loss.leak.nights
+      rows.push([
+        history.tank.name,
+        clock.show(nights[0].from),
+        clock.show(nights[nights.size - 1].to),
+        "{nights.size}",
+        "{liters(units.whole(loss.leak.liters_per_second * F64(units.hour)))}/h",
+        liters(loss.liters),
+      ])
+    }
+  }
+
+  section("PROBABLE LEAKS", ["Tank", "First seen", "Last seen", ">Nights", ">Rate", ">Lost"], rows)
 }
 
 fn refills_section(histories: [History], clock: LocalClock) -> Text {

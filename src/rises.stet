@@ -1,7 +1,7 @@
 // Finds where a tank's level went up by more than noise can explain.
 import ./gauge { Gauge }
 import ./spans { Span }
-import ./units { Millimeters }
+import ./units
 
 // Among readings this close together, noise can hide a step up, so a rise goes on past a dip.
 const pause = 10 * units.minute
@@ -19,12 +19,10 @@ pub fn find(gauge: Gauge) -> List<Rise> {
     is_watched = not gauge.is_silent_after(start)
     peak = if is_watched { climb(gauge, start) } else { start + 1 }
     if gain(gauge, start, peak) > gauge.sensor.tolerance() {
-      low = gauge.readings[start]
-      high = gauge.readings[peak]
       rises.push(Rise {
         span: gauge.span(start, peak),
-        liters: high.liters - low.liters,
-        noise: noise_in_liters(gauge, low.level) + noise_in_liters(gauge, high.level),
+        liters: gauge.readings[peak].liters - gauge.readings[start].liters,
+        noise: gauge.noise_in_liters(start) + gauge.noise_in_liters(peak),
         is_watched,
       })
     }
@@ -56,11 +54,4 @@ fn climb(gauge: Gauge, start: Size) -> Size {
   }
 
   peak
-}
-
-fn noise_in_liters(gauge: Gauge, level: Millimeters) -> Int {
-  shape = gauge.tank.shape
-  above = shape.liters_at(min(level + gauge.sensor.noise, shape.height()))
-  below = shape.liters_at(max(level - gauge.sensor.noise, 0))
-  (above - below) / 2
 }

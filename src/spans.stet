@@ -12,6 +12,18 @@ pub fn Span.overlap(self, other: Span) -> Span? {
   if from < to { Span { from, to } } else { none }
 }
 
+// The parts of this span that no hole covers.
+pub fn Span.without(self, holes: [Span]) -> List<Span> {
+  var parts = List<Span>(), from = @from
+  for hole in holes.filter_map(hole => @overlap(hole)).sorted_by(hole => hole.from) {
+    if from < hole.from { parts.push(Span { from, to: hole.from }) }
+    from = max(from, hole.to)
+  }
+
+  if from < @to { parts.push(Span { from, to: @to }) }
+  parts
+}
+
 // The shortest span that holds all of the times.
 pub fn around(times: [Time]) -> Span? { Span { from: try times.min(), to: try times.max() } }
 
@@ -20,3 +32,14 @@ pub fn total_seconds(spans: [Span]) -> Int { spans.sum(span => span.seconds()) }
 expect Span { from: 0, to: 5 }.overlap(Span { from: 3, to: 9 }) == Span { from: 3, to: 5 }
 expect Span { from: 0, to: 5 }.overlap(Span { from: 5, to: 9 }) is none
 expect around([4, 9, 2]) == Span { from: 2, to: 9 }
+
+type Small = Int where 0 <= it <= 12
+
+test "without keeps just the seconds that no hole covers" (ends: List<(Small, Small)>) {
+  holes = ends.map(((a, b)) => Span { from: min(a, b), to: max(a, b) })
+  parts = Span { from: 2, to: 10 }.without(holes)
+  for second in 0..12 {
+    is_kept = 2 <= second < 10 and not holes.any(hole => hole.from <= second < hole.to)
+    expect parts.count(part => part.from <= second < part.to) == if is_kept { 1 } else { 0 }
+  }
+}

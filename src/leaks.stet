@@ -1,0 +1,101 @@
+// Finds tanks that lose water steadily, night after night.
+import ./assumptions { Assumptions }
+import ./draws { Draw }
+import ./spans { Span }
+import ./units
+
+pub data Leak {
+  nights: List<Span>,  // When it was seen, which is on two nights or more.
+  span: Span,          // When it's taken to have run: halfway to the nearest nights without it.
+  liters_per_second: F64,
+}
+
+type Verdict = leaking(liters_per_second: F64) | tight
+
+data JudgedNight { span: Span, verdict: Verdict }
+
+pub fn find(draws: [Draw], period: Span, assumed: Assumptions) -> List<Leak> {
+  nights = by_night(draws, assumed).filter_map(own => judge(own, assumed))
+  var leaks = List<Leak>(), first = 0
+  for run in nights.chunks_by(night => night.verdict is :tight) {
+    end = first + run.size
+    rates = run.filter_map(night => if night.verdict is :leaking(rate) { rate } else { none })
+    if rates.size >= 2 {
+      from = if first == 0 { period.from } else { between(nights[first - 1], nights[first]) }
+      to = if end == nights.size { period.to } else { between(nights[end - 1], nights[end]) }
+      leaks.push(Leak {
+        nights: run.map(night => night.span),
+        span: Span { from, to },
+        // Anyone who fetches water at night adds to the loss, so take the lower median.
+        liters_per_second: rates.sorted_by(rate => rate)[(rates.size - 1) / 2],
+      })
+    }
+
+    first = end
+  }
+
+  leaks
+}
+
+fn between(earlier: JudgedNight, later: JudgedNight) -> Int {
+  (earlier.span.to + later.span.from) / 2
+}
+
+// Groups the draws that lie wholly in a night.
+fn by_night(draws: [Draw], assumed: Assumptions) -> List<List<Draw>> {
+  var nights = Map<Int, List<Draw>>()
+  for draw in draws {
+    if assumed.clock.night_around(draw.span, assumed.night) is some(date) {
+      nights.get_or_insert(date, []).push(draw)
+    }
+  }
+
+  nights.values()
+}
+
+// Returns none if the night says nothing either way.
+fn judge(draws: [Draw], assumed: Assumptions) -> JudgedNight? {
+  whole = Loss.of(draws)
+  if whole.seconds * 2 < assumed.night.hours() * units.hour { return none }
+
+  span = Span { from: draws[0].span.from, to: draws[draws.size - 1].span.to }
+  enough = max(F64(whole.noise), F64(assumed.leak_rate * whole.seconds) / F64(units.hour))
+  if F64(whole.liters) <= enough / 2.0 { return JudgedNight { span, verdict: :tight } }
+  if F64(whole.liters) <= enough { return none }
+
+  // People come and go, but a leak runs in both halves of the night.
+  rate = F64(whole.liters) / F64(whole.seconds)
+  halves = [Loss.of(draws[..draws.size / 2]), Loss.of(draws[draws.size / 2..])]
+  is_steady =
+    halves.all(half => F64(half.liters + half.noise / 2) >= rate * F64(half.seconds) / 2.0)
+  JudgedNight { span, verdict: if is_steady { :leaking(rate) } else { :tight } }
+}
+
+data Loss { liters: Int = 0, seconds: Int = 0, noise: Int = 0 }
+
+fn Loss.of(draws: [Draw]) -> Loss {
+  var loss = Loss {}
+  for i, draw in draws {
+    loss.liters += draw.liters
+    loss.seconds += draw.span.seconds()
+
+    // A reading that two draws share adds no error to their sum.
+    if i == 0 or draws[i - 1].span.to != draw.span.from { loss.noise += draw.noise }
+  }
+
+  loss
+}
+
+// How much leaks out in these spans, from a tank with water in it.
+pub fn liters_during(leaks: [Leak], spans: [Span]) -> F64 {
+  var liters = 0.0
+  for leak in leaks {
+    for span in spans {
+      if leak.span.overlap(span) is some(shared) {
+        liters += leak.liters_per_second * F64(shared.seconds())
+      }
+    }
+  }
+
+  liters
+}

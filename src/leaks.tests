@@ -1,0 +1,34 @@
+import ./draws
+import ./fixtures { hourly, hours, silent }
+import ./rises
+
+// Takes each night's levels from 00:00 to 04:00. The sensor is silent by day.
+fn leaks_in(nights: [[Int; 5]], assumed: Assumptions = Assumptions {}) -> List<Leak> {
+  gauge = hourly(nights.flat_map(night => copy night[..] + List.filled(19, silent)))
+  find(draws.find(gauge, rises.find(gauge)), hours(0.0, F64(24 * nights.size)), assumed)
+}
+
+const leaking = [50, 49, 48, 47, 46]
+const tight = [50, 50, 51, 50, 50]
+const empty = [0, 0, 0, 0, 0]
+
+test "a steady loss on two nights is a leak" {
+  [leak] = leaks_in([tight, leaking, leaking, tight]) else panic("there's one leak")
+  expect leak.nights == [hours(24.0, 28.0), hours(48.0, 52.0)] and leak.span == hours(14.0, 62.0)
+  expect units.whole(liters_during([leak], [hours(0.0, 24.0)])) == 1000
+}
+
+test "one night isn't enough" { expect leaks_in([leaking, tight, leaking]).is_empty() }
+
+test "an empty night doesn't show that a leak has stopped" {
+  expect leaks_in([leaking, empty, leaking]).map(leak => leak.span) == [hours(0.0, 72.0)]
+}
+
+test "noise, one visit a night and a short look are no leak" {
+  night = each([50, 50, 49, 49, 48], [50, 42, 42, 42, 42], [50, 45, silent, silent, silent])
+  expect leaks_in([night, night, night]).is_empty()
+}
+
+test "a loss below the leak rate is no leak" {
+  expect leaks_in([leaking, leaking], Assumptions { leak_rate: 100 }).is_empty()
+}
