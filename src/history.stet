@@ -17,13 +17,22 @@ pub data Shortage { spell: DrySpell, unmet: Estimate }
 // `liters` is what leaked out while the tank was known to have water.
 pub data Loss { leak: Leak, liters: Int }
 
+// `drawn` is what left the tank while its level was rising, by the taps or by a leak.
+pub data Refill { rise: Rise, drawn: Estimate }
+
+// What was poured in.
+pub fn Refill.liters(self) -> Int { @rise.liters + @drawn.liters }
+
+// How far `liters` may be off. A given hour's draw can differ a lot from the usual one.
+pub fn Refill.margin(self) -> Int { @rise.noise + @drawn.liters / 2 }
+
 pub data History {
   tank: Tank,
   faults: List<Fault>,
   silences: List<Span>,
   shortages: List<Shortage>,
   losses: List<Loss>,
-  rises: List<Rise>,
+  refills: List<Refill>,
 }
 
 pub fn rebuild(tank: Tank, samples: [Sample], period: Span, assumed: Assumptions) -> History {
@@ -37,16 +46,27 @@ pub fn rebuild(tank: Tank, samples: [Sample], period: Span, assumed: Assumptions
   silences = spells.silences(gauge, period)
   dry_spells = spells.dry_spells(gauge)
   dry = dry_spells.map(spell => spell.span)
+  dry_or_silent = dry + silences
   shortages = dry_spells.map(spell => {
     Shortage { spell, unmet: usual.during([spell.span], assumed.clock) }
   })
 
   losses = all_leaks.map(leak => {
-    with_water = leak.span.without(dry + silences)
+    with_water = leak.span.without(dry_or_silent)
     Loss { leak, liters: units.whole(leaks.liters_during([leak], with_water)) }
   })
 
-  History { tank, faults: screened.faults, silences, shortages, losses, rises: all_rises }
+  refills = all_rises.map(rise => {
+    // Nobody knows for how much of a silence there was water to draw.
+    if not rise.is_watched { return Refill { rise, drawn: Estimate { basis: :partial } } }
+
+    with_water = rise.span.without(dry)
+    fetched = usual.during(with_water, assumed.clock)
+    leaked = units.whole(leaks.liters_during(all_leaks, with_water))
+    Refill { rise, drawn: Estimate { ..fetched, liters: fetched.liters + leaked } }
+  })
+
+  History { tank, faults: screened.faults, silences, shortages, losses, refills }
 }
 
 pub fn History.dry_spans(self) -> List<Span> { @shortages.map(shortage => shortage.spell.span) }

@@ -18,3 +18,21 @@ test "water that leaks out is lost, and is no part of the demand" {
   expect history.unmet() == Estimate { liters: 700 }
   expect history.losses.map(loss => loss.liters) == [1250]
 }
+
+// People draw 400 L an hour.
+const steady: List<Int> = [40, 36, 32, 28, 24, 20, 16]
+
+test "a refill includes the water that was drawn while it went on" {
+  [refill] = history_of(steady + [62, 58]).refills else panic("there's one refill")
+  expect refill.rise.liters == 4600 and refill.liters() == 5000 and refill.margin() == 400
+}
+
+test "nothing is drawn before the water reaches an empty tank" {
+  refills = history_of(steady + [12, 8, 4, 0, 0, 48]).refills
+  expect refills.map(refill => refill.drawn.liters) == [200]
+}
+
+test "a refill in a silence counts for its rise alone" {
+  refills = history_of(steady + [silent, silent, silent, 50]).refills
+  expect refills.map(refill => (refill.liters(), refill.drawn.basis)) == [(3400, :partial)]
+}

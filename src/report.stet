@@ -103,17 +103,20 @@ fn leaks_section(histories: [History], clock: LocalClock) -> Text {
 fn refills_section(histories: [History], clock: LocalClock) -> Text {
   var rows = List<List<Text>>()
   for history in histories {
-    for rise in history.rises {
+    for refill in history.refills {
+      rise = refill.rise
       rows.push([
         history.tank.name,
         clock.show(rise.span.from),
         clock.show(rise.span.to),
         liters(rise.liters),
+        estimate(refill.drawn),
+        liters(refill.liters()),
       ])
     }
   }
 
-  section("REFILLS", ["Tank", "After", "Before", ">Rise"], rows)
+  section("REFILLS", ["Tank", "After", "Before", ">Rise", ">Drawn meanwhile", ">Poured"], rows)
 }
 
 fn faults_section(histories: [History]) -> Text {
