@@ -5,6 +5,7 @@ import system
 import ./assumptions { Assumptions }
 import ./findings { Records }
 import ./gauge { Sensor }
+import ./loads
 import ./local_time { Hour, LocalClock, Night }
 import ./readings
 import ./report
@@ -16,6 +17,7 @@ import ./units { Liters, Millimeters }
 data Options {
   tanks: cli.File,          // CSV of the tanks and their shapes
   readings: cli.File,       // CSV of the levels in the tanks
+  loads: cli.File,          // CSV of when each truck loaded and returned
   zone: Text?,              // the local time zone, such as Africa/Nairobi (default: UTC)
   max_gap: Interval = 2h,   // a sensor that says nothing for longer is silent
   noise: Millimeters = 10,  // how many millimeters a reading may be off
@@ -26,7 +28,7 @@ data Options {
 } where night_starts != night_ends, "the night can't start and end at the same hour"
 
 Options is cli.Cli {
-  tanks as "TANKS", readings as "READINGS", zone as "--zone NAME"
+  tanks as "TANKS", readings as "READINGS", loads as "LOADS", zone as "--zone NAME"
 }
 
 type Interval = Duration where 1s <= it <= 24h, "must be from 1s to 24h"
@@ -57,7 +59,8 @@ fn make_report(options: Options) -> Text {
   clock = assumptions.clock
   all_tanks = read_file(options.tanks, text => tanks.parse(text))
   samples = read_file(options.readings, text => readings.parse(text, all_tanks, clock))
-  report.text(findings.work_out(Records { tanks: all_tanks, samples }, assumptions), clock)
+  logbook = read_file(options.loads, text => loads.parse(text, clock))
+  report.text(findings.work_out(Records { tanks: all_tanks, samples, logbook }, assumptions), clock)
 }
 
 fn main() -> u8 {

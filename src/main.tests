@@ -12,11 +12,18 @@ const readings_csv = """
   A,2027-01-04 13:00,60
   """
 
+const loads_csv = "truck,loaded,returned,liters\nT1,2027-01-04 12:00,2027-01-04 13:00,8000\n"
+
 fn with_tool(scene: fn()) {
   scenarios.run(
     main,
     autostart: false,
-    files: [("tanks.csv", tanks_csv), ("readings.csv", readings_csv), ("empty.csv", "")],
+    files: [
+      ("tanks.csv", tanks_csv),
+      ("readings.csv", readings_csv),
+      ("loads.csv", loads_csv),
+      ("empty.csv", ""),
+    ],
     scene,
   )
 }
@@ -27,40 +34,45 @@ fn refusal(message: Str) -> CommandResult {
 
 test "the report lists the tanks" with scenarios {
   with_tool(() => {
-    expect run_command("tanks.csv readings.csv").stdout.contains("A     Hill          10,000 L")
+    expect run_command("tanks.csv readings.csv loads.csv").stdout
+      .contains("A     Hill          10,000 L")
   })
 }
 
 test "--max-gap says how long a sensor may say nothing" with scenarios {
   with_tool(() => {
-    strict = run_command("tanks.csv readings.csv").stdout
+    strict = run_command("tanks.csv readings.csv loads.csv").stdout
     expect strict.contains("06:30  2027-01-04 08:00  1.5 h     1.0 h  unknown  unknown after\n")
     expect strict.contains("A     2027-01-04 08:00  2027-01-04 12:00  4.0 h\n")
 
-    lenient = run_command("tanks.csv readings.csv --max-gap 4h").stdout
+    lenient = run_command("tanks.csv readings.csv loads.csv --max-gap 4h").stdout
     expect lenient.contains("06:30  2027-01-04 12:30  6.0 h")
     expect lenient.contains("SILENT SENSORS\nNone found.")
-    expect run_command("tanks.csv readings.csv --max-gap 0s").exit_code == 2
+    expect run_command("tanks.csv readings.csv loads.csv --max-gap 0s").exit_code == 2
   })
 }
 
 test "the report lists the refills" with scenarios {
   with_tool(() => {
-    expect run_command("tanks.csv readings.csv").stdout.contains("12:00  2027-01-04 13:00  6,000 L")
+    expect run_command("tanks.csv readings.csv loads.csv").stdout
+      .contains("12:00  2027-01-04 13:00  6,000 L")
   })
 }
 
 test "the report counts the readings that were set aside" with scenarios {
   with_tool(() => {
-    expect run_command("tanks.csv readings.csv").stdout.contains("1 reading with no possible level")
+    expect run_command("tanks.csv readings.csv loads.csv").stdout
+      .contains("1 reading with no possible level")
   })
 }
 
 test "bad input is refused, and the file is named" with scenarios {
   with_tool(() => {
-    expect run_command("gone.csv readings.csv") == refusal("gone.csv: no such file or folder")
-    expect run_command("tanks.csv empty.csv") == refusal("empty.csv: there's no column called tank")
-    expect run_command("tanks.csv readings.csv --zone Mars")
+    expect run_command("gone.csv readings.csv loads.csv")
+      == refusal("gone.csv: no such file or folder")
+    expect run_command("tanks.csv empty.csv loads.csv")
+      == refusal("empty.csv: there's no column called tank")
+    expect run_command("tanks.csv readings.csv loads.csv --zone Mars")
       == refusal("there's no time zone called Mars")
   })
 }

@@ -1,0 +1,34 @@
+import ./fixtures { hours }
+
+fn read(rows: Str) -> Logbook {
+  parse("truck,loaded,returned,liters\n{rows.replace("@", "1970-01-01 ")}", LocalClock.utc())
+}
+
+test "loads are put in order, and one trip may start as another ends" {
+  logbook = read("T1,@08:00,@09:00,500.9\nT2,@07:00,@09:00,800\nT1,@06:00,@08:00,700")
+  expect logbook.trucks == ["T1", "T2"]
+  expect logbook.loads == [
+    Load { truck: 0, trip: hours(6.0, 8.0), liters: 700, line: 4 },
+    Load { truck: 1, trip: hours(7.0, 9.0), liters: 800, line: 3 },
+    Load { truck: 0, trip: hours(8.0, 9.0), liters: 500, line: 2 },
+  ]
+}
+
+test "a logbook may be empty" { expect read("").loads.is_empty() }
+
+test "a truck on two trips at once is refused" {
+  expect read("T1,@06:00,@08:00,500\nT1,@{each("06:00", "07:59")},@08:00,500") fails BadFile {
+    message: "line 3: T1 loads before it's back from another trip",
+  }
+}
+
+test "other mistakes are refused" {
+  expect read(",@06:00,@08:00,500") fails BadFile { message: "line 2: the truck needs a name" }
+  expect read("T1,@06:00,@06:00,500") fails BadFile {
+    message: "line 2: a truck must return after it loads",
+  }
+
+  expect read("T1,@06:00,@08:00,{each("0", "-5", "1e12")}") fails BadFile {
+    message: "line 2: liters must be from 1 to a billion",
+  }
+}
