@@ -14,6 +14,9 @@ pub const minute = 60
 pub const hour = 3600
 pub const day = 86_400
 
+// How many seconds a drive takes.
+pub type Drive = Int where 1 <= it <= day
+
 // Returns none unless the length is from 0 to 100 m.
 pub fn from_centimeters(centimeters: F64) -> Millimeters? {
   Millimeters.of(try (centimeters * 10.0).round().to_int())

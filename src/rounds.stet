@@ -1,0 +1,122 @@
+// One load's stops, with a timetable that a truck could keep.
+import ./loads { Load }
+import ./spans { Span }
+import ./units { Drive, Liters }
+
+pub type PumpRate = Liters where it > 0
+
+// The best that any truck can do.
+pub data Haulage {
+  pump_rate: PumpRate = 1000,       // Liters a minute.
+  drive: Drive = 5 * units.minute,  // The shortest drive from one tank to another.
+}
+
+// A refill, as a place and a time for a truck to be.
+pub data Target {
+  refill: Size,  // Its position among all refills.
+  tank: Size,
+  depot_drive: Drive,
+  window: Span,
+}
+
+pub data Stop { target: Target, liters: Liters }
+
+// If one tank is an hour from the depot and another ten minutes, they're at least 50 minutes apart.
+pub fn Haulage.between(self, a: Target, b: Target) -> Int {
+  max(if a.tank == b.tank { 0 } else { @drive }, (a.depot_drive - b.depot_drive).abs())
+}
+
+// When a load could be at a target if it stopped nowhere else.
+pub fn reach(load: Load, target: Target) -> Span? {
+  from = max(load.trip.from + target.depot_drive, target.window.from)
+  to = min(load.trip.to - target.depot_drive, target.window.to)
+  if from < to { Span { from, to } } else { none }
+}
+
+// `times` says when the truck is at each stop. Only `schedule` makes a Round that has stops.
+pub type Round {
+  pub readonly load: Load,
+  pub readonly haulage: Haulage,
+  pub readonly stops: List<Stop>,
+  pub readonly times: List<Span>,
+}
+  // A truck is never credited with more liters than it loaded.
+  claim @stops.sum(stop => stop.liters) <= @load.liters
+  claim is_timetable(@load, @haulage, @stops, @times)
+
+spec fn is_timetable(load: Load, haulage: Haulage, stops: [Stop], times: [Span]) -> Bool {
+  times.size == stops.size
+    and (every i in 0..stops.size { is_time_for(load, haulage, stops[i], times[i]) })
+    // The truck leaves each stop in time to drive to every later one.
+    and every j in 0..stops.size {
+      every i in 0..j {
+        times[i].to + haulage.between(stops[i].target, stops[j].target) <= times[j].from
+      }
+    }
+}
+
+// The stop is in the trip and in the refill, and it's long enough to pump its liters.
+spec fn is_time_for(load: Load, haulage: Haulage, stop: Stop, time: Span) -> Bool {
+  load.trip.from + stop.target.depot_drive <= time.from
+    and time.to + stop.target.depot_drive <= load.trip.to
+    and stop.target.window.from <= time.from
+    and time.to <= stop.target.window.to
+    and stop.liters * 60 <= (time.to - time.from) * haulage.pump_rate
+}
+
+pub fn Round.new(load: Load, haulage: Haulage) -> Round {
+  Round { load, haulage, stops: [], times: [] }
+}
+
+// Makes each stop as early as it can be, in the given order. Returns none if they don't fit in the
+// load or in the trip.
+pub fn schedule(load: Load, haulage: Haulage, take stops: List<Stop>) -> Round? {
+  claim if result is some(round) {
+    round.load == load and round.haulage == haulage and round.stops == old stops
+  }
+
+  if stops.sum(stop => stop.liters) > load.liters { return none }
+
+  var times = List<Span>()
+  for at, stop in stops {
+    invariant is_timetable(load, haulage, stops[..at], times)
+
+    open = try reach(load, stop.target)
+    var from: Int = open.from
+    if at > 0 {
+      from = max(from, times[at - 1].to + haulage.between(stops[at - 1].target, stop.target))
+    }
+
+    to = from + (stop.liters * units.minute).ceil_div(haulage.pump_rate)
+    if to > open.to { return none }
+    times.push(Span { from, to })
+  }
+
+  Round { load, haulage, stops, times }
+}
+
+// Adds a stop as late in the order as it fits.
+pub fn Round.with_stop(self, stop: Stop) -> Round? {
+  claim if result is some(round) {
+    round.load == @load and every refill: Int {
+      round.credit(refill)
+        == @credit(refill) + if stop.target.refill == refill { stop.liters } else { 0 }
+    }
+  }
+
+  for position in reverse 0..@stops.size + 1 {
+    var stops = @stops
+    stops.insert(position, stop)
+    if schedule(@load, @haulage, stops) is some(round) { return round }
+  }
+
+  none
+}
+
+// The liters that this round is credited with at one refill.
+pub spec fn Round.credit(self, refill: Int) -> Int {
+  @stops.sum(stop => if stop.target.refill == refill { stop.liters } else { 0 })
+}
+
+// The liters that no stop accounts for.
+pub fn Round.left(self) -> Liters { @load.liters - @stops.sum(stop => stop.liters) }
