@@ -1,0 +1,73 @@
+// Which load is credited with which refill. The search can only change a plan through this module,
+// so whatever it tries, the rules below hold.
+import ./loads { Logbook }
+import ./rounds { Haulage, Round, Stop }
+
+// `poured` and `uncredited` have the liters of each refill.
+pub type Plan {
+  pub readonly logbook: Logbook,
+  pub readonly rounds: List<Round>,
+  pub readonly poured: List<Size>,
+  pub readonly uncredited: List<Int>,
+}
+  // Each load in the logbook has one round.
+  claim @rounds.size == @logbook.loads.size
+    and every i in 0..@rounds.size { @rounds[i].load == @logbook.loads[i] }
+
+  // The same water is never credited twice.
+  claim @uncredited.size == @poured.size and every refill in 0..@poured.size {
+    @uncredited[refill] >= 0
+      and @rounds.sum(round => round.credit(refill)) + @uncredited[refill] == @poured[refill]
+  }
+
+pub fn Plan.new(take logbook: Logbook, take poured: List<Size>, haulage: Haulage) -> Plan {
+  Plan {
+    rounds: logbook.loads.map(load => Round(load, haulage)),
+    uncredited: poured.map(liters => Int(liters)),
+    logbook,
+    poured,
+  }
+}
+
+// Returns false, and changes nothing, if the stop doesn't fit.
+pub fn Plan.add(edit self, load: Size, stop: Stop) -> Bool {
+  claim result or identical(self, old self)
+
+  if stop.liters > @uncredited[stop.target.refill] { return false }
+  round = @rounds[load].with_stop(stop) else return false
+  @rounds[load] = round
+  @uncredited[stop.target.refill] -= stop.liters
+  true
+}
+
+// Takes all of a load's stops away.
+pub fn Plan.clear(edit self, load: Size) {
+  round = replace(edit @rounds[load], Round(@logbook.loads[load], @rounds[load].haulage))
+  give_back(edit @uncredited, round)
+}
+
+fn give_back(edit uncredited: List<Int>, round: Round) {
+  claim uncredited.size == (old uncredited).size
+  claim every refill in 0..uncredited.size {
+    round.credit(refill) >= 0
+      and uncredited[refill] == (old uncredited)[refill] + round.credit(refill)
+  }
+
+  for stop in round.stops { uncredited[stop.target.refill] += stop.liters }
+}
+
+// No two stops by one truck share a moment, on one trip or on two, unless they're at one tank.
+pub proof fn never_in_two_places(plan: Plan, load_a: Size, a: Size, load_b: Size, b: Size) {
+  require load_a < plan.rounds.size and a < plan.rounds[load_a].stops.size
+  require load_b < plan.rounds.size and b < plan.rounds[load_b].stops.size
+  require plan.logbook.loads[load_a].truck == plan.logbook.loads[load_b].truck
+  require plan.rounds[load_a].stops[a].target.tank != plan.rounds[load_b].stops[b].target.tank
+  claim plan.rounds[load_a].times[a].to < plan.rounds[load_b].times[b].from
+    or plan.rounds[load_b].times[b].to < plan.rounds[load_a].times[a].from
+}
+
+// No trip's stops add up to more than the logbook says was loaded.
+pub proof fn never_more_than_loaded(plan: Plan, load: Size) {
+  require load < plan.logbook.loads.size
+  claim plan.rounds[load].stops.sum(stop => stop.liters) <= plan.logbook.loads[load].liters
+}
