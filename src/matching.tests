@@ -1,0 +1,59 @@
+import ./fixtures { hours }
+import ./spans { Span }
+
+// Each load has a truck of its own, and each refill has a tank of its own.
+fn match_up(trips: [(Span, Int)], refills: [(Span, Int)], is_watched: Bool = true) -> Matching {
+  loads = List.filled_by(trips.size, i => Load { truck: i, trip: trips[i].0, liters: trips[i].1 })
+  sightings = List.filled_by(refills.size, i => {
+    target = Target { refill: i, tank: i, depot_drive: 300, window: refills[i].0 }
+    Sighting { target, liters: refills[i].1, margin: 200, is_watched }
+  })
+
+  assemble(Logbook(loads.map(load => "T{load.truck}"), loads), sightings, Haulage {})
+}
+
+fn Matching.credits(self) -> List<List<Int>> {
+  @plan.rounds.map(round => round.stops.map(stop => Int(stop.liters)).sorted())
+}
+
+test "one load is divided among several stops" {
+  refills = [(hours(6.0, 7.0), 5000), (hours(7.0, 8.0), 2900), (hours(8.0, 9.0), 2000)]
+  matching = match_up([(hours(6.0, 9.0), 10_000)], refills)
+  expect matching.credits() == [[2000, 2900, 5000]] and not matching.is_unexplained(0)
+}
+
+test "refills that add up to more than the load are cut down to it" {
+  matching =
+    match_up([(hours(6.0, 9.0), 10_000)], [(hours(6.0, 7.0), 5100), (hours(7.0, 8.0), 5050)])
+  expect matching.credits()[0].sum() == 10_000
+  expect not matching.lacks_truck(0) and not matching.lacks_truck(1)
+}
+
+test "two loads share one large refill" {
+  matching =
+    match_up([(hours(6.0, 8.0), 8000), (hours(7.0, 9.0), 5000)], [(hours(7.0, 8.0), 13_000)])
+  expect matching.credits() == [[8000], [5000]]
+}
+
+test "a load that fell short is unexplained, and a refill with no truck out has none" {
+  matching = match_up([(hours(6.0, 8.0), 9000)], [(hours(7.0, 8.0), 5000), (hours(8.0, 9.0), 4000)])
+  expect matching.credits() == [[5000]] and matching.is_unexplained(0) and matching.lacks_truck(1)
+}
+
+test "a truck isn't credited with two refills at the same moment" {
+  matching = match_up([(hours(6.0, 8.0), 9000)], [(hours(7.0, 7.1), 5000), (hours(7.0, 7.1), 4000)])
+  expect matching.plan.rounds[0].stops.size == 1
+}
+
+test "a load's leftovers aren't credited to someone else's delivery" {
+  matching = match_up([(hours(6.0, 9.0), 5000)], [(hours(6.0, 7.0), 4700), (hours(8.0, 9.0), 9000)])
+  expect matching.credits()[0].size == 1
+}
+
+test "a refill in a silence is credited only if just one load was out" {
+  refills = [(hours(5.0, 12.0), 4000)]
+  first = (hours(6.0, 8.0), 5000)
+  expect match_up([first], refills, is_watched: false).credits() == [[4000]]
+  expect match_up([first, (hours(9.0, 11.0), 5000)], refills, is_watched: false).credits()
+    == [[], []]
+}
