@@ -1,11 +1,13 @@
 // What the records don't say, and the command line may.
 import ./gauge { Sensor }
 import ./local_time { LocalClock, Night }
+import ./rounds { Haulage }
 import ./units { Liters }
 
 pub data Assumptions {
   clock: LocalClock = LocalClock.utc(),
   sensor: Sensor = Sensor {},
   night: Night = Night {},
+  haulage: Haulage = Haulage {},
   leak_rate: Liters = 20,  // A leak loses more than this in an hour.
 }

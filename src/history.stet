@@ -29,6 +29,7 @@ pub fn Refill.margin(self) -> Int { @rise.noise + @drawn.liters / 2 }
 pub data History {
   tank: Tank,
   faults: List<Fault>,
+  logged: Span?,  // From the first trusted reading to the last.
   silences: List<Span>,
   shortages: List<Shortage>,
   losses: List<Loss>,
@@ -66,7 +67,16 @@ pub fn rebuild(tank: Tank, samples: [Sample], period: Span, assumed: Assumptions
     Refill { rise, drawn: Estimate { ..fetched, liters: fetched.liters + leaked } }
   })
 
-  History { tank, faults: screened.faults, silences, shortages, losses, refills }
+  logged = spans.around(gauge.readings.map(reading => reading.time))
+  History { tank, faults: screened.faults, logged, silences, shortages, losses, refills }
+}
+
+// Whether a refill at any time in the span would have shown in the readings.
+pub fn History.was_watched(self, span: Span) -> Bool {
+  @logged is some(logged)
+    and logged.from <= span.from
+    and span.to <= logged.to
+    and @silences.all(silence => silence.overlap(span) is none)
 }
 
 pub fn History.dry_spans(self) -> List<Span> { @shortages.map(shortage => shortage.spell.span) }

@@ -26,6 +26,14 @@ pub fn estimate(amount: Estimate) -> Text {
 
 pub fn hours(seconds: Int) -> Text { "{(F64(seconds) / F64(units.hour)).to_fixed(1)} h" }
 
+// Lists the first few different names.
+pub fn names(all: [Text]) -> Text {
+  different = Set.of(all).keys()
+  shown = different.first_items(3).join(", ")
+  if different.size > 3 { "{shown} and {different.size - 3} more" } else { shown }
+}
+
+expect names(["A", "B", "A", "C", "D"]) == "A, B, C and 1 more"
 expect section("A", ["Tank", ">Holds"], [["B", "5 L"]]) == "A\nTank  Holds\nB       5 L\n"
 expect estimate(Estimate { basis: :partial }) == "unknown"
 expect hours(5400) == "1.5 h"

@@ -9,22 +9,25 @@ import ./loads
 import ./local_time { Hour, LocalClock, Night }
 import ./readings
 import ./report
+import ./rounds { Haulage, PumpRate }
 import ./rows { BadFile }
 import ./tanks
 import ./units { Liters, Millimeters }
 
 // Rebuilds water deliveries and shortages from the levels in shared tanks.
 data Options {
-  tanks: cli.File,          // CSV of the tanks and their shapes
-  readings: cli.File,       // CSV of the levels in the tanks
-  loads: cli.File,          // CSV of when each truck loaded and returned
-  zone: Text?,              // the local time zone, such as Africa/Nairobi (default: UTC)
-  max_gap: Interval = 2h,   // a sensor that says nothing for longer is silent
-  noise: Millimeters = 10,  // how many millimeters a reading may be off
-  trust_zeros: Bool,        // take even a sudden fall to 0 for an empty tank
-  night_starts: Hour = 0,   // the hour from which hardly anyone fetches water
-  night_ends: Hour = 4,     // the hour at which they begin again
-  leak_rate: Liters = 20,   // a leak loses more liters than this in an hour
+  tanks: cli.File,             // CSV of the tanks and their shapes
+  readings: cli.File,          // CSV of the levels in the tanks
+  loads: cli.File,             // CSV of when each truck loaded and returned
+  zone: Text?,                 // the local time zone, such as Africa/Nairobi (default: UTC)
+  max_gap: Interval = 2h,      // a sensor that says nothing for longer is silent
+  noise: Millimeters = 10,     // how many millimeters a reading may be off
+  trust_zeros: Bool,           // take even a sudden fall to 0 for an empty tank
+  night_starts: Hour = 0,      // the hour from which hardly anyone fetches water
+  night_ends: Hour = 4,        // the hour at which they begin again
+  leak_rate: Liters = 20,      // a leak loses more liters than this in an hour
+  pump_rate: PumpRate = 1000,  // the most liters that a truck unloads in a minute
+  drive: Interval = 5m,        // the shortest drive between two places
 } where night_starts != night_ends, "the night can't start and end at the same hour"
 
 Options is cli.Cli {
@@ -50,6 +53,7 @@ fn Options.assumptions(self) -> Assumptions {
     clock: @clock(),
     sensor: Sensor { noise: @noise, max_gap: @max_gap.seconds(), trusts_zeros: @trust_zeros },
     night: Night { starts: @night_starts, ends: @night_ends },
+    haulage: Haulage { pump_rate: @pump_rate, drive: @drive.seconds() },
     leak_rate: @leak_rate,
   }
 }

@@ -52,10 +52,20 @@ test "--max-gap says how long a sensor may say nothing" with scenarios {
   })
 }
 
-test "the report lists the refills" with scenarios {
+test "a load is credited with what the readings show, and the rest is unexplained" with scenarios {
   with_tool(() => {
-    expect run_command("tanks.csv readings.csv loads.csv").stdout
-      .contains("12:00  2027-01-04 13:00  6,000 L")
+    report = run_command("tanks.csv readings.csv loads.csv").stdout
+    expect report.contains("  A          2027-01-04 12:05  12:11            6,000 L  6,000 L")
+    expect report.contains("T1     2027-01-04 12:00  8,000 L      2,000 L   390 L\n")
+  })
+}
+
+test "a truck that had no time to stop is credited with nothing" with scenarios {
+  with_tool(() => {
+    report =
+      run_command("tanks.csv readings.csv loads.csv {each("--drive 30m", "--pump-rate 1")}").stdout
+    expect report.contains("T1     2027-01-04 12:00  8,000 L      8,000 L")
+    expect report.contains("A     2027-01-04 12:00  2027-01-04 13:00  6,000 L     6,000 L\n")
   })
 }
 

@@ -70,6 +70,22 @@ pub fn Matching.lacks_truck(self, refill: Size) -> Bool {
   left == @sightings[refill].liters or left > @sightings[refill].margin
 }
 
+// The other loads that were credited with a refill that this one could have made.
+pub fn Matching.rivals(self, load: Size) -> List<Size> {
+  var found = Set<Size>()
+  for refill in @refills_near[load] {
+    for other in @loads_near[refill] {
+      if other != load and @stops_at(other, refill) { found.add(other) }
+    }
+  }
+
+  found.keys()
+}
+
+fn Matching.stops_at(self, load: Size, refill: Size) -> Bool {
+  @plan.rounds[load].stops.any(stop => stop.target.refill == refill)
+}
+
 // Gives each refill in turn to the load that can take the most of it, and what's left to the next.
 // Ties go to the earlier of `loads`.
 fn Matching.fill(edit self, loads: [Size], refills: [Size]) {
@@ -93,7 +109,7 @@ fn Matching.share(self, load: Size, refill: Size) -> Int {
 
   // A silence may span many trips, and a guess among them could hide a missing load.
   if not sighting.is_watched and @loads_near[refill].size > 1 { return 0 }
-  if round.stops.any(stop => stop.target.refill == refill) { return 0 }
+  if @stops_at(load, refill) { return 0 }
 
   open = rounds.reach(round.load, sighting.target) else return 0
   pumped = open.seconds() * round.haulage.pump_rate / units.minute

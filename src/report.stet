@@ -6,6 +6,7 @@ import ./local_time { LocalClock }
 import ./screening { Fault }
 import ./spans
 import ./spells { DrySpell }
+import ./truck_report
 import ./units
 
 pub fn text(found: Findings, clock: LocalClock) -> Text {
@@ -16,7 +17,9 @@ pub fn text(found: Findings, clock: LocalClock) -> Text {
     dry_section(found.histories, clock),
     silences_section(found.histories, clock),
     leaks_section(found.histories, clock),
-    refills_section(found.histories, clock),
+    truck_report.unexplained_section(found, clock),
+    truck_report.truckless_section(found, clock),
+    truck_report.rounds_section(found, clock),
     faults_section(found.histories),
   ]
 
@@ -98,25 +101,6 @@ fn leaks_section(histories: [History], clock: LocalClock) -> Text {
   }
 
   section("PROBABLE LEAKS", ["Tank", "First seen", "Last seen", ">Nights", ">Rate", ">Lost"], rows)
-}
-
-fn refills_section(histories: [History], clock: LocalClock) -> Text {
-  var rows = List<List<Text>>()
-  for history in histories {
-    for refill in history.refills {
-      rise = refill.rise
-      rows.push([
-        history.tank.name,
-        clock.show(rise.span.from),
-        clock.show(rise.span.to),
-        liters(rise.liters),
-        estimate(refill.drawn),
-        liters(refill.liters()),
-      ])
-    }
-  }
-
-  section("REFILLS", ["Tank", "After", "Before", ">Rise", ">Drawn meanwhile", ">Poured"], rows)
 }
 
 fn faults_section(histories: [History]) -> Text {

@@ -2,16 +2,19 @@
 import csv
 import ./rows { BadFile, BadRow }
 import ./shapes { Length, Shape }
-import ./units { Millimeters }
+import ./units { Drive, Millimeters }
 
 pub data Tank {
   name: Text,
   neighborhood: Text,
   shape: Shape,
-  outlet: Millimeters = 0,  // The taps give nothing at or below this level.
+  outlet: Millimeters = 0,     // The taps give nothing at or below this level.
+  depot_drive: Drive? = none,  // The shortest drive from where the trucks load.
 } where outlet < shape.height()
 
 type ShapeName = upright | lying | box | tapered
+
+type Minutes = Int where 1 <= it <= 1440
 
 data Row {
   tank: Text,
@@ -23,12 +26,14 @@ data Row {
   length_cm: F64?,
   width_cm: F64?,
   outlet_cm: F64?,
+  depot_minutes: Minutes?,
 }
 
 Row is csv.Csv
 
 const optional_columns: [Str] = [
   "height_cm", "diameter_cm", "top_diameter_cm", "length_cm", "width_cm", "outlet_cm",
+  "depot_minutes",
 ]
 
 pub fn parse(text: Str) -> List<Tank> {
@@ -39,6 +44,12 @@ pub fn parse(text: Str) -> List<Tank> {
   })
 
   if tanks.is_empty() { fail BadFile { message: "no tanks are listed" } }
+
+  // A tank with no drive would seem to be next to the depot, and so far from all the others.
+  if 0 < tanks.count(tank => tank.depot_drive is none) < tanks.size {
+    fail BadFile { message: "give depot_minutes for every tank, or for none" }
+  }
+
   tanks
 }
 
@@ -48,8 +59,9 @@ fn Row.to_tank(self) -> Tank {
   }
 
   shape = @to_shape()
+  depot_drive = @depot_minutes.map(minutes => minutes * units.minute)
   if units.from_centimeters(@outlet_cm else 0.0) is some(outlet) and outlet < shape.height() {
-    return Tank { name: @tank, neighborhood: @neighborhood, shape, outlet }
+    return Tank { name: @tank, neighborhood: @neighborhood, shape, outlet, depot_drive }
   }
 
   fail BadRow { message: "outlet_cm must be at least 0, and below the top of the tank" }

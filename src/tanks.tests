@@ -33,3 +33,10 @@ test "a mistake is refused, with its line" {
   expect problem(header + "A,Hill,round,200,200,")
     == "shape: must be one of the allowed values (upright, lying, box, tapered), on line 2"
 }
+
+test "the drive from the depot is given for all tanks or for none" {
+  text = "tank,neighborhood,shape,height_cm,diameter_cm,depot_minutes\nA,Hill,upright,200,200,25\n"
+  expect parse(text)[0].depot_drive == 1500
+  expect problem(text + "B,Hill,upright,200,200,")
+    == "give depot_minutes for every tank, or for none"
+}

@@ -1,0 +1,98 @@
+// The report's sections on trucks and refills.
+import ./findings { Findings }
+import ./layout { estimate, liters, names, section }
+import ./local_time { LocalClock }
+
+pub fn unexplained_section(found: Findings, clock: LocalClock) -> Text {
+  var rows = List<List<Text>>()
+  for load, round in found.matching.plan.rounds {
+    if not found.matching.is_unexplained(load) { continue }
+    rows.push([
+      truck_name(found, load),
+      clock.show(round.load.trip.from),
+      liters(round.load.liters),
+      liters(round.left()),
+      liters(found.matching.margin(load)),
+      doubts(found, load),
+    ])
+  }
+
+  headings = ["Truck", "Loaded", ">Load", ">Unexplained", ">Margin", "Note"]
+  section("LOADS THE READINGS CAN'T EXPLAIN", headings, rows)
+}
+
+// An unexplained load points at a driver, so say what else could account for it.
+fn doubts(found: Findings, load: Size) -> Text {
+  trip = found.matching.plan.rounds[load].load.trip
+  unseen: List<Text> = found.histories.filter_map(history => if history.was_watched(trip) {
+    none
+  } else {
+    history.tank.name
+  })
+
+  rivals = found.matching.rivals(load).map(rival => truck_name(found, rival))
+
+  var notes = List<Text>()
+  if not unseen.is_empty() { notes.push("no readings then from {names(unseen)}") }
+  if not rivals.is_empty() { notes.push("could be mixed up with {names(rivals)}") }
+  notes.join("; ")
+}
+
+pub fn truckless_section(found: Findings, clock: LocalClock) -> Text {
+  var rows = List<List<Text>>()
+  for position, sighting in found.matching.sightings {
+    if not found.matching.lacks_truck(position) { continue }
+    rows.push([
+      found.histories[sighting.target.tank].tank.name,
+      clock.show(sighting.target.window.from),
+      clock.show(sighting.target.window.to),
+      liters(sighting.liters),
+      liters(found.matching.plan.uncredited[position]),
+      if sighting.is_watched { "" } else { "rose while the sensor was silent" },
+    ])
+  }
+
+  headings = ["Tank", "After", "Before", ">Poured", ">Uncredited", "Note"]
+  section("REFILLS WITH NO TRUCK", headings, rows)
+}
+
+// Each load has a line, with its stops below it.
+pub fn rounds_section(found: Findings, clock: LocalClock) -> Text {
+  var rows = List<List<Text>>()
+  for load, round in found.matching.plan.rounds {
+    trip = round.load.trip
+    rows.push([
+      truck_name(found, load),
+      clock.show(trip.from),
+      clock.show_end(trip),
+      liters(round.load.liters),
+      liters(round.load.liters - round.left()),
+    ])
+
+    for at, stop in round.stops {
+      refill = found.refills[stop.target.refill]
+      others = found.matching.loads_near[stop.target.refill].filter(other => other != load)
+      rows.push([
+        "  {found.histories[stop.target.tank].tank.name}",
+        clock.show(round.times[at].from),
+        clock.show_end(round.times[at]),
+        "",
+        liters(stop.liters),
+        liters(refill.rise.liters),
+        estimate(refill.drawn),
+        names(others.map(other => truck_name(found, other))),
+      ])
+    }
+  }
+
+  section(
+    "TRUCK ROUNDS (each stop is shown at the earliest time that fits)",
+    ["Truck, tank", "From", "To", ">Load", ">Credited", ">Rise", ">Drawn meanwhile", "Also out"],
+    rows,
+  )
+}
+
+fn truck_name(found: Findings, load: Size) -> Text {
+  logbook = found.matching.plan.logbook
+  logbook.trucks[logbook.loads[load].truck]
+}
