@@ -1,0 +1,52 @@
+// These tests compare the findings with what really happened in a simulated operation.
+import /test/world { Setup, World }
+import ./loads
+import ./readings
+import ./tanks
+import ./units
+
+fn findings_in(real: World) -> Findings {
+  assumed = Assumptions {}
+  all_tanks = tanks.parse(real.tanks_csv)
+  samples = readings.parse(real.readings_csv, all_tanks, assumed.clock)
+  work_out(
+    Records { tanks: all_tanks, samples, logbook: loads.parse(real.loads_csv, assumed.clock) },
+    assumed,
+  )
+}
+
+fn is_near(estimate: Int, truth: F64, share: F64) -> Bool {
+  (F64(estimate) - truth).abs() <= share * truth
+}
+
+// One truck can't keep up with these tanks.
+fn short_of_water(seed: Int, reading_minutes: Int) -> Setup {
+  Setup { seed: u64(seed), trucks: 1, days: 10, reading_minutes }
+}
+
+test "the estimates are close to the truth" {
+  real = world.simulate_operation(short_of_water(each(1..4), each(4, 20, 60)))
+  found = findings_in(real)
+  dry_seconds = found.histories.sum(own => spans.total_seconds(own.dry_spans()))
+  expect is_near(dry_seconds / 60, F64(real.dry_minutes), 0.1)
+  expect is_near(found.histories.sum(own => own.unmet().liters), real.unmet_liters, 0.1)
+  expect is_near(found.refills.sum(refill => refill.liters()), F64(real.poured_liters), 0.03)
+}
+
+test "the one leak is found" {
+  found = findings_in(world.simulate_operation(Setup {
+    seed: u64(each(1..4)),
+    reading_minutes: each(4, 20),
+  }))
+
+  [loss] = found.histories[0].losses else panic("the first tank has one leak")
+  expect is_near(units.whole(loss.leak.liters_per_second * 3600.0), world.leak_per_hour, 0.25)
+  expect found.histories[1..].all(own => own.losses.is_empty())
+}
+
+test "outages are unknown, and add no dry time" {
+  real = world.simulate_operation(Setup { ..short_of_water(each(1..4), 20), outage_chance: 1.0 })
+  found = findings_in(real)
+  expect found.histories.all(own => not own.silences.is_empty())
+  expect found.histories.sum(own => spans.total_seconds(own.dry_spans())) / 60 < real.dry_minutes
+}
