@@ -1,4 +1,5 @@
 // Assembles refills into truck rounds that explain as much of the water as they can.
+import random
 import ./loads { Load, Logbook }
 import ./plan { Plan }
 import ./rounds { Haulage, Round, Stop, Target }
@@ -27,6 +28,7 @@ pub fn assemble(logbook: Logbook, take sightings: List<Sighting>, haulage: Haula
   plan = Plan(logbook, sightings.map(sighting => sighting.liters), haulage)
   var matching = Matching { plan, sightings, loads_near, refills_near }
   for load in 0..logbook.loads.size { matching.fill([load], copy matching.refills_near[load]) }
+  matching.improve()
   matching
 }
 
@@ -85,6 +87,79 @@ pub fn Matching.rivals(self, load: Size) -> List<Size> {
 fn Matching.stops_at(self, load: Size, refill: Size) -> Bool {
   @plan.rounds[load].stops.any(stop => stop.target.refill == refill)
 }
+
+// A first-come assignment leaves honest loads unexplained, since an early load takes refills that a
+// later one needed. So deal out the refills of a few overlapping loads again, many times over, and
+// keep each deal that's no worse. The seed is fixed, so the same records give the same report.
+fn Matching.improve(edit self) {
+  claim @plan.logbook == old @plan.logbook
+
+  var rng = random.new(1)
+  for pass in 0..passes {
+    for load in 0..@plan.rounds.size {
+      if pass < passes_over_all or @is_unsettled(load) {
+        @redeal(@group_around(load, edit rng), edit rng)
+      }
+    }
+  }
+}
+
+const passes = 300
+const passes_over_all = 10
+
+fn Matching.is_unsettled(self, load: Size) -> Bool {
+  @is_unexplained(load) or @refills_near[load].any(refill => @lacks_truck(refill))
+}
+
+// The load, and up to three others that are linked to it by refills that two of them could make.
+fn Matching.group_around(self, load: Size, edit rng: random.Rng) -> List<Size> {
+  var group: List<Size> = [load]
+  for _ in 0..rng.between(1, 3) {
+    refill = rng.choice(@refills_near[group[rng.below(group.size)]]) else break
+    group.push_unique(rng.choice(@loads_near[refill]) else panic("a member is near it"))
+  }
+
+  rng.shuffle(edit group)
+  group
+}
+
+fn Matching.redeal(edit self, group: [Size], edit rng: random.Rng) {
+  claim @plan.logbook == old @plan.logbook
+
+  stops_before = group.map(load => @plan.rounds[load].stops)
+  var refills = List<Size>()
+  for load in group {
+    for refill in @refills_near[load] {
+      if @lacks_truck(refill) or @stops_at(load, refill) { refills.push_unique(refill) }
+    }
+  }
+
+  cost_before = @cost(group, refills)
+  for load in group { @plan.clear(load) }
+  rng.shuffle(edit refills)
+  @fill(group, refills)
+  if @cost(group, refills) <= cost_before { return }
+
+  for load in group { @plan.clear(load) }
+  for at, load in group {
+    for stop in stops_before[at] {
+      if not @plan.add(load, stop) { panic("the stops fitted before, in this order") }
+    }
+  }
+}
+
+// How poor an account this is, in liters. The extra costs favor the simplest story: few stops, and
+// one load that's far short over several that are each a little short.
+fn Matching.cost(self, loads: [Size], refills: [Size]) -> Int {
+  left = loads.sum(load => @plan.rounds[load].left())
+  stops = loads.sum(load => @plan.rounds[load].stops.size)
+  puzzles =
+    loads.count(load => @is_unexplained(load)) + refills.count(refill => @lacks_truck(refill))
+  left + stop_cost * stops + puzzle_cost * puzzles
+}
+
+const stop_cost = 200
+const puzzle_cost = 500
 
 // Gives each refill in turn to the load that can take the most of it, and what's left to the next.
 // Ties go to the earlier of `loads`.

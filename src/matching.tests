@@ -57,3 +57,39 @@ test "a refill in a silence is credited only if just one load was out" {
   expect match_up([first, (hours(9.0, 11.0), 5000)], refills, is_watched: false).credits()
     == [[], []]
 }
+
+test "an early load gives up a refill that a later one needs" {
+  trips = [(hours(6.0, 9.0), 8000), (hours(6.5, 8.0), 5000)]
+  refills = [(hours(7.0, 8.0), 5000), (hours(6.0, 7.0), 2000), (hours(8.0, 9.0), 6000)]
+  expect match_up(trips, refills).credits() == [[2000, 6000], [5000]]
+}
+
+test "a shortfall goes to the load that the sizes point at, and names its rival" {
+  trip = hours(6.0, 9.0)
+  matching = match_up([(trip, 9000), (trip, 7000)], [(trip, 4000), (trip, 3000), (trip, 5500)])
+  expect matching.credits() == [[5500], [3000, 4000]]
+  expect matching.is_unexplained(0) and matching.rivals(0) == [1]
+}
+
+type Quarter = Int where 0 <= it <= 12
+type Hundreds = Int where 1 <= it <= 90
+
+fn sized(events: [(Quarter, Quarter, Hundreds)]) -> List<(Span, Int)> {
+  events.first_items(6).map(((start, length, hundreds)) => {
+    (Span { from: start * 900, to: (start + length + 1) * 900 }, hundreds * 100)
+  })
+}
+
+test "the sweep finds just the loads that could be at a refill" (
+  trips: List<(Quarter, Quarter, Hundreds)>,
+  refills: List<(Quarter, Quarter, Hundreds)>,
+) {
+  matching = match_up(sized(trips), sized(refills))
+  for refill, sighting in matching.sightings {
+    window = sighting.target.window
+    for at, load in matching.plan.logbook.loads {
+      could_be_there = load.trip.from + 300 < window.to and window.from < load.trip.to - 300
+      expect matching.loads_near[refill].has(at) == could_be_there
+    }
+  }
+}
