@@ -50,3 +50,23 @@ test "outages are unknown, and add no dry time" {
   expect found.histories.all(own => not own.silences.is_empty())
   expect found.histories.sum(own => spans.total_seconds(own.dry_spans())) / 60 < real.dry_minutes
 }
+
+fn Findings.unexplained_lines(self) -> List<Int> {
+  var lines = List<Int>()
+  for at, load in @matching.plan.logbook.loads {
+    if @matching.is_unexplained(at) { lines.push(load.line) }
+  }
+
+  lines
+}
+
+test "honest loads are explained, though the trucks' trips overlap" {
+  real = world.simulate_operation(Setup { seed: u64(each(1..6)), reading_minutes: each(4, 20) })
+  expect findings_in(real).unexplained_lines().is_empty()
+}
+
+test "with one truck, just the robbed loads are unexplained" {
+  real = world.simulate_operation(Setup { ..short_of_water(each(1..6), 10), theft_chance: 0.15 })
+  expect not real.robbed_lines.is_empty()
+  expect findings_in(real).unexplained_lines() == real.robbed_lines
+}

@@ -1,8 +1,9 @@
 // Puts together all that one tank's readings say.
 import ./assumptions { Assumptions }
 import ./demand { Demand, Estimate }
-import ./draws
+import ./draws { Draw }
 import ./leaks { Leak }
+import ./local_time { LocalClock }
 import ./readings { Sample }
 import ./rises { Rise }
 import ./screening { Fault }
@@ -18,13 +19,14 @@ pub data Shortage { spell: DrySpell, unmet: Estimate }
 pub data Loss { leak: Leak, liters: Int }
 
 // `drawn` is what left the tank while its level was rising, by the taps or by a leak.
-pub data Refill { rise: Rise, drawn: Estimate }
+// `hidden` is how much more may have been poured just outside the rise, masked by the taps.
+pub data Refill { rise: Rise, drawn: Estimate, hidden: Int = 0 }
 
 // What was poured in.
 pub fn Refill.liters(self) -> Int { @rise.liters + @drawn.liters }
 
 // How far `liters` may be off. A given hour's draw can differ a lot from the usual one.
-pub fn Refill.margin(self) -> Int { @rise.noise + @drawn.liters / 2 }
+pub fn Refill.margin(self) -> Int { @rise.noise + @drawn.liters / 2 + @hidden }
 
 pub data History {
   tank: Tank,
@@ -61,14 +63,34 @@ pub fn rebuild(tank: Tank, samples: [Sample], period: Span, assumed: Assumptions
     // Nobody knows for how much of a silence there was water to draw.
     if not rise.is_watched { return Refill { rise, drawn: Estimate { basis: :partial } } }
 
-    with_water = rise.span.without(dry)
-    fetched = usual.during(with_water, assumed.clock)
-    leaked = units.whole(leaks.liters_during(all_leaks, with_water))
-    Refill { rise, drawn: Estimate { ..fetched, liters: fetched.liters + leaked } }
+    drawn = outflow(usual, all_leaks, rise.span.without(dry), assumed.clock)
+    hidden = draws_beside(rise, all_draws).sum(draw => {
+      max(outflow(usual, all_leaks, [draw.span], assumed.clock).liters - draw.liters, 0)
+    })
+
+    Refill { rise, drawn, hidden }
   })
 
   logged = spans.around(gauge.readings.map(reading => reading.time))
   History { tank, faults: screened.faults, logged, silences, shortages, losses, refills }
+}
+
+// What would leave a tank with water in these spans, by the taps and by leaks.
+fn outflow(usual: Demand, all_leaks: [Leak], during: [Span], clock: LocalClock) -> Estimate {
+  fetched = usual.during(during, clock)
+  Estimate {
+    ..fetched,
+    liters: fetched.liters + units.whole(leaks.liters_during(all_leaks, during)),
+  }
+}
+
+// The draws just before and after a rise. If a truck pumped for only a moment of one, the level
+// still fell, but by less than usual.
+fn draws_beside(rise: Rise, all_draws: [Draw]) -> List<Draw> {
+  after = all_draws.partition_point(draw => draw.span.from < rise.span.to)
+  [after - 1, after]
+    .filter_map(at => all_draws.get(at))
+    .filter(draw => draw.span.to == rise.span.from or draw.span.from == rise.span.to)
 }
 
 // Whether a refill at any time in the span would have shown in the readings.

@@ -36,3 +36,9 @@ test "a refill in a silence counts for its rise alone" {
   refills = history_of(steady + [silent, silent, silent, 50]).refills
   expect refills.map(refill => (refill.liters(), refill.drawn.basis)) == [(3400, :partial)]
 }
+
+test "a slow fall beside a rise widens its margin, since the truck may still have been pumping" {
+  [refill] = history_of(steady + [62, 62] + List.filled(22, silent) + [50, 42]).refills
+    else panic("there's one refill")
+  expect refill.hidden == 400
+}
