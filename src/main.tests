@@ -32,10 +32,10 @@ fn refusal(message: Str) -> CommandResult {
   CommandResult { exit_code: 2, stderr: "drytanks: {message}\n" }
 }
 
-test "the report lists the tanks" with scenarios {
+test "the report lists the neighborhoods and the tanks" with scenarios {
   with_tool(() => {
-    expect run_command("tanks.csv readings.csv loads.csv").stdout
-      .contains("A     Hill          10,000 L")
+    report = run_command("tanks.csv readings.csv loads.csv").stdout
+    expect report.contains("Hill  went without") and report.contains("A     Hill          10,000 L")
   })
 }
 

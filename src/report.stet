@@ -3,6 +3,7 @@ import ./findings { Findings }
 import ./history { History }
 import ./layout { estimate, hours, liters, section }
 import ./local_time { LocalClock }
+import ./neighborhoods
 import ./screening { Fault }
 import ./spans
 import ./spells { DrySpell }
@@ -13,6 +14,7 @@ pub fn text(found: Findings, clock: LocalClock) -> Text {
   period = "{clock.show(found.period.from)} to {clock.show(found.period.to)}"
   sections = [
     "Water from {period} ({clock.zone_name()})\n",
+    neighborhoods_section(found.histories),
     tanks_section(found.histories),
     dry_section(found.histories, clock),
     silences_section(found.histories, clock),
@@ -24,6 +26,21 @@ pub fn text(found: Findings, clock: LocalClock) -> Text {
   ]
 
   sections.join("\n")
+}
+
+fn neighborhoods_section(histories: [History]) -> Text {
+  rows: List<List<Text>> = neighborhoods.summarize(histories).map(each => [
+    each.name,
+    each.verdict.text,
+    "{each.tank_count}",
+    hours(each.all_dry),
+    hours(each.any_dry),
+    hours(each.any_unknown),
+    estimate(each.unmet),
+  ])
+
+  headings = ["Name", "Verdict", ">Tanks", ">All dry", ">Any dry", ">Any unknown", ">Unmet"]
+  section("NEIGHBORHOODS", headings, rows)
 }
 
 fn tanks_section(histories: [History]) -> Text {

@@ -29,6 +29,20 @@ pub fn around(times: [Time]) -> Span? { Span { from: try times.min(), to: try ti
 
 pub fn total_seconds(spans: [Span]) -> Int { spans.sum(span => span.seconds()) }
 
+// For how long at least `depth` of the spans overlap.
+pub fn seconds_covered(spans: [Span], depth: Int) -> Int {
+  require depth >= 1
+
+  edges = spans.flat_map(span => [(span.from, 1), (span.to, -1)]).sorted()
+  var seconds = 0, open = 0
+  for i, (time, change) in edges {
+    if open >= depth { seconds += time - edges[i - 1].0 }
+    open += change
+  }
+
+  seconds
+}
+
 expect Span { from: 0, to: 5 }.overlap(Span { from: 3, to: 9 }) == Span { from: 3, to: 5 }
 expect Span { from: 0, to: 5 }.overlap(Span { from: 5, to: 9 }) is none
 expect around([4, 9, 2]) == Span { from: 2, to: 9 }
@@ -42,4 +56,10 @@ test "without keeps just the seconds that no hole covers" (ends: List<(Small, Sm
     is_kept = 2 <= second < 10 and not holes.any(hole => hole.from <= second < hole.to)
     expect parts.count(part => part.from <= second < part.to) == if is_kept { 1 } else { 0 }
   }
+}
+
+test "seconds_covered agrees with counting each second" (ends: List<(Small, Small)>, extra: Small) {
+  all = ends.map(((a, b)) => Span { from: min(a, b), to: max(a, b) })
+  depths = List.filled_by(12, second => all.count(span => span.from <= second < span.to))
+  expect seconds_covered(all, extra + 1) == depths.count(depth => depth > extra)
 }

@@ -1,0 +1,32 @@
+import ./assumptions { Assumptions }
+import ./fixtures { box_tank, hours, silent }
+import ./readings { Sample }
+import ./tanks { Tank }
+import ./units { Millimeters }
+
+// Takes a level in centimeters for each of six hours.
+fn tank_in(neighborhood: Str, levels: [Int; 6]) -> History {
+  samples = List.filled_by(6, i => Sample { time: i * 3600, level: Millimeters.of(levels[i] * 10) })
+  history.rebuild(Tank { ..box_tank(), neighborhood }, samples, hours(0.0, 5.0), Assumptions {})
+}
+
+const wet = [50, 45, 40, 35, 30, 25]
+const dry_early = [0, 0, 0, 50, 45, 40]
+const dry_late = [10, 5, 0, 0, 0, 0]
+const mute = [silent; 6]
+
+test "a neighborhood goes without while all its tanks are dry, however it's spelled" {
+  [hill] = summarize([tank_in("Hill", dry_early), tank_in("hill", dry_late)]) else panic("it's one")
+  expect hill.verdict == :went_without and hill.all_dry == 3600 and hill.any_dry == 5 * 3600
+}
+
+test "a silent tank counts as neither dry nor wet" {
+  [hill] = summarize([tank_in("Hill", dry_late), tank_in("Hill", mute)]) else panic("it's one")
+  expect hill.verdict == :ran_short and hill.all_dry == 0 and hill.any_unknown == 5 * 3600
+}
+
+test "the worst off come first" {
+  tanks = [tank_in("A", wet), tank_in("B", mute), tank_in("C", dry_early), tank_in("D", dry_late)]
+  expect summarize(tanks).map(each => "{each.name} {each.verdict.text}")
+    == ["D went without", "C went without", "B unknown", "A had water"]
+}
