@@ -103,4 +103,8 @@ pub fn History.was_watched(self, span: Span) -> Bool {
 
 pub fn History.dry_spans(self) -> List<Span> { @shortages.map(shortage => shortage.spell.span) }
 
-pub fn History.unmet(self) -> Estimate { demand.total(@shortages.map(shortage => shortage.unmet)) }
+// A silence may hide more.
+pub fn History.unmet(self) -> Estimate {
+  seen = demand.total(@shortages.map(shortage => shortage.unmet))
+  if @silences.is_empty() { seen } else { Estimate { ..seen, basis: :partial } }
+}

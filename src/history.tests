@@ -15,7 +15,7 @@ test "water that leaks out is lost, and is no part of the demand" {
   // It leaks 100 L an hour, and people draw another 200 L an hour from 04:00 to 08:00.
   first_day = [60, 59, 58, 57, 56, 53, 50, 47, 44] + List.filled(15, silent)
   history = history_of(first_day + [6, 5, 4, 3, 2, 0, 0, 0, 0])
-  expect history.unmet() == Estimate { liters: 700 }
+  expect history.shortages.map(shortage => shortage.unmet) == [Estimate { liters: 700 }]
   expect history.losses.map(loss => loss.liters) == [1250]
 }
 
@@ -41,4 +41,10 @@ test "a slow fall beside a rise widens its margin, since the truck may still hav
   [refill] = history_of(steady + [62, 62] + List.filled(22, silent) + [50, 42]).refills
     else panic("there's one refill")
   expect refill.hidden == 400
+}
+
+test "a silent tank's unmet demand is unknown, and not 0" {
+  expect history_of(steady).unmet() == Estimate { liters: 0, basis: :measured }
+  expect history_of(steady + [silent, silent, silent]).unmet()
+    == Estimate { liters: 0, basis: :partial }
 }
