@@ -41,13 +41,17 @@ pub fn LocalClock.show(self, time: Time) -> Text {
   @zone.format("%Y-%m-%d %H:%M", Moment.from_seconds(time))
 }
 
+pub fn LocalClock.show_time(self, time: Time) -> Text {
+  @zone.format("%H:%M", Moment.from_seconds(time))
+}
+
 // Shows when a span ends, without the date if it starts on the same day.
 pub fn LocalClock.show_end(self, span: Span) -> Text {
   if @wall_time(span.from).floor_div(units.day) != @wall_time(span.to).floor_div(units.day) {
     return @show(span.to)
   }
 
-  @zone.format("%H:%M", Moment.from_seconds(span.to))
+  @show_time(span.to)
 }
 
 // What the clocks show, as seconds since they showed the start of 1970.

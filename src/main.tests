@@ -86,3 +86,28 @@ test "bad input is refused, and the file is named" with scenarios {
       == refusal("there's no time zone called Mars")
   })
 }
+
+const example_tanks: Str = embed "../example/tanks.csv"
+const example_readings: Str = embed "../example/readings.csv"
+const example_loads: Str = embed "../example/loads.csv"
+const example_report: Str = embed "../example/report.txt"
+
+// In the example, Hillside runs dry, R1 leaks 55 L an hour, S1's sensor dies for a night, and T1
+// comes back from one trip 3,500 L short.
+test "the example's whole report, whatever the order of its readings" with scenarios {
+  lines = example_readings.lines()
+  levels = if each(false, true) {
+    ([lines[0]] + lines[1..].reversed()).join("\n")
+  } else {
+    "{example_readings}"
+  }
+
+  files: List<(Str, Str)> = [
+    ("tanks", example_tanks),
+    ("readings", levels),
+    ("loads", example_loads),
+  ]
+  scenarios.run(main, autostart: false, files: files.map(x => (x.0, x.1.bytes)), () => {
+    expect run_command("tanks readings loads") == CommandResult { stdout: example_report }
+  })
+}

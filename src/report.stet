@@ -19,6 +19,7 @@ pub fn text(found: Findings, clock: LocalClock) -> Text {
     dry_section(found.histories, clock),
     silences_section(found.histories, clock),
     leaks_section(found.histories, clock),
+    truck_report.totals_section(found),
     truck_report.unexplained_section(found, clock),
     truck_report.truckless_section(found, clock),
     truck_report.rounds_section(found, clock),

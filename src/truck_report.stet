@@ -3,6 +3,23 @@ import ./findings { Findings }
 import ./layout { estimate, liters, names, section }
 import ./local_time { LocalClock }
 
+// The first two totals don't depend on which truck is credited with which refill.
+pub fn totals_section(found: Findings) -> Text {
+  plan = found.matching.plan
+  loaded = plan.logbook.loads.sum(load => load.liters)
+  rows: List<List<Text>> = [
+    ["Loaded, by the logbook", "{plan.rounds.size}", liters(loaded)],
+    ["Poured, by the readings", "{plan.poured.size}", liters(plan.poured.sum())],
+    [
+      "Credited to trucks' stops",
+      "{plan.rounds.sum(round => round.stops.size)}",
+      liters(loaded - plan.rounds.sum(round => round.left())),
+    ],
+  ]
+
+  section("DELIVERIES", ["Water", ">Times", ">In all"], rows)
+}
+
 pub fn unexplained_section(found: Findings, clock: LocalClock) -> Text {
   var rows = List<List<Text>>()
   for load, round in found.matching.plan.rounds {
@@ -13,7 +30,7 @@ pub fn unexplained_section(found: Findings, clock: LocalClock) -> Text {
       liters(round.load.liters),
       liters(round.left()),
       liters(found.matching.margin(load)),
-      doubts(found, load),
+      doubts(found, load, clock),
     ])
   }
 
@@ -22,7 +39,7 @@ pub fn unexplained_section(found: Findings, clock: LocalClock) -> Text {
 }
 
 // An unexplained load points at a driver, so say what else could account for it.
-fn doubts(found: Findings, load: Size) -> Text {
+fn doubts(found: Findings, load: Size, clock: LocalClock) -> Text {
   trip = found.matching.plan.rounds[load].load.trip
   unseen: List<Text> = found.histories.filter_map(history => if history.was_watched(trip) {
     none
@@ -30,11 +47,13 @@ fn doubts(found: Findings, load: Size) -> Text {
     history.tank.name
   })
 
-  rivals = found.matching.rivals(load).map(rival => truck_name(found, rival))
+  rivals = found.matching.rivals(load).map(rival => {
+    "{truck_name(found, rival)} at {clock.show_time(found.matching.plan.rounds[rival].load.trip.from)}"
+  })
 
   var notes = List<Text>()
   if not unseen.is_empty() { notes.push("no readings then from {names(unseen)}") }
-  if not rivals.is_empty() { notes.push("could be mixed up with {names(rivals)}") }
+  if not rivals.is_empty() { notes.push("the shortfall may belong to {names(rivals)}") }
   notes.join("; ")
 }
 
@@ -71,7 +90,10 @@ pub fn rounds_section(found: Findings, clock: LocalClock) -> Text {
 
     for at, stop in round.stops {
       refill = found.refills[stop.target.refill]
-      others = found.matching.loads_near[stop.target.refill].filter(other => other != load)
+      others = found.matching.loads_near[stop.target.refill].filter(other => {
+        found.matching.plan.rounds[other].load.truck != round.load.truck
+      })
+
       rows.push([
         "  {found.histories[stop.target.tank].tank.name}",
         clock.show(round.times[at].from),
