@@ -19,11 +19,9 @@ pub data Screened { gauge: Gauge, faults: List<Fault> }
 pub fn screen(tank: Tank, samples: [Sample], sensor: Sensor) -> Screened {
   var faults = List<Fault>()
   var kept = one_per_time(with_levels(tank, samples, sensor, edit faults), edit faults)
-  if SuddenFall.learn(tank, kept, sensor) is some(sudden) {
-    kept = without_spikes(kept, sudden, edit faults)
-    if not sensor.trusts_zeros { kept = without_false_zeros(kept, sudden, edit faults) }
-  }
-
+  sudden = SuddenFall.learn(tank, kept, sensor)
+  kept = without_spikes(kept, sudden, edit faults)
+  if not sensor.trusts_zeros { kept = without_false_zeros(tank, kept, sudden, edit faults) }
   kept = without_stuck_levels(tank, kept, sensor, edit faults)
   Screened { gauge: Gauge { tank, sensor, readings: kept }, faults }
 }
@@ -63,11 +61,11 @@ fn one_per_time(take readings: List<Reading>, edit faults: List<Fault>) -> List<
 }
 
 // Tells a fall that the taps could have caused from one that they couldn't.
-type SuddenFall { liters_per_second: F64, sensor: Sensor }
+type SuddenFall { liters_per_second: F64?, sensor: Sensor }
 
-// A fall is sudden at three times the tank's own busy rate. Returns none if too few falls were seen
-// to know that rate.
-fn SuddenFall.learn(tank: Tank, readings: [Reading], sensor: Sensor) -> SuddenFall? {
+// A fall is sudden at three times the tank's own busy rate. If too few falls were seen to know
+// that rate, none is sudden.
+fn SuddenFall.learn(tank: Tank, readings: [Reading], sensor: Sensor) -> SuddenFall {
   var rates = List<F64>()
   for i in 1..readings.size {
     before = readings[i - 1]
@@ -77,7 +75,7 @@ fn SuddenFall.learn(tank: Tank, readings: [Reading], sensor: Sensor) -> SuddenFa
     }
   }
 
-  if rates.size < 3 { return none }
+  if rates.size < 3 { return SuddenFall { liters_per_second: none, sensor } }
   rates.sort_by(rate => rate)
   SuddenFall { liters_per_second: 3.0 * rates[(rates.size - 1) * 9 / 10], sensor }
 }
@@ -87,7 +85,8 @@ fn fall_rate(before: Reading, after: Reading) -> F64 {
 }
 
 fn SuddenFall.is_between(self, before: Reading, after: Reading) -> Bool {
-  before.level - after.level > @sensor.tolerance() and fall_rate(before, after) > @liters_per_second
+  limit = @liters_per_second else return false
+  before.level - after.level > @sensor.tolerance() and fall_rate(before, after) > limit
 }
 
 // A spike is one reading that's far above or below two neighbors that agree with each other.
@@ -120,13 +119,16 @@ fn without_spikes(
 
 // Many loggers write 0 once their sensor has died.
 fn without_false_zeros(
+  tank: Tank,
   readings: [Reading],
   sudden: SuddenFall,
   edit faults: List<Fault>,
 ) -> List<Reading> {
   var kept = List<Reading>()
   for run in readings.chunks_by(reading => reading.level) {
-    if run[0].level == 0 and kept.last() is some(before) and sudden.is_between(before, run[0]) {
+    if run[0].level == 0
+        and kept.last() is some(before)
+        and (sudden.is_between(before, run[0]) or skips_the_bottom(tank, before, sudden.sensor)) {
       faults.grow_by(run.size, :false_zero)
     } else {
       kept.extend(run)
@@ -134,6 +136,12 @@ fn without_false_zeros(
   }
 
   kept
+}
+
+// The taps can't drain a tank below its outlet, and a leak does so slowly. So a level that goes
+// from the outlet or above straight to 0 is the sensor's doing.
+fn skips_the_bottom(tank: Tank, before_zero: Reading, sensor: Sensor) -> Bool {
+  tank.outlet > sensor.tolerance() and before_zero.level >= tank.outlet - sensor.noise
 }
 
 // Others repeat the last level that they got. Only an empty tank stays still for a whole day.

@@ -1,8 +1,8 @@
 import ./fixtures { box_tank }
 
-fn screen_hourly(levels: [Int], sensor: Sensor = Sensor {}) -> Screened {
+fn screen_hourly(levels: [Int], sensor: Sensor = Sensor {}, outlet: Int = 0) -> Screened {
   samples = List.filled_by(levels.size, i => Sample { time: i * 3600, level: levels[i] * 10 })
-  screen(box_tank(), samples, sensor)
+  screen(box_tank(outlet), samples, sensor)
 }
 
 fn Screened.centimeters(self) -> List<Int> { @gauge.readings.map(reading => reading.level / 10) }
@@ -33,6 +33,11 @@ test "a sensor that dies and sends zeros is set aside until it's back" {
 test "a tank that's drawn down to 0 and refilled is believed" {
   expect screen_hourly([26, 21, 16, 11, 6, 0, 0, 80, 74]).faults.is_empty()
   expect screen_hourly([26, 21, 16, 11, 6, 0, 7, 2]).faults.is_empty()
+}
+
+test "a sensor that dies in a low tank is caught by the water below the outlet" {
+  expect screen_hourly([each(5, 9), 0, 0], outlet: 50).faults == [:false_zero, :false_zero]
+  expect screen_hourly([9, 5, 3, 1, 0, 0], outlet: 50).faults.is_empty()
 }
 
 test "a level that doesn't move for a day is stuck, unless the tank is empty" {
