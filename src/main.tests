@@ -1,7 +1,9 @@
 // These tests run the real main on a simulated machine.
 import server/scenarios { CommandResult, run_command }
 
-const tanks_csv = "tank,neighborhood,shape,height_cm,length_cm,width_cm\nA,Hill,box,100,500,200\n"
+const tanks_csv =
+  "tank,neighborhood,shape,height_cm,length_cm,width_cm,outlet_cm\nA,Hill,box,100,500,200,0\n"
+
 const readings_csv = """
   tank,time,level_cm
   A,2027-01-04 06:00,5

@@ -25,15 +25,15 @@ data Row {
   top_diameter_cm: F64?,
   length_cm: F64?,
   width_cm: F64?,
-  outlet_cm: F64?,
+  // It has no default, since an empty tank with too low an outlet would look unused.
+  outlet_cm: F64,
   depot_minutes: Minutes?,
 }
 
 Row is csv.Csv
 
 const optional_columns: [Str] = [
-  "height_cm", "diameter_cm", "top_diameter_cm", "length_cm", "width_cm", "outlet_cm",
-  "depot_minutes",
+  "height_cm", "diameter_cm", "top_diameter_cm", "length_cm", "width_cm", "depot_minutes",
 ]
 
 pub fn parse(text: Str) -> List<Tank> {
@@ -60,7 +60,7 @@ fn Row.to_tank(self) -> Tank {
 
   shape = @to_shape()
   depot_drive = @depot_minutes.map(minutes => minutes * units.minute)
-  if units.from_centimeters(@outlet_cm else 0.0) is some(outlet) and outlet < shape.height() {
+  if units.from_centimeters(@outlet_cm) is some(outlet) and outlet < shape.height() {
     return Tank { name: @tank, neighborhood: @neighborhood, shape, outlet, depot_drive }
   }
 
