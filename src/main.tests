@@ -113,3 +113,17 @@ test "the example's whole report, whatever the order of its readings" with scena
     expect run_command("tanks readings loads") == CommandResult { stdout: example_report }
   })
 }
+
+type InputFile = tanks | readings | loads
+
+test "a damaged file gives a report or a refusal" (damaged: InputFile, position: u16, byte: u8)
+    with scenarios {
+  var texts = [tanks_csv, readings_csv, loads_csv].map(text => copy text.bytes)
+  edit text = texts[Int(damaged)]
+  text[Int(position) % text.size] = byte
+  files = InputFile.all.map(file => (file.name, texts[Int(file)][..]))
+  scenarios.run(main, autostart: false, files: files, () => {
+    outcome = run_command("tanks readings loads")
+    expect if outcome.exit_code == 2 { outcome.stdout.is_empty() } else { outcome.exit_code == 0 }
+  })
+}

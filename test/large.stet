@@ -1,0 +1,33 @@
+// Runs the built program, $PROGRAM, on a season of a large operation: about 400,000 readings.
+import error
+import exec
+import io
+import settings
+import ./world { Setup }
+
+fn main() {
+  real = world.simulate_operation(Setup { tanks: 60, trucks: 12, days: 90, outage_chance: 0.02 })
+  io.save("tanks.csv", real.tanks_csv)
+  io.save("readings.csv", real.readings_csv)
+  io.save("loads.csv", real.loads_csv)
+
+  program = settings.program("PROGRAM") else fail error.other("PROGRAM isn't set")
+  report = exec.output("{program} tanks.csv readings.csv loads.csv", timeout: 2m)
+  rounds = section(report, "TRUCK ROUNDS").count(line => line.starts_with("T"))
+  if rounds != real.load_count {
+    fail error.other("{rounds} rounds for {real.load_count} loads")
+  }
+
+  // No load was robbed, so only an outage or a poor match can leave one unexplained.
+  unexplained = section(report, "LOADS THE READINGS").size
+  if unexplained * 50 > real.load_count {
+    fail error.other("{unexplained} of {real.load_count} honest loads are unexplained")
+  }
+}
+
+// A section's rows, without its title and headings.
+fn section(report: Str, title: Str) -> List<Text> {
+  text = report.split_text("\n\n").first_where(part => part.starts_with(title))
+    else fail error.other("the report has no section on {title}")
+  text.lines()[2..].map(line => "{line}")
+}
