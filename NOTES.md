@@ -1,9 +1,56 @@
 # Notes
 
+## Open questions about the spec
+- **Is there a record of where each truck was sent?** The spec gives only loading and return times,
+  so with several trucks out, the program often can't tell whose load fell short. It flags one, and
+  names the others. Waybills or GPS would settle it.
+- **How long is silent?** More than two hours without a usable level. A shorter gap between two empty
+  readings counts as dry.
+- **Do the sensors send 0 when they fail?** They're taken to. A doubtful 0 is reported as unknown,
+  which can hide a real dry spell. In a tank whose outlet is at 0, a sensor that dies when the tank
+  is nearly empty, or in a silence, can't be told from a dry tank.
+- **What if the logbook has one truck on two trips at once?** It's refused, since either could be wrong.
+
 ## Rules that must always hold
 1. A truck is never credited with more liters than it loaded.
 2. A truck is never in two places at once.
 3. An empty tank's lack of outflow never counts as low demand.
 4. A silent sensor is reported as unknown, and never as a dry tank.
-5. A tank that was seen empty is always reported as dry.
+5. A tank that a trusted reading shows empty is always reported as dry.
 6. The same water is never credited twice: a refill's shares add up to no more than the refill.
+
+## Other rules
+Below, the tolerance is twice `--noise`.
+
+Inputs
+- The report covers the time from the earliest row in the readings or loads to the latest.
+- A reading for an unlisted tank is refused. So is a date with no time, and a local time that a clock change skips or repeats.
+- A tank measures at most 100 m each way. `depot_minutes` is given for every tank or for none.
+- Neighborhoods whose names differ only in case are one. A load's liters are rounded down.
+
+Readings that are set aside
+- A level that's blank, not a number, negative, or above the tank by more than the noise.
+- Different levels for one tank at one time. An exact repeat counts once.
+- A lone spike: a sudden fall to or from one reading whose neighbors agree. Sudden is three times the 90th percentile of the tank's falls.
+- A run of zeros that begins with a sudden fall, or that skips the water below an outlet that's higher than the tolerance.
+- All but the first of six or more equal readings that span a day, unless the tank is empty.
+
+Dry spells and demand
+- A tank is empty at its outlet plus the noise, or below.
+- A dry spell reaches halfway to the readings with water on each side, but not into a silence.
+- An hour of the day is measured once water was seen in it for 30 minutes. Otherwise it borrows the tank's average for the day or the night, whichever it's in.
+- A leak is no part of demand.
+
+Leaks
+- A night leaks if at least half of it was seen with water, it lost more than both the tolerance and `--leak-rate`, and both its halves lost water.
+- A leak takes two such nights with no tight night between them. Nights that say nothing are skipped.
+- A leak is taken to run, by day too, halfway to the nearest tight nights, or else to the ends of the report.
+
+Refills and rounds
+- A refill is a rise of more than the tolerance, plus the usual draw and any leak meanwhile. A delivery that the taps hide entirely isn't found.
+- A rise across a silence counts for the rise alone, and is credited only if just one load was out.
+- Several loads may share a refill. A share is at least half the refill, or more than the load's and the refill's margins together.
+- A refill's margin is the noise of its two readings, half of what was drawn meanwhile, and what the taps could have masked just before and after.
+- A load is unexplained if it has no stop, or if more is left than its margin, which is 3% of it plus its refills' margins.
+- Two tanks are at least `--drive` apart, and at least the difference between their `depot_minutes`.
+- The same records always give the same report.
