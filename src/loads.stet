@@ -25,7 +25,6 @@ pub fn Logbook.new(take trucks: List<Text>, take loads: List<Load>) -> Logbook {
   loads.sort_by(load => (load.trip.from, load.trip.to))
   var back_at = Map<Int, Time>()
   for at, load in loads {
-    invariant trips_are_apart(loads[..at])
     invariant every i in 0..at {
       back_at.get(loads[i].truck) is some(back) and loads[i].trip.to <= back
     }

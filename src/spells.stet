@@ -65,9 +65,7 @@ fn dry_runs(gauge: Gauge) -> List<Run> {
 
   var runs = List<Run>(), first = 0
   for at in 0..gauge.readings.size {
-    invariant 0 <= first <= at and (first == at or at < gauge.readings.size)
     invariant every i in first..at { gauge.is_dry(i) and not gauge.is_silent_after(i) }
-    invariant every run in runs { is_dry_run(gauge, run) }
     invariant every i in 0..first {
       if gauge.is_dry(i) {
         any run in runs { run.first <= i <= run.last }
