@@ -76,10 +76,11 @@ ones, and with six or more, a third at best. The totals loaded and poured don't 
   with no silence between them.
 
 ## What's only tested
-Reading the files, deciding which readings to trust, volumes, finding refills and leaks, the
-estimates of demand, the neighborhoods' verdicts, and printing the report. So is how well the rounds
-fit: the search for them isn't exhaustive, and may miss a better account. The tests compare the
-findings with the truth in a simulated operation, and haven't used real field data.
+Reading the files, deciding which readings to trust, volumes, finding refills and leaks, handing each
+refill's place, time and size to the rounds, the estimates of demand, the neighborhoods' verdicts,
+and printing the report. So is how well the rounds fit: the search for them isn't exhaustive, and may
+miss a better account. The tests compare the findings with the truth in a simulated operation, and
+haven't used real field data.
 
 A season of 60 tanks and 12 trucks takes about 2 seconds. A year of 200 tanks and 40 trucks, with
 5 million readings, takes about 90 seconds and 400 MB.
