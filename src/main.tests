@@ -114,6 +114,20 @@ test "the example's whole report, whatever the order of its readings" with scena
   })
 }
 
+test "the example's dead sensor is still unknown in a report on the next day alone" with scenarios {
+  [levels, trips] = [example_readings, example_loads].map(text => {
+    lines = text.lines()
+    ([lines[0]] + lines.filter(line => line.contains("2027-01-06"))).join("\n")
+  }) else panic("there are two files")
+
+  files: List<(Str, Str)> = [("tanks", example_tanks), ("readings", levels), ("loads", trips)]
+  scenarios.run(main, autostart: false, files: files.map(x => (x.0, x.1.bytes)), () => {
+    report = run_command("tanks readings loads").stdout
+    expect report.contains("School     unknown           1    0.0 h    0.0 h")
+    expect report.contains("S1    6 readings at 0 from the start\n")
+  })
+}
+
 type InputFile = tanks | readings | loads
 
 test "a damaged file gives a report or a refusal" (damaged: InputFile, position: u16, byte: u8)

@@ -1,0 +1,63 @@
+// These tests go from a few tanks' levels to the words of the report.
+import ./assumptions { Assumptions }
+import ./fixtures { silent }
+import ./findings { Records }
+import ./gauge { Sensor }
+import ./loads
+import ./readings { Sample }
+import ./tanks { Tank }
+
+// A tank of 10,000 L, with its outlet and a level for each hour in centimeters.
+data TankLog { levels: List<F64>, outlet: F64 = 5.0, neighborhood: Text = "Hill" }
+
+// The tanks are called A, B and so on, and the first hour is 06:00.
+fn report_on(logs: [TankLog], sensor: Sensor = Sensor {}) -> Text {
+  assumed = Assumptions { sensor }
+  start = assumed.clock.parse("2027-02-01 06:00")
+  all_tanks = List.filled_by(logs.size, i => Tank {
+    name: ["A", "B", "C", "D"][i],
+    neighborhood: logs[i].neighborhood,
+    shape: :box(2500, 2000, 2000),
+    outlet: units.from_centimeters(logs[i].outlet) else panic("that's a length"),
+  })
+
+  samples = logs.map(log => {
+    var own = List<Sample>()
+    for i, level in log.levels {
+      if level != F64(silent) {
+        own.push(Sample { time: start + i * units.hour, level: units.from_centimeters(level) })
+      }
+    }
+
+    own
+  })
+
+  logbook = loads.parse("truck,loaded,returned,liters\n", assumed.clock)
+  text(findings.work_out(Records { tanks: all_tanks, samples, logbook }, assumed), assumed.clock)
+}
+
+// A section's rows, with one space between words.
+fn rows_of(report: Str, title: Str) -> List<Text> {
+  part = report.split_text("\n\n").first_where(part => part.starts_with(title))
+    else panic("the report has every section")
+  part.lines()[2..].map(line => line.words().list().join(" "))
+}
+
+test "a sensor that's dead from the start is unknown, unless zeros are trusted" {
+  log = TankLog { levels: [0, 0, 0, 0, 0, 0, 120, 118, 116] }
+  report = report_on([log])
+  expect rows_of(report, "NEIGHBORHOODS") == ["Hill unknown 1 0.0 h 0.0 h 6.0 h unknown"]
+  expect rows_of(report, "REFILLS WITH NO TRUCK").is_empty()
+  expect rows_of(report, "READINGS SET ASIDE") == ["A 6 readings at 0 from the start"]
+
+  trusting = report_on([log], Sensor { trusts_zeros: true })
+  expect rows_of(trusting, "NEIGHBORHOODS")
+    == ["Hill went without 1 5.5 h 5.5 h 0.0 h roughly 550 L"]
+  expect rows_of(trusting, "READINGS SET ASIDE").is_empty()
+}
+
+test "zeros from the start are listed after those that follow a sudden fall" {
+  report = report_on([TankLog { levels: [0, 120, 118, 116, 114, 0, 0] }])
+  expect rows_of(report, "READINGS SET ASIDE")
+    == ["A 2 readings at 0 after a sudden fall", "A 1 reading at 0 from the start"]
+}
