@@ -1,4 +1,5 @@
 import ./fixtures { box_tank, hours, silent }
+import ./gauge { Sensor }
 import ./units { Millimeters }
 
 // Takes a level in centimeters for each hour.
@@ -47,4 +48,36 @@ test "a silent tank's unmet demand is unknown, and not 0" {
   expect history_of(steady).unmet() == Estimate { liters: 0, basis: :measured }
   expect history_of(steady + [silent, silent, silent]).unmet()
     == Estimate { liters: 0, basis: :partial }
+}
+
+type Noise = Int where 0 <= it <= 30
+type Height = Int where 0 <= it <= 400
+
+// A working sensor's level is counted from the least that it could show of a tank with no leak.
+type SensorHour = working(Height) | dead | missing
+
+test "a dead sensor is unknown and never dry, whenever it dies" (
+  log: List<SensorHour>,
+  noise: Noise,
+  extra: Height,
+) {
+  outlet = 2 * noise + 1 + extra
+  samples = List.filled_by(log.size, i => Sample {
+    time: i * 3600,
+    level: match log[i] {
+      :working(height) => outlet - noise + height
+      :dead => 0
+      :missing => none
+    },
+  })
+
+  // With this limit, even one hour without a working sensor is a silence.
+  assumed = Assumptions { sensor: Sensor { noise, max_gap: 3600 } }
+  history = rebuild(box_tank(outlet), samples, hours(-1.0, F64(log.size)), assumed)
+  for i, hour in log {
+    if hour is not :working(_) {
+      expect history.silences.any(span => span.from < i * 3600 < span.to)
+      expect not history.dry_spans().any(span => span.from <= i * 3600 <= span.to)
+    }
+  }
 }

@@ -17,6 +17,8 @@ pub table Fault | description: Str {
 pub data Screened { gauge: Gauge, faults: List<Fault> }
 
 pub fn screen(tank: Tank, samples: [Sample], sensor: Sensor) -> Screened {
+  claim if not sensor.trusts_zeros { sinks_to_each_zero(tank, sensor, result.gauge.readings) }
+
   var faults = List<Fault>()
   var kept = one_per_time(with_levels(tank, samples, sensor, edit faults), edit faults)
   sudden = SuddenFall.learn(tank, kept, sensor)
@@ -24,6 +26,16 @@ pub fn screen(tank: Tank, samples: [Sample], sensor: Sensor) -> Screened {
   if not sensor.trusts_zeros { kept = without_false_zeros(tank, kept, sudden, edit faults) }
   kept = without_stuck_levels(tank, kept, sensor, edit faults)
   Screened { gauge: Gauge { tank, sensor, readings: kept }, faults }
+}
+
+// Where 0 isn't the ordinary empty level, the reading before each zero is already below the outlet
+// by more than the noise.
+spec fn sinks_to_each_zero(tank: Tank, sensor: Sensor, readings: [Reading]) -> Bool {
+  every i in 0..readings.size {
+    if tank.outlet > 2 * sensor.noise and readings[i].level == 0 {
+      i > 0 and readings[i - 1].level < tank.outlet - sensor.noise
+    }
+  }
 }
 
 fn with_levels(
