@@ -33,6 +33,7 @@ Readings that are set aside
 - Different levels for one tank at one time. An exact repeat counts once.
 - A lone spike: a sudden fall to or from one reading whose neighbors agree. Sudden is three times the 90th percentile of the tank's falls.
 - A run of zeros that begins with a sudden fall, or that skips the water below an outlet that's higher than the tolerance.
+- A run of zeros with no trusted reading before it, if the outlet is higher than the tolerance.
 - All but the first of six or more equal readings that span a day, unless the tank is empty.
 
 Dry spells and demand

@@ -44,7 +44,7 @@ like `2027-01-04 06:30` or `2027-01-04T06:30:00+03:00`.
 | `--zone` | UTC | The local time zone, such as `Africa/Nairobi`. Needed if times have an offset |
 | `--max-gap` | `2h` | A sensor that gives no usable level for longer is silent |
 | `--noise` | 10 | How many millimeters a reading may be off |
-| `--trust-zeros` | | Take even a sudden fall to 0 for an empty tank, and not for a dead sensor |
+| `--trust-zeros` | | Take every run of zeros for an empty tank, and not for a dead sensor |
 | `--night-starts`, `--night-ends` | 0, 4 | The hours in which to look for leaks |
 | `--leak-rate` | 20 | A leak loses more liters than this in an hour |
 | `--pump-rate` | 1000 | The most liters that a truck unloads in a minute |

@@ -11,7 +11,7 @@ pub type Gap = Int where 1 <= it <= units.day
 pub data Sensor {
   noise: Millimeters = 10,        // A reading may be off by this much.
   max_gap: Gap = 2 * units.hour,  // A sensor that says nothing for longer is silent.
-  trusts_zeros: Bool = false,     // Even a sudden fall to 0 is taken for an empty tank.
+  trusts_zeros: Bool = false,     // Every run of zeros is taken for an empty tank.
 }
 
 // Two readings may each be off in opposite directions, so a smaller change may be no change.

@@ -22,7 +22,7 @@ data Options {
   zone: Text?,                 // the local time zone, such as Africa/Nairobi (default: UTC)
   max_gap: Interval = 2h,      // a sensor that says nothing for longer is silent
   noise: Millimeters = 10,     // how many millimeters a reading may be off
-  trust_zeros: Bool,           // take even a sudden fall to 0 for an empty tank
+  trust_zeros: Bool,           // take every run of zeros for an empty tank
   night_starts: Hour = 0,      // the hour from which hardly anyone fetches water
   night_ends: Hour = 4,        // the hour at which they begin again
   leak_rate: Liters = 20,      // a leak loses more liters than this in an hour

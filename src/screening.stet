@@ -10,6 +10,7 @@ pub table Fault | description: Str {
   conflicting   | "that disagree at one time"
   spike         | "in a lone spike"
   false_zero    | "at 0 after a sudden fall"
+  opening_zero  | "at 0 from the start"
   stuck         | "stuck at one level"
 }
 
@@ -136,12 +137,14 @@ fn without_false_zeros(
   sudden: SuddenFall,
   edit faults: List<Fault>,
 ) -> List<Reading> {
+  claim sinks_to_each_zero(tank, sudden.sensor, result)
+
   var kept = List<Reading>()
   for run in readings.chunks_by(reading => reading.level) {
-    if run[0].level == 0
-        and kept.last() is some(before)
-        and (sudden.is_between(before, run[0]) or skips_the_bottom(tank, before, sudden.sensor)) {
-      faults.grow_by(run.size, :false_zero)
+    invariant sinks_to_each_zero(tank, sudden.sensor, kept)
+
+    if run[0].level == 0 and zero_fault(tank, kept.last(), run[0], sudden) is some(fault) {
+      faults.grow_by(run.size, fault)
     } else {
       kept.extend(run)
     }
@@ -150,10 +153,21 @@ fn without_false_zeros(
   kept
 }
 
+// What's wrong with a run of zeros, if anything, given the last trusted reading before it.
+fn zero_fault(tank: Tank, last: Reading?, zero: Reading, sudden: SuddenFall) -> Fault? {
+  sensor = sudden.sensor
+  before = last else return if has_high_outlet(tank, sensor) { :opening_zero } else { none }
+  is_false = sudden.is_between(before, zero) or skips_the_bottom(tank, before, sensor)
+  if is_false { :false_zero } else { none }
+}
+
+// With a lower outlet, 0 is the ordinary empty level.
+fn has_high_outlet(tank: Tank, sensor: Sensor) -> Bool { tank.outlet > sensor.tolerance() }
+
 // The taps can't drain a tank below its outlet, and a leak does so slowly. So a level that goes
 // from the outlet or above straight to 0 is the sensor's doing.
 fn skips_the_bottom(tank: Tank, before_zero: Reading, sensor: Sensor) -> Bool {
-  tank.outlet > sensor.tolerance() and before_zero.level >= tank.outlet - sensor.noise
+  has_high_outlet(tank, sensor) and before_zero.level >= tank.outlet - sensor.noise
 }
 
 // Others repeat the last level that they got. Only an empty tank stays still for a whole day.
@@ -163,8 +177,25 @@ fn without_stuck_levels(
   sensor: Sensor,
   edit faults: List<Fault>,
 ) -> List<Reading> {
+  claim if sinks_to_each_zero(tank, sensor, readings) { sinks_to_each_zero(tank, sensor, result) }
+
+  runs = readings.chunks_by(reading => reading.level)
   var kept = List<Reading>()
-  for run in readings.chunks_by(reading => reading.level) {
+  spec var done = 0
+  for at, run in runs {
+    invariant 0 <= done <= readings.size
+    invariant identical(runs[at..], readings[done..].chunks_by(reading => reading.level))
+    invariant if done > 0 {
+      kept.size > 0 and kept[kept.size - 1].level == readings[done - 1].level
+    }
+
+    invariant if sinks_to_each_zero(tank, sensor, readings) {
+      sinks_to_each_zero(tank, sensor, kept)
+    }
+
+    prove identical(run, readings[done..done + run.size])
+    spec done += run.size
+
     is_long = run.size >= 6 and run[run.size - 1].time - run[0].time >= units.day
     if is_long and not sensor.shows_dry(tank, run[0].level) {
       kept.push(run[0])

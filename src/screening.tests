@@ -40,6 +40,16 @@ test "a sensor that dies in a low tank is caught by the water below the outlet" 
   expect screen_hourly([9, 5, 3, 1, 0, 0], outlet: 50).faults.is_empty()
 }
 
+test "zeros from the start are believed only if the outlet is within twice the noise" {
+  expect screen_hourly([0, 0, 80], outlet: 21).faults == [:opening_zero, :opening_zero]
+  expect screen_hourly([0, 0, 80], outlet: 20).faults.is_empty()
+  expect screen_hourly([0, 0, 80], Sensor { noise: 25 }, outlet: 50).faults.is_empty()
+}
+
+test "a reading that's set aside doesn't vouch for the zeros after it" {
+  expect screen_hourly([150, 0, 80], outlet: 50).faults == [:no_level, :opening_zero]
+}
+
 test "a level that doesn't move for a day is stuck, unless the tank is empty" {
   expect screen_hourly(List.filled(25, 50)).centimeters() == [50]
   expect screen_hourly(List.filled(24, 50)).faults.is_empty()
