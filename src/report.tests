@@ -61,3 +61,46 @@ test "zeros from the start are listed after those that follow a sudden fall" {
   expect rows_of(report, "READINGS SET ASIDE")
     == ["A 2 readings at 0 after a sudden fall", "A 1 reading at 0 from the start"]
 }
+
+const full: List<F64> = [150, 148, 146, 144, 142, 140]
+
+test "a dead sensor that flickers is unknown, like one that doesn't" {
+  report = report_on([TankLog { levels: full + [0, 0, each(0.0, 0.1), 0, 0, 0, 130, 128] }])
+  expect rows_of(report, "NEIGHBORHOODS") == ["Hill unknown 1 0.0 h 0.0 h 7.0 h unknown"]
+  expect rows_of(report, "READINGS SET ASIDE") == ["A 6 readings at 0 after a sudden fall"]
+}
+
+test "a flicker from the start is set aside too, unless the outlet is low" {
+  report = report_on([
+    TankLog { levels: [0, 0.2, 0, 0.1, 0], outlet: 2.1 },
+    TankLog { levels: [0, 0.2, 0, 0.1, 0], outlet: 2.0, neighborhood: "Market" },
+    TankLog { levels: [5, 5.1, 4.9, 5, 5], neighborhood: "School" },
+  ])
+
+  expect rows_of(report, "READINGS SET ASIDE") == ["A 5 readings at 0 from the start"]
+  expect rows_of(report, "NEIGHBORHOODS") == [
+    "Market went without 1 4.0 h 4.0 h 0.0 h unknown",
+    "School went without 1 4.0 h 4.0 h 0.0 h unknown",
+    "Hill unknown 1 0.0 h 0.0 h 4.0 h unknown",
+  ]
+}
+
+test "a zero is no higher than the noise, and is believed if the level sank to it" {
+  report = report_on([
+    TankLog { levels: full + [1.0, 0.4, 0, 0.9] },
+    TankLog { levels: full + [1.1, 1.1, 1.1, 1.1], neighborhood: "Market" },
+    TankLog { levels: [15, 13, 11, 9, 7, 5, 3.5, 2, 0.8, 0], neighborhood: "School" },
+  ])
+
+  expect rows_of(report, "READINGS SET ASIDE") == ["A 4 readings at 0 after a sudden fall"]
+  expect rows_of(report, "NEIGHBORHOODS") == [
+    "School went without 1 4.5 h 4.5 h 0.0 h roughly 450 L",
+    "Market went without 1 3.5 h 3.5 h 0.0 h roughly 350 L",
+    "Hill unknown 1 0.0 h 0.0 h 4.0 h unknown",
+  ]
+}
+
+test "--trust-zeros believes a flicker too" {
+  log = TankLog { levels: [0.1, 0] + full + [0, 0.1, 0] }
+  expect rows_of(report_on([log], Sensor { trusts_zeros: true }), "READINGS SET ASIDE").is_empty()
+}
