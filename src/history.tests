@@ -54,7 +54,7 @@ type Noise = Int where 0 <= it <= 30
 type Height = Int where 0 <= it <= 400
 
 // A working sensor's level is counted from the least that it could show of a tank with no leak.
-type SensorHour = working(Height) | dead | missing
+type SensorHour = working(Height) | dead(Noise) | missing
 
 test "a dead sensor is unknown and never dry, whenever it dies" (
   log: List<SensorHour>,
@@ -62,11 +62,14 @@ test "a dead sensor is unknown and never dry, whenever it dies" (
   extra: Height,
 ) {
   outlet = 2 * noise + 1 + extra
+
+  // Any higher, and it could be within the noise of a working sensor's level, as in a slow sinking.
+  most_flicker = min(noise, extra)
   samples = List.filled_by(log.size, i => Sample {
     time: i * 3600,
     level: match log[i] {
       :working(height) => outlet - noise + height
-      :dead => 0
+      :dead(flicker) => min(flicker, most_flicker)
       :missing => none
     },
   })
@@ -80,4 +83,38 @@ test "a dead sensor is unknown and never dry, whenever it dies" (
       expect not history.dry_spans().any(span => span.from <= i * 3600 <= span.to)
     }
   }
+}
+
+// Takes a level in millimeters for each hour.
+fn history_with(levels: [Int], outlet: Height, noise: Noise) -> History {
+  samples = List.filled_by(levels.size, i => Sample { time: i * 3600, level: levels[i] })
+  assumed = Assumptions { sensor: Sensor { noise } }
+  rebuild(box_tank(outlet), samples, hours(0.0, F64(levels.size - 1)), assumed)
+}
+
+test "a sensor that dies in a full tank is never dry, whatever the outlet" (
+  flickers: List<Noise>,
+  noise: Noise,
+  outlet: Height,
+) {
+  var levels: List<Int> = [900, 880, 860, 840]
+  for flicker in flickers { levels.push(min(flicker, noise)) }
+  history = history_with(levels, outlet, noise)
+  expect history.shortages.is_empty() and history.logged == hours(0.0, 3.0)
+}
+
+type Fall = Int where 1 <= it <= 30
+
+test "a level that sinks to 0 by no more than the noise at a time is believed" (
+  fall: Fall,
+  noise: Fall,
+  outlet: Height,
+) {
+  var levels = List<Int>()
+  for level in reverse 0..=outlet + 2 * noise {
+    if level % min(fall, noise) == 0 { levels.push(level) }
+  }
+
+  history = history_with(levels, outlet, noise)
+  expect history.faults.is_empty() and history.shortages.size == 1
 }

@@ -30,11 +30,13 @@ pub fn screen(tank: Tank, samples: [Sample], sensor: Sensor) -> Screened {
 }
 
 // Where 0 isn't the ordinary empty level, the reading before each zero is already below the outlet
-// by more than the noise.
+// by more than the noise, or else is within the noise of that zero.
 spec fn sinks_to_each_zero(tank: Tank, sensor: Sensor, readings: [Reading]) -> Bool {
   every i in 0..readings.size {
-    if tank.outlet > 2 * sensor.noise and readings[i].level == 0 {
-      i > 0 and readings[i - 1].level < tank.outlet - sensor.noise
+    if tank.outlet > 2 * sensor.noise and readings[i].level <= sensor.noise {
+      i > 0
+        and (readings[i - 1].level < tank.outlet - sensor.noise
+          or readings[i - 1].level - readings[i].level <= sensor.noise)
     }
   }
 }
