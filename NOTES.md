@@ -20,7 +20,7 @@
 6. The same water is never credited twice: a refill's shares add up to no more than the refill.
 
 ## Other rules
-Below, the tolerance is twice `--noise`.
+Below, the tolerance is twice `--noise`, and a zero is any level no higher than `--noise`.
 
 Inputs
 - The report covers the time from the earliest row in the readings or loads to the latest.
@@ -32,7 +32,7 @@ Readings that are set aside
 - A level that's blank, not a number, negative, or above the tank by more than the noise.
 - Different levels for one tank at one time. An exact repeat counts once.
 - A lone spike: a sudden fall to or from one reading whose neighbors agree. Sudden is three times the 90th percentile of the tank's falls.
-- A run of zeros that begins with a sudden fall, or that skips the water below an outlet that's higher than the tolerance.
+- A run of zeros that begins with a sudden fall, or that skips the water below an outlet that's higher than the tolerance. It skips that water if the level before it is at least the outlet less the noise, and the step down is more than the noise.
 - A run of zeros with no trusted reading before it, if the outlet is higher than the tolerance.
 - All but the first of six or more equal readings that span a day, unless the tank is empty.
 

@@ -21,6 +21,8 @@ pub fn Sensor.shows_dry(self, tank: Tank, level: Millimeters) -> Bool {
   level <= tank.outlet + @noise
 }
 
+pub fn Sensor.shows_zero(self, level: Millimeters) -> Bool { level <= @noise }
+
 pub data Gauge { tank: Tank, sensor: Sensor, readings: List<Reading> }
   where every i in 1..readings.size { readings[i - 1].time < readings[i].time }
 

@@ -132,7 +132,7 @@ fn without_spikes(
   kept
 }
 
-// Many loggers write 0 once their sensor has died.
+// Many loggers write about 0 once their sensor has died.
 fn without_false_zeros(
   tank: Tank,
   readings: [Reading],
@@ -141,11 +141,13 @@ fn without_false_zeros(
 ) -> List<Reading> {
   claim sinks_to_each_zero(tank, sudden.sensor, result)
 
+  sensor = sudden.sensor
   var kept = List<Reading>()
-  for run in readings.chunks_by(reading => reading.level) {
-    invariant sinks_to_each_zero(tank, sudden.sensor, kept)
+  for run in readings.chunks_by(reading => sensor.shows_zero(reading.level)) {
+    invariant sinks_to_each_zero(tank, sensor, kept)
 
-    if run[0].level == 0 and zero_fault(tank, kept.last(), run[0], sudden) is some(fault) {
+    if sensor.shows_zero(run[0].level)
+        and zero_fault(tank, kept.last(), run[0], sudden) is some(fault) {
       faults.grow_by(run.size, fault)
     } else {
       kept.extend(run)
@@ -159,7 +161,7 @@ fn without_false_zeros(
 fn zero_fault(tank: Tank, last: Reading?, zero: Reading, sudden: SuddenFall) -> Fault? {
   sensor = sudden.sensor
   before = last else return if has_high_outlet(tank, sensor) { :opening_zero } else { none }
-  is_false = sudden.is_between(before, zero) or skips_the_bottom(tank, before, sensor)
+  is_false = sudden.is_between(before, zero) or skips_the_bottom(tank, before, zero, sensor)
   if is_false { :false_zero } else { none }
 }
 
@@ -167,9 +169,12 @@ fn zero_fault(tank: Tank, last: Reading?, zero: Reading, sudden: SuddenFall) -> 
 fn has_high_outlet(tank: Tank, sensor: Sensor) -> Bool { tank.outlet > sensor.tolerance() }
 
 // The taps can't drain a tank below its outlet, and a leak does so slowly. So a level that goes
-// from the outlet or above straight to 0 is the sensor's doing.
-fn skips_the_bottom(tank: Tank, before_zero: Reading, sensor: Sensor) -> Bool {
-  has_high_outlet(tank, sensor) and before_zero.level >= tank.outlet - sensor.noise
+// from the outlet or above straight to 0 is the sensor's doing. But an outlet can be so near the
+// zeros that a slow sinking goes from one to the other, so a step within the noise is no skip.
+fn skips_the_bottom(tank: Tank, before: Reading, zero: Reading, sensor: Sensor) -> Bool {
+  has_high_outlet(tank, sensor)
+    and before.level >= tank.outlet - sensor.noise
+    and before.level - zero.level > sensor.noise
 }
 
 // Others repeat the last level that they got. Only an empty tank stays still for a whole day.

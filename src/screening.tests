@@ -40,6 +40,11 @@ test "a sensor that dies in a low tank is caught by the water below the outlet" 
   expect screen_hourly([9, 5, 3, 1, 0, 0], outlet: 50).faults.is_empty()
 }
 
+test "a slow sinking is believed under an outlet that's barely above the zeros" {
+  expect screen_hourly([5, 4, 3, 2, 1, 0, 0], outlet: each(21, 30)).faults.is_empty()
+  expect screen_hourly([5, 4, 3, 1, 0], outlet: each(21, 30)).faults == [:false_zero, :false_zero]
+}
+
 test "zeros from the start are believed only if the outlet is within twice the noise" {
   expect screen_hourly([0, 0, 80], outlet: 21).faults == [:opening_zero, :opening_zero]
   expect screen_hourly([0, 0, 80], outlet: 20).faults.is_empty()
