@@ -25,6 +25,15 @@ test "a silent tank counts as neither dry nor wet" {
   expect hill.verdict == :ran_short and hill.all_dry == 0 and hill.any_unknown == 5 * 3600
 }
 
+test "spells that touch are going without if a third tank is seen empty just then" {
+  until_two = tank_in("Hill", [0, 0, silent, 50, 45, 40])
+  from_two = tank_in("Hill", [20, 10, silent, 0, 0, 0])
+  expect summarize([until_two, from_two, tank_in("Hill", [0; 6])])[0].verdict == :went_without
+
+  unread_at_two = tank_in("Hill", [0, 0, silent, 0, 0, 0])
+  expect summarize([until_two, from_two, unread_at_two])[0].verdict == :ran_short
+}
+
 test "the worst off come first" {
   tanks = [tank_in("A", wet), tank_in("B", mute), tank_in("C", dry_early), tank_in("D", dry_late)]
   expect summarize(tanks).map(each => "{each.name} {each.verdict.text}")

@@ -104,3 +104,27 @@ test "--trust-zeros believes a flicker too" {
   log = TankLog { levels: [0.1, 0] + full + [0, 0.1, 0] }
   expect rows_of(report_on([log], Sensor { trusts_zeros: true }), "READINGS SET ASIDE").is_empty()
 }
+
+// Puts silent hours between the levels.
+fn every_few_hours(hours: Int, levels: [F64]) -> List<F64> {
+  levels.flat_map(level => [level] + List.filled(hours - 1, F64(silent)))
+}
+
+test "a neighborhood whose only tank is seen empty went without, however briefly" {
+  report = report_on([TankLog { levels: every_few_hours(12, [100, 60, 5, 5]) }])
+  expect rows_of(report, "NEIGHBORHOODS") == ["Hill went without 1 0.0 h 0.0 h 36.0 h unknown"]
+}
+
+test "an empty reading in the other tanks' spells is going without, and spells that touch aren't" {
+  report = report_on([
+    TankLog { levels: [5, 5, 5, 60, 57, 54, 51] },
+    TankLog { levels: [14, 11, 8, 5, 5, 5, 5] },
+    TankLog { levels: [11, 8, 5, 5, 5, 5, 5], neighborhood: "Market" },
+    TankLog { levels: every_few_hours(3, [20, 5, 40]), neighborhood: "Market" },
+  ])
+
+  expect rows_of(report, "NEIGHBORHOODS") == [
+    "Market went without 2 0.0 h 4.5 h 6.0 h 675 L + unknown",
+    "Hill ran short 2 0.0 h 6.0 h 0.0 h roughly 900 L",
+  ]
+}
