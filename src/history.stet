@@ -10,7 +10,7 @@ import ./screening { Fault }
 import ./spans { Span }
 import ./spells { DrySpell }
 import ./tanks { Tank }
-import ./units
+import ./units { Time }
 
 // `unmet` is what people would have drawn in the spell if there had been water.
 pub data Shortage { spell: DrySpell, unmet: Estimate }
@@ -33,12 +33,20 @@ pub data History {
   faults: List<Fault>,
   logged: Span?,  // From the first trusted reading to the last.
   silences: List<Span>,
+  seen_empty: List<Time>,  // When each trusted reading showed an empty tank.
   shortages: List<Shortage>,
   losses: List<Loss>,
   refills: List<Refill>,
 }
 
 pub fn rebuild(tank: Tank, samples: [Sample], period: Span, assumed: Assumptions) -> History {
+  // `seen_empty` has just the trusted readings of an empty tank, and each is in a dry spell.
+  claim result.seen_empty
+    == screening.screen(tank, samples, assumed.sensor).gauge.readings
+      .filter(reading => reading.level <= tank.outlet + assumed.sensor.noise)
+      .map(reading => reading.time)
+  claim every time in result.seen_empty { result.has_spell_at(time) }
+
   screened = screening.screen(tank, samples, assumed.sensor)
   gauge = screened.gauge
   all_rises = rises.find(gauge)
@@ -72,7 +80,19 @@ pub fn rebuild(tank: Tank, samples: [Sample], period: Span, assumed: Assumptions
   })
 
   logged = spans.around(gauge.readings.map(reading => reading.time))
-  History { tank, faults: screened.faults, logged, silences, shortages, losses, refills }
+  seen_empty = gauge.readings
+    .filter(reading => gauge.sensor.shows_dry(tank, reading.level))
+    .map(reading => reading.time)
+  History {
+    tank,
+    faults: screened.faults,
+    logged,
+    silences,
+    seen_empty,
+    shortages,
+    losses,
+    refills,
+  }
 }
 
 // What would leave a tank with water in these spans, by the taps and by leaks.
@@ -102,6 +122,10 @@ pub fn History.was_watched(self, span: Span) -> Bool {
 }
 
 pub fn History.dry_spans(self) -> List<Span> { @shortages.map(shortage => shortage.spell.span) }
+
+pub spec fn History.has_spell_at(self, time: Int) -> Bool {
+  any shortage in @shortages { shortage.spell.span.from <= time <= shortage.spell.span.to }
+}
 
 // A silence may hide more.
 pub fn History.unmet(self) -> Estimate {

@@ -36,6 +36,14 @@ pub fn summarize(histories: [History]) -> List<Neighborhood> {
 }
 
 fn summary_of(members: [History]) -> Neighborhood {
+  // It went without just if all its tanks were dry for a while, or when one was seen empty.
+  claim (result.verdict == :went_without)
+    == (result.all_dry > 0 or any own in members {
+      any time in own.seen_empty {
+        every other in members { other.has_spell_at(time) }
+      }
+    })
+
   dry = members.flat_map(own => own.dry_spans())
   silences = members.flat_map(own => own.silences)
   all_dry = spans.seconds_covered(dry, members.size)

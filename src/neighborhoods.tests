@@ -1,5 +1,6 @@
 import ./assumptions { Assumptions }
 import ./fixtures { box_tank, hours, silent }
+import ./gauge { Sensor }
 import ./readings { Sample }
 import ./tanks { Tank }
 import ./units { Millimeters }
@@ -38,4 +39,36 @@ test "the worst off come first" {
   tanks = [tank_in("A", wet), tank_in("B", mute), tank_in("C", dry_early), tank_in("D", dry_late)]
   expect summarize(tanks).map(each => "{each.name} {each.verdict.text}")
     == ["D went without", "C went without", "B unknown", "A had water"]
+}
+
+type Showing = water | empty | nothing
+type Logs = List<[Showing; 6]> where 1 <= it.size <= 4
+
+type HalfHours = Int where 1 <= it <= 4
+
+test "the verdict follows what the tanks showed, however seldom they're read" (
+  logs: Logs,
+  half_hours: HalfHours,
+) {
+  assumed = Assumptions { sensor: Sensor { max_gap: half_hours * 1800 } }
+  members = logs.map(log => {
+    samples = List.filled_by(6, i => Sample {
+      time: i * 3600,
+      level: match log[i] {
+        :water => 15
+        :empty => 0
+        :nothing => none
+      },
+    })
+
+    history.rebuild(box_tank(), samples, hours(0.0, 5.0), assumed)
+  })
+
+  [hill] = summarize(members) else panic("it's one")
+  for i in 0..6 {
+    if logs.all(log => log[i] == :empty) { expect hill.verdict == :went_without }
+  }
+
+  if logs.any(log => not log.has(:empty)) { expect hill.verdict != :went_without }
+  if logs.size == 1 { expect hill.verdict != :ran_short }
 }
