@@ -52,7 +52,10 @@ like `2027-01-04 06:30` or `2027-01-04T06:30:00+03:00`.
 
 ## Reading the report
 A neighborhood **went without** if all its tanks were dry at once, and **ran short** if only some
-were. Otherwise it's **unknown** if a sensor was silent, and **had water** if none was.
+were. Otherwise it's **unknown** if a sensor was silent, and **had water** if none was. One moment is
+enough to go without, if a trusted reading showed a tank empty just then and all the others were in
+dry spells, ends included. So a neighborhood can go without for 0.0 h. Spells that only touch at an
+estimated end, with no such reading, don't count as at once.
 
 Unmet demand is what a tank's users drew at the same hours when it had water. It says **roughly**
 if some hours had to be borrowed from others, and **unknown** where nothing is known.

@@ -38,6 +38,9 @@ pub data History {
   losses: List<Loss>,
   refills: List<Refill>,
 }
+  where every i in 1..shortages.size {
+    shortages[i - 1].spell.span.to < shortages[i].spell.span.from
+  }
 
 pub fn rebuild(tank: Tank, samples: [Sample], period: Span, assumed: Assumptions) -> History {
   // `seen_empty` has just the trusted readings of an empty tank, and each is in a dry spell.
@@ -125,6 +128,23 @@ pub fn History.dry_spans(self) -> List<Span> { @shortages.map(shortage => shorta
 
 pub spec fn History.has_spell_at(self, time: Int) -> Bool {
   any shortage in @shortages { shortage.spell.span.from <= time <= shortage.spell.span.to }
+}
+
+// A spell's ends count, so even a spell of no length has one moment.
+pub fn History.was_dry_at(self, time: Time) -> Bool {
+  claim result == @has_spell_at(time)
+
+  proof @spells_rise()
+  at = @shortages.partition_point(shortage => shortage.spell.span.to < time)
+  @shortages.get(at) is some(shortage) and shortage.spell.span.from <= time
+}
+
+proof fn History.spells_rise(self) {
+  claim every i in 0..@shortages.size {
+    every j in i + 1..@shortages.size {
+      @shortages[i].spell.span.to < @shortages[j].spell.span.from
+    }
+  }
 }
 
 // A silence may hide more.

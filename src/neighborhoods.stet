@@ -47,6 +47,10 @@ fn summary_of(members: [History]) -> Neighborhood {
   dry = members.flat_map(own => own.dry_spans())
   silences = members.flat_map(own => own.silences)
   all_dry = spans.seconds_covered(dry, members.size)
+  were_all_dry = all_dry > 0 or members.any(own => {
+    own.seen_empty.any(time => members.all(other => other.was_dry_at(time)))
+  })
+
   Neighborhood {
     name: members[0].tank.neighborhood,
     tank_count: members.size,
@@ -54,7 +58,7 @@ fn summary_of(members: [History]) -> Neighborhood {
     any_dry: spans.seconds_covered(dry, 1),
     any_unknown: spans.seconds_covered(silences, 1),
     unmet: demand.total(members.map(own => own.unmet())),
-    verdict: verdict(all_dry > 0, not dry.is_empty(), not silences.is_empty()),
+    verdict: verdict(were_all_dry, not dry.is_empty(), not silences.is_empty()),
   }
 }
 
