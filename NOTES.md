@@ -1,23 +1,20 @@
 # Notes
 
 ## Open questions about the spec
-- **Is there a record of where each truck was sent?** The spec gives only loading and return times,
-  so with several trucks out, the program often can't tell whose load fell short. It flags one, and
-  names the others. Waybills or GPS would settle it.
-- **How long is silent?** More than two hours without a usable level. A shorter gap between two empty
-  readings counts as dry.
-- **Do the sensors send 0 when they fail?** They're taken to. A doubtful 0 is reported as unknown,
-  which can hide a real dry spell. In a tank whose outlet is at 0, a sensor that dies when the tank
-  is nearly empty, or in a silence, can't be told from a dry tank.
-- **What if the logbook has one truck on two trips at once?** It's refused, since either could be wrong.
+- **How slow is a gradual sinking?** A zero is believed if the level before it was below the outlet by
+  more than `--noise`, or was within `--noise` of that zero. The second way matters only for an outlet
+  of two to three times the noise. There it keeps 3, 2, 1, 0 cm believed, but a sensor that dies in an
+  empty tank and goes from 1.5 to 0.5 is believed too. A faster sinking, such as 10, 7, 4, 1, 0 with
+  the outlet at 5, is never seen clearly below the outlet, and its zeros are unknown.
 
 ## Rules that must always hold
 1. A truck is never credited with more liters than it loaded.
 2. A truck is never in two places at once.
 3. An empty tank's lack of outflow never counts as low demand.
-4. A silent sensor is reported as unknown, and never as a dry tank.
+4. A silent or dead sensor is reported as unknown, and never as a dry tank, within the limits that README.md gives.
 5. A tank that a trusted reading shows empty is always reported as dry.
 6. The same water is never credited twice: a refill's shares add up to no more than the refill.
+7. A neighborhood whose tanks were all seen empty at once is always reported as having gone without.
 
 ## Other rules
 Below, the tolerance is twice `--noise`, and a zero is any level no higher than `--noise`.
@@ -25,6 +22,7 @@ Below, the tolerance is twice `--noise`, and a zero is any level no higher than 
 Inputs
 - The report covers the time from the earliest row in the readings or loads to the latest.
 - A reading for an unlisted tank is refused. So is a date with no time, and a local time that a clock change skips or repeats.
+- A logbook that has one truck on two trips at once is refused.
 - A tank measures at most 100 m each way. `depot_minutes` is given for every tank or for none.
 - Neighborhoods whose names differ only in case are one. A load's liters are rounded down.
 
@@ -33,12 +31,12 @@ Readings that are set aside
 - Different levels for one tank at one time. An exact repeat counts once.
 - A lone spike: a sudden fall to or from one reading whose neighbors agree. Sudden is three times the 90th percentile of the tank's falls.
 - A run of zeros that begins with a sudden fall, or that skips the water below an outlet that's higher than the tolerance. It skips that water if the level before it is at least the outlet less the noise, and the step down is more than the noise.
-- A run of zeros with no trusted reading before it, if the outlet is higher than the tolerance.
 - All but the first of six or more equal readings that span a day, unless the tank is empty.
 
 Dry spells and demand
 - A tank is empty at its outlet plus the noise, or below.
 - A dry spell reaches halfway to the readings with water on each side, but not into a silence.
+- A gap of up to `--max-gap` between two empty readings counts as dry.
 - An hour of the day is measured once water was seen in it for 30 minutes. Otherwise it borrows the tank's average for the day or the night, whichever it's in.
 - A leak is no part of demand.
 

@@ -57,6 +57,18 @@ enough to go without, if a trusted reading showed a tank empty just then and all
 dry spells, ends included. So a neighborhood can go without for 0.0 h. Spells that only touch at an
 estimated end, with no such reading, don't count as at once.
 
+A dead sensor sends about 0, so any level no higher than `--noise` counts as a zero, and a doubtful
+run of zeros is set aside as if the sensor were silent. A run is doubtful after a sudden fall. If the
+outlet is higher than twice `--noise`, it's also doubtful when it skips the water below the outlet, or
+has no trusted reading before it. A level that's seen to sink gradually to 0 is believed. The readings
+can't always settle it, so there are limits:
+- A tank that really stands at 0 from the start may be called unknown.
+- With a low outlet, no higher than twice `--noise`, 0 is the ordinary empty level, and a sensor that's
+  dead from the start is called dry. So may one that dies in a silence, in a nearly empty tank, or
+  before the tank's usual rate of fall is known.
+- With any outlet, a sensor is called dry if it dies once the level has sunk below the outlet, or if it
+  sends an empty level that's higher than `--noise`.
+
 Unmet demand is what a tank's users drew at the same hours when it had water. It says **roughly**
 if some hours had to be borrowed from others, and **unknown** where nothing is known.
 
@@ -75,15 +87,21 @@ ones, and with six or more, a third at best. The totals loaded and poured don't 
 - No part of a dry spell lies in a gap of more than `--max-gap` between trusted readings, or outside
   those readings. Every such gap is among the silences.
 - A trusted reading is in a dry spell if it shows an empty tank, and only then.
+- If the outlet is higher than twice `--noise`, and without `--trust-zeros`, a zero is trusted only
+  after a trusted reading that's below the outlet by more than the noise, or at most the noise above
+  that zero. So zeros from the start are never trusted there.
+- A neighborhood went without just if its "All dry" time is above zero, or all its tanks were in dry
+  spells when a trusted reading showed one empty. So it did if they were all seen empty at once.
 - Each fall that demand is learned from lies between two consecutive readings that both show water,
   with no silence between them.
 
 ## What's only tested
-Reading the files, deciding which readings to trust, volumes, finding refills and leaks, handing each
-refill's place, time and size to the rounds, the estimates of demand, the neighborhoods' verdicts,
-and printing the report. So is how well the rounds fit: the search for them isn't exhaustive, and may
-miss a better account. The tests compare the findings with the truth in a simulated operation, and
-haven't used real field data.
+Reading the files, the rest of deciding which readings to trust (including that real zeros are kept),
+volumes, finding refills and leaks, handing each refill's place, time and size to the rounds, the
+estimates of demand, grouping tanks into neighborhoods, adding up their hours, the other three
+verdicts, and printing the report. So is how well the rounds fit: the search for them isn't
+exhaustive, and may miss a better account. The tests compare the findings with the truth in a
+simulated operation, and haven't used real field data.
 
 A season of 60 tanks and 12 trucks takes about 2 seconds. A year of 200 tanks and 40 trucks, with
 5 million readings, takes about 90 seconds and 400 MB.

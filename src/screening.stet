@@ -188,7 +188,7 @@ fn without_stuck_levels(
 
   runs = readings.chunks_by(reading => reading.level)
   var kept = List<Reading>()
-  spec var done = 0
+  spec var done = 0  // How many readings the earlier runs held.
   for at, run in runs {
     invariant 0 <= done <= readings.size
     invariant identical(runs[at..], readings[done..].chunks_by(reading => reading.level))
