@@ -66,8 +66,8 @@ can't always settle it, so there are limits:
 - With a low outlet, no higher than twice `--noise`, 0 is the ordinary empty level, and a sensor that's
   dead from the start is called dry. So may one that dies in a silence, in a nearly empty tank, or
   before the tank's usual rate of fall is known.
-- With any outlet, a sensor is called dry if it dies once the level has sunk below the outlet, or if it
-  sends an empty level that's higher than `--noise`.
+- With any outlet, a sensor may be called dry if it dies once the level has sunk below the outlet, or
+  if it sends an empty level that's higher than `--noise`.
 
 Unmet demand is what a tank's users drew at the same hours when it had water. It says **roughly**
 if some hours had to be borrowed from others, and **unknown** where nothing is known.
