@@ -48,6 +48,12 @@ pub fn Gauge.noise_in_liters(self, at: Size) -> Int {
   (above - below) / 2
 }
 
+pub spec fn Gauge.has_reading_near(self, time: Int) -> Bool {
+  any reading in @readings {
+    time - @sensor.max_gap <= reading.time <= time + @sensor.max_gap
+  }
+}
+
 pub proof fn Gauge.times_rise(self) {
   claim every i in 0..@readings.size {
     every j in i + 1..@readings.size { @readings[i].time < @readings[j].time }

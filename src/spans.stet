@@ -12,6 +12,11 @@ pub fn Span.overlap(self, other: Span) -> Span? {
   if from < to { Span { from, to } } else { none }
 }
 
+// A span's ends count as moments of it.
+pub spec fn has_moment(spans: [Span], time: Int) -> Bool {
+  any span in spans { span.from <= time <= span.to }
+}
+
 // The parts of this span that no hole covers.
 pub fn Span.without(self, holes: [Span]) -> List<Span> {
   var parts = List<Span>(), from = @from

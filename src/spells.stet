@@ -115,6 +115,24 @@ pub fn silences(gauge: Gauge, period: Span) -> List<Span> {
     }
   }
 
+  // So is a long wait for the first reading, or after the last.
+  claim if gauge.readings.first() is some(first)
+      and first.time - period.from > gauge.sensor.max_gap {
+    any span in result { span.from == period.from and span.to == first.time }
+  }
+
+  claim if gauge.readings.last() is some(last) and period.to - last.time > gauge.sensor.max_gap {
+    any span in result { span.from == last.time and span.to == period.to }
+  }
+
+  // Nothing else is a silence.
+  claim every span in result { is_silence(gauge, period, span) }
+
+  // No moment passes for known unless a trusted reading is near it.
+  claim every time in period.from..period.to + 1 {
+    spans.has_moment(result, time) or gauge.has_reading_near(time)
+  }
+
   first = gauge.readings.first() else return [period]
   last = gauge.readings[gauge.readings.size - 1]
   var found = List<Span>()
@@ -123,6 +141,10 @@ pub fn silences(gauge: Gauge, period: Span) -> List<Span> {
   }
 
   for i in 1..gauge.readings.size {
+    invariant every time in period.from..gauge.readings[i - 1].time + 1 {
+      spans.has_moment(found, time) or gauge.has_reading_near(time)
+    }
+
     if gauge.is_silent_after(i - 1) { found.push(gauge.span(i - 1, i)) }
   }
 
@@ -131,4 +153,16 @@ pub fn silences(gauge: Gauge, period: Span) -> List<Span> {
   }
 
   found
+}
+
+pub spec fn is_silence(gauge: Gauge, period: Span, span: Span) -> Bool {
+  readings = gauge.readings
+  if readings.size == 0 { return span == period }
+
+  span.to - span.from > gauge.sensor.max_gap
+    and ((span.from == period.from and span.to == readings[0].time)
+      or (span.from == readings[readings.size - 1].time and span.to == period.to)
+      or any i in 1..readings.size {
+        span.from == readings[i - 1].time and span.to == readings[i].time
+      })
 }

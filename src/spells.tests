@@ -36,3 +36,9 @@ test "a sensor that starts late, stops early or never speaks is silent" {
   expect silences(hourly([]), period) == [period]
   expect dry_hours([]).is_empty()
 }
+
+test "one second over the limit is a silence, at either end" {
+  period = Span { from: -7201, to: 3600 + 7201 }
+  expect silences(hourly([5, 0]), period)
+    == [Span { from: period.from, to: 0 }, Span { from: 3600, to: period.to }]
+}
