@@ -49,6 +49,19 @@ fn Options.clock(self) -> LocalClock {
 }
 
 fn Options.assumptions(self) -> Assumptions {
+  // Every option is passed on as it was given.
+  claim if succeeds {
+    result.clock.zone_name() == (@zone else "UTC")
+      and result.sensor.max_gap == @max_gap.seconds()
+      and result.sensor.noise == @noise
+      and result.sensor.trusts_zeros == @trust_zeros
+      and result.night.starts == @night_starts
+      and result.night.ends == @night_ends
+      and result.leak_rate == @leak_rate
+      and result.haulage.pump_rate == @pump_rate
+      and result.haulage.drive == @drive.seconds()
+  }
+
   Assumptions {
     clock: @clock(),
     sensor: Sensor { noise: @noise, max_gap: @max_gap.seconds(), trusts_zeros: @trust_zeros },

@@ -1,5 +1,5 @@
 // These tests run the real main on a simulated machine.
-import server/scenarios { CommandResult, run_command }
+import server/scenarios { CommandResult, run_command, write_file }
 
 const tanks_csv =
   "tank,neighborhood,shape,height_cm,length_cm,width_cm,outlet_cm\nA,Hill,box,100,500,200,0\n"
@@ -94,6 +94,21 @@ const example_readings: Str = embed "../example/readings.csv"
 const example_loads: Str = embed "../example/loads.csv"
 const example_report: Str = embed "../example/report.txt"
 
+fn example_report_with(options: Str) -> Text {
+  files: List<(Str, Str)> = [
+    ("tanks", example_tanks),
+    ("readings", example_readings),
+    ("loads", example_loads),
+  ]
+
+  var report = ""
+  scenarios.run(main, autostart: false, files: files.map(x => (x.0, x.1.bytes)), () => {
+    report = run_command("tanks readings loads {options}").stdout
+  })
+
+  report
+}
+
 // In the example, Hillside runs dry, R1 leaks 55 L an hour, S1's sensor dies for a night, and T1
 // comes back from one trip 3,500 L short.
 test "the example's whole report, whatever the order of its readings" with scenarios {
@@ -125,6 +140,30 @@ test "the example's dead sensor is still unknown in a report on the next day alo
     report = run_command("tanks readings loads").stdout
     expect report.contains("School     unknown           1    0.0 h    0.0 h")
     expect report.contains("S1    6 readings at 0 from the start\n")
+  })
+}
+
+test "--trust-zeros takes the example's dead sensor for a dry tank" with scenarios {
+  report = example_report_with("--trust-zeros")
+  expect report.contains("School     went without") and report.contains("ASIDE\nNone found.")
+}
+
+test "a leak is missed if --leak-rate or --noise allows for it" with scenarios {
+  // R1 loses about 55 L an hour, which is 4.5 cm in a night.
+  expect example_report_with(each("--leak-rate 60", "--noise 40")).contains("LEAKS\nNone found.")
+}
+
+test "leaks are looked for from --night-starts to --night-ends" with scenarios {
+  expect example_report_with("--night-starts 1")
+    .contains("R1    2027-01-04 01:40  2027-01-06 03:40")
+  expect example_report_with("--night-ends 3").contains("R1    2027-01-04 00:00  2027-01-06 02:32")
+}
+
+test "--zone says what the clocks showed" with scenarios {
+  with_tool(() => {
+    write_file("utc.csv", "tank,time,level_cm\nA,2027-01-04T03:00Z,50\n")
+    expect run_command("tanks.csv utc.csv loads.csv --zone Africa/Nairobi").stdout
+      .starts_with("Water from 2027-01-04 06:00 to 2027-01-04 13:00 (Africa/Nairobi)\n")
   })
 }
 
