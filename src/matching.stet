@@ -2,7 +2,7 @@
 import random
 import ./loads { Load, Logbook }
 import ./plan { Plan }
-import ./rounds { Haulage, Round, Stop, Target }
+import ./rounds { Haulage, Round, Target }
 import ./units
 
 // A refill that needs a truck. `liters` may be off by `margin`.
@@ -14,10 +14,14 @@ pub type Matching {
   pub readonly loads_near: List<List<Size>>,  // For each refill, the loads that could be there.
   refills_near: List<List<Size>>,             // For each load, the refills that it could be at.
 }
+  // The plan is about these sightings.
+  claim @plan.targets == @sightings.map(sighting => sighting.target)
+  claim @plan.poured == @sightings.map(sighting => sighting.liters)
 
-// Each sighting's `target.refill` is its position.
 pub fn assemble(logbook: Logbook, take sightings: List<Sighting>, haulage: Haulage) -> Matching {
-  claim result.plan.logbook == logbook
+  proved require every refill, sighting in sightings { sighting.target.refill == refill }
+  claim result.plan.logbook == logbook and result.plan.haulage == haulage
+  claim result.sightings == old sightings
 
   loads_near = find_loads_near(logbook.loads, sightings)
   var refills_near = List.filled(logbook.loads.size, List<Size>())
@@ -25,7 +29,8 @@ pub fn assemble(logbook: Logbook, take sightings: List<Sighting>, haulage: Haula
     for load in near { refills_near[load].push(refill) }
   }
 
-  plan = Plan(logbook, sightings.map(sighting => sighting.liters), haulage)
+  targets = sightings.map(sighting => sighting.target)
+  plan = Plan(logbook, targets, sightings.map(sighting => sighting.liters), haulage)
   var matching = Matching { plan, sightings, loads_near, refills_near }
   for load in 0..logbook.loads.size { matching.fill([load], copy matching.refills_near[load]) }
   matching.improve()
@@ -92,7 +97,7 @@ fn Matching.stops_at(self, load: Size, refill: Size) -> Bool {
 // later one needed. So deal out the refills of a few overlapping loads again, many times over, and
 // keep each deal that's no worse. The seed is fixed, so the same records give the same report.
 fn Matching.improve(edit self) {
-  claim @plan.logbook == old @plan.logbook
+  claim @plan.logbook == old @plan.logbook and @plan.haulage == old @plan.haulage
 
   var rng = random.new(1)
   for pass in 0..passes {
@@ -124,7 +129,7 @@ fn Matching.group_around(self, load: Size, edit rng: random.Rng) -> List<Size> {
 }
 
 fn Matching.redeal(edit self, group: [Size], edit rng: random.Rng) {
-  claim @plan.logbook == old @plan.logbook
+  claim @plan.logbook == old @plan.logbook and @plan.haulage == old @plan.haulage
 
   stops_before = group.map(load => @plan.rounds[load].stops)
   var refills = List<Size>()
@@ -143,7 +148,9 @@ fn Matching.redeal(edit self, group: [Size], edit rng: random.Rng) {
   for load in group { @plan.clear(load) }
   for at, load in group {
     for stop in stops_before[at] {
-      if not @plan.add(load, stop) { panic("the stops fitted before, in this order") }
+      if not @plan.add(load, stop.target.refill, stop.liters) {
+        panic("the stops fitted before, in this order")
+      }
     }
   }
 }
@@ -164,15 +171,13 @@ const puzzle_cost = 500
 // Gives each refill in turn to the load that can take the most of it, and what's left to the next.
 // Ties go to the earlier of `loads`.
 fn Matching.fill(edit self, loads: [Size], refills: [Size]) {
-  claim @plan.logbook == old @plan.logbook
+  claim @plan.logbook == old @plan.logbook and @plan.haulage == old @plan.haulage
 
   for refill in refills {
     if not @lacks_truck(refill) { continue }
     for load in loads.sorted_by(load => -@share(load, refill)) {
       liters = @share(load, refill)
-      if liters > 0 and @lacks_truck(refill) {
-        _ = @plan.add(load, Stop { target: @sightings[refill].target, liters })
-      }
+      if liters > 0 and @lacks_truck(refill) { _ = @plan.add(load, refill, liters) }
     }
   }
 }

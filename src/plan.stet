@@ -1,12 +1,15 @@
 // Which load is credited with which refill. The search can only change a plan through this module,
 // so whatever it tries, the rules below hold.
 import ./loads { Logbook }
-import ./rounds { Haulage, Round, Stop }
+import ./rounds { Haulage, Round, Stop, Target }
+import ./units { Liters }
 
-// `poured` and `uncredited` have the liters of each refill.
+// `targets` has the place and time of each refill, and `poured` and `uncredited` have its liters.
 pub type Plan {
   pub readonly logbook: Logbook,
+  pub readonly haulage: Haulage,
   pub readonly rounds: List<Round>,
+  pub readonly targets: List<Target>,
   pub readonly poured: List<Size>,
   pub readonly uncredited: List<Int>,
 }
@@ -14,35 +17,58 @@ pub type Plan {
   claim @rounds.size == @logbook.loads.size
     and every i in 0..@rounds.size { @rounds[i].load == @logbook.loads[i] }
 
+  claim every round in @rounds { round.haulage == @haulage }
+
+  // Each stop has the place and time of the refill that it's credited with.
+  claim are_numbered(@targets)
+  claim every round in @rounds {
+    every stop in round.stops {
+      stop.target.refill < @targets.size and stop.target == @targets[stop.target.refill]
+    }
+  }
+
   // The same water is never credited twice.
   claim @uncredited.size == @poured.size and every refill in 0..@poured.size {
     @uncredited[refill] >= 0
       and @rounds.sum(round => round.credit(refill)) + @uncredited[refill] == @poured[refill]
   }
 
-pub fn Plan.new(take logbook: Logbook, take poured: List<Size>, haulage: Haulage) -> Plan {
+spec fn are_numbered(targets: [Target]) -> Bool {
+  every refill, target in targets { target.refill == refill }
+}
+
+pub fn Plan.new(
+  take logbook: Logbook,
+  take targets: List<Target>,
+  take poured: List<Size>,
+  haulage: Haulage,
+) -> Plan {
+  proved require are_numbered(targets)
+
   Plan {
     rounds: logbook.loads.map(load => Round(load, haulage)),
     uncredited: poured.map(liters => Int(liters)),
     logbook,
+    haulage,
+    targets,
     poured,
   }
 }
 
 // Returns false, and changes nothing, if the stop doesn't fit.
-pub fn Plan.add(edit self, load: Size, stop: Stop) -> Bool {
+pub fn Plan.add(edit self, load: Size, refill: Size, liters: Liters) -> Bool {
   claim result or identical(self, old self)
 
-  if stop.liters > @uncredited[stop.target.refill] { return false }
-  round = @rounds[load].with_stop(stop) else return false
+  if liters > @uncredited[refill] { return false }
+  round = @rounds[load].with_stop(Stop { target: @targets[refill], liters }) else return false
   @rounds[load] = round
-  @uncredited[stop.target.refill] -= stop.liters
+  @uncredited[refill] -= liters
   true
 }
 
 // Takes all of a load's stops away.
 pub fn Plan.clear(edit self, load: Size) {
-  round = replace(edit @rounds[load], Round(@logbook.loads[load], @rounds[load].haulage))
+  round = replace(edit @rounds[load], Round(@logbook.loads[load], @haulage))
   give_back(edit @uncredited, round)
 }
 

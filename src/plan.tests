@@ -1,16 +1,15 @@
 import ./fixtures { hours }
 import ./loads { Load }
-import ./rounds { Target }
 
 test "two loads may share a refill, but not exceed it" {
   trip = hours(0.0, 2.0)
   logbook = Logbook(["T1", "T2"], [0, 1].map(truck => Load { truck, trip, liters: 5000 }))
   target = Target { refill: 0, tank: 0, depot_drive: 300, window: trip }
-  var plan = Plan(logbook, [7000], Haulage {})
-  expect not plan.add(0, Stop { target, liters: 5001 })
-  expect plan.add(0, Stop { target, liters: 5000 })
-  expect not plan.add(1, Stop { target, liters: 2001 })
-  expect plan.add(1, Stop { target, liters: 2000 }) and plan.uncredited == [0]
+  var plan = Plan(logbook, [target], [7000], Haulage {})
+  expect not plan.add(0, refill: 0, liters: 5001)
+  expect plan.add(0, refill: 0, liters: 5000)
+  expect not plan.add(1, refill: 0, liters: 2001)
+  expect plan.add(1, refill: 0, liters: 2000) and plan.uncredited == [0]
 
   plan.clear(0)
   expect plan.uncredited == [5000] and plan.rounds.map(round => round.left()) == [5000, 3000]

@@ -104,6 +104,10 @@ pub fn Round.with_stop(self, stop: Stop) -> Round? {
     }
   }
 
+  claim if result is some(round) {
+    round.haulage == @haulage and every other in round.stops { other == stop or @stops.has(other) }
+  }
+
   for position in reverse 0..@stops.size + 1 {
     var stops = @stops
     stops.insert(position, stop)
