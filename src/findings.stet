@@ -3,6 +3,7 @@ import ./assumptions { Assumptions }
 import ./history { History, Refill }
 import ./loads { Logbook }
 import ./matching { Matching, Sighting }
+import ./plan
 import ./readings { Sample }
 import ./rounds { Target }
 import ./spans { Span }
@@ -19,8 +20,27 @@ pub data Findings {
 }
 
 pub fn work_out(records: Records, assumed: Assumptions) -> Findings {
+  // Each tank's history comes from its own samples, and covers the time of all the records.
+  claim result.period == records.period()
+  claim result.histories.size == records.tanks.size
+  claim every i, own in result.histories {
+    identical(own, history.rebuild(records.tanks[i], records.samples[i], result.period, assumed))
+  }
+
   // The rounds, and so what's proved of them, are about the logbook that was read.
   claim result.matching.plan.logbook == records.logbook
+  claim every round in result.matching.plan.rounds { round.haulage == assumed.haulage }
+
+  // They're offered each refill just once, as the tank's that it was seen in.
+  claim identical(result.refills, result.histories.flat_map(own => own.refills))
+  claim are_sightings_of(result.matching.sightings, result.refills, result.histories, assumed)
+  claim every i, own in result.histories {
+    count_at(result.matching.sightings, i) == own.refills.size
+  }
+
+  // A truck is only ever put at a tank while that tank's own level rose, and for no more liters
+  // than were poured then.
+  claim result.stops_are_at_refills()
 
   period = records.period()
   histories = List.filled_by(records.tanks.size, i => {
@@ -29,8 +49,24 @@ pub fn work_out(records: Records, assumed: Assumptions) -> Findings {
 
   var refills = List<Refill>(), sightings = List<Sighting>()
   for tank, own in histories {
+    invariant identical(refills, histories[..tank].flat_map(done => done.refills))
+    invariant are_sightings_of(sightings, refills, histories, assumed)
+    invariant every i, other in histories {
+      count_at(sightings, i) == if i < tank { other.refills.size } else { 0 }
+    }
+
     depot_drive = own.tank.depot_drive else assumed.haulage.drive
-    for refill in own.refills {
+    for at, refill in own.refills {
+      invariant identical(
+        refills,
+        histories[..tank].flat_map(done => done.refills) + own.refills[..at],
+      )
+      invariant are_sightings_of(sightings, refills, histories, assumed)
+      invariant every i, other in histories {
+        count_at(sightings, i)
+          == if i < tank { other.refills.size } else if i == tank { at } else { 0 }
+      }
+
       sightings.push(Sighting {
         target: Target { refill: refills.size, tank, depot_drive, window: refill.rise.span },
         liters: refill.liters(),
@@ -42,16 +78,77 @@ pub fn work_out(records: Records, assumed: Assumptions) -> Findings {
     }
   }
 
-  Findings {
+  found = Findings {
     period,
     histories,
     refills,
     matching: matching.assemble(records.logbook, sightings, assumed.haulage),
   }
+
+  proof found.stops_follow_sightings(assumed)
+  found
+}
+
+spec fn Findings.stops_are_at_refills(self) -> Bool {
+  every round in @matching.plan.rounds {
+    every at, stop in round.stops {
+      stop.target.tank < @histories.size and any refill in @histories[stop.target.tank].refills {
+        refill.rise.span.from <= round.times[at].from
+          and round.times[at].to <= refill.rise.span.to
+          and stop.liters <= refill.rise.liters + refill.drawn.liters
+      }
+    }
+  }
+}
+
+proof fn Findings.stops_follow_sightings(self, assumed: Assumptions) {
+  require are_sightings_of(@matching.sightings, @refills, @histories, assumed)
+  claim @stops_are_at_refills()
+
+  plan.never_more_than_poured(@matching.plan)
+}
+
+spec fn are_sightings_of(
+  sightings: [Sighting],
+  refills: [Refill],
+  histories: [History],
+  assumed: Assumptions,
+) -> Bool {
+  sightings.size == refills.size and every i, sighting in sightings {
+    refill = refills[i]
+    target = sighting.target
+    target.refill == i
+      and target.tank < histories.size
+      and histories[target.tank].refills.has(refill)
+      and target.depot_drive == (histories[target.tank].tank.depot_drive else assumed.haulage.drive)
+      and target.window == refill.rise.span
+      and sighting.liters == refill.rise.liters + refill.drawn.liters
+      and sighting.margin == refill.rise.noise + refill.drawn.liters / 2 + refill.hidden
+      and sighting.is_watched == refill.rise.is_watched
+  }
+}
+
+spec fn count_at(sightings: [Sighting], tank: Int) -> Int {
+  sightings.count(sighting => sighting.target.tank == tank)
 }
 
 fn Records.period(self) -> Span {
+  // It runs from the earliest row in the readings or loads to the latest.
+  claim every own in @samples {
+    every sample in own { result.from <= sample.time <= result.to }
+  }
+
+  claim every load in @logbook.loads { result.from <= load.trip.from and load.trip.to <= result.to }
+  claim @has_row_at(result.from) and @has_row_at(result.to)
+
   var times = @samples.flat_map(own => own.map(sample => sample.time))
-  for load in @logbook.loads { times.extend([load.trip.from, load.trip.to]) }
+  times.extend(@logbook.loads.map(load => load.trip.from))
+  times.extend(@logbook.loads.map(load => load.trip.to))
   spans.around(times) else panic("a log with no readings is refused")
+}
+
+spec fn Records.has_row_at(self, time: Int) -> Bool {
+  (any own in @samples {
+    any sample in own { sample.time == time }
+  }) or any load in @logbook.loads { load.trip.from == time or load.trip.to == time }
 }

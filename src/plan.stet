@@ -20,7 +20,7 @@ pub type Plan {
   claim every round in @rounds { round.haulage == @haulage }
 
   // Each stop has the place and time of the refill that it's credited with.
-  claim are_numbered(@targets)
+  claim are_numbered(@targets) and @targets.size == @poured.size
   claim every round in @rounds {
     every stop in round.stops {
       stop.target.refill < @targets.size and stop.target == @targets[stop.target.refill]
@@ -43,7 +43,7 @@ pub fn Plan.new(
   take poured: List<Size>,
   haulage: Haulage,
 ) -> Plan {
-  proved require are_numbered(targets)
+  proved require are_numbered(targets) and targets.size == poured.size
 
   Plan {
     rounds: logbook.loads.map(load => Round(load, haulage)),
@@ -96,4 +96,15 @@ pub proof fn never_in_two_places(plan: Plan, load_a: Size, a: Size, load_b: Size
 pub proof fn never_more_than_loaded(plan: Plan, load: Size) {
   require load < plan.logbook.loads.size
   claim plan.rounds[load].stops.sum(stop => stop.liters) <= plan.logbook.loads[load].liters
+}
+
+// No stop is larger than its refill.
+pub proof fn never_more_than_poured(plan: Plan) {
+  claim every round in plan.rounds {
+    every stop in round.stops { stop.liters <= plan.poured[stop.target.refill] }
+  } by {
+    prove every refill in 0..plan.poured.size { round.credit(refill) >= 0 }
+    prove every refill in 0..plan.poured.size { round.credit(refill) <= plan.poured[refill] }
+    prove stop.liters <= round.credit(stop.target.refill)
+  }
 }
