@@ -14,8 +14,30 @@ pub data Rise {
 }
 
 pub fn find(gauge: Gauge) -> List<Rise> {
+  // Each rise is a gain of more than the noise between two readings, and no gain is counted twice.
+  claim every rise in result {
+    any first in 0..gauge.readings.size {
+      any last in first + 1..gauge.readings.size { is_rise_between(gauge, first, last, rise) }
+    }
+  }
+
+  claim are_in_order(result)
+
+  // A clear step up is never missed, unless it's so quick that it may just end a dip.
+  claim has_each_step(gauge, gauge.readings.size, result)
+
+  proof gauge.times_rise()
   var rises = List<Rise>(), start = 0
   while start + 1 < gauge.readings.size {
+    invariant 0 <= start
+    invariant start == 0 or start < gauge.readings.size
+    invariant are_in_order(rises)
+    invariant every rise in rises {
+      start < gauge.readings.size and rise.span.to <= gauge.readings[start].time
+    }
+
+    invariant has_each_step(gauge, min(start + 1, gauge.readings.size), rises)
+
     is_watched = not gauge.is_silent_after(start)
     peak = if is_watched { climb(gauge, start) } else { start + 1 }
     if gain(gauge, start, peak) > gauge.sensor.tolerance() {
@@ -33,16 +55,72 @@ pub fn find(gauge: Gauge) -> List<Rise> {
   rises
 }
 
+spec fn is_rise_between(gauge: Gauge, first: Int, last: Int, rise: Rise) -> Bool {
+  low = gauge.readings[first]
+  high = gauge.readings[last]
+  rise.span.from == low.time
+    and rise.span.to == high.time
+    and rise.liters == high.liters - low.liters
+    and high.level - low.level > 2 * gauge.sensor.noise
+    and rise.is_watched == has_no_silence(gauge, first, last)
+}
+
+spec fn has_no_silence(gauge: Gauge, first: Int, last: Int) -> Bool {
+  every i in first..last {
+    gauge.readings[i + 1].time - gauge.readings[i].time <= gauge.sensor.max_gap
+  }
+}
+
+pub spec fn are_in_order(rises: [Rise]) -> Bool {
+  every j in 0..rises.size {
+    every i in 0..j { rises[i].span.to <= rises[j].span.from }
+  }
+}
+
+// Whether the rises hold each clear step up among the first `count` readings.
+spec fn has_each_step(gauge: Gauge, count: Int, rises: [Rise]) -> Bool {
+  every i in 1..count {
+    if is_clear_step(gauge, i) {
+      any rise in rises {
+        rise.span.from <= gauge.readings[i - 1].time and gauge.readings[i].time <= rise.span.to
+      }
+    }
+  }
+}
+
+spec fn is_clear_step(gauge: Gauge, to: Int) -> Bool {
+  before = gauge.readings[to - 1]
+  after = gauge.readings[to]
+  after.level - before.level > 2 * gauge.sensor.noise
+    and after.time - before.time > 10 * units.minute
+}
+
 fn gain(gauge: Gauge, from: Size, to: Size) -> Int {
   gauge.readings[to].level - gauge.readings[from].level
 }
 
 // Returns the highest reading of the climb that begins at `start`, or `start` if none begins there.
 fn climb(gauge: Gauge, start: Size) -> Size {
+  proved require start + 1 < gauge.readings.size and has_no_silence(gauge, start, start + 1)
+  claim start <= result < gauge.readings.size and has_no_silence(gauge, start, result)
+  claim if is_clear_step(gauge, start + 1) { result > start }
+  claim every i in start + 1..result + 1 {
+    if is_clear_step(gauge, i) { gain(gauge, start, result) > 2 * gauge.sensor.noise }
+  }
+
   if gain(gauge, start, start + 1) <= 0 { return start }
 
+  proof gauge.times_rise()
   var peak = start
   for at in start + 1..gauge.readings.size {
+    invariant start <= peak < at and has_no_silence(gauge, start, at - 1)
+    invariant gain(gauge, start, peak) >= 0
+    invariant if is_clear_step(gauge, start + 1) { peak > start or at == start + 1 }
+    invariant every i in peak + 1..at { not is_clear_step(gauge, i) }
+    invariant every i in start + 1..peak + 1 {
+      if is_clear_step(gauge, i) { gain(gauge, start, peak) > 2 * gauge.sensor.noise }
+    }
+
     if gauge.is_silent_after(at - 1) { break }
     if gauge.time(at) - gauge.time(peak) <= pause {
       if gain(gauge, peak, at) > 0 { peak = at }
