@@ -1,7 +1,7 @@
 // Learns how much a tank's users draw at each hour of the day, when there's water to draw.
 import ./draws { Draw }
 import ./leaks { Leak }
-import ./local_time { LocalClock, Night }
+import ./local_time { Hour, LocalClock, Night }
 import ./spans { Span }
 import ./units
 
@@ -42,8 +42,31 @@ fn Usage.rate(self, basis: Basis) -> Rate {
 }
 
 pub fn Demand.learn(draws: [Draw], known_leaks: [Leak], clock: LocalClock, night: Night) -> Demand {
+  // Each hour's rate is an average over the draws alone.
+  claim result.by_hour.size == 24 and every hour in 0..24 {
+    identical(result.by_hour[hour], rate_at(hour, usage_by_hour(draws, known_leaks, clock), night))
+  }
+
+  // A tank that was hardly seen with water has an unknown demand, and not a low one.
+  claim if draws.sum(draw => draw.span.to - draw.span.from) < 30 * units.minute {
+    every rate in result.by_hour { rate.basis == :partial }
+  }
+
+  usage = usage_by_hour(draws, known_leaks, clock)
+  Demand { by_hour: List.filled_by(24, hour => rate_at(hour, usage, night)) }
+}
+
+fn usage_by_hour(draws: [Draw], known_leaks: [Leak], clock: LocalClock) -> List<Usage> {
+  claim result.size == 24 and every seen in result { seen.seconds >= 0 }
+
+  // The time watched is just that of the draws, so no second of standing empty thins an average.
+  claim result.sum(seen => seen.seconds) == draws.sum(draw => draw.span.to - draw.span.from)
+
   var usage = List.filled(24, Usage {})
-  for draw in draws {
+  for at, draw in draws {
+    invariant usage.sum(seen => seen.seconds)
+      == draws[..at].sum(done => done.span.to - done.span.from)
+
     fetched = F64(draw.liters) - leaks.liters_during(known_leaks, [draw.span])
     clock.each_hour(draw.span, (hour, seconds) => {
       usage[hour].liters += fetched * F64(seconds) / F64(draw.span.seconds())
@@ -51,15 +74,27 @@ pub fn Demand.learn(draws: [Draw], known_leaks: [Leak], clock: LocalClock, night
     })
   }
 
-  Demand { by_hour: List.filled_by(24, hour => rate_at(hour, usage, night)) }
+  usage
 }
 
 // A daytime hour never borrows from the night, whose demand is low whether or not there's water.
-fn rate_at(hour: Int, usage: [Usage], night: Night) -> Rate {
+fn rate_at(hour: Hour, usage: [Usage], night: Night) -> Rate {
+  proved require usage.size == 24 and every seen in usage { seen.seconds >= 0 }
+
+  // An hour is measured once it was watched for 30 minutes, and unknown if those like it weren't.
+  claim (result.basis == :measured) == (usage[hour].seconds >= 30 * units.minute)
+  claim (result.basis == :partial) == (seconds_alike(hour, usage, night) < 30 * units.minute)
+  claim if usage.sum(seen => seen.seconds) < 30 * units.minute { result.basis == :partial }
+  claim if result.basis == :measured {
+    identical(result.liters_per_second, max(usage[hour].liters, 0.0) / F64(usage[hour].seconds))
+  }
+
   if usage[hour].seconds >= enough_seconds { return usage[hour].rate(:measured) }
 
   var alike = Usage {}
   for other, seen in usage {
+    invariant alike.seconds == seconds_alike(hour, usage[..other], night)
+
     if night.has(other) == night.has(hour) {
       alike.liters += seen.liters
       alike.seconds += seen.seconds
@@ -68,6 +103,21 @@ fn rate_at(hour: Int, usage: [Usage], night: Night) -> Rate {
 
   if alike.seconds >= enough_seconds { return alike.rate(:borrowed) }
   Rate { liters_per_second: 0.0, basis: :partial }
+}
+
+spec fn seconds_alike(hour: Int, usage: [Usage], night: Night) -> Int {
+  if usage.size == 0 { return 0 }
+  last = usage.size - 1
+  seconds_alike(hour, usage[..last], night)
+    + if is_night(last, night) == is_night(hour, night) { usage[last].seconds } else { 0 }
+}
+
+spec fn is_night(hour: Int, night: Night) -> Bool {
+  if night.starts <= night.ends {
+    night.starts <= hour < night.ends
+  } else {
+    hour >= night.starts or hour < night.ends
+  }
 }
 
 // What people would draw in these spans from a tank with water.
