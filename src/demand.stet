@@ -21,6 +21,9 @@ fn worse(a: Basis, b: Basis) -> Basis {
 }
 
 pub fn total(estimates: [Estimate]) -> Estimate {
+  claim result.liters == estimates.sum(estimate => estimate.liters)
+  claim every estimate in estimates { Int(estimate.basis) <= Int(result.basis) }
+
   var sum = Estimate {}
   for estimate in estimates {
     sum = Estimate { liters: sum.liters + estimate.liters, basis: worse(sum.basis, estimate.basis) }

@@ -6,7 +6,7 @@ import ./leaks { Leak }
 import ./local_time { LocalClock }
 import ./readings { Sample }
 import ./rises { Rise }
-import ./screening { Fault }
+import ./screening { Fault, Screened }
 import ./spans { Span }
 import ./spells { DrySpell }
 import ./tanks { Tank }
@@ -28,29 +28,65 @@ pub fn Refill.liters(self) -> Int { @rise.liters + @drawn.liters }
 // How far `liters` may be off. A given hour's draw can differ a lot from the usual one.
 pub fn Refill.margin(self) -> Int { @rise.noise + @drawn.liters / 2 + @hidden }
 
-pub data History {
-  tank: Tank,
-  faults: List<Fault>,
-  logged: Span?,  // From the first trusted reading to the last.
-  silences: List<Span>,
-  seen_empty: List<Time>,  // When each trusted reading showed an empty tank.
-  shortages: List<Shortage>,
-  losses: List<Loss>,
-  refills: List<Refill>,
+pub type History {
+  pub readonly tank: Tank,
+  pub readonly faults: List<Fault>,
+  pub readonly logged: Span?,  // From the first trusted reading to the last.
+  pub readonly silences: List<Span>,
+  pub readonly seen_empty: List<Time>,  // When each trusted reading showed an empty tank.
+  pub readonly shortages: List<Shortage>,
+  pub readonly losses: List<Loss>,
+  pub readonly refills: List<Refill>,
 }
   where every i in 1..shortages.size {
     shortages[i - 1].spell.span.to < shortages[i].spell.span.from
   }
+  // A tank that was seen empty is in a dry spell then.
+  claim every time in @seen_empty {
+    any shortage in @shortages { shortage.spell.span.from <= time <= shortage.spell.span.to }
+  }
+
+  // No time is both dry and unknown, though a spell may touch a silence.
+  claim every shortage in @shortages {
+    every silence in @silences {
+      shortage.spell.span.to <= silence.from or silence.to <= shortage.spell.span.from
+    }
+  }
 
 pub fn rebuild(tank: Tank, samples: [Sample], period: Span, assumed: Assumptions) -> History {
-  // `seen_empty` has just the trusted readings of an empty tank, and each is in a dry spell.
-  claim result.seen_empty
-    == screening.screen(tank, samples, assumed.sensor).gauge.readings
-      .filter(reading => reading.level <= tank.outlet + assumed.sensor.noise)
-      .map(reading => reading.time)
-  claim every time in result.seen_empty { result.has_spell_at(time) }
+  claim result.tank == tank
+  claim identical(
+    result,
+    History.of(screening.screen(tank, samples, assumed.sensor), period, assumed),
+  )
 
-  screened = screening.screen(tank, samples, assumed.sensor)
+  History.of(screening.screen(tank, samples, assumed.sensor), period, assumed)
+}
+
+fn History.of(screened: Screened, period: Span, assumed: Assumptions) -> History {
+  claim result.tank == screened.gauge.tank
+
+  // It has just the empty readings, spells, silences and rises that the trusted readings show.
+  claim result.seen_empty
+    == screened.gauge.readings
+      .filter(reading => reading.level <= screened.gauge.tank.outlet + screened.gauge.sensor.noise)
+      .map(reading => reading.time)
+  claim result.shortages.map(shortage => shortage.spell) == spells.dry_spells(screened.gauge)
+  claim result.silences == spells.silences(screened.gauge, period)
+  claim result.refills.map(refill => refill.rise) == rises.find(screened.gauge)
+
+  // What went unmet in a spell is the demand that's learned from the falls seen with water.
+  claim every shortage in result.shortages {
+    falls = draws.find(screened.gauge, rises.find(screened.gauge))
+    learned = Demand.learn(falls, leaks.find(falls, period, assumed), assumed.clock, assumed.night)
+    shortage.unmet == learned.during([shortage.spell.span], assumed.clock)
+  }
+
+  // Nothing is added to a rise that nobody watched.
+  claim every refill in result.refills {
+    refill.rise.is_watched or refill.drawn == Estimate { liters: 0, basis: :partial }
+  }
+
   gauge = screened.gauge
   all_rises = rises.find(gauge)
   all_draws = draws.find(gauge, all_rises)
@@ -84,10 +120,10 @@ pub fn rebuild(tank: Tank, samples: [Sample], period: Span, assumed: Assumptions
 
   logged = spans.around(gauge.readings.map(reading => reading.time))
   seen_empty = gauge.readings
-    .filter(reading => gauge.sensor.shows_dry(tank, reading.level))
+    .filter(reading => gauge.sensor.shows_dry(gauge.tank, reading.level))
     .map(reading => reading.time)
   History {
-    tank,
+    tank: gauge.tank,
     faults: screened.faults,
     logged,
     silences,
@@ -149,6 +185,9 @@ proof fn History.spells_rise(self) {
 
 // A silence may hide more.
 pub fn History.unmet(self) -> Estimate {
+  claim result.liters == @shortages.sum(shortage => shortage.unmet.liters)
+  claim if not @silences.is_empty() { result.basis == :partial }
+
   seen = demand.total(@shortages.map(shortage => shortage.unmet))
   if @silences.is_empty() { seen } else { Estimate { ..seen, basis: :partial } }
 }

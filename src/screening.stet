@@ -18,6 +18,7 @@ pub table Fault | description: Str {
 pub data Screened { gauge: Gauge, faults: List<Fault> }
 
 pub fn screen(tank: Tank, samples: [Sample], sensor: Sensor) -> Screened {
+  claim result.gauge.tank == tank and result.gauge.sensor == sensor
   claim if not sensor.trusts_zeros { sinks_to_each_zero(tank, sensor, result.gauge.readings) }
 
   var faults = List<Fault>()
