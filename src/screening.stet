@@ -21,6 +21,9 @@ pub fn screen(tank: Tank, samples: [Sample], sensor: Sensor) -> Screened {
   claim result.gauge.tank == tank and result.gauge.sensor == sensor
   claim if not sensor.trusts_zeros { sinks_to_each_zero(tank, sensor, result.gauge.readings) }
 
+  // No reading is made up, so a row with no level never shows an empty tank.
+  claim every reading in result.gauge.readings { was_sent(tank, samples, reading) }
+
   var faults = List<Fault>()
   var kept = one_per_time(with_levels(tank, samples, sensor, edit faults), edit faults)
   sudden = SuddenFall.learn(tank, kept, sensor)
@@ -42,12 +45,26 @@ spec fn sinks_to_each_zero(tank: Tank, sensor: Sensor, readings: [Reading]) -> B
   }
 }
 
+spec fn was_sent(tank: Tank, samples: [Sample], reading: Reading) -> Bool {
+  any sample in samples {
+    sample.time == reading.time
+      and sample.level is some(shown)
+      and reading.level == min(shown, tank.shape.height())
+  }
+}
+
+spec fn is_part_of(kept: [Reading], readings: [Reading]) -> Bool {
+  every reading in kept { readings.has(reading) }
+}
+
 fn with_levels(
   tank: Tank,
   samples: [Sample],
   sensor: Sensor,
   edit faults: List<Fault>,
 ) -> List<Reading> {
+  claim every reading in result { was_sent(tank, samples, reading) }
+
   top = tank.shape.height()
   var kept = List<Reading>()
   for sample in samples {
@@ -63,6 +80,8 @@ fn with_levels(
 }
 
 fn one_per_time(take readings: List<Reading>, edit faults: List<Fault>) -> List<Reading> {
+  claim is_part_of(result, old readings)
+
   readings.sort_by_int(reading => reading.time)
   var kept = List<Reading>()
   for group in readings.chunks_by(reading => reading.time) {
@@ -119,6 +138,8 @@ fn without_spikes(
   sudden: SuddenFall,
   edit faults: List<Fault>,
 ) -> List<Reading> {
+  claim is_part_of(result, readings)
+
   var kept = List<Reading>()
   for i, reading in readings {
     if kept.last() is some(before)
@@ -141,6 +162,7 @@ fn without_false_zeros(
   edit faults: List<Fault>,
 ) -> List<Reading> {
   claim sinks_to_each_zero(tank, sudden.sensor, result)
+  claim is_part_of(result, readings)
 
   sensor = sudden.sensor
   var kept = List<Reading>()
@@ -186,6 +208,7 @@ fn without_stuck_levels(
   edit faults: List<Fault>,
 ) -> List<Reading> {
   claim if sinks_to_each_zero(tank, sensor, readings) { sinks_to_each_zero(tank, sensor, result) }
+  claim is_part_of(result, readings)
 
   runs = readings.chunks_by(reading => reading.level)
   var kept = List<Reading>()
