@@ -25,15 +25,32 @@ pub data Neighborhood {
 
 // Returns the worst off first.
 pub fn summarize(histories: [History]) -> List<Neighborhood> {
-  var groups = Map<Text, List<Size>>()
-  for tank, own in histories {
-    groups.get_or_insert(unicode.name_key(own.tank.neighborhood), []).push(tank)
-  }
+  claim is_permutation(result, by_neighborhood(histories).map(members => summary_of(members)))
 
-  groups.values()
-    .map(tanks => summary_of(tanks.map(tank => histories[tank])))
+  by_neighborhood(histories)
+    .map(members => summary_of(members))
     .sorted_by(each => (Int(each.verdict), -each.all_dry, -each.unmet.liters))
 }
+
+fn by_neighborhood(histories: [History]) -> List<List<History>> {
+  // Each group has all the tanks of one neighborhood, and each neighborhood has just one group.
+  claim every members in result {
+    members.size > 0
+      and identical(members, histories.filter(own => key_of(own) == key_of(members[0])))
+  }
+
+  claim every own in histories {
+    any members in result { key_of(members[0]) == key_of(own) }
+  }
+
+  claim every j in 0..result.size {
+    every i in 0..j { key_of(result[i][0]) != key_of(result[j][0]) }
+  }
+
+  histories.group_by(own => key_of(own)).values()
+}
+
+fn key_of(own: History) -> Text { unicode.name_key(own.tank.neighborhood) }
 
 fn summary_of(members: [History]) -> Neighborhood {
   // It went without just if all its tanks were dry for a while, or when one was seen empty.
@@ -43,6 +60,19 @@ fn summary_of(members: [History]) -> Neighborhood {
         every other in members { other.has_spell_at(time) }
       }
     })
+
+  // It had water just if none of its tanks was ever dry or silent. A silence alone is unknown.
+  claim (result.verdict == :had_water)
+    == every own in members { own.shortages.is_empty() and own.silences.is_empty() }
+  claim (result.verdict == :unknown)
+    == ((every own in members { own.shortages.is_empty() })
+      and any own in members { not own.silences.is_empty() })
+
+  // Its unmet demand is that of all its tanks, and isn't given as complete if any was silent.
+  claim result.tank_count == members.size
+  claim result.unmet.liters
+    == members.sum(own => own.shortages.sum(shortage => shortage.unmet.liters))
+  claim if any own in members { not own.silences.is_empty() } { result.unmet.basis == :partial }
 
   dry = members.flat_map(own => own.dry_spans())
   silences = members.flat_map(own => own.silences)
