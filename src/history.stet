@@ -175,7 +175,7 @@ pub fn History.was_dry_at(self, time: Time) -> Bool {
   @shortages.get(at) is some(shortage) and shortage.spell.span.from <= time
 }
 
-proof fn History.spells_rise(self) {
+pub proof fn History.spells_rise(self) {
   claim every i in 0..@shortages.size {
     every j in i + 1..@shortages.size {
       @shortages[i].spell.span.to < @shortages[j].spell.span.from

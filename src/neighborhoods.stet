@@ -3,6 +3,9 @@ import unicode
 import ./demand { Estimate }
 import ./history { History }
 import ./spans { Span }
+import ./units
+
+part proofs/neighborhoods
 
 // From the worst to the best.
 pub table Verdict | text: Str {
@@ -68,6 +71,13 @@ fn summary_of(members: [History]) -> Neighborhood {
     == ((every own in members { own.shortages.is_empty() })
       and any own in members { not own.silences.is_empty() })
 
+  // Its times count the seconds in which all or any of its tanks were in a spell, or any was
+  // silent.
+  claim result.all_dry == every_second().count(time => members.all(own => is_dry_in(own, time)))
+  claim result.any_dry == every_second().count(time => members.any(own => is_dry_in(own, time)))
+  claim result.any_unknown
+    == every_second().count(time => members.any(own => is_silent_in(own, time)))
+
   // Its unmet demand is that of all its tanks, and isn't given as complete if any was silent.
   claim result.tank_count == members.size
   claim result.unmet.liters
@@ -76,6 +86,7 @@ fn summary_of(members: [History]) -> Neighborhood {
 
   dry = members.flat_map(own => own.dry_spans())
   silences = members.flat_map(own => own.silences)
+  proof depths_count_tanks(members, dry, silences)
   all_dry = spans.seconds_covered(dry, members.size)
   were_all_dry = all_dry > 0 or members.any(own => {
     own.seen_empty.any(time => members.all(other => other.was_dry_at(time)))
@@ -90,6 +101,16 @@ fn summary_of(members: [History]) -> Neighborhood {
     unmet: demand.total(members.map(own => own.unmet())),
     verdict: verdict(were_all_dry, not dry.is_empty(), not silences.is_empty()),
   }
+}
+
+spec fn every_second() -> [Int] { range_list(units.start_of_time, units.end_of_time) }
+
+spec fn is_dry_in(own: History, second: Int) -> Bool {
+  any shortage in own.shortages { shortage.spell.span.from <= second < shortage.spell.span.to }
+}
+
+spec fn is_silent_in(own: History, second: Int) -> Bool {
+  any silence in own.silences { silence.from <= second < silence.to }
 }
 
 table verdict(were_all_dry: Bool, was_any_dry: Bool, was_any_silent: Bool) -> Verdict {

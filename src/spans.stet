@@ -1,6 +1,8 @@
 // Stretches of time.
 import ./units { Time }
 
+part proofs/spans
+
 pub data Span { from: Time, to: Time } where from <= to
 
 pub fn Span.seconds(self) -> Int { @to - @from }
@@ -37,15 +39,38 @@ pub fn total_seconds(spans: [Span]) -> Int { spans.sum(span => span.seconds()) }
 // For how long at least `depth` of the spans overlap.
 pub fn seconds_covered(spans: [Span], depth: Int) -> Int {
   require depth >= 1
+  claim result == seconds_before(units.end_of_time, spans, depth)
 
   edges = spans.flat_map(span => [(span.from, 1), (span.to, -1)]).sorted()
+  proof edges_give_depth(spans, edges)
   var seconds = 0, open = 0
   for i, (time, change) in edges {
+    invariant open == edges[..i].sum(edge => edge.1)
+    invariant seconds == seconds_before(swept_to(edges, i), spans, depth)
+
+    proof level_stretch(spans, depth, edges, i, swept_to(edges, i), time)
     if open >= depth { seconds += time - edges[i - 1].0 }
     open += change
   }
 
+  proof level_stretch(
+    spans,
+    depth,
+    edges,
+    edges.size,
+    swept_to(edges, edges.size),
+    units.end_of_time,
+  )
   seconds
+}
+
+// How many of the spans cover the second that starts at `time`.
+pub spec fn depth_at(spans: [Span], time: Int) -> Int {
+  spans.count(span => span.from <= time < span.to)
+}
+
+pub spec fn seconds_before(end: Int, spans: [Span], depth: Int) -> Int {
+  range_list(units.start_of_time, end).count(time => depth_at(spans, time) >= depth)
 }
 
 expect Span { from: 0, to: 5 }.overlap(Span { from: 3, to: 9 }) == Span { from: 3, to: 5 }

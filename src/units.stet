@@ -8,7 +8,10 @@ pub type Millimeters = Int where 0 <= it <= max_length
 pub type Liters = Int where 0 <= it <= max_liters
 
 // Seconds since 1970, in the years 0 to 9999 with a margin for time zones.
-pub type Time = Int where -63_000_000_000 <= it <= 254_000_000_000
+pub type Time = Int where start_of_time <= it <= end_of_time
+
+pub const start_of_time = -63_000_000_000
+pub const end_of_time = 254_000_000_000
 
 pub const minute = 60
 pub const hour = 3600
