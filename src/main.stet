@@ -71,16 +71,58 @@ fn Options.assumptions(self) -> Assumptions {
   }
 }
 
+fn Options.read_records(self, clock: LocalClock) -> Records {
+  // Each part is what its own file held.
+  claim if succeeds {
+    any io.read_text(path, _) returned text {
+      path == @tanks.path() and tanks.parse(text) returns parsed and parsed == result.tanks
+    }
+  }
+
+  claim if succeeds {
+    any io.read_text(path, _) returned text {
+      path == @readings.path()
+        and readings.parse(text, result.tanks, clock) returns parsed
+        and parsed == result.samples
+    }
+  }
+
+  claim if succeeds {
+    any io.read_text(path, _) returned text {
+      path == @loads.path() and loads.parse(text, clock) returns parsed and parsed == result.logbook
+    }
+  }
+
+  all_tanks = read_file(@tanks, text => tanks.parse(text))
+  samples = read_file(@readings, text => readings.parse(text, all_tanks, clock))
+  logbook = read_file(@loads, text => loads.parse(text, clock))
+  Records { tanks: all_tanks, samples, logbook }
+}
+
 fn make_report(options: Options) -> Text {
+  // It's the report on those records, under the options that were given.
+  claim if succeeds {
+    assumed = options.assumptions()
+    any Options.read_records(given, clock) returned records {
+      identical(given, options)
+        and identical(clock, assumed.clock)
+        and result == report.text(findings.work_out(records, assumed), clock)
+    }
+  }
+
   assumptions = options.assumptions()
-  clock = assumptions.clock
-  all_tanks = read_file(options.tanks, text => tanks.parse(text))
-  samples = read_file(options.readings, text => readings.parse(text, all_tanks, clock))
-  logbook = read_file(options.loads, text => loads.parse(text, clock))
-  report.text(findings.work_out(Records { tanks: all_tanks, samples, logbook }, assumptions), clock)
+  records = options.read_records(assumptions.clock)
+  report.text(findings.work_out(records, assumptions), assumptions.clock)
 }
 
 fn main() -> u8 {
+  // It exits with 0 only after printing that whole report, and nothing else.
+  claim if result == 0 {
+    any cli.read<Options>(_, _, _, _, _) returned given {
+      any make_report(used) returned made { identical(used, given) and io.printed() == made.bytes }
+    }
+  }
+
   options = cli.read<Options>("drytanks") catch e { return cli.report(e) }
   text = make_report(options) catch e {
     return io.report(2, "drytanks: {system.unquoted_line(e.message)}")

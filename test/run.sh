@@ -14,3 +14,11 @@ code=0
 "$PROGRAM" tanks.csv readings.csv missing.csv 2> message || code=$?
 test "$code" = 2
 grep -qF 'missing.csv: no such file or folder' message
+
+# A report that can't be written is no success.
+if [ -w /dev/full ]; then
+  code=0
+  "$PROGRAM" tanks.csv readings.csv loads.csv > /dev/full 2> message || code=$?
+  test "$code" = 3
+  grep -qF 'the report is incomplete' message
+fi
