@@ -1,5 +1,7 @@
 // These tests run the real main on a simulated machine.
 import server/scenarios { CommandResult, run_command, write_file }
+import ./drawn_day { Day, TankDay, minutes_with, stamp }
+import ./printed { Amount, hours }
 
 const tanks_csv =
   "tank,neighborhood,shape,height_cm,length_cm,width_cm,outlet_cm\nA,Hill,box,100,500,200,0\n"
@@ -179,4 +181,104 @@ test "a damaged file gives a report or a refusal" (damaged: InputFile, position:
     outcome = run_command("tanks readings loads")
     expect if outcome.exit_code == 2 { outcome.stdout.is_empty() } else { outcome.exit_code == 0 }
   })
+}
+
+// The tests below read the rules back from the report that's printed for a random day.
+
+fn report_on(day: Day) -> Text {
+  files = day.files()
+  var outcome = CommandResult {}
+  scenarios.run(main, autostart: false, files: files.map(x => (x.0[..], x.1.bytes)), () => {
+    outcome = run_command(day.arguments())
+  })
+
+  expect outcome.exit_code == 0 and outcome.stderr.is_empty()
+  outcome.stdout
+}
+
+test "a silent or dead sensor is printed as unknown, and an empty tank as dry" (seed: u64)
+    with scenarios {
+  day = Day.draw(seed)
+  report = report_on(day)
+  expect report.starts_with(
+    "Water from {stamp(day.period().from)} to {stamp(day.period().to)} ({day.zone})"
+  )
+  expect printed.rows(report, "UNKNOWN") == day.tanks.flat_map(tank => {
+    day.silences(tank)
+      .map(gap => row([tank.name, stamp(gap.from), stamp(gap.to), hours(gap.minutes())]))
+  })
+
+  expect printed.rows(report, "DRY SPELLS").map(cells => row(cells[..5]))
+    == day.tanks.flat_map(tank => {
+      day.spells(tank).map(spell => {
+        seen = tank.seen.filter(each => spell.touches(each.time))
+        at_least = seen[seen.size - 1].time - seen[0].time
+        row([
+          tank.name,
+          stamp(spell.from),
+          stamp(spell.to),
+          hours(spell.minutes()),
+          hours(at_least),
+        ])
+      })
+    })
+
+  expect printed.rows(report, "TANKS").map(cells => row(cells[..5])) == day.tanks.map(tank => {
+    dry = day.spells(tank).sum(spell => spell.minutes())
+    unknown = day.silences(tank).sum(gap => gap.minutes())
+    row([tank.name, tank.neighborhood, "20,000 L", hours(dry), hours(unknown)])
+  })
+}
+
+fn row(cells: [Text]) -> List<Text> { copy cells }
+
+// What these tanks' users would have drawn in their dry spells.
+fn Day.unmet(self, members: [TankDay]) -> Amount {
+  parts = members.flat_map(tank => @spells(tank).map(spell => @demand(tank, spell.minutes())))
+  Amount {
+    liters: parts.sum(part => part else 0),
+    is_whole: parts.all(part => part is not none)
+      and members.all(tank => @silences(tank).is_empty()),
+  }
+}
+
+test "the unmet demand that's printed is the true draw or unknown, however long a tank stood empty" (
+  seed: u64,
+) with scenarios {
+  day = Day.draw(seed)
+  report = report_on(day)
+  expect printed.rows(report, "DRY SPELLS").map(cells => printed.amount(cells[5]))
+    == day.tanks.flat_map(tank => {
+      day.spells(tank).map(spell => {
+        truth = day.demand(tank, spell.minutes())
+        Amount { liters: truth else 0, is_whole: truth is not none }
+      })
+    })
+
+  expect printed.rows(report, "TANKS").map(cells => printed.amount(cells[5]))
+    == day.tanks.map(tank => day.unmet([tank]))
+}
+
+test "each neighborhood is printed with what all its tanks showed, worst first" (seed: u64)
+    with scenarios {
+  day = Day.draw(seed)
+  listed = printed.rows(report_on(day), "NEIGHBORHOODS")
+  groups = day.tanks.group_by(tank => tank.neighborhood.lower_ascii()).values()
+  expect listed.size == groups.size
+  for members in groups {
+    spells = members.map(tank => day.spells(tank))
+    cells = listed.first_where(each => each[0] == members[0].neighborhood) else panic("it's listed")
+    expect cells[1..6] == row([
+      day.verdict(members),
+      "{members.size}",
+      hours(minutes_with(spells, members.size)),
+      hours(minutes_with(spells, 1)),
+      hours(minutes_with(members.map(tank => day.silences(tank)), 1)),
+    ])
+
+    expect printed.amount(cells[6]) == day.unmet(members)
+  }
+
+  worst_first = row(["went without", "ran short", "unknown", "had water"])
+  expect listed.map(cells => worst_first.find(cells[1]) else panic("that's a verdict")).is_sorted()
 }

@@ -1,0 +1,196 @@
+// A random day's records, and what the rules say of them, worked out minute by minute. It shares no
+// code with the program. Times are in minutes since midnight, and levels are in millimeters.
+import random
+
+pub const liters_per_mm = 10
+
+// The day leaves out the night, when a steady draw would pass for a leak.
+const opens = 5 * 60
+const closes = 23 * 60
+
+pub data Seen { time: Int, level: Int }
+
+// A row from a sensor that isn't working.
+pub data Junk { time: Int, cell: Text }
+
+// People draw `fall` millimeters every ten minutes, for as long as there's water above the outlet.
+pub data TankDay {
+  name: Text,
+  neighborhood: Text,
+  outlet: Int,
+  fall: Int,
+  seen: List<Seen> = [],
+  junk: List<Junk> = [],
+}
+
+pub data Day { zone: Text, max_gap: Int, noise: Int, tanks: List<TankDay> = [] }
+
+pub fn Day.draw(seed: u64) -> Day {
+  var rng = random.new(seed)
+  var day = Day {
+    zone: ["UTC", "Asia/Kabul"][rng.below(2)],
+    max_gap: 10 * rng.between(2, 18),
+    noise: rng.between(0, 20),
+  }
+
+  for i in 0..rng.between(1, 12) { day.tanks.push(day.draw_tank("W{i + 1}", edit rng)) }
+  day
+}
+
+fn Day.draw_tank(self, name: Str, edit rng: random.Rng) -> TankDay {
+  var tank = TankDay {
+    name,
+    neighborhood: ["Hill", "hill", "Market", "School", "Well"][rng.below(5)],
+    outlet: 2 * @noise + rng.between(1, 60),
+    fall: rng.between(1, 12),
+  }
+
+  is_flaky = rng.chance(0.5)
+  var time = opens + @draw_gap(is_flaky, edit rng) - 20
+  var level = tank.outlet + max(rng.between(-100, 600), 0), last_sent = 0
+
+  // Each tank has a row, even if its sensor never works.
+  tank.junk.push(Junk { time: time - 5, cell: ["", "NA", "-1", "0"][rng.below(4)] })
+  if rng.chance(0.05) { return tank }
+
+  end = closes - if is_flaky { 10 * rng.below(24) } else { 0 }
+  while time <= end {
+    tank.seen.push(Seen { time, level })
+    gap = @draw_gap(is_flaky, edit rng)
+
+    // A lone high reading before a zero would rightly be set aside as a spike.
+    is_dead = level <= last_sent and rng.chance(0.2)
+    last_sent = if is_dead { 0 } else { level }
+    if is_dead or rng.chance(0.1) {
+      for later in 5..gap by 10 {
+        tank.junk.push(Junk { time: time + later, cell: if is_dead { "0" } else { "NA" } })
+      }
+    }
+
+    time += gap
+    level = if level < 1000 and rng.chance(0.12) {
+      level + 2 * @noise + rng.between(1, 500)
+    } else {
+      max(level - tank.fall * gap / 10, tank.outlet)
+    }
+  }
+
+  tank
+}
+
+// Gaps are often at the limit, or just over it.
+fn Day.draw_gap(self, is_flaky: Bool, edit rng: random.Rng) -> Int {
+  if is_flaky and rng.chance(0.15) { return @max_gap + [10, 20, 200][rng.below(3)] }
+  if rng.chance(0.1) { @max_gap } else { min(10 * rng.between(2, 5), @max_gap) }
+}
+
+pub fn stamp(minute: Int) -> Text {
+  "2027-01-{(4 + minute / 1440).zero_pad(2)} {(minute / 60 % 24).zero_pad(2)}:{(minute % 60).zero_pad(2)}"
+}
+
+fn centimeters(level: Int) -> Text { "{level / 10}.{level % 10}" }
+
+pub fn Day.arguments(self) -> Text {
+  "tanks readings loads --zone {@zone} --max-gap {@max_gap}m --noise {@noise}"
+}
+
+pub fn Day.files(self) -> List<(Text, Text)> {
+  var tanks = "tank,neighborhood,shape,height_cm,length_cm,width_cm,outlet_cm\n"
+  var readings = "tank,time,level_cm\n"
+  for tank in @tanks {
+    tanks.add("{tank.name},{tank.neighborhood},box,200,500,200,{centimeters(tank.outlet)}\n")
+    for seen in tank.seen {
+      readings.add("{tank.name},{stamp(seen.time)},{centimeters(seen.level)}\n")
+    }
+
+    for junk in tank.junk { readings.add("{tank.name},{stamp(junk.time)},{junk.cell}\n") }
+  }
+
+  [("tanks", tanks), ("readings", readings), ("loads", "truck,loaded,returned,liters\n")]
+}
+
+pub data Stretch { from: Int, to: Int }
+
+pub fn Stretch.minutes(self) -> Int { @to - @from }
+
+pub fn Stretch.has_minute(self, minute: Int) -> Bool { @from <= minute < @to }
+
+pub fn Stretch.touches(self, time: Int) -> Bool { @from <= time <= @to }
+
+pub fn Day.period(self) -> Stretch {
+  times = @tanks
+    .flat_map(tank => tank.seen.map(seen => seen.time) + tank.junk.map(junk => junk.time))
+    .sorted()
+  Stretch { from: times[0], to: times[times.size - 1] }
+}
+
+pub fn Day.is_empty(self, tank: TankDay, seen: Seen) -> Bool { seen.level <= tank.outlet + @noise }
+
+pub fn Day.silences(self, tank: TankDay) -> List<Stretch> {
+  period = @period()
+  if tank.seen.is_empty() { return [period] }
+
+  times = [period.from] + tank.seen.map(seen => seen.time) + [period.to]
+  List
+    .filled_by(times.size - 1, i => Stretch { from: times[i], to: times[i + 1] })
+    .filter(gap => gap.minutes() > @max_gap)
+}
+
+// An empty reading speaks for the time nearest to it, unless that's in a silence.
+pub fn Day.spells(self, tank: TankDay) -> List<Stretch> {
+  var spells = List<Stretch>()
+  for i, seen in tank.seen {
+    if not @is_empty(tank, seen) { continue }
+
+    [from, to] = [i - 1, i + 1].map(at => {
+      if tank.seen.get(at) is some(other) and (other.time - seen.time).abs() <= @max_gap {
+        (other.time + seen.time) / 2
+      } else {
+        seen.time
+      }
+    }) else panic("there are two sides")
+
+    if edit spells.last() is some(spell) and spell.to == from {
+      spell.to = to
+    } else {
+      spells.push(Stretch { from, to })
+    }
+  }
+
+  spells
+}
+
+// The tank's true draw in so many minutes, or none if it was hardly seen to fall with water in it.
+pub fn Day.demand(self, tank: TankDay, minutes: Int) -> Int? {
+  var watched = 0
+  for i in 1..tank.seen.size {
+    before = tank.seen[i - 1]
+    after = tank.seen[i]
+    if after.level < before.level
+        and not @is_empty(tank, after)
+        and after.time - before.time <= @max_gap {
+      watched += after.time - before.time
+    }
+  }
+
+  if watched >= 30 or minutes == 0 { tank.fall * liters_per_mm * minutes / 10 } else { none }
+}
+
+pub fn Day.verdict(self, members: [TankDay]) -> Text {
+  spells = members.map(tank => @spells(tank))
+  is_seen_without = members.any(tank => tank.seen.any(seen => {
+    @is_empty(tank, seen) and spells.all(own => own.any(spell => spell.touches(seen.time)))
+  }))
+
+  if is_seen_without or minutes_with(spells, members.size) > 0 { return "went without" }
+  if spells.any(own => not own.is_empty()) { return "ran short" }
+  if members.any(tank => not @silences(tank).is_empty()) { "unknown" } else { "had water" }
+}
+
+// Takes some stretches for each tank, and counts the minutes when at least `count` tanks are in
+// one.
+pub fn minutes_with(stretches: [List<Stretch>], count: Int) -> Int {
+  List
+    .filled_by(2 * 1440, minute => stretches.count(own => own.any(each => each.has_minute(minute))))
+    .count(tanks => tanks >= count)
+}
