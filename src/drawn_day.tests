@@ -19,11 +19,23 @@ pub data TankDay {
   neighborhood: Text,
   outlet: Int,
   fall: Int,
+  depot_drive: Int,
   seen: List<Seen> = [],
   junk: List<Junk> = [],
 }
 
-pub data Day { zone: Text, max_gap: Int, noise: Int, tanks: List<TankDay> = [] }
+pub data Trip { truck: Text, time: Stretch, liters: Int }
+
+pub data Day {
+  zone: Text,
+  max_gap: Int,
+  noise: Int,
+  pump_rate: Int,
+  drive: Int,
+  lists_drives: Bool,  // If not, every tank is `drive` from the depot.
+  tanks: List<TankDay> = [],
+  trips: List<Trip> = [],
+}
 
 pub fn Day.draw(seed: u64) -> Day {
   var rng = random.new(seed)
@@ -31,9 +43,22 @@ pub fn Day.draw(seed: u64) -> Day {
     zone: ["UTC", "Asia/Kabul"][rng.below(2)],
     max_gap: 10 * rng.between(2, 18),
     noise: rng.between(0, 20),
+    pump_rate: 50 * rng.between(1, 12),
+    drive: rng.between(1, 20),
+    lists_drives: rng.chance(0.5),
   }
 
   for i in 0..rng.between(1, 12) { day.tanks.push(day.draw_tank("W{i + 1}", edit rng)) }
+  for truck in 0..rng.between(0, 3) {
+    var from = opens + rng.below(240)
+    while from < closes {
+      time = Stretch { from, to: min(from + rng.between(20, 300), closes) }
+      day.trips.push(Trip { truck: "T{truck + 1}", time, liters: rng.between(500, 12_000) })
+      from = time.to + [0, 30, 200][rng.below(3)]
+    }
+  }
+
+  rng.shuffle(edit day.trips)
   day
 }
 
@@ -43,6 +68,7 @@ fn Day.draw_tank(self, name: Str, edit rng: random.Rng) -> TankDay {
     neighborhood: ["Hill", "hill", "Market", "School", "Well"][rng.below(5)],
     outlet: 2 * @noise + rng.between(1, 60),
     fall: rng.between(1, 12),
+    depot_drive: if @lists_drives { rng.between(1, 40) } else { @drive },
   }
 
   is_flaky = rng.chance(0.5)
@@ -92,13 +118,17 @@ fn centimeters(level: Int) -> Text { "{level / 10}.{level % 10}" }
 
 pub fn Day.arguments(self) -> Text {
   "tanks readings loads --zone {@zone} --max-gap {@max_gap}m --noise {@noise}"
+    + " --pump-rate {@pump_rate} --drive {@drive}m"
 }
 
 pub fn Day.files(self) -> List<(Text, Text)> {
-  var tanks = "tank,neighborhood,shape,height_cm,length_cm,width_cm,outlet_cm\n"
+  var tanks = "tank,neighborhood,shape,height_cm,length_cm,width_cm,outlet_cm,depot_minutes\n"
   var readings = "tank,time,level_cm\n"
   for tank in @tanks {
-    tanks.add("{tank.name},{tank.neighborhood},box,200,500,200,{centimeters(tank.outlet)}\n")
+    drive = if @lists_drives { "{tank.depot_drive}" } else { "" }
+    tanks.add(
+      "{tank.name},{tank.neighborhood},box,200,500,200,{centimeters(tank.outlet)},{drive}\n"
+    )
     for seen in tank.seen {
       readings.add("{tank.name},{stamp(seen.time)},{centimeters(seen.level)}\n")
     }
@@ -106,7 +136,12 @@ pub fn Day.files(self) -> List<(Text, Text)> {
     for junk in tank.junk { readings.add("{tank.name},{stamp(junk.time)},{junk.cell}\n") }
   }
 
-  [("tanks", tanks), ("readings", readings), ("loads", "truck,loaded,returned,liters\n")]
+  var loads = "truck,loaded,returned,liters\n"
+  for trip in @trips {
+    loads.add("{trip.truck},{stamp(trip.time.from)},{stamp(trip.time.to)},{trip.liters}\n")
+  }
+
+  [("tanks", tanks), ("readings", readings), ("loads", loads)]
 }
 
 pub data Stretch { from: Int, to: Int }
@@ -118,9 +153,12 @@ pub fn Stretch.has_minute(self, minute: Int) -> Bool { @from <= minute < @to }
 pub fn Stretch.touches(self, time: Int) -> Bool { @from <= time <= @to }
 
 pub fn Day.period(self) -> Stretch {
-  times = @tanks
-    .flat_map(tank => tank.seen.map(seen => seen.time) + tank.junk.map(junk => junk.time))
-    .sorted()
+  var times = @trips.flat_map(trip => [trip.time.from, trip.time.to])
+  for tank in @tanks {
+    times += tank.seen.map(seen => seen.time) + tank.junk.map(junk => junk.time)
+  }
+
+  times.sort()
   Stretch { from: times[0], to: times[times.size - 1] }
 }
 
@@ -193,4 +231,41 @@ pub fn minutes_with(stretches: [List<Stretch>], count: Int) -> Int {
   List
     .filled_by(2 * 1440, minute => stretches.count(own => own.any(each => each.has_minute(minute))))
     .count(tanks => tanks >= count)
+}
+
+// `gained` is by how many liters the tank rose.
+pub data Filling { tank: Text, time: Stretch, gained: Int, is_watched: Bool, drawn: Int = 0 }
+
+pub fn Filling.liters(self) -> Int { @gained + @drawn }
+
+// Steps up that follow each other are one refill, unless one is across a silence.
+pub fn Day.fillings(self, tank: TankDay) -> List<Filling> {
+  var fillings = List<Filling>()
+  for i in 1..tank.seen.size {
+    time = Stretch { from: tank.seen[i - 1].time, to: tank.seen[i].time }
+    gained = (tank.seen[i].level - tank.seen[i - 1].level) * liters_per_mm
+    is_watched = time.minutes() <= @max_gap
+    if gained <= 0 { continue }
+
+    if edit fillings.last() is some(last)
+        and last.time.to == time.from
+        and last.is_watched
+        and is_watched {
+      last.time.to = time.to
+      last.gained += gained
+    } else {
+      fillings.push(Filling { tank: tank.name, time, gained, is_watched })
+    }
+  }
+
+  for edit filling in fillings {
+    with_water = filling.time.minutes() - minutes_with([[filling.time], @spells(tank)], 2)
+    if filling.is_watched { filling.drawn = @demand(tank, with_water) else 0 }
+  }
+
+  fillings
+}
+
+pub fn Day.tank(self, name: Str) -> TankDay {
+  @tanks.first_where(tank => tank.name == name) else panic("that's a tank")
 }

@@ -282,3 +282,87 @@ test "each neighborhood is printed with what all its tanks showed, worst first" 
   worst_first = row(["went without", "ran short", "unknown", "had water"])
   expect listed.map(cells => worst_first.find(cells[1]) else panic("that's a verdict")).is_sorted()
 }
+
+test "no truck is printed with more liters than it loaded" (seed: u64) with scenarios {
+  day = Day.draw(seed)
+  report = report_on(day)
+  all_rounds = printed.rounds(report)
+  expect all_rounds.size == day.trips.size
+  for trip in day.trips {
+    round = all_rounds.first_where(each => each.trip == trip) else panic("every load is listed")
+    expect round.stops.sum(stop => stop.credited) == round.credited <= trip.liters
+
+    // What's left of a load is either listed or within its margin, which is at least 3%.
+    left = trip.liters - round.credited
+    listed = printed.rows(report, "LOADS THE")
+      .first_where(cells => cells[..2] == row([trip.truck, stamp(trip.time.from)]))
+    if listed is some(cells) {
+      expect printed.liters(cells[2]) == trip.liters and printed.liters(cells[3]) == left
+      expect left > printed.liters(cells[4]) >= trip.liters * 3 / 100
+    } else {
+      expect not round.stops.is_empty()
+    }
+  }
+}
+
+test "no truck is printed in two places at once, or with no time to drive and pump" (seed: u64)
+    with scenarios {
+  day = Day.draw(seed)
+  all_rounds = printed.rounds(report_on(day))
+  for round in all_rounds {
+    for stop in round.stops {
+      drive = day.tank(stop.tank).depot_drive
+      expect round.trip.time.from + drive <= stop.time.from
+        and stop.time.to + drive <= round.trip.time.to
+
+      // A printed time leaves out its seconds.
+      expect stop.credited <= (stop.time.minutes() + 1) * day.pump_rate
+    }
+  }
+
+  for _, own in all_rounds.group_by(round => round.trip.truck) {
+    stops = own.flat_map(round => round.stops)
+    for i in 1..stops.size {
+      apart = day.tank(stops[i].tank).depot_drive - day.tank(stops[i - 1].tank).depot_drive
+      drive = if stops[i].tank == stops[i - 1].tank { 0 } else { max(day.drive, apart.abs()) }
+      expect stops[i - 1].time.to + drive <= stops[i].time.from
+    }
+  }
+}
+
+test "each printed stop is at a real refill of its tank, and no water is credited twice" (seed: u64)
+    with scenarios {
+  day = Day.draw(seed)
+  report = report_on(day)
+  stops = printed.rounds(report).flat_map(round => round.stops)
+  fillings = day.tanks.flat_map(tank => day.fillings(tank))
+  var placed = 0
+  for filling in fillings {
+    shares =
+      stops.filter(stop => stop.tank == filling.tank and filling.time.has_minute(stop.time.from))
+    placed += shares.size
+    for stop in shares {
+      expect stop.time.to <= filling.time.to
+        and stop.rise == filling.gained
+        and stop.drawn == filling.drawn
+    }
+
+    left = filling.liters() - shares.sum(stop => stop.credited)
+    expect left >= 0
+    place = row([filling.tank, stamp(filling.time.from), stamp(filling.time.to)])
+    if printed.rows(report, "REFILLS WITH").first_where(cells => cells[..3] == place)
+        is some(cells) {
+      expect printed.liters(cells[3]) == filling.liters() and printed.liters(cells[4]) == left
+      expect cells.has("rose while the sensor was silent") == not filling.is_watched
+    } else {
+      expect not shares.is_empty()
+    }
+  }
+
+  expect placed == stops.size
+  expect printed.rows(report, "DELIVERIES").map(cells => (cells[1], printed.liters(cells[2]))) == [
+    ("{day.trips.size}", day.trips.sum(trip => trip.liters)),
+    ("{fillings.size}", fillings.sum(filling => filling.liters())),
+    ("{stops.size}", stops.sum(stop => stop.credited)),
+  ]
+}

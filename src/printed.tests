@@ -1,4 +1,5 @@
 // Reads a printed report back.
+import ./drawn_day { Stretch, Trip }
 
 // A section's rows, each without its blank cells.
 pub fn rows(report: Str, title: Str) -> List<List<Text>> {
@@ -24,4 +25,39 @@ pub fn amount(cell: Str) -> Amount {
 
 pub fn liters(cell: Str) -> Int {
   cell.strip_suffix(" L")?.replace(",", "").to_int() else panic("that's an amount")
+}
+
+pub data Stop { tank: Text, time: Stretch, credited: Int, rise: Int, drawn: Int }
+
+pub data Round { trip: Trip, credited: Int, stops: List<Stop> = [] }
+
+// A truck's name begins with T, and a tank's doesn't.
+pub fn rounds(report: Str) -> List<Round> {
+  var found = List<Round>()
+  for cells in rows(report, "TRUCK ROUNDS") {
+    time = Stretch { from: minute(cells[1]), to: minute(cells[2]) }
+    if cells[0].starts_with("T") {
+      found.push(Round {
+        trip: Trip { truck: cells[0], time, liters: liters(cells[3]) },
+        credited: liters(cells[4]),
+      })
+    } else {
+      found[found.size - 1].stops.push(Stop {
+        tank: cells[0],
+        time,
+        credited: liters(cells[3]),
+        rise: liters(cells[4]),
+        drawn: amount(cells[5]).liters,
+      })
+    }
+  }
+
+  found
+}
+
+// Every trip is on the drawn day itself.
+fn minute(cell: Str) -> Int {
+  [some(hour), some(past)] = cell.trim_prefix("2027-01-04 ").split(':').map(part => part.to_int())
+    else panic("that's a time")
+  hour * 60 + past
 }
