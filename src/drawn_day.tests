@@ -174,6 +174,12 @@ pub fn Day.silences(self, tank: TankDay) -> List<Stretch> {
     .filter(gap => gap.minutes() > @max_gap)
 }
 
+pub fn Day.was_watched(self, tank: TankDay, time: Stretch) -> Bool {
+  tank.seen.any(seen => seen.time <= time.from)
+    and tank.seen.any(seen => seen.time >= time.to)
+    and minutes_with([[time], @silences(tank)], 2) == 0
+}
+
 // An empty reading speaks for the time nearest to it, unless that's in a silence.
 pub fn Day.spells(self, tank: TankDay) -> List<Stretch> {
   var spells = List<Stretch>()

@@ -73,6 +73,14 @@ test "a truck that had no time to stop is credited with nothing" with scenarios 
   })
 }
 
+test "an unexplained load names the trip that its shortfall may belong to" with scenarios {
+  with_tool(() => {
+    write_file("two.csv", loads_csv + "T2,2027-01-04 12:10,2027-01-04 13:00,6000\n")
+    expect run_command("tanks.csv readings.csv two.csv").stdout
+      .contains("8,000 L      8,000 L   240 L  the shortfall may belong to T2 at 12:10\n")
+  })
+}
+
 test "the report counts the readings that were set aside" with scenarios {
   with_tool(() => {
     expect run_command("tanks.csv readings.csv loads.csv").stdout
@@ -301,6 +309,23 @@ test "no truck is printed with more liters than it loaded" (seed: u64) with scen
       expect left > printed.liters(cells[4]) >= trip.liters * 3 / 100
     } else {
       expect not round.stops.is_empty()
+    }
+  }
+}
+
+test "an unexplained load is printed with the tanks that had no readings then" (seed: u64)
+    with scenarios {
+  day = Day.draw(seed)
+  for cells in printed.rows(report_on(day), "LOADS THE") {
+    trip = day.trips.first_where(each => cells[..2] == row([each.truck, stamp(each.time.from)]))
+      else panic("it's in the logbook")
+    unseen = day.tanks.filter(tank => not day.was_watched(tank, trip.time)).map(tank => tank.name)
+    note = cells.get(5) else ""
+    if unseen.is_empty() {
+      expect not note.contains("no readings")
+    } else {
+      more = if unseen.size > 3 { " and {unseen.size - 3} more" } else { "" }
+      expect note.cut(';').0 == "no readings then from {unseen.first_items(3).join(", ")}{more}"
     }
   }
 }

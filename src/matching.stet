@@ -67,12 +67,25 @@ pub fn Matching.margin(self, load: Size) -> Int {
 }
 
 pub fn Matching.is_unexplained(self, load: Size) -> Bool {
+  // A load is listed just if it has no stop, or more is missing than 3% and its refills' margins.
+  claim {
+    stops = @plan.rounds[load].stops
+    loaded = @plan.logbook.loads[load].liters
+    allowed = loaded * 3 / 100 + stops.sum(stop => @sightings[stop.target.refill].margin)
+    result == (stops.size == 0 or loaded - stops.sum(stop => stop.liters) > allowed)
+  }
+
   round = @plan.rounds[load]
   round.stops.is_empty() or round.left() > @margin(load)
 }
 
 // Whether more of a refill is left without a truck than error can explain.
 pub fn Matching.lacks_truck(self, refill: Size) -> Bool {
+  claim {
+    credited = @plan.rounds.sum(round => round.credit(refill))
+    result == (credited == 0 or @sightings[refill].liters - credited > @sightings[refill].margin)
+  }
+
   left = @plan.uncredited[refill]
   left == @sightings[refill].liters or left > @sightings[refill].margin
 }

@@ -93,3 +93,28 @@ test "the sweep finds just the loads that could be at a refill" (
     }
   }
 }
+
+test "a load or a refill may be off by its margin, and not by a liter more" {
+  trip = hours(6.0, 9.0)
+  expect not match_up([(trip, 10_000)], [(trip, 9500)]).is_unexplained(0)
+  expect match_up([(trip, 10_000)], [(trip, 9499)]).is_unexplained(0)
+  expect not match_up([(trip, 5000)], [(trip, 5200)]).lacks_truck(0)
+  expect match_up([(trip, 5000)], [(trip, 5201)]).lacks_truck(0)
+}
+
+test "a refill that's smaller than its margin still needs a truck" {
+  expect match_up([], [(hours(6.0, 9.0), 150)]).lacks_truck(0)
+}
+
+test "a share that's within the margins has to be half of its refill" {
+  trip = hours(6.0, 9.0)
+  expect match_up([(trip, 150)], [(trip, 300)]).credits() == [[150]]
+  expect match_up([(trip, 149)], [(trip, 300)]).credits() == [[]]
+}
+
+test "a load that was out but got none of the refill is no rival" {
+  trip = hours(6.0, 9.0)
+  matching = match_up([(trip, 5000), (trip, 3000)], [(trip, 5000)])
+  expect matching.credits() == [[5000], []]
+  expect matching.rivals(0).is_empty() and matching.rivals(1) == [0]
+}
