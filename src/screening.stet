@@ -210,6 +210,11 @@ fn without_stuck_levels(
   claim if sinks_to_each_zero(tank, sensor, readings) { sinks_to_each_zero(tank, sensor, result) }
   claim is_part_of(result, readings)
 
+  // However long a tank stands empty, that's never taken for a stuck sensor.
+  claim every reading in readings {
+    if reading.level <= tank.outlet + sensor.noise { result.has(reading) }
+  }
+
   runs = readings.chunks_by(reading => reading.level)
   var kept = List<Reading>()
   spec var done = 0  // How many readings the earlier runs held.
@@ -222,6 +227,10 @@ fn without_stuck_levels(
 
     invariant if sinks_to_each_zero(tank, sensor, readings) {
       sinks_to_each_zero(tank, sensor, kept)
+    }
+
+    invariant every i in 0..done {
+      if readings[i].level <= tank.outlet + sensor.noise { kept.has(readings[i]) }
     }
 
     prove identical(run, readings[done..done + run.size])

@@ -61,6 +61,29 @@ test "a level that doesn't move for a day is stuck, unless the tank is empty" {
   expect screen_hourly(List.filled(100, 0)).faults.is_empty()
 }
 
+test "it takes six equal readings to be stuck, and none are at the outlet" {
+  rare = List.filled_by(6, i => Sample { time: i * 6 * 3600, level: 500 })
+  expect screen(box_tank(), rare[..5], Sensor {}).faults.is_empty()
+  expect screen(box_tank(), rare, Sensor {}).faults == List.filled(5, Fault.stuck)
+  expect screen_hourly(List.filled(100, 6), outlet: 50).faults.is_empty()
+}
+
+test "a fall is sudden at three times the 90th percentile of the tank's falls" {
+  // Nine of these falls are of 1 cm, one is of 5 and one is of 9.
+  above_last = [23, 14, 9, 8, 7, 6, 5, 4, 3, 2, 1, 0]
+  expect screen_hourly(above_last.map(level => level + 14) + [0]).faults.is_empty()
+  expect screen_hourly(above_last.map(level => level + 16) + [0]).faults == [:false_zero]
+}
+
+test "no fall is sudden until three were seen with water" {
+  expect screen_hourly([57, 54, 51, 0]).faults.is_empty()
+  expect screen_hourly([60, 57, 54, 51, 0]).faults == [:false_zero]
+}
+
+test "a tank that's emptied in a rush and then filled higher is no spike" {
+  expect screen_hourly([60, 57, 54, 51, 5, 95, 92], outlet: 50).faults.is_empty()
+}
+
 test "any log leaves readings that were in it" (tank: Tank, samples: List<Sample>, sensor: Sensor) {
   screened = screen(tank, samples, sensor)
   expect screened.gauge.readings.size + screened.faults.size <= samples.size
