@@ -27,6 +27,10 @@ test "a tank that had water only at night has an unknown demand by day, and not 
   expect demand_for([0, 0, 0], hours(0.0, 2.0)).basis == :partial
 }
 
+test "an estimate is as weak as its weakest hour" {
+  expect demand_for(morning, hours(23.0, 25.0)).basis == :borrowed
+}
+
 test "a total is as weak as its weakest part" {
   expect total([Estimate { liters: 5, basis: :borrowed }, Estimate { liters: 7 }])
     == Estimate { liters: 12, basis: :borrowed }

@@ -44,6 +44,12 @@ test "a slow fall beside a rise widens its margin, since the truck may still hav
   expect refill.hidden == 400
 }
 
+test "so does a slow fall just before it" {
+  [refill] = history_of(steady + [16, 62] + List.filled(21, silent) + [50, 42]).refills
+    else panic("there's one refill")
+  expect refill.hidden == 400
+}
+
 test "a silent tank's unmet demand is unknown, and not 0" {
   expect history_of(steady).unmet() == Estimate { liters: 0, basis: :measured }
   expect history_of(steady + [silent, silent, silent]).unmet()

@@ -1,5 +1,6 @@
 import ./draws
 import ./fixtures { hourly, hours, silent }
+import ./local_time { Night }
 import ./rises
 
 // Takes each night's levels from 00:00 to 04:00. The sensor is silent by day.
@@ -31,4 +32,21 @@ test "noise, one visit a night and a short look are no leak" {
 
 test "a loss below the leak rate is no leak" {
   expect leaks_in([leaking, leaking], Assumptions { leak_rate: 100 }).is_empty()
+}
+
+test "a leak may run for weeks, and its rate is the lower median of its nights" {
+  [leak] = leaks_in(List.filled(10, leaking) + List.filled(10, [50, 48, 46, 44, 42]))
+    else panic("there's one leak")
+  expect leak.nights.size == 20 and units.whole(leak.liters_per_second * 3600.0) == 100
+}
+
+test "half of a night has to be seen" {
+  two_hours = [50, 48, 46, silent, silent]
+  expect leaks_in([two_hours, two_hours]).size == 1
+  expect leaks_in([two_hours, two_hours], Assumptions { night: Night { ends: 5 } }).is_empty()
+}
+
+test "a night that's seen in two pieces has the noise of both" {
+  refilled = [50, 48, 80, 78, silent]
+  expect leaks_in([refilled, refilled]).is_empty()
 }

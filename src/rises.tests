@@ -22,6 +22,10 @@ test "two deliveries with a wait between them are two rises" {
   expect gains(every_few_minutes(5, [10, 40, 40, 40, 40, 80])) == [3000, 4000]
 }
 
+test "a rise goes on past a pause of ten minutes" {
+  expect gains(every_few_minutes(5, [10, 40, 40, 80])) == [7000]
+}
+
 test "a higher level after a silence is a rise that nobody watched" {
   rises = find(hourly([10, 30, silent, silent, 70]))
   expect rises.map(rise => (rise.liters, rise.is_watched)) == [(2000, true), (4000, false)]
