@@ -27,6 +27,12 @@ test "a span is cut at the local hours" {
   expect pieces == [(4, 1800), (5, 3600), (6, 600)]
 }
 
+test "a span's end has its date if that's another local day" {
+  span = Span { from: 20 * 3600, to: 22 * 3600 }
+  expect LocalClock.utc().show_end(span) == "22:00"
+  expect clock_in("Africa/Nairobi").show_end(span) == "1970-01-02 01:00"
+}
+
 test "a night may run across midnight" {
   night = Night { starts: 23, ends: 2 }
   expect [22, 23, 0, 1, 2].map(hour => night.has(hour)) == [false, true, true, true, false]

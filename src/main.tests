@@ -169,6 +169,28 @@ test "leaks are looked for from --night-starts to --night-ends" with scenarios {
   expect example_report_with("--night-ends 3").contains("R1    2027-01-04 00:00  2027-01-06 02:32")
 }
 
+test "the options' defaults are those in README.md" with scenarios {
+  with_tool(() => {
+    defaults = run_command("--help").stdout
+      .lines()
+      .filter(line => line.ends_with(" by default)"))
+      .map(
+        line => "{line.trim().cut(' ').0} {line.trim_suffix(" by default)").cut_last('(').1 else ""}"
+      )
+    expect defaults == [
+      "--max-gap 7200s", "--noise 10", "--night-starts 0", "--night-ends 4", "--leak-rate 20",
+      "--pump-rate 1000", "--drive 300s",
+    ]
+  })
+}
+
+test "a night of no length is refused" with scenarios {
+  with_tool(() => {
+    expect run_command("tanks.csv readings.csv loads.csv --night-starts 4")
+      == refusal("the night can't start and end at the same hour (see --help)")
+  })
+}
+
 test "--zone says what the clocks showed" with scenarios {
   with_tool(() => {
     write_file("utc.csv", "tank,time,level_cm\nA,2027-01-04T03:00Z,50\n")

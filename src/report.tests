@@ -128,3 +128,21 @@ test "an empty reading in the other tanks' spells is going without, and spells t
     "Hill ran short 2 0.0 h 6.0 h 0.0 h roughly 900 L",
   ]
 }
+
+test "a spell's note says at which ends the tank may have been dry for longer" {
+  report = report_on([TankLog { levels: [5, 20, 17, 14, 11, 8, 5] + every_few_hours(3, [5, 5]) }])
+  expect rows_of(report, "DRY SPELLS").map(row => row.cut_text(" L ").1 else "")
+    == ["unknown before", "unknown after", "unknown before and after"]
+}
+
+test "of two neighborhoods that were dry for as long, the one that lacked more comes first" {
+  report = report_on([
+    TankLog { levels: [14, 11, 8, 5, 5] },
+    TankLog { levels: [23, 17, 11, 5, 5], neighborhood: "Market" },
+  ])
+
+  expect rows_of(report, "NEIGHBORHOODS") == [
+    "Market went without 1 1.5 h 1.5 h 0.0 h roughly 450 L",
+    "Hill went without 1 1.5 h 1.5 h 0.0 h roughly 225 L",
+  ]
+}
