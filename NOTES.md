@@ -24,7 +24,8 @@ Inputs
 - A reading for an unlisted tank is refused. So is a date with no time, and a local time that a clock change skips or repeats.
 - A logbook that has one truck on two trips at once is refused.
 - A tank measures at most 100 m each way. `depot_minutes` is given for every tank or for none.
-- Neighborhoods whose names differ only in case are one. A load's liters are rounded down.
+- Neighborhoods whose names differ only in case are one, and so are trucks. The first spelling is shown.
+- A load's liters are rounded down.
 
 Readings that are set aside
 - A level that's blank, not a number, negative, or above the tank by more than the noise.

@@ -1,5 +1,6 @@
 // Reads the trucks' logbook.
 import csv
+import unicode
 import ./local_time { LocalClock }
 import ./rows { BadFile, BadRow }
 import ./spans { Span }
@@ -45,7 +46,7 @@ data Row { truck: Text, loaded: Text, returned: Text, liters: F64 }
 Row is csv.Csv
 
 pub fn parse(text: Str, clock: LocalClock) -> Logbook {
-  var trucks = Map<Text, Size>(), loads = List<Load>()
+  var trucks = List<Text>(), positions = Map<Text, Size>(), loads = List<Load>()
   rows.each_row<Row>(text, [], (row, line) => {
     if row.truck.is_empty() { fail BadRow { message: "the truck needs a name" } }
 
@@ -58,10 +59,12 @@ pub fn parse(text: Str, clock: LocalClock) -> Logbook {
     // Rounding up would credit the truck with more than it loaded.
     liters = row.liters.floor().to_int(1, units.max_liters)
       else fail BadRow { message: "liters must be from 1 to a billion" }
-    truck = trucks.get(row.truck) else trucks.size
-    trucks[row.truck] = truck
+
+    // If T1 and t1 were two trucks, the one that they name could be in two places at once.
+    truck = positions.get_or_insert(unicode.name_key(row.truck), trucks.size)
+    if truck == trucks.size { trucks.push(row.truck) }
     loads.push(Load { truck, trip: Span { from, to }, liters, line })
   })
 
-  Logbook(trucks.keys(), loads)
+  Logbook(trucks, loads)
 }

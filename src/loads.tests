@@ -22,6 +22,14 @@ test "a truck on two trips at once is refused" {
   }
 }
 
+test "a truck is the same truck in capitals or not" {
+  logbook = read("T1,@06:00,@08:00,500\nt1,@08:00,@09:00,500")
+  expect logbook.trucks == ["T1"] and logbook.loads.all(load => load.truck == 0)
+  expect read("T1,@06:00,@08:00,500\nt1,@07:00,@09:00,500") fails BadFile {
+    message: "line 3: T1 loads before it's back from another trip",
+  }
+}
+
 test "other mistakes are refused" {
   expect read(",@06:00,@08:00,500") fails BadFile { message: "line 2: the truck needs a name" }
   expect read("T1,@06:00,@06:00,500") fails BadFile {
