@@ -66,10 +66,7 @@ fn usage_by_hour(draws: [Draw], known_leaks: [Leak], clock: LocalClock) -> List<
   claim result.sum(seen => seen.seconds) == draws.sum(draw => draw.span.to - draw.span.from)
 
   var usage = List.filled(24, Usage {})
-  for at, draw in draws {
-    invariant usage.sum(seen => seen.seconds)
-      == draws[..at].sum(done => done.span.to - done.span.from)
-
+  for draw in draws {
     fetched = F64(draw.liters) - leaks.liters_during(known_leaks, [draw.span])
     clock.each_hour(draw.span, (hour, seconds) => {
       usage[hour].liters += fetched * F64(seconds) / F64(draw.span.seconds())
@@ -96,8 +93,6 @@ fn rate_at(hour: Hour, usage: [Usage], night: Night) -> Rate {
 
   var alike = Usage {}
   for other, seen in usage {
-    invariant alike.seconds == seconds_alike(hour, usage[..other], night)
-
     if night.has(other) == night.has(hour) {
       alike.liters += seen.liters
       alike.seconds += seen.seconds

@@ -29,7 +29,6 @@ pub fn find(gauge: Gauge, rises: [Rise]) -> List<Draw> {
 
   var draws = List<Draw>(), next_rise = 0
   for i in 1..gauge.readings.size {
-    invariant 0 <= next_rise <= rises.size
     invariant every k in 0..next_rise { rises[k].span.to <= gauge.readings[i - 1].time }
     invariant draws.map(draw => draw.span.from) == starts_of_draws(gauge, rises, i)
 

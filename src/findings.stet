@@ -49,18 +49,8 @@ pub fn work_out(records: Records, assumed: Assumptions) -> Findings {
 
   var refills = List<Refill>(), sightings = List<Sighting>()
   for tank, own in histories {
-    invariant identical(refills, histories[..tank].flat_map(done => done.refills))
-    invariant are_sightings_of(sightings, refills, histories, assumed)
-    invariant every i, other in histories {
-      count_at(sightings, i) == if i < tank { other.refills.size } else { 0 }
-    }
-
     depot_drive = own.tank.depot_drive else assumed.haulage.drive
     for at, refill in own.refills {
-      invariant identical(
-        refills,
-        histories[..tank].flat_map(done => done.refills) + own.refills[..at],
-      )
       invariant are_sightings_of(sightings, refills, histories, assumed)
       invariant every i, other in histories {
         count_at(sightings, i)

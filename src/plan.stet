@@ -102,9 +102,5 @@ pub proof fn never_more_than_loaded(plan: Plan, load: Size) {
 pub proof fn never_more_than_poured(plan: Plan) {
   claim every round in plan.rounds {
     every stop in round.stops { stop.liters <= plan.poured[stop.target.refill] }
-  } by {
-    prove every refill in 0..plan.poured.size { round.credit(refill) >= 0 }
-    prove every refill in 0..plan.poured.size { round.credit(refill) <= plan.poured[refill] }
-    prove stop.liters <= round.credit(stop.target.refill)
   }
 }

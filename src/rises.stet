@@ -26,12 +26,8 @@ pub fn find(gauge: Gauge) -> List<Rise> {
   // A clear step up is never missed, unless it's so quick that it may just end a dip.
   claim has_each_step(gauge, gauge.readings.size, result)
 
-  proof gauge.times_rise()
   var rises = List<Rise>(), start = 0
   while start + 1 < gauge.readings.size {
-    invariant 0 <= start
-    invariant start == 0 or start < gauge.readings.size
-    invariant are_in_order(rises)
     invariant every rise in rises {
       start < gauge.readings.size and rise.span.to <= gauge.readings[start].time
     }
@@ -113,13 +109,7 @@ fn climb(gauge: Gauge, start: Size) -> Size {
   proof gauge.times_rise()
   var peak = start
   for at in start + 1..gauge.readings.size {
-    invariant start <= peak < at and has_no_silence(gauge, start, at - 1)
     invariant gain(gauge, start, peak) >= 0
-    invariant if is_clear_step(gauge, start + 1) { peak > start or at == start + 1 }
-    invariant every i in peak + 1..at { not is_clear_step(gauge, i) }
-    invariant every i in start + 1..peak + 1 {
-      if is_clear_step(gauge, i) { gain(gauge, start, peak) > 2 * gauge.sensor.noise }
-    }
 
     if gauge.is_silent_after(at - 1) { break }
     if gauge.time(at) - gauge.time(peak) <= pause {

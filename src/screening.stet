@@ -167,8 +167,6 @@ fn without_false_zeros(
   sensor = sudden.sensor
   var kept = List<Reading>()
   for run in readings.chunks_by(reading => sensor.shows_zero(reading.level)) {
-    invariant sinks_to_each_zero(tank, sensor, kept)
-
     if sensor.shows_zero(run[0].level)
         and zero_fault(tank, kept.last(), run[0], sudden) is some(fault) {
       faults.grow_by(run.size, fault)
@@ -219,14 +217,9 @@ fn without_stuck_levels(
   var kept = List<Reading>()
   spec var done = 0  // How many readings the earlier runs held.
   for at, run in runs {
-    invariant 0 <= done <= readings.size
     invariant identical(runs[at..], readings[done..].chunks_by(reading => reading.level))
     invariant if done > 0 {
       kept.size > 0 and kept[kept.size - 1].level == readings[done - 1].level
-    }
-
-    invariant if sinks_to_each_zero(tank, sensor, readings) {
-      sinks_to_each_zero(tank, sensor, kept)
     }
 
     invariant every i in 0..done {

@@ -3,22 +3,11 @@ part of neighborhoods
 
 spec fn spells_of(own: History) -> [Span] { own.shortages.map(shortage => shortage.spell.span) }
 
-// A tank's spells are apart, so it never counts as two.
 proof fn one_spell_at_a_time(own: History, time: Int) {
   claim spans.depth_at(spells_of(own), time) == if is_dry_in(own, time) { 1 } else { 0 }
 
+  // A tank's spells are apart, so it never counts as two.
   own.spells_rise()
-  at_most_one(spells_of(own), time)
-}
-
-proof fn at_most_one(apart: [Span], time: Int) {
-  require every j in 0..apart.size {
-    every i in 0..j { apart[i].to < apart[j].from }
-  }
-
-  claim spans.depth_at(apart, time) <= 1
-
-  if apart.size > 0 { at_most_one(apart[..apart.size - 1], time) }
 }
 
 proof fn depth_counts_tanks(members: [History], time: Int) {
@@ -29,8 +18,6 @@ proof fn depth_counts_tanks(members: [History], time: Int) {
     others = members[..members.size - 1]
     depth_counts_tanks(others, time)
     one_spell_at_a_time(last, time)
-    prove members.flat_map(own => spells_of(own))
-      == others.flat_map(own => spells_of(own)) + spells_of(last)
   }
 }
 

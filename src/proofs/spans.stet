@@ -17,20 +17,16 @@ proof fn unsorted_edges_give_depth(spans: [Span], time: Int) {
   claim change_until(edges_of(spans), time) == depth_at(spans, time)
   claim edges_of(spans).sum(edge => edge.1) == 0
 
-  if spans.last() is some(last) {
-    unsorted_edges_give_depth(spans[..spans.size - 1], time)
-    prove edges_of(spans) == edges_of(spans[..spans.size - 1]) + [(last.from, 1), (last.to, -1)]
-  }
+  if spans.last() is some(last) { unsorted_edges_give_depth(spans[..spans.size - 1], time) }
 }
 
 proof fn edges_give_depth(spans: [Span], edges: [(Time, Int)]) {
   require is_permutation(edges, edges_of(spans))
   claim every time: Time { change_until(edges, time) == depth_at(spans, time) } by {
     unsorted_edges_give_depth(spans, time)
-    permutation_sum(edges, edges_of(spans), edge => if edge.0 <= time { edge.1 } else { 0 })
   }
 
-  claim edges.sum(edge => edge.1) == 0 by { unsorted_edges_give_depth(spans, 0) }
+  claim edges.sum(edge => edge.1) == 0
 }
 
 // The depth stays the same from one edge to the next.
@@ -55,6 +51,5 @@ proof fn level_stretch(
     level_stretch(spans, depth, edges, passed, from, to - 1)
     prove change_until(edges[..passed], to - 1) == edges[..passed].sum(edge => edge.1)
     prove change_until(edges[passed..], to - 1) == 0
-    prove change_until(edges, to - 1) == edges[..passed].sum(edge => edge.1)
   }
 }
