@@ -80,28 +80,65 @@ all found. With two trucks, between a third and three quarters of the flagged lo
 ones, and with six or more, a third at best. The totals loaded and poured don't depend on the match.
 
 ## What's proved
+The proofs begin with the records as they were parsed, and end with the findings that the report
+puts into words. It's also proved that the command, when it exits with 0, has printed the whole
+report on the three files that it was given, with every option passed on. Parsing and wording are
+only tested.
+
+Trucks
 - A truck is never credited with more liters than it loaded, nor a refill with more than the
   estimate of what was poured.
 - A truck is never at two tanks at once, on one trip or across trips. Each stop lies within its trip
-  and its refill, with time to pump and to drive.
-- No part of a dry spell lies in a gap of more than `--max-gap` between trusted readings, or outside
-  those readings. Every such gap is among the silences.
+  and within a refill of that very tank, with time to pump and to drive.
+- A refill is a gain of more than twice `--noise` between two trusted readings. A tank's refills
+  don't overlap, and each is offered to the trucks just once. Every step up of that size between
+  consecutive readings more than ten minutes apart is in a refill.
+- A load counts as unexplained just if it has no stop, or more is missing than 3% of it plus its
+  refills' margins. A refill lacks a truck just if none of it is credited, or more than its margin
+  isn't.
+
+Dry and silent tanks
+- The report's period runs from the earliest row to the latest. A tank's silences are just the gaps
+  of more than `--max-gap` between its trusted readings, before the first or after the last, or the
+  whole period if it has none.
+- No dry spell overlaps a silence, or reaches outside the trusted readings.
 - A trusted reading is in a dry spell if it shows an empty tank, and only then.
+- Each trusted reading is a level that was sent for that tank and time, cut down to the tank's top.
+  An empty reading is never set aside as stuck.
 - If the outlet is higher than twice `--noise`, and without `--trust-zeros`, a zero is trusted only
   after a trusted reading that's below the outlet by more than the noise, or at most the noise above
   that zero. So zeros from the start are never trusted there.
-- A neighborhood went without just if its "All dry" time is above zero, or all its tanks were in dry
-  spells when a trusted reading showed one empty. So it did if they were all seen empty at once.
-- Each fall that demand is learned from lies between two consecutive readings that both show water,
-  with no silence between them.
+
+Demand
+- A spell's unmet demand is learned from just the falls between two consecutive trusted readings that
+  both show water, with no silence or refill between them. No other time counts as watched.
+- An hour of the day is measured just if it was watched for 30 minutes. Its demand is unknown just
+  if the day or the night that it's in was watched for less.
+
+Neighborhoods
+- Each neighborhood is summed up once, from all its tanks. Its three times count exactly the seconds
+  when all were dry, any was dry and any was silent.
+- It went without just if its "All dry" time is above zero, or all its tanks were in dry spells when
+  a trusted reading showed one empty. So it did if they were all seen empty at once.
+- It had water just if no tank had a dry spell or a silence, and is unknown just if there was a
+  silence and no spell. Otherwise it ran short.
+- Its unmet demand is the sum of its tanks', and is marked incomplete if any was silent.
 
 ## What's only tested
-Reading the files, the rest of deciding which readings to trust (including that real zeros are kept),
-volumes, finding refills and leaks, handing each refill's place, time and size to the rounds, the
-estimates of demand, grouping tanks into neighborhoods, adding up their hours, the other three
-verdicts, and printing the report. So is how well the rounds fit: the search for them isn't
-exhaustive, and may miss a better account. The tests compare the findings with the truth in a
-simulated operation, and haven't used real field data.
+- Reading the files and the command line, including which spellings are one truck or neighborhood.
+- The rest of deciding which readings to trust, including that good ones and real zeros are kept.
+- Volumes, leaks, just where a refill or a dry spell begins and ends, and all estimates in liters:
+  each hour's demand, adding it up over a spell, and the water drawn during a refill.
+- How well the rounds fit. The search for them isn't exhaustive, and may miss a better account.
+- The report's tables and notes, and each tank's own total hours.
+
+Tests run the command on random days, read its report back and compare it with a plain model. In
+those days each tank is drawn at a steady rate, so the unmet demand has to be exact or unknown. Other
+tests compare the findings with the truth in a simulated operation with noise, a leak and theft. None
+has used real field data.
+
+That a tank's trusted readings and its dry spells are in order of time is checked on every run, and
+the proofs rely on that check.
 
 A season of 60 tanks and 12 trucks takes about 2 seconds. A year of 200 tanks and 40 trucks, with
 5 million readings, takes about 90 seconds and 400 MB.
