@@ -26,6 +26,12 @@ test "a rise goes on past a pause of ten minutes" {
   expect gains(every_few_minutes(5, [10, 40, 40, 80])) == [7000]
 }
 
+test "a tank that's drained and topped up within minutes was refilled, by all that it gained" {
+  expect gains(every_few_minutes(2, [80, 81, 50, 20, 82, 81])) == [6200]
+  expect gains(every_few_minutes(2, [80, 81, 50, 20, 85, 84])) == [6500]
+  expect gains(every_few_minutes(2, [80, 81, 79, 82, 81])) == [300]
+}
+
 test "a higher level after a silence is a rise that nobody watched" {
   rises = find(hourly([10, 30, silent, silent, 70]))
   expect rises.map(rise => (rise.liters, rise.is_watched)) == [(2000, true), (4000, false)]
