@@ -23,7 +23,7 @@ pub fn find(gauge: Gauge) -> List<Rise> {
 
   claim are_in_order(result)
 
-  // A clear step up is never missed, unless it's so quick that it may just end a dip.
+  // A clear step up is never missed.
   claim has_each_step(gauge, gauge.readings.size, result)
 
   var rises = List<Rise>(), start = 0
@@ -59,6 +59,16 @@ spec fn is_rise_between(gauge: Gauge, first: Int, last: Int, rise: Rise) -> Bool
     and rise.liters == high.liters - low.liters
     and high.level - low.level > 2 * gauge.sensor.noise
     and rise.is_watched == has_no_silence(gauge, first, last)
+    and never_falls(gauge, first, last)
+}
+
+// The gain would leave out the water that made up for a fall, so a rise has none beyond the noise.
+spec fn never_falls(gauge: Gauge, first: Int, last: Int) -> Bool {
+  every j in first..last + 1 {
+    every i in first..j {
+      gauge.readings[i].level - gauge.readings[j].level <= 2 * gauge.sensor.noise
+    }
+  }
 }
 
 spec fn has_no_silence(gauge: Gauge, first: Int, last: Int) -> Bool {
@@ -85,10 +95,7 @@ spec fn has_each_step(gauge: Gauge, count: Int, rises: [Rise]) -> Bool {
 }
 
 spec fn is_clear_step(gauge: Gauge, to: Int) -> Bool {
-  before = gauge.readings[to - 1]
-  after = gauge.readings[to]
-  after.level - before.level > 2 * gauge.sensor.noise
-    and after.time - before.time > 10 * units.minute
+  gauge.readings[to].level - gauge.readings[to - 1].level > 2 * gauge.sensor.noise
 }
 
 fn gain(gauge: Gauge, from: Size, to: Size) -> Int {
