@@ -3,7 +3,8 @@ import ./gauge { Gauge }
 import ./spans { Span }
 import ./units
 
-// Among readings this close together, noise can hide a step up, so a rise goes on past a dip.
+// Among readings this close together, noise can hide a step up, so a rise goes on past a dip
+// that's within the noise.
 const pause = 10 * units.minute
 
 pub data Rise {
@@ -43,9 +44,11 @@ pub fn find(gauge: Gauge) -> List<Rise> {
         noise: gauge.noise_in_liters(start) + gauge.noise_in_liters(peak),
         is_watched,
       })
-    }
 
-    start = max(peak, start + 1)
+      start = peak
+    } else {
+      start += 1
+    }
   }
 
   rises
@@ -105,28 +108,41 @@ fn gain(gauge: Gauge, from: Size, to: Size) -> Int {
 // Returns the highest reading of the climb that begins at `start`, or `start` if none begins there.
 fn climb(gauge: Gauge, start: Size) -> Size {
   proved require start + 1 < gauge.readings.size and has_no_silence(gauge, start, start + 1)
-  claim start <= result < gauge.readings.size and has_no_silence(gauge, start, result)
-  claim if is_clear_step(gauge, start + 1) { result > start }
-  claim every i in start + 1..result + 1 {
-    if is_clear_step(gauge, i) { gain(gauge, start, result) > 2 * gauge.sensor.noise }
-  }
+  claim is_climb(gauge, start, result)
+  claim if is_clear_step(gauge, start + 1) { gain(gauge, start, result) > 2 * gauge.sensor.noise }
 
   if gain(gauge, start, start + 1) <= 0 { return start }
 
-  proof gauge.times_rise()
   var peak = start
-  for at in start + 1..gauge.readings.size {
-    invariant gain(gauge, start, peak) >= 0
+  loop {
+    invariant is_climb(gauge, start, peak)
 
-    if gauge.is_silent_after(at - 1) { break }
-    if gauge.time(at) - gauge.time(peak) <= pause {
-      if gain(gauge, peak, at) > 0 { peak = at }
-    } else if at == peak + 1 and gain(gauge, peak, at) > gauge.sensor.tolerance() {
-      peak = at
+    if steps_up_clearly(gauge, peak) {
+      peak += 1
     } else {
-      break
+      peak = higher_soon_after(gauge, peak) else return peak
     }
   }
+}
 
-  peak
+spec fn is_climb(gauge: Gauge, start: Int, peak: Int) -> Bool {
+  0 <= start <= peak < gauge.readings.size
+    and has_no_silence(gauge, start, peak)
+    and never_falls(gauge, start, peak)
+    and every i in start..peak { gauge.readings[i].level < gauge.readings[peak].level }
+}
+
+fn steps_up_clearly(gauge: Gauge, from: Size) -> Bool {
+  not gauge.is_silent_after(from) and gain(gauge, from, from + 1) > gauge.sensor.tolerance()
+}
+
+// The first higher reading within a pause, unless the level really fell before it.
+fn higher_soon_after(gauge: Gauge, peak: Size) -> Size? {
+  for at in peak + 1..gauge.readings.size {
+    if gauge.is_silent_after(at - 1) or gauge.time(at) - gauge.time(peak) > pause { break }
+    if gain(gauge, at, peak) > gauge.sensor.tolerance() { break }
+    if gain(gauge, peak, at) > 0 { return at }
+  }
+
+  none
 }
