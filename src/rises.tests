@@ -17,6 +17,12 @@ test "a slow fill with frequent readings is one rise" {
   expect gains(every_few_minutes(1, [30, 30, 31, 33, 32, 34, 36, 36, 38, 37])) == [800]
 }
 
+test "so is one whose steps are within the noise, however far apart the readings are" {
+  minutes = each(10, 11, 60)
+  expect gains(every_few_minutes(minutes, [31, 30, 32, 34, 36, 38, 37])) == [800]
+  expect gains(every_few_minutes(minutes, [31, 30, 33, 35, 38, 40, 43, 42])) == [1300]
+}
+
 test "two deliveries with a wait between them are two rises" {
   expect gains(hourly([10, 40, 39, 80])) == [3000, 4100]
   expect gains(every_few_minutes(5, [10, 40, 40, 40, 40, 80])) == [3000, 4000]
