@@ -1,4 +1,5 @@
 import ./fixtures { every_few_minutes, hourly, hours, silent }
+import ./gauge { Reading }
 
 fn gains(gauge: Gauge) -> List<Int> { find(gauge).map(rise => rise.liters) }
 
@@ -41,4 +42,25 @@ test "a tank that's drained and topped up within minutes was refilled, by all th
 test "a higher level after a silence is a rise that nobody watched" {
   rises = find(hourly([10, 30, silent, silent, 70]))
   expect rises.map(rise => (rise.liters, rise.is_watched)) == [(2000, true), (4000, false)]
+}
+
+type Minutes = Int where 1 <= it <= 25
+type Step = Int where 1 <= it <= 35
+
+test "a level that keeps climbing is one rise, which leaves out only noise at each end" (
+  steps: List<(Minutes, Step)>,
+) {
+  var readings: List<Reading> = [Reading { time: 0, level: 0, liters: 0 }], time = 0, level = 0
+  for (minutes, step) in steps.first_items(25) {
+    time += minutes * units.minute
+    level += step
+    readings.push(Reading { time, level, liters: level * 10 })
+  }
+
+  found = find(Gauge { ..hourly([]), readings })
+  expect found.size == if level > 20 { 1 } else { 0 }
+  for rise in found {
+    expect readings.all(reading => reading.time > rise.span.from or reading.level <= 20)
+    expect readings.all(reading => reading.time < rise.span.to or level - reading.level <= 20)
+  }
 }
