@@ -117,8 +117,13 @@ fn climb(gauge: Gauge, start: Size) -> Size {
   loop {
     invariant is_climb(gauge, start, peak)
 
-    if steps_up_clearly(gauge, peak) {
-      peak += 1
+    // Small steps count if they add up to more than noise, or lie between clear gains.
+    top = after_small_steps(gauge, peak)
+    is_under_way = gain(gauge, start, peak) > gauge.sensor.tolerance()
+    if gain(gauge, peak, top) > gauge.sensor.tolerance() {
+      peak = top
+    } else if steps_up_clearly(gauge, top) and (top == peak or is_under_way) {
+      peak = top + 1
     } else {
       peak = higher_soon_after(gauge, peak) else return peak
     }
@@ -134,6 +139,16 @@ spec fn is_climb(gauge: Gauge, start: Int, peak: Int) -> Bool {
 
 fn steps_up_clearly(gauge: Gauge, from: Size) -> Bool {
   not gauge.is_silent_after(from) and gain(gauge, from, from + 1) > gauge.sensor.tolerance()
+}
+
+// Follows the steps up that noise could explain, if each were alone.
+fn after_small_steps(gauge: Gauge, from: Size) -> Size {
+  var at = from
+  while not gauge.is_silent_after(at) and 0 < gain(gauge, at, at + 1) <= gauge.sensor.tolerance() {
+    at += 1
+  }
+
+  at
 }
 
 // The first higher reading within a pause, unless the level really fell before it.
