@@ -84,6 +84,13 @@ test "a tank that's emptied in a rush and then filled higher is no spike" {
   expect screen_hourly([60, 57, 54, 51, 5, 95, 92], outlet: 50).faults.is_empty()
 }
 
+test "a refill is no spike just because the sensor died right after it" {
+  levels = [20, 18, 16, 14, 12, 80, 0, 0]
+  screened = screen_hourly(levels, outlet: 50)
+  expect screened.centimeters() == levels[..6] and screened.faults == [:false_zero, :false_zero]
+  expect screen_hourly(levels, Sensor { trusts_zeros: true }, outlet: 50).faults == [:spike]
+}
+
 test "any log leaves readings that were in it" (tank: Tank, samples: List<Sample>, sensor: Sensor) {
   screened = screen(tank, samples, sensor)
   expect screened.gauge.readings.size + screened.faults.size <= samples.size
