@@ -73,7 +73,7 @@ fn Day.draw_tank(self, name: Str, edit rng: random.Rng) -> TankDay {
 
   is_flaky = rng.chance(0.5)
   var time = opens + @draw_gap(is_flaky, edit rng) - 20
-  var level = tank.outlet + max(rng.between(-100, 600), 0), last_sent = 0
+  var level = tank.outlet + max(rng.between(-100, 600), 0), follows_zero = true
 
   // Each tank has a row, even if its sensor never works.
   tank.junk.push(Junk { time: time - 5, cell: ["", "NA", "-1", "0"][rng.below(4)] })
@@ -84,9 +84,9 @@ fn Day.draw_tank(self, name: Str, edit rng: random.Rng) -> TankDay {
     tank.seen.push(Seen { time, level })
     gap = @draw_gap(is_flaky, edit rng)
 
-    // A lone high reading before a zero would rightly be set aside as a spike.
-    is_dead = level <= last_sent and rng.chance(0.2)
-    last_sent = if is_dead { 0 } else { level }
+    // A lone reading between two zeros would rightly be set aside as a spike.
+    is_dead = not follows_zero and rng.chance(0.2)
+    follows_zero = is_dead
     if is_dead or rng.chance(0.1) {
       for later in 5..gap by 10 {
         tank.junk.push(Junk { time: time + later, cell: if is_dead { "0" } else { "NA" } })
