@@ -27,7 +27,7 @@ pub fn screen(tank: Tank, samples: [Sample], sensor: Sensor) -> Screened {
   var faults = List<Fault>()
   var kept = one_per_time(with_levels(tank, samples, sensor, edit faults), edit faults)
   sudden = SuddenFall.learn(tank, kept, sensor)
-  kept = without_spikes(kept, sudden, edit faults)
+  kept = without_spikes(tank, kept, sudden, edit faults)
   if not sensor.trusts_zeros { kept = without_false_zeros(tank, kept, sudden, edit faults) }
   kept = without_stuck_levels(tank, kept, sensor, edit faults)
   Screened { gauge: Gauge { tank, sensor, readings: kept }, faults }
@@ -134,6 +134,7 @@ fn SuddenFall.is_spike(self, before: Reading, reading: Reading, after: Reading) 
 }
 
 fn without_spikes(
+  tank: Tank,
   readings: [Reading],
   sudden: SuddenFall,
   edit faults: List<Fault>,
@@ -144,7 +145,8 @@ fn without_spikes(
   for i, reading in readings {
     if kept.last() is some(before)
         and readings.get(i + 1) is some(after)
-        and sudden.is_spike(before, reading, after) {
+        and sudden.is_spike(before, reading, after)
+        and not is_false_zero(tank, before, after, sudden) {
       faults.push(:spike)
     } else {
       kept.push(reading)
@@ -152,6 +154,13 @@ fn without_spikes(
   }
 
   kept
+}
+
+// A zero that won't be trusted is no evidence against the reading before it.
+fn is_false_zero(tank: Tank, before: Reading, reading: Reading, sudden: SuddenFall) -> Bool {
+  not sudden.sensor.trusts_zeros
+    and sudden.sensor.shows_zero(reading.level)
+    and zero_fault(tank, before, reading, sudden) is not none
 }
 
 // Many loggers write about 0 once their sensor has died.
