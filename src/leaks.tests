@@ -1,5 +1,6 @@
 import ./draws
 import ./fixtures { hourly, hours, silent }
+import ./gauge { Gauge, Reading }
 import ./local_time { Night }
 import ./rises
 
@@ -49,4 +50,24 @@ test "half of a night has to be seen" {
 test "a night that's seen in two pieces has the noise of both" {
   refilled = [50, 48, 80, 78, silent]
   expect leaks_in([refilled, refilled]).is_empty()
+}
+
+// Takes the minutes after midnight at which two like nights were read, and the level at each.
+fn leaks_at(minutes: [Int], millimeters: fn(Int) -> Int) -> List<Leak> {
+  var readings = List<Reading>()
+  for night in 0..2 {
+    for minute in minutes {
+      level = millimeters(minute)
+      time = night * units.day + minute * units.minute
+      readings.push(Reading { time, level, liters: level * 10 })
+    }
+  }
+
+  gauge = Gauge { ..hourly([]), readings }
+  find(draws.find(gauge, rises.find(gauge)), hours(0.0, 48.0), Assumptions {})
+}
+
+test "one visit late in the night is no leak, though most readings came early" {
+  expect leaks_at([0, 5, 10, 15, 120, 240], minute => if minute < 200 { 500 } else { 420 })
+    .is_empty()
 }
