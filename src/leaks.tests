@@ -71,3 +71,14 @@ test "one visit late in the night is no leak, though most readings came early" {
   expect leaks_at([0, 5, 10, 15, 120, 240], minute => if minute < 200 { 500 } else { 420 })
     .is_empty()
 }
+
+type NightMinute = Int where 1 <= it <= 240
+
+test "a leak is told from one visit, whenever else the night was read" (
+  others: List<NightMinute>,
+  visit: NightMinute,
+) {
+  minutes = Set.of([0, 120, 240] + others.map(minute => Int(minute))).keys().sorted()
+  expect leaks_at(minutes, minute => if minute < visit { 500 } else { 420 }).is_empty()
+  expect leaks_at(minutes, minute => 500 - minute / 3).size == 1
+}
