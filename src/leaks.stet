@@ -65,10 +65,23 @@ fn judge(draws: [Draw], assumed: Assumptions) -> JudgedNight? {
 
   // People come and go, but a leak runs in both halves of the night.
   rate = F64(whole.liters) / F64(whole.seconds)
-  halves = [Loss.of(draws[..draws.size / 2]), Loss.of(draws[draws.size / 2..])]
+  middle = middle_of(draws, whole.seconds)
+  halves = [Loss.of(draws[..middle]), Loss.of(draws[middle..])]
   is_steady =
     halves.all(half => F64(half.liters + half.noise / 2) >= rate * F64(half.seconds) / 2.0)
   JudgedNight { span, verdict: if is_steady { :leaking(rate) } else { :tight } }
+}
+
+// Where to cut draws that last `seconds` in all, so that the two parts are nearest in length.
+fn middle_of(draws: [Draw], seconds: Int) -> Size {
+  var before = 0
+  for i, draw in draws {
+    after = seconds - before - draw.span.seconds()
+    if before >= after { return i }
+    before += draw.span.seconds()
+  }
+
+  panic("nothing comes after the last draw")
 }
 
 data Loss { liters: Int = 0, seconds: Int = 0, noise: Int = 0 }
