@@ -2,14 +2,19 @@ import ./fixtures { hours }
 import ./spans { Span }
 
 // Each load has a truck of its own, and each refill has a tank of its own.
-fn match_up(trips: [(Span, Int)], refills: [(Span, Int)], is_watched: Bool = true) -> Matching {
+fn match_up(
+  trips: [(Span, Int)],
+  refills: [(Span, Int)],
+  is_watched: Bool = true,
+  haulage: Haulage = Haulage {},
+) -> Matching {
   loads = List.filled_by(trips.size, i => Load { truck: i, trip: trips[i].0, liters: trips[i].1 })
   sightings = List.filled_by(refills.size, i => {
     target = Target { refill: i, tank: i, depot_drive: 300, window: refills[i].0 }
     Sighting { target, liters: refills[i].1, margin: 200, is_watched }
   })
 
-  assemble(Logbook(loads.map(load => "T{load.truck}"), loads), sightings, Haulage {})
+  assemble(Logbook(loads.map(load => "T{load.truck}"), loads), sightings, haulage)
 }
 
 fn Matching.credits(self) -> List<List<Int>> {
@@ -117,4 +122,11 @@ test "a load that was out but got none of the refill is no rival" {
   matching = match_up([(trip, 5000), (trip, 3000)], [(trip, 5000)])
   expect matching.credits() == [[5000], []]
   expect matching.rivals(0).is_empty() and matching.rivals(1) == [0]
+}
+
+test "the longest trip and the fastest pump don't overflow" {
+  ages = Span { from: units.start_of_time, to: units.end_of_time }
+  haulage = Haulage { pump_rate: units.max_liters }
+  expect match_up([(ages, 5000)], [(ages, 4000)], is_watched: false, haulage: haulage).credits()
+    == [[4000]]
 }
