@@ -205,7 +205,8 @@ fn Matching.share(self, load: Size, refill: Size) -> Int {
   if @stops_at(load, refill) { return 0 }
 
   open = rounds.reach(round.load, sighting.target) else return 0
-  pumped = open.seconds() * round.haulage.pump_rate / units.minute
+  pumped = open.seconds().mul_div(round.haulage.pump_rate, units.minute, :floor)
+    else panic("the fastest pump's liters in all of time fit in an Int")
   liters = min(min(round.left(), @plan.uncredited[refill]), pumped)
 
   // A load's last few liters may only be error, and are no reason to think that it stopped here.
