@@ -23,6 +23,11 @@ fn main() {
   if unexplained * 50 > real.load_count {
     fail error.other("{unexplained} of {real.load_count} honest loads are unexplained")
   }
+
+  // Most trips weren't logged, and one that was has the wrong year.
+  some_trips = real.loads_csv.lines().chunks(10).map(lines => lines[0]).join("\n")
+  io.save("typo.csv", "{some_trips}\nT99,2026-04-03 06:00,2027-04-03 08:00,8000\n")
+  _ = exec.output("{program} tanks.csv readings.csv typo.csv", timeout: 1m)
 }
 
 // A section's rows, without its title and headings.
