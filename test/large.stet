@@ -24,10 +24,20 @@ fn main() {
     fail error.other("{unexplained} of {real.load_count} honest loads are unexplained")
   }
 
-  // Most trips weren't logged, and one that was has the wrong year.
-  some_trips = real.loads_csv.lines().chunks(10).map(lines => lines[0]).join("\n")
-  io.save("typo.csv", "{some_trips}\nT99,2026-04-03 06:00,2027-04-03 08:00,8000\n")
-  _ = exec.output("{program} tanks.csv readings.csv typo.csv", timeout: 1m)
+  // However many trips weren't logged, a few with a wrong date don't hold up the report.
+  for (one_in, mistyped, loaded) in [
+    (10, 1, "2026-04-03"),
+    (10, 5, "2027-03-03"),
+    (2, 1, "2027-01-03"),
+  ] {
+    var logbook = real.loads_csv.lines().chunks(one_in).map(lines => "{lines[0]}\n").join("")
+    for truck in 0..mistyped {
+      logbook.add("X{truck},{loaded} 06:00,2027-04-03 08:00,8000\n")
+    }
+
+    io.save("mistyped.csv", logbook)
+    _ = exec.output("{program} tanks.csv readings.csv mistyped.csv", timeout: 1m)
+  }
 }
 
 // A section's rows, without its title and headings.
