@@ -147,9 +147,7 @@ fn Matching.redeal(edit self, group: [Size], edit rng: random.Rng) {
   stops_before = group.map(load => @plan.rounds[load].stops)
   var refills = List<Size>()
   for load in group {
-    for refill in @refills_near[load] {
-      if @lacks_truck(refill) or @stops_at(load, refill) { refills.push_unique(refill) }
-    }
+    for refill in @refills_to_deal(load, edit rng) { refills.push_unique(refill) }
   }
 
   cost_before = @cost(group, refills)
@@ -167,6 +165,21 @@ fn Matching.redeal(edit self, group: [Size], edit rng: random.Rng) {
     }
   }
 }
+
+// A load's own refills, and those near it that lack a truck. A trip with a mistyped date can be
+// near a whole season's refills, so it gets a different stretch of them each time.
+fn Matching.refills_to_deal(self, load: Size, edit rng: random.Rng) -> List<Size> {
+  near = @refills_near[load]
+  if near.size <= most_to_deal {
+    return near.filter(refill => @lacks_truck(refill) or @stops_at(load, refill))
+  }
+
+  first = rng.below(near.size - most_to_deal + 1)
+  own = @plan.rounds[load].stops.map(stop => stop.target.refill)
+  own + near[first..first + most_to_deal].filter(refill => @lacks_truck(refill))
+}
+
+const most_to_deal = 200
 
 // How poor an account this is, in liters. The extra costs favor the simplest story: few stops, and
 // one load that's far short over several that are each a little short.
