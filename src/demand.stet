@@ -120,6 +120,12 @@ spec fn is_night(hour: Int, night: Night) -> Bool {
 
 // What people would draw in these spans from a tank with water.
 pub fn Demand.during(self, spans: [Span], clock: LocalClock) -> Estimate {
+  // If no hour's demand is known, no length of time is given a low one.
+  claim if (every rate in @by_hour { rate.basis == :partial })
+      and any span in spans { span.from < span.to } {
+    result.basis == :partial
+  }
+
   var liters = 0.0, basis = Basis.measured
   for span in spans {
     clock.each_hour(span, (hour, seconds) => {

@@ -23,6 +23,10 @@ pub data Stop { target: Target, liters: Liters }
 
 // If one tank is an hour from the depot and another ten minutes, they're at least 50 minutes apart.
 pub fn Haulage.between(self, a: Target, b: Target) -> Int {
+  // A round's claims measure its drives by this.
+  claim a.tank == b.tank or result >= @drive
+  claim a.depot_drive + result >= b.depot_drive and b.depot_drive + result >= a.depot_drive
+
   max(if a.tank == b.tank { 0 } else { @drive }, (a.depot_drive - b.depot_drive).abs())
 }
 

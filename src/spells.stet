@@ -26,6 +26,9 @@ pub fn dry_spells(gauge: Gauge) -> List<DrySpell> {
 
   claim every spell in result { has_only_empty_readings(gauge, spell.span) }
 
+  // No spell is made up between readings with water.
+  claim every spell in result { was_seen(gauge, spell) }
+
   dry_runs(gauge).map(run => spell_of(gauge, run))
 }
 
@@ -47,6 +50,13 @@ spec fn has_only_empty_readings(gauge: Gauge, span: Span) -> Bool {
       reading.level <= gauge.tank.outlet + gauge.sensor.noise
     }
   }
+}
+
+spec fn was_seen(gauge: Gauge, spell: DrySpell) -> Bool {
+  spell.span.from <= spell.seen.from
+    and spell.seen.to <= spell.span.to
+    and (any reading in gauge.readings { reading.time == spell.seen.from })
+    and any reading in gauge.readings { reading.time == spell.seen.to }
 }
 
 spec fn is_dry_run(gauge: Gauge, run: Run) -> Bool {
@@ -88,6 +98,7 @@ fn dry_runs(gauge: Gauge) -> List<Run> {
 fn spell_of(gauge: Gauge, run: Run) -> DrySpell {
   proved require is_dry_run(gauge, run)
   claim is_watched(gauge, result.span) and has_only_empty_readings(gauge, result.span)
+  claim was_seen(gauge, result)
   claim every i in run.first..run.last + 1 {
     result.span.from <= gauge.readings[i].time <= result.span.to
   }
