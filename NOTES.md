@@ -6,6 +6,21 @@
   of two to three times the noise. There it keeps 3, 2, 1, 0 cm believed, but a sensor that dies in an
   empty tank and goes from 1.5 to 0.5 is believed too. A faster sinking, such as 10, 7, 4, 1, 0 with
   the outlet at 5, is never seen clearly below the outlet, and its zeros are unknown.
+- **Are "T1", "T 1" and "T-1" one truck?** They're taken for three, so a logbook that mixes them can put
+  one real truck in two places at once. Ignoring spaces and hyphens would stop that, but would also
+  merge "1-12" with "11-2". The same goes for neighborhoods.
+- **What if one tank is dry while the others are silent?** The neighborhood "ran short", though nothing
+  shows that it had any water, and it's listed below those that went without. It could have a verdict of
+  its own, such as "may have gone without".
+- **Can a queue empty a delivery between two readings?** Hourly levels of 5, 45, 5 cm in a tank that
+  usually falls 2 cm an hour are taken for a spike, so the tank stays dry and the load is unexplained.
+  Such a reading could be believed whenever a truck was out, but a real spike could then hide a theft.
+- **With a low outlet, should a fast fall to 0 be believed?** It is, up to three times the tank's busy
+  rate. So 134, 106, 78, 0 cm, two hours apart, is dry, though the sensor may have died. A lower
+  limit would call more real rushes unknown.
+- **Is one fall enough to judge a night?** If a night has no reading near its middle, one visit looks
+  like a steady loss, and two such nights are a probable leak. Skipping them would miss real leaks in
+  tanks that are read every two hours.
 
 ## Rules that must always hold
 1. A truck is never credited with more liters than it loaded.
@@ -30,7 +45,7 @@ Inputs
 Readings that are set aside
 - A level that's blank, not a number, negative, or above the tank by more than the noise.
 - Different levels for one tank at one time. An exact repeat counts once.
-- A lone spike: a sudden fall to or from one reading whose neighbors agree. Sudden is three times the 90th percentile of the tank's falls.
+- A lone spike: a sudden fall to or from one reading whose neighbors agree. The later neighbor doesn't count if it's a zero that the next rule would set aside even without that reading. Sudden is three times the 90th percentile of the tank's falls.
 - A run of zeros that begins with a sudden fall, or that skips the water below an outlet that's higher than the tolerance. It skips that water if the level before it is at least the outlet less the noise, and the step down is more than the noise.
 - All but the first of six or more equal readings that span a day, unless the tank is empty.
 
@@ -42,12 +57,13 @@ Dry spells and demand
 - A leak is no part of demand.
 
 Leaks
-- A night leaks if at least half of it was seen with water, it lost more than both the tolerance and `--leak-rate`, and both its halves lost water.
+- A night leaks if at least half of it was seen with water, it lost more than both the tolerance and `--leak-rate`, and both its halves lost water. The halves meet at the reading nearest the middle of the time that was seen.
 - A leak takes two such nights with no tight night between them. Nights that say nothing are skipped.
 - A leak is taken to run, by day too, halfway to the nearest tight nights, or else to the ends of the report.
 
 Refills and rounds
 - A refill is a rise of more than the tolerance, plus the usual draw and any leak meanwhile. A delivery that the taps hide entirely isn't found.
+- Smaller steps up count if they follow each other and add up to more than the tolerance, or lie between larger ones. A refill goes on past a pause of up to ten minutes, but not past a fall of more than the tolerance.
 - A rise across a silence counts for the rise alone, and is credited only if just one load was out.
 - Several loads may share a refill. A share is at least half the refill, or more than the load's and the refill's margins together.
 - A refill's margin is the noise of its two readings, half of what was drawn meanwhile, and what the taps could have masked just before and after.

@@ -18,6 +18,7 @@ That prints [example/report.txt](example/report.txt), which has:
     Riverbank  had water         1    0.0 h    0.0 h        0.0 h      0 L
 
 It exits with 0 after a report, 2 if an input is refused, and 3 if the report couldn't be written.
+A pipe that's closed early ends it quietly with 141.
 
 ## The three files
 Each is a CSV file with a header. Rows may be in any order, and other columns are ignored.
@@ -64,8 +65,9 @@ has no trusted reading before it. A level that's seen to sink gradually to 0 is 
 can't always settle it, so there are limits:
 - A tank that really stands at 0 from the start may be called unknown.
 - With a low outlet, no higher than twice `--noise`, 0 is the ordinary empty level, and a sensor that's
-  dead from the start is called dry. So may one that dies in a silence, in a nearly empty tank, or
-  before the tank's usual rate of fall is known.
+  dead from the start is called dry. So may one that dies in a silence, just after an empty tank is
+  refilled, before the tank's usual rate of fall is known, or when three times its busy rate would
+  have emptied the tank since the last reading. With readings hours apart, that can be a half-full tank.
 - With any outlet, a sensor may be called dry if it dies once the level has sunk below the outlet, or
   if it sends an empty level that's higher than `--noise`.
 
@@ -90,9 +92,9 @@ Trucks
   estimate of what was poured.
 - A truck is never at two tanks at once, on one trip or across trips. Each stop lies within its trip
   and within a refill of that very tank, with time to pump and to drive.
-- A refill is a gain of more than twice `--noise` between two trusted readings. A tank's refills
-  don't overlap, and each is offered to the trucks just once. Every step up of that size between
-  consecutive readings more than ten minutes apart is in a refill.
+- A refill is a gain of more than twice `--noise` between two trusted readings, with no fall of that
+  size between them. A tank's refills don't overlap, and each is offered to the trucks just once.
+  Every step up of that size between consecutive readings is in a refill.
 - A load counts as unexplained just if it has no stop, or more is missing than 3% of it plus its
   refills' margins. A refill lacks a truck just if none of it is credited, or more than its margin
   isn't.
@@ -102,7 +104,8 @@ Dry and silent tanks
   of more than `--max-gap` between its trusted readings, before the first or after the last, or the
   whole period if it has none.
 - No dry spell overlaps a silence, or reaches outside the trusted readings.
-- A trusted reading is in a dry spell if it shows an empty tank, and only then.
+- A trusted reading is in a dry spell if it shows an empty tank, and only then. Every spell holds
+  such a reading.
 - Each trusted reading is a level that was sent for that tank and time, cut down to the tank's top.
   An empty reading is never set aside as stuck.
 - If the outlet is higher than twice `--noise`, and without `--trust-zeros`, a zero is trusted only
@@ -113,7 +116,8 @@ Demand
 - A spell's unmet demand is learned from just the falls between two consecutive trusted readings that
   both show water, with no silence or refill between them. No other time counts as watched.
 - An hour of the day is measured just if it was watched for 30 minutes. Its demand is unknown just
-  if the day or the night that it's in was watched for less.
+  if the day or the night that it's in was watched for less. If no hour's demand is known, neither is
+  that of any spell longer than a moment.
 
 Neighborhoods
 - Each neighborhood is summed up once, from all its tanks. Its three times count exactly the seconds
@@ -127,8 +131,10 @@ Neighborhoods
 ## What's only tested
 - Reading the files and the command line, including which spellings are one truck or neighborhood.
 - The rest of deciding which readings to trust, including that good ones and real zeros are kept.
-- Volumes, leaks, just where a refill or a dry spell begins and ends, and all estimates in liters:
-  each hour's demand, adding it up over a spell, and the water drawn during a refill.
+- Volumes, leaks, finding a refill that's made of small steps, just where a refill or a dry spell
+  begins and ends, and which hour of the day a time is in.
+- All estimates in liters: each hour's demand, adding it up over a spell, and the water drawn during
+  a refill.
 - How well the rounds fit. The search for them isn't exhaustive, and may miss a better account.
 - The report's tables and notes, and each tank's own total hours.
 
