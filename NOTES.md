@@ -68,5 +68,5 @@ Refills and rounds
 - Several loads may share a refill. A share is at least half the refill, or more than the load's and the refill's margins together.
 - A refill's margin is the noise of its two readings, half of what was drawn meanwhile, and what the taps could have masked just before and after.
 - A load is unexplained if it has no stop, or if more is left than its margin, which is 3% of it plus its refills' margins.
-- Two tanks are at least `--drive` apart, and at least the difference between their `depot_minutes`.
+- On one trip, two tanks are at least `--drive` apart, and at least the difference between their `depot_minutes`. Between trips, a truck needs just the drives to the depot and back, even if they add up to less than `--drive`.
 - The same records always give the same report.

@@ -49,7 +49,7 @@ like `2027-01-04 06:30` or `2027-01-04T06:30:00+03:00`.
 | `--night-starts`, `--night-ends` | 0, 4 | The hours in which to look for leaks |
 | `--leak-rate` | 20 | A leak loses more liters than this in an hour |
 | `--pump-rate` | 1000 | The most liters that a truck unloads in a minute |
-| `--drive` | `5m` | The shortest drive between two tanks, or from the depot if that isn't given |
+| `--drive` | `5m` | The shortest drive between two tanks on one trip, or from the depot if that isn't given |
 
 ## Reading the report
 A neighborhood **went without** if all its tanks were dry at once, and **ran short** if only some

@@ -354,7 +354,16 @@ test "an unexplained load is printed with the tanks that had no readings then" (
 
 test "no truck is printed in two places at once, or with no time to drive and pump" (seed: u64)
     with scenarios {
-  day = Day.draw(seed)
+  expect_timetables(Day.draw(seed))
+}
+
+// On this day, two tanks are 1 and 12 minutes from the depot, and --drive is 17 minutes.
+test "a truck that reloads drives by the depot's minutes, even if --drive is longer"
+    with scenarios {
+  expect_timetables(Day.draw(21_474_836_614))
+}
+
+fn expect_timetables(day: Day) {
   all_rounds = printed.rounds(report_on(day))
   for round in all_rounds {
     for stop in round.stops {
@@ -368,11 +377,15 @@ test "no truck is printed in two places at once, or with no time to drive and pu
   }
 
   for _, own in all_rounds.group_by(round => round.trip.truck) {
-    stops = own.flat_map(round => round.stops)
+    stops = own.flat_map(round => round.stops.map(stop => (round.trip.time, stop)))
     for i in 1..stops.size {
-      apart = day.tank(stops[i].tank).depot_drive - day.tank(stops[i - 1].tank).depot_drive
-      drive = if stops[i].tank == stops[i - 1].tank { 0 } else { max(day.drive, apart.abs()) }
-      expect stops[i - 1].time.to + drive <= stops[i].time.from
+      (last_trip, last) = stops[i - 1]
+      (trip, stop) = stops[i]
+      back = day.tank(last.tank).depot_drive
+      out = day.tank(stop.tank).depot_drive
+      direct = if stop.tank == last.tank { 0 } else { max(day.drive, (back - out).abs()) }
+      drive = if trip == last_trip { direct } else { back + out }
+      expect last.time.to + drive <= stop.time.from
     }
   }
 }
