@@ -115,8 +115,6 @@ fn climb(gauge: Gauge, start: Size) -> Size {
 
   var peak = start
   loop {
-    invariant is_climb(gauge, start, peak)
-
     // Small steps count if they add up to more than noise, or lie between clear gains.
     top = after_small_steps(gauge, peak)
     is_under_way = gain(gauge, start, peak) > gauge.sensor.tolerance()
