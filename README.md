@@ -65,9 +65,10 @@ has no trusted reading before it. A level that's seen to sink gradually to 0 is 
 can't always settle it, so there are limits:
 - A tank that really stands at 0 from the start may be called unknown.
 - With a low outlet, no higher than twice `--noise`, 0 is the ordinary empty level, and a sensor that's
-  dead from the start is called dry. So may one that dies in a silence, just after an empty tank is
-  refilled, before the tank's usual rate of fall is known, or when three times its busy rate would
-  have emptied the tank since the last reading. With readings hours apart, that can be a half-full tank.
+  dead from the start is called dry. So may one that dies in a silence, in a tank that's nearly empty
+  or was so one reading earlier, before the tank's usual rate of fall is known, or when three times its
+  busy rate would have emptied the tank since the last reading. With readings hours apart, that can be
+  a half-full tank.
 - With any outlet, a sensor may be called dry if it dies once the level has sunk below the outlet, or
   if it sends an empty level that's higher than `--noise`.
 
