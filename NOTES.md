@@ -12,15 +12,6 @@
 - **What if one tank is dry while the others are silent?** The neighborhood "ran short", though nothing
   shows that it had any water, and it's listed below those that went without. It could have a verdict of
   its own, such as "may have gone without".
-- **Can a queue empty a delivery between two readings?** Hourly levels of 5, 45, 5 cm in a tank that
-  usually falls 2 cm an hour are taken for a spike, so the tank stays dry and the load is unexplained.
-  Such a reading could be believed whenever a truck was out, but a real spike could then hide a theft.
-- **With a low outlet, should a fast fall to 0 be believed?** It is, up to three times the tank's busy
-  rate. So 134, 106, 78, 0 cm, two hours apart, is dry, though the sensor may have died. A lower
-  limit would call more real rushes unknown.
-- **Is one fall enough to judge a night?** If a night has no reading near its middle, one visit looks
-  like a steady loss, and two such nights are a probable leak. Skipping them would miss real leaks in
-  tanks that are read every two hours.
 
 ## Rules that must always hold
 1. A truck is never credited with more liters than it loaded.
@@ -68,5 +59,6 @@ Refills and rounds
 - Several loads may share a refill. A share is at least half the refill, or more than the load's and the refill's margins together.
 - A refill's margin is the noise of its two readings, half of what was drawn meanwhile, and what the taps could have masked just before and after.
 - A load is unexplained if it has no stop, or if more is left than its margin, which is 3% of it plus its refills' margins.
+- If an unexplained load is credited with refills whose first readings show an empty tank, its note ends with "a queue may have drawn it at" and those tanks, in the order of the stops. That changes no figure.
 - On one trip, two tanks are at least `--drive` apart, and at least the difference between their `depot_minutes`. Between trips, a truck needs just the drives to the depot and back, even if they add up to less than `--drive`.
 - The same records always give the same report.

@@ -82,6 +82,12 @@ the other trips. In simulations with 3,000 L stolen from some loads, one truck's
 all found. With two trucks, between a third and three quarters of the flagged loads were the robbed
 ones, and with six or more, a third at best. The totals loaded and poured don't depend on the match.
 
+Other limits:
+- A queue makes the liters poured too low, since people who have waited at an empty tank draw faster
+  than usual while it fills. A delivery that's drained between two readings may be taken for a spike.
+- One visit a night can pass for a leak, if no reading is near the middle of the night.
+- Frequent noisy readings can leave a few hundred liters of an honest refill with no truck.
+
 ## What's proved
 The proofs begin with the records as they were parsed, and end with the findings that the report
 puts into words. It's also proved that the command, when it exits with 0, has printed the whole
