@@ -84,7 +84,8 @@ ones, and with six or more, a third at best. The totals loaded and poured don't 
 
 Other limits:
 - A queue makes the liters poured too low, since people who have waited at an empty tank draw faster
-  than usual while it fills. A delivery that's drained between two readings may be taken for a spike.
+  than usual while it fills. So an unexplained load's note names the tanks that were empty when its
+  refills began. A delivery that's drained between two readings may be taken for a spike.
 - One visit a night can pass for a leak, if no reading is near the middle of the night.
 - Frequent noisy readings can leave a few hundred liters of an honest refill with no truck.
 

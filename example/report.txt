@@ -39,7 +39,7 @@ Credited to trucks' stops     18  76,307 L
 
 LOADS THE READINGS CAN'T EXPLAIN
 Truck  Loaded                Load  Unexplained  Margin  Note
-T1     2027-01-05 13:00  10,000 L      3,408 L   721 L
+T1     2027-01-05 13:00  10,000 L      3,408 L   721 L  a queue may have drawn it at H1, H2
 
 REFILLS WITH NO TRUCK
 None found.

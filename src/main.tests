@@ -60,7 +60,9 @@ test "a load is credited with what the readings show, and the rest is unexplaine
   with_tool(() => {
     report = run_command("tanks.csv readings.csv loads.csv").stdout
     expect report.contains("  A          2027-01-04 12:05  12:11            6,000 L  6,000 L")
-    expect report.contains("T1     2027-01-04 12:00  8,000 L      2,000 L   390 L\n")
+    expect report.contains(
+      "T1     2027-01-04 12:00  8,000 L      2,000 L   390 L  a queue may have drawn it at A\n"
+    )
   })
 }
 
@@ -335,6 +337,11 @@ test "no truck is printed with more liters than it loaded" (seed: u64) with scen
   }
 }
 
+fn first_few(names: [Text]) -> Text {
+  more = if names.size > 3 { " and {names.size - 3} more" } else { "" }
+  "{names.first_items(3).join(", ")}{more}"
+}
+
 test "an unexplained load is printed with the tanks that had no readings then" (seed: u64)
     with scenarios {
   day = Day.draw(seed)
@@ -346,8 +353,35 @@ test "an unexplained load is printed with the tanks that had no readings then" (
     if unseen.is_empty() {
       expect not note.contains("no readings")
     } else {
-      more = if unseen.size > 3 { " and {unseen.size - 3} more" } else { "" }
-      expect note.cut(';').0 == "no readings then from {unseen.first_items(3).join(", ")}{more}"
+      expect note.cut(';').0 == "no readings then from {first_few(unseen)}"
+    }
+  }
+}
+
+test "an unexplained load is printed with the tanks that were empty when it came" (seed: u64)
+    with scenarios {
+  day = Day.draw(seed)
+  report = report_on(day)
+  all_rounds = printed.rounds(report)
+  for cells in printed.rows(report, "LOADS THE") {
+    round = all_rounds.first_where(
+      each => cells[..2] == row([each.trip.truck, stamp(each.trip.time.from)])
+    ) else panic("every load is listed")
+    var queues = List<Text>()
+    for stop in round.stops {
+      tank = day.tank(stop.tank)
+      filling = day.fillings(tank).first_where(each => each.time.has_minute(stop.time.from))
+        else panic("it's at a refill")
+      if tank.seen.any(seen => seen.time == filling.time.from and day.is_empty(tank, seen)) {
+        queues.push_unique(tank.name)
+      }
+    }
+
+    note = cells.get(5) else ""
+    if queues.is_empty() {
+      expect not note.contains("queue")
+    } else {
+      expect note.split_text("; ").last() == "a queue may have drawn it at {first_few(queues)}"
     }
   }
 }

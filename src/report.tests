@@ -11,11 +11,12 @@ import ./tanks { Tank }
 data TankLog { levels: List<F64>, outlet: F64 = 5.0, neighborhood: Text = "Hill" }
 
 // The tanks are called A, B and so on, and the first hour is 06:00.
-fn report_on(logs: [TankLog], sensor: Sensor = Sensor {}) -> Text {
+// In the logbook's rows, @ stands for the date.
+fn report_on(logs: [TankLog], sensor: Sensor = Sensor {}, trips: Str = "") -> Text {
   assumed = Assumptions { sensor }
   start = assumed.clock.parse("2027-02-01 06:00")
   all_tanks = List.filled_by(logs.size, i => Tank {
-    name: ["A", "B", "C", "D"][i],
+    name: ["A", "B", "C", "D", "E"][i],
     neighborhood: logs[i].neighborhood,
     shape: :box(2500, 2000, 2000),
     outlet: units.from_centimeters(logs[i].outlet) else panic("that's a length"),
@@ -32,7 +33,8 @@ fn report_on(logs: [TankLog], sensor: Sensor = Sensor {}) -> Text {
     own
   })
 
-  logbook = loads.parse("truck,loaded,returned,liters\n", assumed.clock)
+  trips_csv = "truck,loaded,returned,liters\n{trips.replace("@", "2027-02-01 ")}"
+  logbook = loads.parse(trips_csv, assumed.clock)
   text(findings.work_out(Records { tanks: all_tanks, samples, logbook }, assumed), assumed.clock)
 }
 
@@ -145,4 +147,32 @@ test "of two neighborhoods that were dry for as long, the one that lacked more c
     "Market went without 1 1.5 h 1.5 h 0.0 h roughly 450 L",
     "Hill went without 1 1.5 h 1.5 h 0.0 h roughly 225 L",
   ]
+}
+
+const unexplained = "LOADS THE READINGS CAN'T EXPLAIN"
+
+test "a load that fell short at an empty tank may have gone to a queue" {
+  logs = [
+    TankLog { levels: [11, 9, 7, 5, 5, 45, 43, 41, 39, 37] },
+    TankLog { levels: [60, 58, 56, 54, 52, 50, 48, 46, 84, 82], neighborhood: "Market" },
+  ]
+
+  report = report_on(logs, trips: "T1,@10:00,@11:00,4000\nT1,@13:00,@14:00,4000")
+  expect rows_of(report, unexplained) == [
+    "T1 2027-02-01 10:00 4,000 L 1,950 L 245 L a queue may have drawn it at A",
+    "T1 2027-02-01 13:00 4,000 L 2,000 L 270 L",
+  ]
+}
+
+test "queues are named last, once each and in the order of the stops" {
+  logs = [
+    TankLog { levels: [5, 5, 5, 25, 25, 25] },
+    TankLog { levels: [6, 15, 10, 5, 5, 25] },
+    TankLog { levels: [6.1, 6.1, 25, 25, 25, 25] },
+    TankLog { levels: [50] },
+  ]
+
+  [load] = rows_of(report_on(logs, trips: "T1,@06:00,@11:00,9000"), unexplained)
+    else panic("there's one load")
+  expect load.ends_with(" L no readings then from D; a queue may have drawn it at B, A")
 }

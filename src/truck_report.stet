@@ -40,7 +40,8 @@ pub fn unexplained_section(found: Findings, clock: LocalClock) -> Text {
 
 // An unexplained load points at a driver, so say what else could account for it.
 fn doubts(found: Findings, load: Size, clock: LocalClock) -> Text {
-  trip = found.matching.plan.rounds[load].load.trip
+  round = found.matching.plan.rounds[load]
+  trip = round.load.trip
   unseen: List<Text> = found.histories.filter_map(history => if history.was_watched(trip) {
     none
   } else {
@@ -51,9 +52,16 @@ fn doubts(found: Findings, load: Size, clock: LocalClock) -> Text {
     "{truck_name(found, rival)} at {clock.show_time(found.matching.plan.rounds[rival].load.trip.from)}"
   })
 
+  // People who have queued at an empty tank draw faster than the estimate allows for. A window
+  // begins at a trusted reading, which is in a dry spell just if it shows an empty tank.
+  queues: List<Text> = round.stops
+    .filter(stop => found.histories[stop.target.tank].was_dry_at(stop.target.window.from))
+    .map(stop => found.histories[stop.target.tank].tank.name)
+
   var notes = List<Text>()
   if not unseen.is_empty() { notes.push("no readings then from {names(unseen)}") }
   if not rivals.is_empty() { notes.push("the shortfall may belong to {names(rivals)}") }
+  if not queues.is_empty() { notes.push("a queue may have drawn it at {names(queues)}") }
   notes.join("; ")
 }
 
