@@ -176,3 +176,38 @@ test "queues are named last, once each and in the order of the stops" {
     else panic("there's one load")
   expect load.ends_with(" L no readings then from D; a queue may have drawn it at B, A")
 }
+
+const no_reading = F64(silent)
+
+test "a neighborhood with one tank dry and the other silent may have gone without" {
+  report = report_on([
+    TankLog { levels: [13, 11, 9, 7, 5, 5, 5, 5, 5], neighborhood: "Market" },
+    TankLog {
+      levels: [90, no_reading, no_reading, 84, 82, 80, 78, 76, 74],
+      neighborhood: "Market",
+    },
+    TankLog { levels: [15, 13, 11, 9, 7, 5, 5, 5, 5] },
+    TankLog { levels: [60, 58, 56, 54] },
+    TankLog { levels: [19, 17, 15, 13, 11, 9, 7, 5, 5], neighborhood: "School" },
+  ])
+
+  expect rows_of(report, "NEIGHBORHOODS") == [
+    "School went without 1 1.5 h 1.5 h 0.0 h roughly 150 L",
+    "Hill may have gone without 2 0.0 h 3.5 h 5.0 h 350 L + unknown",
+    "Market ran short 2 0.0 h 4.5 h 3.0 h 450 L + unknown",
+  ]
+}
+
+test "one moment is enough to doubt, but a tank isn't silent at its own reading" {
+  report = report_on([
+    TankLog { levels: every_few_hours(3, [11, 5]), neighborhood: "Market" },
+    TankLog { levels: every_few_hours(3, [60, 54, 48]), neighborhood: "Market" },
+    TankLog { levels: every_few_hours(3, [11, 5]) },
+    TankLog { levels: every_few_hours(6, [60, 48]) },
+  ])
+
+  expect rows_of(report, "NEIGHBORHOODS") == [
+    "Hill may have gone without 2 0.0 h 0.0 h 6.0 h unknown",
+    "Market ran short 2 0.0 h 0.0 h 6.0 h unknown",
+  ]
+}
