@@ -7,7 +7,7 @@ import ./local_time { LocalClock }
 import ./readings { Sample }
 import ./rises { Rise }
 import ./screening { Fault, Screened }
-import ./spans { Span }
+import ./spans { Instant, Span }
 import ./spells { DrySpell }
 import ./tanks { Tank }
 import ./units { Time }
@@ -75,6 +75,11 @@ fn History.of(screened: Screened, period: Span, assumed: Assumptions) -> History
   claim result.silences == spells.silences(screened.gauge, period)
   claim result.refills.map(refill => refill.rise) == rises.find(screened.gauge)
 
+  // It's silent at every moment of a silence, ends included, but never at a trusted reading.
+  claim every instant: Instant {
+    result.has_silence_at(instant) == spells.is_unread(screened.gauge, result.silences, instant)
+  }
+
   // What went unmet in a spell is the demand that's learned from the falls seen with water.
   claim every shortage in result.shortages {
     falls = draws.find(screened.gauge, rises.find(screened.gauge))
@@ -119,9 +124,14 @@ fn History.of(screened: Screened, period: Span, assumed: Assumptions) -> History
   })
 
   logged = spans.around(gauge.readings.map(reading => reading.time))
+  proof spells.logged_ends_are_readings(gauge, period, silences, logged)
   seen_empty = gauge.readings
     .filter(reading => gauge.sensor.shows_dry(gauge.tank, reading.level))
     .map(reading => reading.time)
+  prove every time in seen_empty {
+    any spell in dry_spells { spell.span.from <= time <= spell.span.to }
+  }
+
   History {
     tank: gauge.tank,
     faults: screened.faults,
@@ -162,13 +172,17 @@ pub fn History.was_watched(self, span: Span) -> Bool {
 
 pub fn History.dry_spans(self) -> List<Span> { @shortages.map(shortage => shortage.spell.span) }
 
-pub spec fn History.has_spell_at(self, time: Int) -> Bool {
-  any shortage in @shortages { shortage.spell.span.from <= time <= shortage.spell.span.to }
+pub spec fn History.has_spell_at(self, instant: Instant) -> Bool {
+  any shortage in @shortages { shortage.spell.span.has(instant) }
+}
+
+pub spec fn History.has_silence_at(self, instant: Instant) -> Bool {
+  spells.is_in_silence(@silences, @logged, instant)
 }
 
 // A spell's ends count, so even a spell of no length has one moment.
 pub fn History.was_dry_at(self, time: Time) -> Bool {
-  claim result == @has_spell_at(time)
+  claim result == @has_spell_at(Instant { time })
 
   proof @spells_rise()
   at = @shortages.partition_point(shortage => shortage.spell.span.to < time)

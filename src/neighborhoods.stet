@@ -2,7 +2,7 @@
 import unicode
 import ./demand { Estimate }
 import ./history { History }
-import ./spans { Span }
+import ./spans { Instant, Span }
 import ./units
 
 part proofs/neighborhoods
@@ -60,9 +60,14 @@ fn summary_of(members: [History]) -> Neighborhood {
   claim (result.verdict == :went_without)
     == (result.all_dry > 0 or any own in members {
       any time in own.seen_empty {
-        every other in members { other.has_spell_at(time) }
+        every other in members { other.has_spell_at(Instant { time }) }
       }
     })
+
+  // It never merely ran short if, at some moment, a tank was dry and all the others were silent.
+  claim if result.verdict == :ran_short {
+    every instant: Instant { not is_in_doubt(members, instant) }
+  }
 
   // It had water just if none of its tanks was ever dry or silent. A silence alone is unknown.
   claim (result.verdict == :had_water)
@@ -101,6 +106,13 @@ fn summary_of(members: [History]) -> Neighborhood {
     unmet: demand.total(members.map(own => own.unmet())),
     verdict: verdict(were_all_dry, not dry.is_empty(), not silences.is_empty()),
   }
+}
+
+// At least one tank is dry, at least one is silent, and each is one or the other.
+spec fn is_in_doubt(members: [History], instant: Instant) -> Bool {
+  (any own in members { own.has_spell_at(instant) })
+    and (any own in members { own.has_silence_at(instant) })
+    and every own in members { own.has_spell_at(instant) or own.has_silence_at(instant) }
 }
 
 spec fn every_second() -> [Int] { range_list(units.start_of_time, units.end_of_time) }

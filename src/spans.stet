@@ -19,6 +19,14 @@ pub spec fn has_moment(spans: [Span], time: Int) -> Bool {
   any span in spans { span.from <= time <= span.to }
 }
 
+// A whole second, or the moments between it and the next, in which no span starts or ends.
+pub data Instant { time: Time, is_just_after: Bool = false }
+
+pub spec fn Span.has(self, instant: Instant) -> Bool {
+  @from <= instant.time
+    and if instant.is_just_after { instant.time < @to } else { instant.time <= @to }
+}
+
 // The parts of this span that no hole covers.
 pub fn Span.without(self, holes: [Span]) -> List<Span> {
   var parts = List<Span>(), from = @from

@@ -1,6 +1,6 @@
 // Finds when a tank was dry, and when nothing is known about it.
 import ./gauge { Gauge }
-import ./spans { Span }
+import ./spans { Instant, Span }
 import ./units { Time }
 
 pub data DrySpell {
@@ -176,4 +176,31 @@ pub spec fn is_silence(gauge: Gauge, period: Span, span: Span) -> Bool {
       or any i in 1..readings.size {
         span.from == readings[i - 1].time and span.to == readings[i].time
       })
+}
+
+// The moment is in one of the silences, ends included, and isn't that of a trusted reading.
+pub spec fn is_unread(gauge: Gauge, silences: [Span], instant: Instant) -> Bool {
+  (any silence in silences { silence.has(instant) })
+    and (instant.is_just_after or every reading in gauge.readings { reading.time != instant.time })
+}
+
+// The same, given only the span from the first trusted reading to the last.
+pub spec fn is_in_silence(silences: [Span], logged: Span?, instant: Instant) -> Bool {
+  any silence in silences {
+    silence.has(instant)
+      and (instant.is_just_after
+        or silence.from < instant.time < silence.to
+        or not (logged is some(span) and span.has(instant)))
+  }
+}
+
+// No trusted reading is inside a silence, and each end of one is a reading if it's in `logged`.
+pub proof fn logged_ends_are_readings(gauge: Gauge, period: Span, silences: [Span], logged: Span?) {
+  require every span in silences { is_silence(gauge, period, span) }
+  require logged == spans.around(gauge.readings.map(reading => reading.time))
+  claim every instant: Instant {
+    is_in_silence(silences, logged, instant) == is_unread(gauge, silences, instant)
+  }
+
+  gauge.times_rise()
 }
