@@ -9,9 +9,6 @@
 - **Are "T1", "T 1" and "T-1" one truck?** They're taken for three, so a logbook that mixes them can put
   one real truck in two places at once. Ignoring spaces and hyphens would stop that, but would also
   merge "1-12" with "11-2". The same goes for neighborhoods.
-- **What if one tank is dry while the others are silent?** The neighborhood "ran short", though nothing
-  shows that it had any water, and it's listed below those that went without. It could have a verdict of
-  its own, such as "may have gone without".
 
 ## Rules that must always hold
 1. A truck is never credited with more liters than it loaded.
@@ -21,6 +18,7 @@
 5. A tank that a trusted reading shows empty is always reported as dry.
 6. The same water is never credited twice: a refill's shares add up to no more than the refill.
 7. A neighborhood whose tanks were all seen empty at once is always reported as having gone without.
+8. A neighborhood never merely "ran short" if, at some moment, one tank was dry and all the others were silent.
 
 ## Other rules
 Below, the tolerance is twice `--noise`, and a zero is any level no higher than `--noise`.

@@ -52,11 +52,16 @@ like `2027-01-04 06:30` or `2027-01-04T06:30:00+03:00`.
 | `--drive` | `5m` | The shortest drive between two tanks on one trip, or from the depot if that isn't given |
 
 ## Reading the report
-A neighborhood **went without** if all its tanks were dry at once, and **ran short** if only some
-were. Otherwise it's **unknown** if a sensor was silent, and **had water** if none was. One moment is
-enough to go without, if a trusted reading showed a tank empty just then and all the others were in
-dry spells, ends included. So a neighborhood can go without for 0.0 h. Spells that only touch at an
-estimated end, with no such reading, don't count as at once.
+A neighborhood gets the first of these verdicts that fits, and they're listed in this order:
+- It **went without** if all its tanks were dry at once. One moment is enough, if a trusted reading
+  showed a tank empty just then and all the others were in dry spells, ends included. So a
+  neighborhood can go without for 0.0 h. Spells that only touch at an estimated end, with no such
+  reading, don't count as at once.
+- It **may have gone without** if, at some moment, at least one tank was in a dry spell, at least one
+  was silent, and each was one or the other. Spells and silences include their ends, but a tank is
+  never silent at the moment of its own trusted reading.
+- It **ran short** if any tank was dry.
+- It's **unknown** if a sensor was silent, and **had water** if none was.
 
 A dead sensor sends about 0, so any level no higher than `--noise` counts as a zero, and a doubtful
 run of zeros is set aside as if the sensor were silent. A run is doubtful after a sudden fall. If the
@@ -132,6 +137,8 @@ Neighborhoods
   when all were dry, any was dry and any was silent.
 - It went without just if its "All dry" time is above zero, or all its tanks were in dry spells when
   a trusted reading showed one empty. So it did if they were all seen empty at once.
+- Failing that, it may have gone without just if, at some moment, some of its tanks were dry and all
+  the others were silent. So it never merely ran short then.
 - It had water just if no tank had a dry spell or a silence, and is unknown just if there was a
   silence and no spell. Otherwise it ran short.
 - Its unmet demand is the sum of its tanks', and is marked incomplete if any was silent.
@@ -151,8 +158,8 @@ those days each tank is drawn at a steady rate, so the unmet demand has to be ex
 tests compare the findings with the truth in a simulated operation with noise, a leak and theft. None
 has used real field data.
 
-That a tank's trusted readings and its dry spells are in order of time is checked on every run, and
-the proofs rely on that check.
+That a tank's trusted readings, dry spells and silences are in order of time is checked on every run,
+and the proofs rely on that check.
 
 A season of 60 tanks and 12 trucks takes about 2 seconds. A year of 200 tanks and 40 trucks, with
 5 million readings, takes about 90 seconds and 400 MB.

@@ -152,6 +152,9 @@ pub fn Stretch.has_minute(self, minute: Int) -> Bool { @from <= minute < @to }
 
 pub fn Stretch.touches(self, time: Int) -> Bool { @from <= time <= @to }
 
+// Takes a time in half minutes.
+fn Stretch.touches_half(self, half: Int) -> Bool { 2 * @from <= half <= 2 * @to }
+
 pub fn Day.period(self) -> Stretch {
   var times = @trips.flat_map(trip => [trip.time.from, trip.time.to])
   for tank in @tanks {
@@ -227,6 +230,22 @@ pub fn Day.verdict(self, members: [TankDay]) -> Text {
   }))
 
   if is_seen_without or minutes_with(spells, members.size) > 0 { return "went without" }
+
+  silences = members.map(tank => @silences(tank))
+  for half in 2 * @period().from..=2 * @period().to {
+    var dry = 0, silent = 0
+    for i, tank in members {
+      if spells[i].any(spell => spell.touches_half(half)) {
+        dry += 1
+      } else if silences[i].any(gap => gap.touches_half(half))
+          and not tank.seen.any(seen => 2 * seen.time == half) {
+        silent += 1
+      }
+    }
+
+    if dry > 0 and silent > 0 and dry + silent == members.size { return "may have gone without" }
+  }
+
   if spells.any(own => not own.is_empty()) { return "ran short" }
   if members.any(tank => not @silences(tank).is_empty()) { "unknown" } else { "had water" }
 }

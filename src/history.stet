@@ -38,9 +38,9 @@ pub type History {
   pub readonly losses: List<Loss>,
   pub readonly refills: List<Refill>,
 }
-  where every i in 1..shortages.size {
+  where (every i in 1..shortages.size {
     shortages[i - 1].spell.span.to < shortages[i].spell.span.from
-  }
+  }) and every i in 1..silences.size { silences[i - 1].to <= silences[i].from }
   // A tank that was seen empty is in a dry spell then.
   claim every time in @seen_empty {
     any shortage in @shortages { shortage.spell.span.from <= time <= shortage.spell.span.to }
@@ -181,12 +181,25 @@ pub spec fn History.has_silence_at(self, instant: Instant) -> Bool {
 }
 
 // A spell's ends count, so even a spell of no length has one moment.
-pub fn History.was_dry_at(self, time: Time) -> Bool {
-  claim result == @has_spell_at(Instant { time })
+pub fn History.was_dry_at(self, instant: Instant) -> Bool {
+  claim result == @has_spell_at(instant)
 
   proof @spells_rise()
-  at = @shortages.partition_point(shortage => shortage.spell.span.to < time)
-  @shortages.get(at) is some(shortage) and shortage.spell.span.from <= time
+  at = @shortages.partition_point(shortage => shortage.spell.span.ends_before(instant))
+  @shortages.get(at) is some(shortage) and shortage.spell.span.from <= instant.time
+}
+
+// A silence's ends count too, unless they're trusted readings, as all those in `logged` are.
+pub fn History.was_silent_at(self, instant: Instant) -> Bool {
+  claim result == @has_silence_at(instant)
+
+  proof @silences_rise()
+  time = instant.time
+  at = @silences.partition_point(silence => silence.ends_before(instant))
+  silence = @silences.get(at) else return false
+  is_at_end = not instant.is_just_after and (time == silence.from or time == silence.to)
+  is_read = is_at_end and @logged is some(logged) and logged.from <= time <= logged.to
+  silence.from <= time and not is_read
 }
 
 pub proof fn History.spells_rise(self) {
@@ -194,6 +207,12 @@ pub proof fn History.spells_rise(self) {
     every j in i + 1..@shortages.size {
       @shortages[i].spell.span.to < @shortages[j].spell.span.from
     }
+  }
+}
+
+proof fn History.silences_rise(self) {
+  claim every i in 0..@silences.size {
+    every j in i + 1..@silences.size { @silences[i].to <= @silences[j].from }
   }
 }
 

@@ -311,7 +311,7 @@ test "each neighborhood is printed with what all its tanks showed, worst first" 
     expect printed.amount(cells[6]) == day.unmet(members)
   }
 
-  worst_first = row(["went without", "ran short", "unknown", "had water"])
+  worst_first = row(["went without", "may have gone without", "ran short", "unknown", "had water"])
   expect listed.map(cells => worst_first.find(cells[1]) else panic("that's a verdict")).is_sorted()
 }
 

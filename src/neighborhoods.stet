@@ -8,11 +8,12 @@ import ./units
 part proofs/neighborhoods
 
 // From the worst to the best.
-pub table Verdict | text: Str {
-  went_without    | "went without"
-  ran_short       | "ran short"
-  unknown         | "unknown"
-  had_water       | "had water"
+pub table Verdict       | text: Str {
+  went_without          | "went without"
+  may_have_gone_without | "may have gone without"
+  ran_short             | "ran short"
+  unknown               | "unknown"
+  had_water             | "had water"
 }
 
 // The times are in seconds.
@@ -64,6 +65,10 @@ fn summary_of(members: [History]) -> Neighborhood {
       }
     })
 
+  // Failing that, it may have gone without just if that was in doubt at some moment.
+  claim (result.verdict == :may_have_gone_without)
+    == (result.verdict != :went_without and any instant: Instant { is_in_doubt(members, instant) })
+
   // It never merely ran short if, at some moment, a tank was dry and all the others were silent.
   claim if result.verdict == :ran_short {
     every instant: Instant { not is_in_doubt(members, instant) }
@@ -94,7 +99,7 @@ fn summary_of(members: [History]) -> Neighborhood {
   proof depths_count_tanks(members, dry, silences)
   all_dry = spans.seconds_covered(dry, members.size)
   were_all_dry = all_dry > 0 or members.any(own => {
-    own.seen_empty.any(time => members.all(other => other.was_dry_at(time)))
+    own.seen_empty.any(time => members.all(other => other.was_dry_at(Instant { time })))
   })
 
   Neighborhood {
@@ -104,8 +109,34 @@ fn summary_of(members: [History]) -> Neighborhood {
     any_dry: spans.seconds_covered(dry, 1),
     any_unknown: spans.seconds_covered(silences, 1),
     unmet: demand.total(members.map(own => own.unmet())),
-    verdict: verdict(were_all_dry, not dry.is_empty(), not silences.is_empty()),
+    verdict: verdict(
+      were_all_dry,
+      was_ever_in_doubt(members, dry + silences),
+      not dry.is_empty(),
+      not silences.is_empty(),
+    ),
   }
+}
+
+// Doubt can only begin where a spell or a silence does, so it's enough to look there. Tanks that
+// are read together share those times, and each is tried once.
+fn was_ever_in_doubt(members: [History], dry_or_silent: [Span]) -> Bool {
+  proved require has_all_spans(dry_or_silent, members)
+  claim result == any instant: Instant { is_in_doubt(members, instant) }
+
+  proof doubt_begins_with_a_span(members, dry_or_silent)
+  Set.of(dry_or_silent.map(span => span.from)).any(time => {
+    was_in_doubt_at(members, Instant { time })
+      or was_in_doubt_at(members, Instant { time, is_just_after: true })
+  })
+}
+
+fn was_in_doubt_at(members: [History], instant: Instant) -> Bool {
+  claim result == is_in_doubt(members, instant)
+
+  members.any(own => own.was_dry_at(instant))
+    and members.all(own => own.was_dry_at(instant) or own.was_silent_at(instant))
+    and members.any(own => own.was_silent_at(instant))
 }
 
 // At least one tank is dry, at least one is silent, and each is one or the other.
@@ -125,9 +156,15 @@ spec fn is_silent_in(own: History, second: Int) -> Bool {
   any silence in own.silences { silence.from <= second < silence.to }
 }
 
-table verdict(were_all_dry: Bool, was_any_dry: Bool, was_any_silent: Bool) -> Verdict {
-  true  | _     | _     => :went_without
-  false | true  | _     => :ran_short
-  false | false | true  => :unknown
-  false | false | false => :had_water
+table verdict(
+  were_all_dry: Bool,
+  was_in_doubt: Bool,
+  was_any_dry: Bool,
+  was_any_silent: Bool,
+) -> Verdict {
+  true  | _     | _     | _     => :went_without
+  false | true  | _     | _     => :may_have_gone_without
+  false | false | true  | _     => :ran_short
+  false | false | false | true  => :unknown
+  false | false | false | false => :had_water
 }

@@ -23,7 +23,8 @@ test "a neighborhood goes without while all its tanks are dry, however it's spel
 
 test "a silent tank counts as neither dry nor wet" {
   [hill] = summarize([tank_in("Hill", dry_late), tank_in("Hill", mute)]) else panic("it's one")
-  expect hill.verdict == :ran_short and hill.all_dry == 0 and hill.any_unknown == 5 * 3600
+  expect hill.verdict == :may_have_gone_without
+  expect hill.all_dry == 0 and hill.any_unknown == 5 * 3600
 }
 
 test "spells that touch are going without if a third tank is seen empty just then" {
@@ -33,6 +34,35 @@ test "spells that touch are going without if a third tank is seen empty just the
 
   unread_at_two = tank_in("Hill", [0, 0, silent, 0, 0, 0])
   expect summarize([until_two, from_two, unread_at_two])[0].verdict == :ran_short
+}
+
+test "spells that only touch leave a doubt if the third tank is silent" {
+  until_two = tank_in("Hill", [0, 0, silent, 50, 45, 40])
+  from_two = tank_in("Hill", [20, 10, silent, 0, 0, 0])
+  expect summarize([until_two, from_two, tank_in("Hill", mute)])[0].verdict
+    == :may_have_gone_without
+}
+
+// Takes a level in millimeters at each of some seconds. A gap of over two seconds is a silence.
+fn tank_read(rows: [(Int, Int)]) -> History {
+  samples = rows.map(((time, level)) => Sample { time, level })
+  assumed = Assumptions { sensor: Sensor { max_gap: 2 } }
+  history.rebuild(box_tank(), samples, Span { from: 0, to: 6 }, assumed)
+}
+
+test "a silence holds the period's first and last moments, unless there's a reading then" {
+  empty = tank_read([(each(0, 6), 0)])
+  expect summarize([empty, tank_read([(3, 500)])])[0].verdict == :may_have_gone_without
+  expect summarize([empty, tank_read([(0, 500), (6, 500)])])[0].verdict == :ran_short
+}
+
+test "two silences are at once if they share a second, and not if they only touch" {
+  empty = tank_read([(0, 0), (2, 0), (4, 0), (6, 0)])
+  from_three = tank_read([(1, 500), (3, 500)])
+  until_three = tank_read([(3, 500), (5, 500)])
+  until_four = tank_read([(4, 500), (5, 500)])
+  expect summarize([empty, from_three, until_three])[0].verdict == :ran_short
+  expect summarize([empty, from_three, until_four])[0].verdict == :may_have_gone_without
 }
 
 test "the worst off come first" {

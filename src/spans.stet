@@ -27,6 +27,10 @@ pub spec fn Span.has(self, instant: Instant) -> Bool {
     and if instant.is_just_after { instant.time < @to } else { instant.time <= @to }
 }
 
+pub fn Span.ends_before(self, instant: Instant) -> Bool {
+  @to < instant.time or (@to == instant.time and instant.is_just_after)
+}
+
 // The parts of this span that no hole covers.
 pub fn Span.without(self, holes: [Span]) -> List<Span> {
   var parts = List<Span>(), from = @from

@@ -2,6 +2,7 @@
 import ./findings { Findings }
 import ./layout { estimate, liters, names, section }
 import ./local_time { LocalClock }
+import ./spans { Instant }
 
 // The first two totals don't depend on which truck is credited with which refill.
 pub fn totals_section(found: Findings) -> Text {
@@ -54,9 +55,11 @@ fn doubts(found: Findings, load: Size, clock: LocalClock) -> Text {
 
   // People who have queued at an empty tank draw faster than the estimate allows for. A window
   // begins at a trusted reading, which is in a dry spell just if it shows an empty tank.
-  queues: List<Text> = round.stops
-    .filter(stop => found.histories[stop.target.tank].was_dry_at(stop.target.window.from))
-    .map(stop => found.histories[stop.target.tank].tank.name)
+  var queues = List<Text>()
+  for stop in round.stops {
+    own = found.histories[stop.target.tank]
+    if own.was_dry_at(Instant { time: stop.target.window.from }) { queues.push(own.tank.name) }
+  }
 
   var notes = List<Text>()
   if not unseen.is_empty() { notes.push("no readings then from {names(unseen)}") }

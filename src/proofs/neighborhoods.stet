@@ -1,4 +1,5 @@
-// Why counting the spans that overlap is the same as counting tanks.
+// Why counting the spans that overlap is the same as counting tanks, and why the spans' starts are
+// the only moments to look at for doubt.
 part of neighborhoods
 
 spec fn spells_of(own: History) -> [Span] { own.shortages.map(shortage => shortage.spell.span) }
@@ -33,5 +34,43 @@ proof fn depths_count_tanks(members: [History], dry: [Span], silences: [Span]) {
 
   claim every time in every_second() {
     (spans.depth_at(silences, time) >= 1) == members.any(own => is_silent_in(own, time))
+  }
+}
+
+spec fn has_all_spans(all: [Span], members: [History]) -> Bool {
+  every own in members {
+    (every shortage in own.shortages { all.has(shortage.spell.span) })
+      and every silence in own.silences { all.has(silence) }
+  }
+}
+
+spec fn starts_in_doubt(members: [History], span: Span) -> Bool {
+  is_in_doubt(members, Instant { time: span.from })
+    or is_in_doubt(members, Instant { time: span.from, is_just_after: true })
+}
+
+proof fn doubt_begins_with_a_span(members: [History], all: [Span]) {
+  require has_all_spans(all, members)
+  claim every instant: Instant {
+    if is_in_doubt(members, instant) {
+      any span in all { starts_in_doubt(members, span) }
+    }
+  } by {
+    doubt_goes_back(members, all, instant)
+  }
+}
+
+// If no span starts at a moment, the spans that hold it also hold the moments just before it.
+proof fn doubt_goes_back(members: [History], all: [Span], instant: Instant) {
+  require has_all_spans(all, members)
+  decreases instant.time - units.start_of_time
+  claim if is_in_doubt(members, instant) {
+    any span in all { starts_in_doubt(members, span) }
+  }
+
+  if is_in_doubt(members, instant) and every span in all { span.from != instant.time } {
+    earlier = Instant { time: instant.time - 1, is_just_after: true }
+    prove is_in_doubt(members, earlier)
+    doubt_goes_back(members, all, earlier)
   }
 }
