@@ -30,6 +30,14 @@ test "a truck is the same truck in capitals or not" {
   }
 }
 
+test "a truck is the same truck with spaces or hyphens, or without" {
+  logbook = read("KBX 123A,@07:00,@08:00,2000\nkbx123a,@09:00,@10:00,2000")
+  expect logbook.trucks == ["KBX 123A"] and logbook.loads.all(load => load.truck == 0)
+  expect read("T1,@07:00,@08:00,2000\n{each("T 1", "T-1")},@07:10,@07:50,2000") fails BadFile {
+    message: "line 3: T1 loads before it's back from another trip",
+  }
+}
+
 test "other mistakes are refused" {
   expect read(",@06:00,@08:00,500") fails BadFile { message: "line 2: the truck needs a name" }
   expect read("T1,@06:00,@06:00,500") fails BadFile {

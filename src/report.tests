@@ -211,3 +211,21 @@ test "one moment is enough to doubt, but a tank isn't silent at its own reading"
     "Market ran short 2 0.0 h 0.0 h 6.0 h unknown",
   ]
 }
+
+test "a neighborhood is the same with spaces or hyphens, unless they part other digits" {
+  report = report_on([
+    TankLog { levels: [11, 9, 7, 5, 5, 5], neighborhood: "Block 4" },
+    TankLog { levels: [50, 48, 86, 84, 122, 120], neighborhood: "block-4" },
+    TankLog { levels: [90, 88, 86, 84, 82, 80], neighborhood: "Zone 1-12" },
+    TankLog { levels: [70, 68, 66, 64, 62, 60], neighborhood: "Zone 11-2" },
+    TankLog { levels: [30, 28, 26, 24, 22, 20], neighborhood: "zone 1 12" },
+  ])
+
+  expect rows_of(report, "NEIGHBORHOODS") == [
+    "Block 4 ran short 2 0.0 h 2.5 h 0.0 h roughly 250 L",
+    "Zone 1-12 had water 2 0.0 h 0.0 h 0.0 h 0 L",
+    "Zone 11-2 had water 1 0.0 h 0.0 h 0.0 h 0 L",
+  ]
+
+  expect rows_of(report, "TANKS")[1] == "B block-4 10,000 L 0.0 h 0.0 h 0 L"
+}
