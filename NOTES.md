@@ -6,13 +6,10 @@
   of two to three times the noise. There it keeps 3, 2, 1, 0 cm believed, but a sensor that dies in an
   empty tank and goes from 1.5 to 0.5 is believed too. A faster sinking, such as 10, 7, 4, 1, 0 with
   the outlet at 5, is never seen clearly below the outlet, and its zeros are unknown.
-- **Are "T1", "T 1" and "T-1" one truck?** They're taken for three, so a logbook that mixes them can put
-  one real truck in two places at once. Ignoring spaces and hyphens would stop that, but would also
-  merge "1-12" with "11-2". The same goes for neighborhoods.
 
 ## Rules that must always hold
 1. A truck is never credited with more liters than it loaded.
-2. A truck is never in two places at once.
+2. A truck is never in two places at once, however the logbook varies its name's case, spaces and hyphens.
 3. An empty tank's lack of outflow never counts as low demand.
 4. A silent or dead sensor is reported as unknown, and never as a dry tank, within the limits that README.md gives.
 5. A tank that a trusted reading shows empty is always reported as dry.
@@ -28,7 +25,9 @@ Inputs
 - A reading for an unlisted tank is refused. So is a date with no time, and a local time that a clock change skips or repeats.
 - A logbook that has one truck on two trips at once is refused.
 - A tank measures at most 100 m each way. `depot_minutes` is given for every tank or for none.
-- Neighborhoods whose names differ only in case are one, and so are trucks. The first spelling is shown.
+- Neighborhoods whose names differ only in case, spaces and hyphens are one, and so are trucks. But a run of spaces and hyphens between two digits counts as one separator: "1-12" and "1 12" are one name, and "11-2" and "112" are two others. Tanks' names are exact.
+- Any Unicode space, hyphen (U+2010, U+2011) or decimal digit counts as one there, but a dash such as "–" is no hyphen.
+- The first spelling is shown, except that the list of tanks gives each tank's own.
 - A load's liters are rounded down.
 
 Readings that are set aside

@@ -1,9 +1,9 @@
 // Reads the trucks' logbook.
 import csv
-import unicode
 import ./local_time { LocalClock }
 import ./rows { BadFile, BadRow }
 import ./spans { Span }
+import ./spelling
 import ./units { Liters, Time }
 
 // `truck` is a position in the logbook's list of trucks, and `trip` runs from loading to return.
@@ -60,8 +60,8 @@ pub fn parse(text: Str, clock: LocalClock) -> Logbook {
     liters = row.liters.floor().to_int(1, units.max_liters)
       else fail BadRow { message: "liters must be from 1 to a billion" }
 
-    // If T1 and t1 were two trucks, the one that they name could be in two places at once.
-    truck = positions.get_or_insert(unicode.name_key(row.truck), trucks.size)
+    // If T1 and t-1 were two trucks, the one that they name could be in two places at once.
+    truck = positions.get_or_insert(spelling.key(row.truck), trucks.size)
     if truck == trucks.size { trucks.push(row.truck) }
     loads.push(Load { truck, trip: Span { from, to }, liters, line })
   })

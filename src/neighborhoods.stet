@@ -1,8 +1,8 @@
 // Says which neighborhoods went without.
-import unicode
 import ./demand { Estimate }
 import ./history { History }
 import ./spans { Instant, Span }
+import ./spelling
 import ./units
 
 part proofs/neighborhoods
@@ -54,7 +54,7 @@ fn by_neighborhood(histories: [History]) -> List<List<History>> {
   histories.group_by(own => key_of(own)).values()
 }
 
-fn key_of(own: History) -> Text { unicode.name_key(own.tank.neighborhood) }
+fn key_of(own: History) -> Text { spelling.key(own.tank.neighborhood) }
 
 fn summary_of(members: [History]) -> Neighborhood {
   // It went without just if all its tanks were dry for a while, or when one was seen empty.
