@@ -201,6 +201,51 @@ test "--zone says what the clocks showed" with scenarios {
   })
 }
 
+const four_readings = """
+  tank,time,level_cm
+  A,2027-02-01 06:00,50
+  A,2027-02-01 07:00,48
+  A,2027-02-01 08:00,46
+  A,2027-02-01 09:00,44
+  """
+
+// Adds rows to those readings and to an empty logbook.
+fn run_with_rows(levels: Str, trips: Str = "", options: Str = "") -> CommandResult {
+  write_file("levels.csv", "{four_readings}\n{levels}")
+  write_file("trips.csv", "truck,loaded,returned,liters\n{trips}")
+  run_command("tanks.csv levels.csv trips.csv {options}")
+}
+
+fn gap_refusal(from: Str, to: Str) -> CommandResult {
+  refusal(
+    "the readings and loads skip more than 180 days, from {from} to {to}, so check those dates"
+  )
+}
+
+test "a stray date is refused, even in a row with no level" with scenarios {
+  with_tool(() => {
+    expect run_with_rows("A,1970-01-01 00:00,{each("43", "NA")}")
+      == gap_refusal("1970-01-01 00:00", "2027-02-01 06:00")
+  })
+}
+
+test "rows may be 180 days apart, and not a second more" with scenarios {
+  with_tool(() => {
+    expect run_with_rows("A,2027-07-31 09:00,43").stdout
+      .contains("Hill  unknown      1    0.0 h    0.0 h     4320.0 h  unknown\n")
+    expect run_with_rows("A,2027-07-31 09:00:01,43")
+      == gap_refusal("2027-02-01 09:00", "2027-07-31 09:00")
+  })
+}
+
+test "the earliest long gap is given, by the local clocks" with scenarios {
+  with_tool(() => {
+    trip = "T1,2026-02-01T03:00Z,2027-02-01 08:00,500"
+    expect run_with_rows("A,9999-12-31 23:59,43", trip, "--zone Africa/Nairobi")
+      == gap_refusal("2026-02-01 06:00", "2027-02-01 06:00")
+  })
+}
+
 type InputFile = tanks | readings | loads
 
 test "a damaged file gives a report or a refusal" (damaged: InputFile, position: u16, byte: u8)
