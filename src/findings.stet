@@ -137,6 +137,20 @@ fn Records.period(self) -> Span {
   spans.around(times) else panic("a log with no readings is refused")
 }
 
+// No row is more than 180 days before the next one.
+pub spec fn Records.are_close_together(self) -> Bool {
+  every earlier: Int, later: Int {
+    if @are_consecutive(earlier, later) { later - earlier <= 180 * 86_400 }
+  }
+}
+
+spec fn Records.are_consecutive(self, earlier: Int, later: Int) -> Bool {
+  earlier < later
+    and @has_row_at(earlier)
+    and @has_row_at(later)
+    and every time in earlier + 1..later { not @has_row_at(time) }
+}
+
 spec fn Records.has_row_at(self, time: Int) -> Bool {
   (any own in @samples {
     any sample in own { sample.time == time }

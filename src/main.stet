@@ -93,6 +93,9 @@ fn Options.read_records(self, clock: LocalClock) -> Records {
     }
   }
 
+  // A stray date never stretches a report by more than 180 days.
+  claim if succeeds { result.are_close_together() }
+
   all_tanks = read_file(@tanks, text => tanks.parse(text))
   samples = read_file(@readings, text => readings.parse(text, all_tanks, clock))
   logbook = read_file(@loads, text => loads.parse(text, clock))
