@@ -22,6 +22,7 @@ Below, the tolerance is twice `--noise`, and a zero is any level no higher than 
 
 Inputs
 - The report covers the time from the earliest row in the readings or loads to the latest.
+- If two consecutive times among all the readings, loadings and returns are more than 180 days of 24 hours apart, the input is refused. Rows with no usable level count. The message gives both times of the earliest such gap. Any other mistake in the files is reported first.
 - A reading for an unlisted tank is refused. So is a date with no time, and a local time that a clock change skips or repeats.
 - A logbook that has one truck on two trips at once is refused.
 - A tank measures at most 100 m each way. `depot_minutes` is given for every tank or for none.

@@ -40,6 +40,9 @@ Each is a CSV file with a header. Rows may be in any order, and other columns ar
 one that nobody uses. `depot_minutes` is the shortest drive from where the trucks load. A time looks
 like `2027-01-04 06:30` or `2027-01-04T06:30:00+03:00`.
 
+One stray date would stretch the whole report. So the input is refused if the readings and loads
+together skip more than 180 days, and the message gives the times on each side of the first such gap.
+
 | Option | Default | Meaning |
 |-|-|-|
 | `--zone` | UTC | The local time zone, such as `Africa/Nairobi`. Needed if times have an offset |
@@ -93,6 +96,7 @@ Other limits:
   refills began. A delivery that's drained between two readings may be taken for a spike.
 - One visit a night can pass for a leak, if no reading is near the middle of the night.
 - Frequent noisy readings can leave a few hundred liters of an honest refill with no truck.
+- A wrong date within 180 days of the others still stretches the period.
 
 ## What's proved
 The proofs begin with the records as they were parsed, and end with the findings that the report
@@ -113,6 +117,7 @@ Trucks
   isn't.
 
 Dry and silent tanks
+- A report's rows never skip more than 180 days. A gap is found just if they do, and it's the earliest.
 - The report's period runs from the earliest row to the latest. A tank's silences are just the gaps
   of more than `--max-gap` between its trusted readings, before the first or after the last, or the
   whole period if it has none.

@@ -99,7 +99,15 @@ fn Options.read_records(self, clock: LocalClock) -> Records {
   all_tanks = read_file(@tanks, text => tanks.parse(text))
   samples = read_file(@readings, text => readings.parse(text, all_tanks, clock))
   logbook = read_file(@loads, text => loads.parse(text, clock))
-  Records { tanks: all_tanks, samples, logbook }
+  records = Records { tanks: all_tanks, samples, logbook }
+  if records.first_long_gap() is some(gap) {
+    fail BadInput {
+      message: "the readings and loads skip more than {findings.most_days_apart} days,"
+        + " from {clock.show(gap.from)} to {clock.show(gap.to)}, so check those dates",
+    }
+  }
+
+  records
 }
 
 fn make_report(options: Options) -> Text {

@@ -24,9 +24,10 @@ fn main() {
     fail error.other("{unexplained} of {real.load_count} honest loads are unexplained")
   }
 
-  // However many trips weren't logged, a few with a wrong date don't hold up the report.
+  // However many trips weren't logged, a few with a wrong date don't hold up the report. The
+  // first loads on the earliest day that's allowed, 180 days before the first reading.
   for (one_in, mistyped, loaded) in [
-    (10, 1, "2026-04-03"),
+    (10, 1, "2026-07-08"),
     (10, 5, "2027-03-03"),
     (2, 1, "2027-01-03"),
   ] {
