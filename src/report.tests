@@ -229,3 +229,20 @@ test "a neighborhood is the same with spaces or hyphens, unless they part other 
 
   expect rows_of(report, "TANKS")[1] == "B block-4 10,000 L 0.0 h 0.0 h 0 L"
 }
+
+test "a steady sinking to 0 is believed, but not a faster last step or one from the outlet" {
+  report = report_on([
+    TankLog { levels: [16, 13, 10, 7, 4, 1, 0, 0, 0] },
+    TankLog { levels: [12, 10, 8, 6, 4, 0, 0, 0, 0], neighborhood: "Market" },
+    TankLog { levels: [21, 17, 13, 9, 5, 1, 0, 0, 0], neighborhood: "School" },
+  ])
+
+  expect rows_of(report, "NEIGHBORHOODS") == [
+    "Hill went without 1 4.5 h 4.5 h 0.0 h roughly 675 L",
+    "Market went without 1 1.5 h 1.5 h 4.0 h 150 L + unknown",
+    "School went without 1 0.5 h 0.5 h 4.0 h 100 L + unknown",
+  ]
+
+  expect rows_of(report, "READINGS SET ASIDE")
+    == ["B 4 readings at 0 after a sudden fall", "C 4 readings at 0 after a sudden fall"]
+}
