@@ -124,3 +124,19 @@ test "a level that sinks to 0 by no more than the noise at a time is believed" (
   history = history_with(levels, outlet, noise)
   expect history.faults.is_empty() and history.shortages.size == 1
 }
+
+test "a level that sinks steadily is believed, once it's been read below the outlet" (
+  fall: Height,
+  noise: Noise,
+  below: Noise,
+  zero: Noise,
+) {
+  // The level before the first zero is `below` + 1 under the outlet, however large the steps are.
+  first_zero = min(zero, noise)
+  step = noise + 1 - first_zero + fall / 2
+  outlet = first_zero + step + below + 1
+  levels = List.filled_by(4, i => first_zero + (3 - i) * step) + [0, 0]
+  history = history_with(levels, outlet, noise)
+  expect history.faults.is_empty() and history.silences.is_empty()
+  expect history.dry_spans().map(span => span.to) == [5 * 3600]
+}
