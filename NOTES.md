@@ -1,11 +1,11 @@
 # Notes
 
 ## Open questions about the spec
-- **How slow is a gradual sinking?** A zero is believed if the level before it was below the outlet by
-  more than `--noise`, or was within `--noise` of that zero. The second way matters only for an outlet
-  of two to three times the noise. There it keeps 3, 2, 1, 0 cm believed, but a sensor that dies in an
-  empty tank and goes from 1.5 to 0.5 is believed too. A faster sinking, such as 10, 7, 4, 1, 0 with
-  the outlet at 5, is never seen clearly below the outlet, and its zeros are unknown.
+- **What if a sensor dies just after a refill that follows a steady sinking?** In hourly levels of 16,
+  12, 8, 4, 80, 0, 0 cm with the outlet at 5, the zeros would be believed without the 80. So the 80 is a
+  spike, the tank is dry and the load is unexplained, as when the level before the 80 is clearly below
+  the outlet. Never letting a zero vouch for a spike would keep the delivery, but would turn a real
+  spike in an empty tank into a refill.
 
 ## Rules that must always hold
 1. A truck is never credited with more liters than it loaded.
@@ -35,7 +35,7 @@ Readings that are set aside
 - A level that's blank, not a number, negative, or above the tank by more than the noise.
 - Different levels for one tank at one time. An exact repeat counts once.
 - A lone spike: a sudden fall to or from one reading whose neighbors agree. The later neighbor doesn't count if it's a zero that the next rule would set aside even without that reading. Sudden is three times the 90th percentile of the tank's falls.
-- A run of zeros that begins with a sudden fall, or that skips the water below an outlet that's higher than the tolerance. It skips that water if the level before it is at least the outlet less the noise, and the step down is more than the noise.
+- A run of zeros that begins with a sudden fall, or that skips the water below an outlet that's higher than the tolerance. It skips that water if the level before it is at least the outlet less the noise, and the step down is more than the noise. But it doesn't in a steady sinking: the last trusted level is lower than the outlet, and had just fallen at least as far from the trusted level before it, with no silence among the three readings. So with the outlet at 5 cm, the zero in 7, 4, 1 is believed, and those in 6, 4, 0 and 9, 5, 1 aren't.
 - All but the first of six or more equal readings that span a day, unless the tank is empty.
 
 Dry spells and demand

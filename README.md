@@ -69,7 +69,9 @@ A neighborhood gets the first of these verdicts that fits, and they're listed in
 A dead sensor sends about 0, so any level no higher than `--noise` counts as a zero, and a doubtful
 run of zeros is set aside as if the sensor were silent. A run is doubtful after a sudden fall. If the
 outlet is higher than twice `--noise`, it's also doubtful when it skips the water below the outlet, or
-has no trusted reading before it. A level that's seen to sink gradually to 0 is believed. The readings
+has no trusted reading before it. A level that's seen to sink gradually to 0 is believed. So is a steady
+sinking, such as 7, 4, 1 cm with the outlet at 5: the level is read below the outlet, and the step to
+zero is no larger than the fall just before it, with no silence among the three readings. The readings
 can't always settle it, so there are limits:
 - A tank that really stands at 0 from the start may be called unknown.
 - With a low outlet, no higher than twice `--noise`, 0 is the ordinary empty level, and a sensor that's
@@ -78,7 +80,9 @@ can't always settle it, so there are limits:
   busy rate would have emptied the tank since the last reading. With readings hours apart, that can be
   a half-full tank.
 - With any outlet, a sensor may be called dry if it dies once the level has sunk below the outlet, or
-  if it sends an empty level that's higher than `--noise`.
+  if it sends an empty level that's higher than `--noise`. Just after a fall that looks like a steady
+  sinking, a reading that's below the outlet by less than the noise is enough. If one reading of a
+  refill comes between that level and the zeros, it may be taken for a spike.
 
 Unmet demand is what a tank's users drew at the same hours when it had water. It says **roughly**
 if some hours had to be borrowed from others, and **unknown** where nothing is known.
@@ -128,7 +132,7 @@ Dry and silent tanks
   An empty reading is never set aside as stuck.
 - If the outlet is higher than twice `--noise`, and without `--trust-zeros`, a zero is trusted only
   after a trusted reading that's below the outlet by more than the noise, or at most the noise above
-  that zero. So zeros from the start are never trusted there.
+  that zero, or in a steady sinking among trusted readings. So zeros from the start are never trusted there.
 
 Demand
 - A spell's unmet demand is learned from just the falls between two consecutive trusted readings that

@@ -62,7 +62,12 @@ type Height = Int where 0 <= it <= 400
 // A working sensor's level is counted from the least that it could show of a tank with no leak.
 type SensorHour = working(Height) | dead(Noise) | missing
 
-test "a dead sensor is unknown and never dry, whenever it dies" (
+fn looks_steady(three: [Sample], outlet: Int) -> Bool {
+  [some(first), some(second), some(zero)] = three.map(sample => sample.level) else return false
+  second < outlet and first - second >= second - zero
+}
+
+test "a dead sensor is unknown and never dry, unless it dies just as a steady sinking would reach 0" (
   log: List<SensorHour>,
   noise: Noise,
   extra: Height,
@@ -83,11 +88,27 @@ test "a dead sensor is unknown and never dry, whenever it dies" (
   // With this limit, even one hour without a working sensor is a silence.
   assumed = Assumptions { sensor: Sensor { noise, max_gap: 3600 } }
   history = rebuild(box_tank(outlet), samples, hours(-1.0, F64(log.size)), assumed)
+  var may_be_believed = false, working_hours = 0
   for i, hour in log {
-    if hour is not :working(_) {
-      expect history.silences.any(span => span.from < i * 3600 < span.to)
-      expect not history.dry_spans().any(span => span.from <= i * 3600 <= span.to)
+    if hour is :working(_) {
+      working_hours += 1
+      continue
     }
+
+    if hour is :dead(_) {
+      // A run of zeros goes on past a lone spike.
+      is_same_run = working_hours == 0 or (working_hours == 1 and history.faults.has(:spike))
+      if not is_same_run { may_be_believed = false }
+      if working_hours >= 2 and looks_steady(samples[i - 2..i + 1], outlet) {
+        may_be_believed = true
+      }
+
+      working_hours = 0
+      if may_be_believed { continue }
+    }
+
+    expect history.silences.any(span => span.from < i * 3600 < span.to)
+    expect not history.dry_spans().any(span => span.from <= i * 3600 <= span.to)
   }
 }
 

@@ -5,6 +5,8 @@ import ./readings { Sample }
 import ./tanks { Tank }
 import ./units
 
+part proofs/screening
+
 pub table Fault | description: Str {
   no_level      | "with no possible level"
   conflicting   | "that disagree at one time"
@@ -34,15 +36,29 @@ pub fn screen(tank: Tank, samples: [Sample], sensor: Sensor) -> Screened {
 }
 
 // Where 0 isn't the ordinary empty level, the reading before each zero is already below the outlet
-// by more than the noise, or else is within the noise of that zero.
+// by more than the noise, or is within the noise of that zero, or is part of a steady sinking.
 spec fn sinks_to_each_zero(tank: Tank, sensor: Sensor, readings: [Reading]) -> Bool {
   every i in 0..readings.size {
     if tank.outlet > 2 * sensor.noise and readings[i].level <= sensor.noise {
       i > 0
         and (readings[i - 1].level < tank.outlet - sensor.noise
-          or readings[i - 1].level - readings[i].level <= sensor.noise)
+          or readings[i - 1].level - readings[i].level <= sensor.noise
+          or (i > 1 and is_steady(tank, sensor, readings[i - 2], readings[i - 1], readings[i])))
     }
   }
+}
+
+spec fn is_steady(
+  tank: Tank,
+  sensor: Sensor,
+  first: Reading,
+  second: Reading,
+  zero: Reading,
+) -> Bool {
+  second.level < tank.outlet
+    and first.level + zero.level >= 2 * second.level
+    and second.time <= first.time + sensor.max_gap
+    and zero.time <= second.time + sensor.max_gap
 }
 
 spec fn was_sent(tank: Tank, samples: [Sample], reading: Reading) -> Bool {
@@ -146,7 +162,7 @@ fn without_spikes(
     if kept.last() is some(before)
         and readings.get(i + 1) is some(after)
         and sudden.is_spike(before, reading, after)
-        and not is_false_zero(tank, before, after, sudden) {
+        and not is_false_zero(tank, kept, after, sudden) {
       faults.push(:spike)
     } else {
       kept.push(reading)
@@ -157,10 +173,10 @@ fn without_spikes(
 }
 
 // A zero that won't be trusted is no evidence against the reading before it.
-fn is_false_zero(tank: Tank, before: Reading, reading: Reading, sudden: SuddenFall) -> Bool {
+fn is_false_zero(tank: Tank, kept: [Reading], reading: Reading, sudden: SuddenFall) -> Bool {
   not sudden.sensor.trusts_zeros
     and sudden.sensor.shows_zero(reading.level)
-    and zero_fault(tank, before, reading, sudden) is not none
+    and zero_fault(tank, kept, reading, sudden) is not none
 }
 
 // Many loggers write about 0 once their sensor has died.
@@ -170,14 +186,13 @@ fn without_false_zeros(
   sudden: SuddenFall,
   edit faults: List<Fault>,
 ) -> List<Reading> {
-  claim sinks_to_each_zero(tank, sudden.sensor, result)
+  claim sinks_from_unstuck_levels(tank, sudden.sensor, result)
   claim is_part_of(result, readings)
 
   sensor = sudden.sensor
   var kept = List<Reading>()
   for run in readings.chunks_by(reading => sensor.shows_zero(reading.level)) {
-    if sensor.shows_zero(run[0].level)
-        and zero_fault(tank, kept.last(), run[0], sudden) is some(fault) {
+    if sensor.shows_zero(run[0].level) and zero_fault(tank, kept, run[0], sudden) is some(fault) {
       faults.grow_by(run.size, fault)
     } else {
       kept.extend(run)
@@ -187,11 +202,13 @@ fn without_false_zeros(
   kept
 }
 
-// What's wrong with a run of zeros, if anything, given the last trusted reading before it.
-fn zero_fault(tank: Tank, last: Reading?, zero: Reading, sudden: SuddenFall) -> Fault? {
+// What's wrong with a run of zeros, if anything, given the readings that were kept before it.
+fn zero_fault(tank: Tank, kept: [Reading], zero: Reading, sudden: SuddenFall) -> Fault? {
   sensor = sudden.sensor
-  before = last else return if has_high_outlet(tank, sensor) { :opening_zero } else { none }
-  is_false = sudden.is_between(before, zero) or skips_the_bottom(tank, before, zero, sensor)
+  before = kept.last() else return if has_high_outlet(tank, sensor) { :opening_zero } else { none }
+  is_false = sudden.is_between(before, zero)
+    or (skips_the_bottom(tank, before, zero, sensor)
+      and not sinks_steadily(tank, kept, zero, sensor))
   if is_false { :false_zero } else { none }
 }
 
@@ -207,14 +224,48 @@ fn skips_the_bottom(tank: Tank, before: Reading, zero: Reading, sensor: Sensor) 
     and before.level - zero.level > sensor.noise
 }
 
-// Others repeat the last level that they got. Only an empty tank stays still for a whole day.
+// Nor is it a skip if the level was seen below the outlet, and goes on falling by no more than it
+// just did. A stuck reading will be set aside and leave a silence, so a fall from one doesn't
+// count.
+fn sinks_steadily(tank: Tank, kept: [Reading], zero: Reading, sensor: Sensor) -> Bool {
+  claim if result {
+    kept.size > 1
+      and is_steady(tank, sensor, kept[kept.size - 2], kept[kept.size - 1], zero)
+      and not ends_stuck_run(tank, sensor, kept, kept.size - 2)
+  }
+
+  [.., earlier, last] = kept else return false
+  last.level < tank.outlet
+    and earlier.level - last.level >= last.level - zero.level
+    and last.time - earlier.time <= sensor.max_gap
+    and zero.time - last.time <= sensor.max_gap
+    and not is_stuck(tank, run_until(kept, kept.size - 2), sensor)
+}
+
+// The equal readings that end with the one at `last`.
+fn run_until(readings: [Reading], last: Size) -> [Reading] {
+  other = readings[..last].find_last_where(reading => reading.level != readings[last].level)
+  readings[(other else -1) + 1..last + 1]
+}
+
+// Only an empty tank stays still for a whole day.
+fn is_stuck(tank: Tank, run: [Reading], sensor: Sensor) -> Bool {
+  run.size >= 6
+    and run[run.size - 1].time - run[0].time >= units.day
+    and not sensor.shows_dry(tank, run[0].level)
+}
+
+// Some loggers repeat the last level that they got once their sensor has died.
 fn without_stuck_levels(
   tank: Tank,
   readings: [Reading],
   sensor: Sensor,
   edit faults: List<Fault>,
 ) -> List<Reading> {
-  claim if sinks_to_each_zero(tank, sensor, readings) { sinks_to_each_zero(tank, sensor, result) }
+  claim if sinks_from_unstuck_levels(tank, sensor, readings) {
+    sinks_to_each_zero(tank, sensor, result)
+  }
+
   claim is_part_of(result, readings)
 
   // However long a tank stands empty, that's never taken for a stuck sensor.
@@ -231,6 +282,21 @@ fn without_stuck_levels(
       kept.size > 0 and kept[kept.size - 1].level == readings[done - 1].level
     }
 
+    invariant if done > 0 and not ends_stuck_run(tank, sensor, readings, done - 1) {
+      kept[kept.size - 1] == readings[done - 1]
+    }
+
+    invariant if done > 1
+        and readings[done - 1].level < min(tank.outlet, readings[done - 2].level)
+        and not ends_stuck_run(tank, sensor, readings, done - 2) {
+      kept.size > 1 and kept[kept.size - 2] == readings[done - 2]
+    }
+
+    invariant if 0 < done < readings.size { readings[done - 1].level != readings[done].level }
+    invariant if sinks_from_unstuck_levels(tank, sensor, readings) {
+      sinks_to_each_zero(tank, sensor, kept)
+    }
+
     invariant every i in 0..done {
       if readings[i].level <= tank.outlet + sensor.noise { kept.has(readings[i]) }
     }
@@ -238,8 +304,7 @@ fn without_stuck_levels(
     prove identical(run, readings[done..done + run.size])
     spec done += run.size
 
-    is_long = run.size >= 6 and run[run.size - 1].time - run[0].time >= units.day
-    if is_long and not sensor.shows_dry(tank, run[0].level) {
+    if is_stuck(tank, run, sensor) {
       kept.push(run[0])
       faults.grow_by(run.size - 1, :stuck)
     } else {

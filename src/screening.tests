@@ -45,6 +45,46 @@ test "a slow sinking is believed under an outlet that's barely above the zeros" 
   expect screen_hourly([5, 4, 3, 1, 0], outlet: each(21, 30)).faults == [:false_zero, :false_zero]
 }
 
+// Takes levels in millimeters, and the minutes since the reading before. The outlet is at 5 cm.
+fn screen_steps(steps: [(Int, Int)]) -> Screened {
+  var samples = List<Sample>(), time = 0
+  for (minutes, level) in steps {
+    time += minutes * 60
+    samples.push(Sample { time, level })
+  }
+
+  screen(box_tank(50), samples, Sensor {})
+}
+
+test "a steady sinking is below the outlet, doesn't speed up, and has no silence" {
+  expect screen_steps([(0, 88), (120, 49), (120, 10)]).faults.is_empty()
+  expect screen_steps([(0, 90), (120, 50), (120, 10)]).faults == [:false_zero]
+  expect screen_steps([(0, 87), (120, 49), (120, 10)]).faults == [:false_zero]
+  expect screen_steps([(0, 88), (121, 49), (120, 10)]).faults == [:false_zero]
+  expect screen_steps([(0, 88), (120, 49), (121, 10)]).faults == [:false_zero]
+  expect screen_steps([(0, 49), (120, 10)]).faults == [:false_zero]
+}
+
+test "a sudden fall to 0 is set aside, even after as large a step" {
+  sinking = [(0, 160), (60, 130), (60, 100), (60, 70), (60, 40)]
+  expect screen_steps(sinking + [(21, 10)]).faults.is_empty()
+  expect screen_steps(sinking + [(19, 10)]).faults == [:false_zero]
+}
+
+test "only trusted readings show a steady sinking" {
+  expect screen_hourly([7, 0, 4, 1], outlet: 50).centimeters() == [7, 4, 1]
+  expect screen_hourly([16, 13, 10, 7, 4, 60, 1], outlet: 50).faults == [:spike]
+  expect screen_hourly([13, 11, 9, 7, 5, 60, 4, 1], outlet: 50).faults == [:spike, :false_zero]
+}
+
+test "a fall from a stuck level is across a silence, and so no steady sinking" {
+  expect screen_hourly(List.filled(24, 7) + [4, 1, 0], outlet: 50).faults.is_empty()
+  expect screen_hourly(List.filled(25, 7) + [4, 1, 0], outlet: 50).centimeters() == [7, 4]
+
+  stuck_then_filled = [13, 11, 9] + List.filled(25, 7) + [4, 60, 1]
+  expect screen_hourly(stuck_then_filled, outlet: 50).centimeters() == [13, 11, 9, 7, 4, 60]
+}
+
 test "zeros from the start are believed only if the outlet is within twice the noise" {
   expect screen_hourly([0, 0, 80], outlet: 21).faults == [:opening_zero, :opening_zero]
   expect screen_hourly([0, 0, 80], outlet: 20).faults.is_empty()
