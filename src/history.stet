@@ -184,7 +184,6 @@ pub spec fn History.has_silence_at(self, instant: Instant) -> Bool {
 pub fn History.was_dry_at(self, instant: Instant) -> Bool {
   claim result == @has_spell_at(instant)
 
-  proof @spells_rise()
   at = @shortages.partition_point(shortage => shortage.spell.span.ends_before(instant))
   @shortages.get(at) is some(shortage) and shortage.spell.span.from <= instant.time
 }
@@ -193,7 +192,6 @@ pub fn History.was_dry_at(self, instant: Instant) -> Bool {
 pub fn History.was_silent_at(self, instant: Instant) -> Bool {
   claim result == @has_silence_at(instant)
 
-  proof @silences_rise()
   time = instant.time
   at = @silences.partition_point(silence => silence.ends_before(instant))
   silence = @silences.get(at) else return false
@@ -207,12 +205,6 @@ pub proof fn History.spells_rise(self) {
     every j in i + 1..@shortages.size {
       @shortages[i].spell.span.to < @shortages[j].spell.span.from
     }
-  }
-}
-
-proof fn History.silences_rise(self) {
-  claim every i in 0..@silences.size {
-    every j in i + 1..@silences.size { @silences[i].to <= @silences[j].from }
   }
 }
 
