@@ -121,7 +121,8 @@ Trucks
   isn't.
 
 Dry and silent tanks
-- A report's rows never skip more than 180 days. A gap is found just if they do, and it's the earliest.
+- No report is printed if the readings and loads skip more than 180 days. Such a gap is found just if
+  there is one, and it's the earliest.
 - The report's period runs from the earliest row to the latest. A tank's silences are just the gaps
   of more than `--max-gap` between its trusted readings, before the first or after the last, or the
   whole period if it has none.
@@ -132,7 +133,8 @@ Dry and silent tanks
   An empty reading is never set aside as stuck.
 - If the outlet is higher than twice `--noise`, and without `--trust-zeros`, a zero is trusted only
   after a trusted reading that's below the outlet by more than the noise, or at most the noise above
-  that zero, or in a steady sinking among trusted readings. So zeros from the start are never trusted there.
+  that zero, or in a steady sinking among trusted readings. So zeros from the start are never
+  trusted there.
 
 Demand
 - A spell's unmet demand is learned from just the falls between two consecutive trusted readings that
@@ -154,13 +156,15 @@ Neighborhoods
 
 ## What's only tested
 - Reading the files and the command line, including which spellings are one truck or neighborhood.
+  Case, spaces and hyphens make no difference, except that "1-12", "11-2" and "112" are three names.
 - The rest of deciding which readings to trust, including that good ones and real zeros are kept.
 - Volumes, leaks, finding a refill that's made of small steps, just where a refill or a dry spell
   begins and ends, and which hour of the day a time is in.
 - All estimates in liters: each hour's demand, adding it up over a spell, and the water drawn during
   a refill.
 - How well the rounds fit. The search for them isn't exhaustive, and may miss a better account.
-- The report's tables and notes, and each tank's own total hours.
+- The report's tables and notes, such as where a queue may have drawn a load, and each tank's own
+  total hours.
 
 Tests run the command on random days, read its report back and compare it with a plain model. In
 those days each tank is drawn at a steady rate, so the unmet demand has to be exact or unknown. Other
