@@ -1,11 +1,11 @@
 # Notes
 
 ## Open questions about the spec
-- **What if a sensor dies just after a refill that follows a steady sinking?** In hourly levels of 16,
-  12, 8, 4, 80, 0, 0 cm with the outlet at 5, the zeros would be believed without the 80. So the 80 is a
-  spike, the tank is dry and the load is unexplained, as when the level before the 80 is clearly below
-  the outlet. Never letting a zero vouch for a spike would keep the delivery, but would turn a real
-  spike in an empty tank into a refill.
+- **What if a sensor dies just after a refill that follows a steady sinking?** In hourly levels of 20,
+  16, 12, 8, 4, 80, 0, 0 cm with the outlet at 5, the zeros would be believed without the 80. So the 80
+  is a spike, the tank is dry and the load is unexplained, as when the level before the 80 is clearly
+  below the outlet. Never letting a zero vouch for a spike would keep the delivery, but would turn a
+  real spike in an empty tank into a refill.
 
 ## Rules that must always hold
 1. A truck is never credited with more liters than it loaded.
