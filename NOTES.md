@@ -1,11 +1,11 @@
 # Notes
 
 ## Open questions about the spec
-- **What if a sensor dies just after a refill that follows a steady sinking?** In hourly levels of 20,
-  16, 12, 8, 4, 80, 0, 0 cm with the outlet at 5, the zeros would be believed without the 80. So the 80
-  is a spike, the tank is dry and the load is unexplained, as when the level before the 80 is clearly
-  below the outlet. Never letting a zero vouch for a spike would keep the delivery, but would turn a
-  real spike in an empty tank into a refill.
+- **May rounding add to the days' total?** Each tank's day is rounded by itself, and never below 0. So a
+  fall of 25 L that midnight cuts in half gives 13 L to each day, and a day that only has a small rise
+  shows 0 L, though the next day counts the fall back. Rule 10 is taken to be about the liters before
+  that rounding. Carrying the remainder over would keep the total, but a day would no longer be its
+  own nearest liter.
 
 ## Rules that must always hold
 1. A truck is never credited with more liters than it loaded.
@@ -16,6 +16,9 @@
 6. The same water is never credited twice: a refill's shares add up to no more than the refill.
 7. A neighborhood whose tanks were all seen empty at once is always reported as having gone without.
 8. A neighborhood never merely "ran short" if, at some moment, one tank was dry and all the others were silent.
+9. A day is never "too little" if any of the neighborhood's tanks went unwatched for part of it.
+10. No liter counts on two days, and a day that all the tanks spent dry shows 0 L drawn.
+11. Without `--people`, the report has no sections on days, and no time is spent on them.
 
 ## Other rules
 Below, the tolerance is twice `--noise`, and a zero is any level no higher than `--noise`.
@@ -30,11 +33,14 @@ Inputs
 - Any Unicode space, hyphen (U+2010, U+2011) or decimal digit counts as one there, but a dash such as "–" is no hyphen.
 - The first spelling is shown, except that the list of tanks gives each tank's own.
 - A load's liters are rounded down.
+- The file of people is refused, with the line, for a neighborhood with no tank, its second count with the same `from` (two blanks included), a date that isn't like 2027-01-04, or people that aren't a whole number from 1 to 10,000,000. It may leave neighborhoods out, or have no rows. Its dates don't stretch the period.
+- `--minimum` is judged by its value, so 7.50 is 7.5, and 7.55 is refused. Without `--people`, even 15 is refused.
 
 Readings that are set aside
 - A level that's blank, not a number, negative, or above the tank by more than the noise.
 - Different levels for one tank at one time. An exact repeat counts once.
 - A lone spike: a sudden fall to or from one reading whose neighbors agree. The later neighbor doesn't count if it's a zero that the next rule would set aside even without that reading. Sudden is three times the 90th percentile of the tank's falls.
+- That holds even if the sensor may have died just after a refill. In hourly levels of 20, 16, 12, 8, 4, 80, 0, 0 cm with the outlet at 5, the 80 is a spike and the tank is dry. The owner accepts that limit.
 - A run of zeros that begins with a sudden fall, or that skips the water below an outlet that's higher than the tolerance. It skips that water if the level before it is at least the outlet less the noise, and the step down is more than the noise. But it doesn't in a steady sinking: the last trusted level is lower than the outlet, and had just fallen at least as far from the trusted level before it, with no silence among the three readings. So with the outlet at 5 cm, the zero in 7, 4, 1 is believed, and those in 6, 4, 0 and 9, 5, 1 aren't.
 - All but the first of six or more equal readings that span a day, unless the tank is empty.
 
@@ -60,3 +66,13 @@ Refills and rounds
 - If an unexplained load is credited with refills whose first readings show an empty tank, its note ends with "a queue may have drawn it at" and those tanks, in the order of the stops. That changes no figure.
 - On one trip, two tanks are at least `--drive` apart, and at least the difference between their `depot_minutes`. Between trips, a truck needs just the drives to the depot and back, even if they add up to less than `--drive`.
 - The same records always give the same report.
+
+Days, with `--people`
+- The days are the period's local dates, without the last if the period ends just as it begins, and without a date that the clocks skip. Each runs from its first moment to the next day's, even outside the period.
+- What people drew is counted between consecutive trusted readings with no silence between them. It's nothing in a dry spell, and otherwise the usual demand during a refill. Otherwise it's the fall, spread evenly over the time outside dry spells, less any leak in that time. A level below the outlet counts as the outlet, and a small rise is a negative fall.
+- Each tank's day is rounded to the nearest liter, with a half going up, and is never below 0. Then the tanks are added up.
+- The sum is "roughly" if a refill's hours that day were borrowed. It's partly unknown if their demand is unknown, or if any tank spent part of the day in a silence, before its first trusted reading or after its last.
+- Each is rounded down to a tenth, and Short by up to a liter. Each takes the wording of its row's Drawn, so it can be "0.0 L + unknown". Short by does on a "too little" day, and is "0 L" on an "enough" day and "unknown" on an "unknown" one.
+- A "too little" day has the note "a queue may have drawn more" if one of the neighborhood's refills began that day from an empty reading, and is credited to an unexplained load. A reading at midnight is in the day that begins then.
+- An "unknown" day ends a run of "too little" days, as an "enough" day does.
+- Both sections put the most "too little" days first, then the most known liters short, and then go as NEIGHBORHOODS does.
