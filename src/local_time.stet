@@ -1,4 +1,5 @@
 // Reads and shows times by the clocks where the tanks are.
+import time { Date, DayNumber }
 import tzdata
 import zone
 import ./rows { BadRow }
@@ -45,6 +46,10 @@ pub fn LocalClock.show_time(self, time: Time) -> Text {
   @zone.format("%H:%M", Moment.from_seconds(time))
 }
 
+pub fn LocalClock.show_date(self, time: Time) -> Text {
+  @zone.format("%Y-%m-%d", Moment.from_seconds(time))
+}
+
 // Shows when a span ends, without the date if it starts on the same day.
 pub fn LocalClock.show_end(self, span: Span) -> Text {
   if @wall_time(span.from).floor_div(units.day) != @wall_time(span.to).floor_div(units.day) {
@@ -68,6 +73,39 @@ pub fn LocalClock.each_hour(self, span: Span, handle: fn(Hour, Int)) {
     handle(since_midnight / units.hour, seconds)
     at += seconds
   }
+}
+
+// `date` counts the days since 1970. A clock change can make `span` more or less than 24 hours.
+pub data LocalDay { date: Int, span: Span }
+
+// The whole days that the period is in, without one that begins just as the period ends.
+pub fn LocalClock.days(self, period: Span) -> List<LocalDay> {
+  var days = List<LocalDay>()
+  var date = @wall_time(period.from).floor_div(units.day)
+  var from = @start_of(date)
+  while from < period.to {
+    to = @start_of(date + 1)
+
+    // A place that moves across the date line may skip a date.
+    if from < to {
+      days.push(LocalDay { date, span: Span { from, to } })
+      from = to
+    }
+
+    date += 1
+  }
+
+  days
+}
+
+fn LocalClock.start_of(self, date: Int) -> Time {
+  if DayNumber.of(date) is some(number) {
+    return @zone.start_of_day(Date.from_day_number(number)).seconds()
+  }
+
+  // The calendar ends with the year 9999, but its last day needs an end too.
+  midnight = date * units.day
+  midnight - @zone.offset_at(Moment.from_seconds(midnight)).seconds
 }
 
 pub type Hour = Int where 0 <= it <= 23

@@ -41,3 +41,38 @@ test "a night may run across midnight" {
   expect clock.night_around(Span { from: 23 * 3600 - 1, to: 24 * 3600 }, night) is none
   expect clock.night_around(Span { from: 25 * 3600, to: 26 * 3600 + 1 }, night) is none
 }
+
+// Each day's date, and how many hours it has.
+fn days_in(name: Str, from: Str, to: Str) -> List<Text> {
+  clock = clock_in(name)
+  clock.days(Span { from: clock.parse(from), to: clock.parse(to) })
+    .map(day => "{clock.show_date(day.span.from)} {day.span.seconds() / 3600}")
+}
+
+test "the days are whole, and leave out one that begins as the period ends" {
+  expect days_in("Asia/Kabul", "2027-02-01 23:00", "2027-02-02 00:00") == ["2027-02-01 24"]
+  expect days_in("Asia/Kabul", "2027-02-01 00:00", "2027-02-02 00:00:01")
+    == ["2027-02-01 24", "2027-02-02 24"]
+  expect days_in("UTC", "1969-12-31 06:00", "1969-12-31 06:00") == ["1969-12-31 24"]
+  expect days_in("UTC", "2027-02-01 00:00", "2027-02-01 00:00").is_empty()
+}
+
+test "the clocks may skip a midnight, repeat one or skip a whole date" {
+  expect days_in("Asia/Beirut", "2027-03-27 22:00", "2027-03-28 01:00") == ["2027-03-27 24"]
+  expect days_in("Asia/Beirut", "2027-03-27 22:00", "2027-03-28 02:00")
+    == ["2027-03-27 24", "2027-03-28 23"]
+  expect days_in("America/Havana", "2025-11-01 12:00", "2025-11-02 12:00")
+    == ["2025-11-01 24", "2025-11-02 25"]
+  expect days_in("Pacific/Apia", "2011-12-29 12:00", "2011-12-31 12:00")
+    == ["2011-12-29 24", "2011-12-31 24"]
+}
+
+test "the calendar's first and last times are in a whole day" {
+  clock = clock_in(each("UTC", "Pacific/Kiritimati", "America/Anchorage"))
+  moment = clock.parse(
+    each("0000-01-01T00:01+23:59", "0000-01-01 00:01", "9999-12-31 23:59", "9999-12-31T23:58-23:59")
+  )
+
+  [day] = clock.days(Span { from: moment, to: moment }) else panic("a moment is in one day")
+  expect day.span.from < moment < day.span.to and day.span.seconds() == 24 * 3600
+}
