@@ -16,6 +16,9 @@ pub type Basis =
 
 pub data Estimate { liters: Int = 0, basis: Basis = :measured }
 
+// An estimate that's still being added up, and so isn't rounded yet.
+pub data Tally { liters: F64 = 0.0, basis: Basis = :measured }
+
 fn worse(a: Basis, b: Basis) -> Basis {
   if Int(a) > Int(b) { a } else { b }
 }
@@ -126,13 +129,14 @@ pub fn Demand.during(self, spans: [Span], clock: LocalClock) -> Estimate {
     result.basis == :partial
   }
 
-  var liters = 0.0, basis = Basis.measured
-  for span in spans {
-    clock.each_hour(span, (hour, seconds) => {
-      liters += @by_hour[hour].liters_per_second * F64(seconds)
-      basis = worse(basis, @by_hour[hour].basis)
-    })
-  }
+  var tally = Tally {}
+  for span in spans { tally.add_demand(self, span, clock) }
+  Estimate { liters: units.whole(tally.liters), basis: tally.basis }
+}
 
-  Estimate { liters: units.whole(liters), basis }
+pub fn Tally.add_demand(edit self, usual: Demand, span: Span, clock: LocalClock) {
+  clock.each_hour(span, (hour, seconds) => {
+    @liters += usual.by_hour[hour].liters_per_second * F64(seconds)
+    @basis = worse(@basis, usual.by_hour[hour].basis)
+  })
 }

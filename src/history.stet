@@ -1,9 +1,10 @@
 // Puts together all that one tank's readings say.
 import ./assumptions { Assumptions }
+import ./consumption
 import ./demand { Demand, Estimate }
 import ./draws { Draw }
 import ./leaks { Leak }
-import ./local_time { LocalClock }
+import ./local_time { LocalClock, LocalDay }
 import ./readings { Sample }
 import ./rises { Rise }
 import ./screening { Fault, Screened }
@@ -28,6 +29,9 @@ pub fn Refill.liters(self) -> Int { @rise.liters + @drawn.liters }
 // How far `liters` may be off. A given hour's draw can differ a lot from the usual one.
 pub fn Refill.margin(self) -> Int { @rise.noise + @drawn.liters / 2 + @hidden }
 
+// What people were seen to draw in a day. They may have drawn more while nobody watched.
+pub data DayDrawn { span: Span, drawn: Estimate }
+
 pub type History {
   pub readonly tank: Tank,
   pub readonly faults: List<Fault>,
@@ -37,6 +41,7 @@ pub type History {
   pub readonly shortages: List<Shortage>,
   pub readonly losses: List<Loss>,
   pub readonly refills: List<Refill>,
+  pub readonly days: List<DayDrawn>,  // Just those that were asked for.
 }
   where (every i in 1..shortages.size {
     shortages[i - 1].spell.span.to < shortages[i].spell.span.from
@@ -53,17 +58,23 @@ pub type History {
     }
   }
 
-pub fn rebuild(tank: Tank, samples: [Sample], period: Span, assumed: Assumptions) -> History {
+pub fn rebuild(
+  tank: Tank,
+  samples: [Sample],
+  period: Span,
+  assumed: Assumptions,
+  days: [LocalDay] = [],
+) -> History {
   claim result.tank == tank
   claim identical(
     result,
-    History.of(screening.screen(tank, samples, assumed.sensor), period, assumed),
+    History.of(screening.screen(tank, samples, assumed.sensor), period, assumed, days),
   )
 
-  History.of(screening.screen(tank, samples, assumed.sensor), period, assumed)
+  History.of(screening.screen(tank, samples, assumed.sensor), period, assumed, days)
 }
 
-fn History.of(screened: Screened, period: Span, assumed: Assumptions) -> History {
+fn History.of(screened: Screened, period: Span, assumed: Assumptions, days: [LocalDay]) -> History {
   claim result.tank == screened.gauge.tank
 
   // It has just the empty readings, spells, silences and rises that the trusted readings show.
@@ -141,6 +152,10 @@ fn History.of(screened: Screened, period: Span, assumed: Assumptions) -> History
     shortages,
     losses,
     refills,
+    days: days.map(day => DayDrawn {
+      span: day.span,
+      drawn: consumption.during(day.span, gauge, all_rises, all_leaks, usual, assumed.clock),
+    }),
   }
 }
 

@@ -112,6 +112,19 @@ fn spell_of(gauge: Gauge, run: Run) -> DrySpell {
   DrySpell { span: Span { from, to }, seen, may_start_earlier, may_end_later }
 }
 
+// The time from a reading to the next that's in no dry spell, or none if it's dry or silent.
+pub fn with_water_after(gauge: Gauge, at: Size) -> Span? {
+  if gauge.is_silent_after(at) { return none }
+
+  gap = gauge.span(at, at + 1)
+  match (gauge.is_dry(at), gauge.is_dry(at + 1)) {
+    (false, false) => gap
+    (true, false) => Span { from: halfway(gap.from, gap.to), to: gap.to }
+    (false, true) => Span { from: gap.from, to: halfway(gap.to, gap.from) }
+    (true, true) => none
+  }
+}
+
 // Rounds toward `from`.
 fn halfway(from: Time, toward: Time) -> Time { from + (toward - from) / 2 }
 
