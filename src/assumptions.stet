@@ -2,12 +2,15 @@
 import ./gauge { Sensor }
 import ./local_time { LocalClock, Night }
 import ./rounds { Haulage }
-import ./units { Liters }
+import ./units { Liters, Minimum }
+
+pub const default_minimum: Minimum = 15
 
 pub data Assumptions {
   clock: LocalClock = LocalClock.utc(),
   sensor: Sensor = Sensor {},
   night: Night = Night {},
   haulage: Haulage = Haulage {},
-  leak_rate: Liters = 20,  // A leak loses more than this in an hour.
+  leak_rate: Liters = 20,              // A leak loses more than this in an hour.
+  minimum: Minimum = default_minimum,  // The liters that a person needs in a day.
 }

@@ -1,23 +1,33 @@
 // Works out all that the report shows.
 import ./assumptions { Assumptions }
+import ./census { Census }
 import ./history { History, Refill }
 import ./loads { Logbook }
+import ./local_time { LocalDay }
 import ./matching { Matching, Sighting }
 import ./plan
 import ./readings { Sample }
 import ./rounds { Target }
 import ./spans { Span }
 import ./tanks { Tank }
-import ./units { Time }
+import ./units { Minimum, Time }
 
 // `samples` has a list for each tank.
-pub data Records { tanks: List<Tank>, samples: List<List<Sample>>, logbook: Logbook }
+pub data Records {
+  tanks: List<Tank>,
+  samples: List<List<Sample>>,
+  logbook: Logbook,
+  census: Census? = none,
+}
 
 pub data Findings {
   period: Span,
   histories: List<History>,  // In the order of the tanks.
   refills: List<Refill>,     // Those of all tanks, as `matching` numbers them.
   matching: Matching,
+  census: Census?,
+  minimum: Minimum,
+  days: List<LocalDay>,  // There are none without a census.
 }
 
 pub fn work_out(records: Records, assumed: Assumptions) -> Findings {
@@ -25,7 +35,10 @@ pub fn work_out(records: Records, assumed: Assumptions) -> Findings {
   claim result.period == records.period()
   claim result.histories.size == records.tanks.size
   claim every i, own in result.histories {
-    identical(own, history.rebuild(records.tanks[i], records.samples[i], result.period, assumed))
+    identical(
+      own,
+      history.rebuild(records.tanks[i], records.samples[i], result.period, assumed, result.days),
+    )
   }
 
   // The rounds, and so what's proved of them, are about the logbook that was read.
@@ -44,8 +57,9 @@ pub fn work_out(records: Records, assumed: Assumptions) -> Findings {
   claim result.stops_are_at_refills()
 
   period = records.period()
+  days = if records.census is none { List<LocalDay>() } else { assumed.clock.days(period) }
   histories = List.filled_by(records.tanks.size, i => {
-    history.rebuild(records.tanks[i], records.samples[i], period, assumed)
+    history.rebuild(records.tanks[i], records.samples[i], period, assumed, days)
   })
 
   var refills = List<Refill>(), sightings = List<Sighting>()
@@ -74,6 +88,9 @@ pub fn work_out(records: Records, assumed: Assumptions) -> Findings {
     histories,
     refills,
     matching: matching.assemble(records.logbook, sightings, assumed.haulage),
+    census: records.census,
+    minimum: assumed.minimum,
+    days,
   }
 
   proof found.stops_follow_sightings(assumed)

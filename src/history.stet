@@ -179,13 +179,19 @@ fn draws_beside(rise: Rise, all_draws: [Draw]) -> List<Draw> {
 
 // Whether a refill at any time in the span would have shown in the readings.
 pub fn History.was_watched(self, span: Span) -> Bool {
-  @logged is some(logged)
-    and logged.from <= span.from
-    and span.to <= logged.to
-    and @silences.all(silence => silence.overlap(span) is none)
+  next = @silences.partition_point(silence => silence.to <= span.from)
+  if @silences.get(next) is some(silence) and silence.from < span.to { return false }
+  @logged is some(logged) and logged.from <= span.from and span.to <= logged.to
 }
 
 pub fn History.dry_spans(self) -> List<Span> { @shortages.map(shortage => shortage.spell.span) }
+
+// The parts of its dry spells that are in the span.
+pub fn History.dry_spans_in(self, span: Span) -> List<Span> {
+  first = @shortages.partition_point(shortage => shortage.spell.span.to < span.from)
+  end = @shortages.partition_point(shortage => shortage.spell.span.from <= span.to)
+  @shortages[first..end].filter_map(shortage => shortage.spell.span.overlap(span))
+}
 
 pub spec fn History.has_spell_at(self, instant: Instant) -> Bool {
   any shortage in @shortages { shortage.spell.span.has(instant) }

@@ -1,7 +1,7 @@
 // The report's tables and amounts, as plain text.
 import unicode { Align }
 import ./demand { Estimate }
-import ./units
+import ./units { LitersEach }
 
 // A column whose heading starts with > is aligned to the right.
 pub fn section(title: Str, headings: [Str], rows: [List<Text>]) -> Text {
@@ -15,11 +15,16 @@ pub fn section(title: Str, headings: [Str], rows: [List<Text>]) -> Text {
 
 pub fn liters(amount: Int) -> Text { "{amount.with_commas()} L" }
 
-pub fn estimate(amount: Estimate) -> Text {
+pub fn liters_each(amount: LitersEach) -> Text { "{amount.text().with_commas()} L" }
+
+pub fn estimate(amount: Estimate) -> Text { worded_like(amount, liters(amount.liters)) }
+
+// Words a figure that's just as sure as `amount`.
+pub fn worded_like(amount: Estimate, figure: Str) -> Text {
   match amount.basis {
-    :measured => liters(amount.liters)
-    :borrowed => "roughly {liters(amount.liters)}"
-    :partial if amount.liters > 0 => "{liters(amount.liters)} + unknown"
+    :measured => figure
+    :borrowed => "roughly {figure}"
+    :partial if amount.liters > 0 => "{figure} + unknown"
     :partial => "unknown"
   }
 }

@@ -2,7 +2,8 @@
 import cli
 import io
 import system
-import ./assumptions { Assumptions }
+import ./assumptions { Assumptions, default_minimum }
+import ./census { Census }
 import ./findings { Records }
 import ./gauge { Sensor }
 import ./loads
@@ -12,13 +13,15 @@ import ./report
 import ./rounds { Haulage, PumpRate }
 import ./rows { BadFile }
 import ./tanks
-import ./units { Liters, Millimeters }
+import ./units { Liters, Millimeters, Minimum }
 
 // Rebuilds water deliveries and shortages from the levels in shared tanks.
 data Options {
   tanks: cli.File,             // CSV of the tanks and their shapes
   readings: cli.File,          // CSV of the levels in the tanks
   loads: cli.File,             // CSV of when each truck loaded and returned
+  people: cli.File?,           // CSV of how many people live in each neighborhood
+  minimum: Minimum?,           // the liters that a person needs in a day (default: 15)
   zone: Text?,                 // the local time zone, such as Africa/Nairobi (default: UTC)
   max_gap: Interval = 2h,      // a sensor that says nothing for longer is silent
   noise: Millimeters = 10,     // how many millimeters a reading may be off
@@ -28,10 +31,17 @@ data Options {
   leak_rate: Liters = 20,      // a leak loses more liters than this in an hour
   pump_rate: PumpRate = 1000,  // the most liters that a truck unloads in a minute
   drive: Interval = 5m,        // the shortest drive between two places
-} where night_starts != night_ends, "the night can't start and end at the same hour"
+}
+  where night_starts != night_ends, "the night can't start and end at the same hour",
+    minimum is none or people is not none, "--minimum needs --people"
 
 Options is cli.Cli {
-  tanks as "TANKS", readings as "READINGS", loads as "LOADS", zone as "--zone NAME"
+  tanks as "TANKS",
+  readings as "READINGS",
+  loads as "LOADS",
+  people as "--people FILE",
+  minimum as "--minimum N",
+  zone as "--zone NAME"
 }
 
 type Interval = Duration where 1s <= it <= 24h, "must be from 1s to 24h"
@@ -60,6 +70,7 @@ fn Options.assumptions(self) -> Assumptions {
       and result.leak_rate == @leak_rate
       and result.haulage.pump_rate == @pump_rate
       and result.haulage.drive == @drive.seconds()
+      and result.minimum == (@minimum else 15)
   }
 
   Assumptions {
@@ -68,6 +79,7 @@ fn Options.assumptions(self) -> Assumptions {
     night: Night { starts: @night_starts, ends: @night_ends },
     haulage: Haulage { pump_rate: @pump_rate, drive: @drive.seconds() },
     leak_rate: @leak_rate,
+    minimum: @minimum else default_minimum,
   }
 }
 
@@ -93,13 +105,29 @@ fn Options.read_records(self, clock: LocalClock) -> Records {
     }
   }
 
+  claim if succeeds and @people is none { result.census is none }
+  claim if succeeds and @people is some(file) {
+    any io.read_text(path, _) returned text {
+      path == file.path()
+        and census.parse(text, result.tanks) returns parsed
+        and result.census is some(counted)
+        and identical(parsed, counted)
+    }
+  }
+
   // A stray date never stretches a report by more than 180 days.
   claim if succeeds { result.are_close_together() }
 
   all_tanks = read_file(@tanks, text => tanks.parse(text))
   samples = read_file(@readings, text => readings.parse(text, all_tanks, clock))
   logbook = read_file(@loads, text => loads.parse(text, clock))
-  records = Records { tanks: all_tanks, samples, logbook }
+  counted: Census? = if @people is some(file) {
+    read_file(file, text => census.parse(text, all_tanks))
+  } else {
+    none
+  }
+
+  records = Records { tanks: all_tanks, samples, logbook, census: counted }
   if records.first_long_gap() is some(gap) {
     fail BadInput {
       message: "the readings and loads skip more than {findings.most_days_apart} days,"

@@ -18,6 +18,8 @@ const readings_csv = """
 
 const loads_csv = "truck,loaded,returned,liters\nT1,2027-01-04 12:00,2027-01-04 13:00,8000\n"
 
+const people_csv = "neighborhood,people,from\nHill,200,2027-01-04\n"
+
 fn with_tool(scene: fn()) {
   scenarios.run(
     main,
@@ -26,6 +28,7 @@ fn with_tool(scene: fn()) {
       ("tanks.csv", tanks_csv),
       ("readings.csv", readings_csv),
       ("loads.csv", loads_csv),
+      ("people.csv", people_csv),
       ("empty.csv", ""),
     ],
     scene,
@@ -246,17 +249,46 @@ test "the earliest long gap is given, by the local clocks" with scenarios {
   })
 }
 
-type InputFile = tanks | readings | loads
+test "--minimum is from 0.1 to 1,000 with one decimal, and needs --people" with scenarios {
+  with_tool(() => {
+    files = "tanks.csv readings.csv loads.csv"
+    expect run_command("{files} --minimum 15") == refusal("--minimum needs --people (see --help)")
+    for (minimum, exit_code) in [
+      ("0.1", 0),
+      ("1000", 0),
+      ("7.50", 0),
+      ("0", 2),
+      ("1000.1", 2),
+      ("7.55", 2),
+      ("-1", 2),
+      ("NaN", 2),
+    ] {
+      expect run_command("{files} --people people.csv --minimum {minimum}").exit_code == exit_code
+    }
+  })
+}
+
+test "a mistake in the people is refused, and comes before a stray date" with scenarios {
+  with_tool(() => {
+    write_file("people.csv", people_csv + "Market,90,\n")
+    expect run_with_rows("A,1970-01-01 00:00,43", options: "--people people.csv")
+      == refusal("people.csv: line 3: no tank is in a neighborhood called \"Market\"")
+  })
+}
+
+type InputFile = tanks | readings | loads | people
 
 test "a damaged file gives a report or a refusal" (damaged: InputFile, position: u16, byte: u8)
     with scenarios {
-  var texts = [tanks_csv, readings_csv, loads_csv].map(text => copy text.bytes)
+  var texts = [tanks_csv, readings_csv, loads_csv, people_csv].map(text => copy text.bytes)
   edit text = texts[Int(damaged)]
   text[Int(position) % text.size] = byte
   files = InputFile.all.map(file => (file.name, texts[Int(file)][..]))
   scenarios.run(main, autostart: false, files: files, () => {
-    outcome = run_command("tanks readings loads")
-    expect if outcome.exit_code == 2 { outcome.stdout.is_empty() } else { outcome.exit_code == 0 }
+    for options in ["", "--people people"] {
+      outcome = run_command("tanks readings loads {options}")
+      expect if outcome.exit_code == 2 { outcome.stdout.is_empty() } else { outcome.exit_code == 0 }
+    }
   })
 }
 

@@ -1,9 +1,11 @@
 // Words the findings for the agency's staff.
+import ./daily
+import ./daily_report
 import ./findings { Findings }
 import ./history { History }
 import ./layout { estimate, hours, liters, section }
 import ./local_time { LocalClock }
-import ./neighborhoods
+import ./neighborhoods { Neighborhood }
 import ./screening { Fault }
 import ./spans
 import ./spells { DrySpell }
@@ -12,9 +14,10 @@ import ./units
 
 pub fn text(found: Findings, clock: LocalClock) -> Text {
   period = "{clock.show(found.period.from)} to {clock.show(found.period.to)}"
-  sections = [
+  listed = neighborhoods.summarize(found.histories)
+  var sections: List<Text> = [
     "Water from {period} ({clock.zone_name()})\n",
-    neighborhoods_section(found.histories),
+    neighborhoods_section(listed),
     tanks_section(found.histories),
     dry_section(found.histories, clock),
     silences_section(found.histories, clock),
@@ -26,11 +29,16 @@ pub fn text(found: Findings, clock: LocalClock) -> Text {
     faults_section(found.histories),
   ]
 
+  if found.census is some(counted) {
+    supplies = daily.summarize(found, counted, listed)
+    sections.push(daily_report.days_section(supplies, clock))
+  }
+
   sections.join("\n")
 }
 
-fn neighborhoods_section(histories: [History]) -> Text {
-  rows: List<List<Text>> = neighborhoods.summarize(histories).map(each => [
+fn neighborhoods_section(listed: [Neighborhood]) -> Text {
+  rows: List<List<Text>> = listed.map(each => [
     each.name,
     each.verdict.text,
     "{each.tank_count}",

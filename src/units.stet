@@ -7,6 +7,10 @@ pub const max_liters = 1_000_000_000
 pub type Millimeters = Int where 0 <= it <= max_length
 pub type Liters = Int where 0 <= it <= max_liters
 
+// What one person gets in a day.
+pub type LitersEach = Decimal(1)
+pub type Minimum = LitersEach where 0.1 <= it <= 1000, "must be from 0.1 to 1,000"
+
 // Seconds since 1970, in the years 0 to 9999 with a margin for time zones.
 pub type Time = Int where start_of_time <= it <= end_of_time
 

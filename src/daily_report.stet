@@ -1,0 +1,28 @@
+// The report's sections on liters per person.
+import ./daily { Supply }
+import ./layout { estimate, hours, liters_each, section, worded_like }
+import ./local_time { LocalClock }
+
+pub fn days_section(supplies: [Supply], clock: LocalClock) -> Text {
+  var rows = List<List<Text>>()
+  for supply in supplies {
+    for day in supply.days {
+      rows.push([
+        supply.name,
+        clock.show_date(day.span.from),
+        day.verdict.text,
+        day.people.map(people => people.with_commas()) else "unknown",
+        estimate(day.drawn),
+        day.each().map(each => worded_like(day.drawn, liters_each(each))) else "unknown",
+        estimate(day.short_by),
+        hours(day.all_dry),
+        hours(day.any_dry),
+      ])
+    }
+  }
+
+  headings = [
+    "Name", "Day", "Verdict", ">People", ">Drawn", ">Each", ">Short by", ">All dry", ">Any dry",
+  ]
+  section("DAY BY DAY", headings, rows)
+}
