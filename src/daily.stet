@@ -33,9 +33,25 @@ pub fn Day.each(self) -> LitersEach? {
 // One neighborhood's days, in order.
 pub data Supply { name: Text, days: List<Day> }
 
+pub fn Supply.count(self, verdict: Verdict) -> Int { @days.count(day => day.verdict == verdict) }
+
+// The most days in a row with too little.
+pub fn Supply.longest_run(self) -> Int {
+  var longest = 0, run = 0
+  for day in @days {
+    run = if day.verdict == :too_little { run + 1 } else { 0 }
+    longest = max(longest, run)
+  }
+
+  longest
+}
+
+pub fn Supply.short_by(self) -> Estimate { demand.total(@days.map(day => day.short_by)) }
+
+// Returns the worst off first. Those that tie keep their order in `listed`.
 pub fn summarize(found: Findings, counted: Census, listed: [Neighborhood]) -> List<Supply> {
   groups = found.histories.group_by(own => spelling.key(own.tank.neighborhood))
-  listed.map(each => {
+  supplies = listed.map(each => {
     members = groups.get(spelling.key(each.name)) else panic("a neighborhood has a tank")
     counts = counted.counts_of(each.name)
     days = List.filled_by(found.days.size, at => {
@@ -44,6 +60,8 @@ pub fn summarize(found: Findings, counted: Census, listed: [Neighborhood]) -> Li
 
     Supply { name: each.name, days }
   })
+
+  supplies.sorted_by(supply => (-supply.count(:too_little), -supply.short_by().liters))
 }
 
 // `at` is the day's position in each tank's history.

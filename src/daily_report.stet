@@ -2,6 +2,21 @@
 import ./daily { Supply }
 import ./layout { estimate, hours, liters_each, section, worded_like }
 import ./local_time { LocalClock }
+import ./units { Minimum }
+
+pub fn shortfall_section(supplies: [Supply], minimum: Minimum) -> Text {
+  rows: List<List<Text>> = supplies.map(supply => [
+    supply.name,
+    "{supply.count(:too_little)}",
+    "{supply.longest_run()}",
+    "{supply.count(:unknown)}",
+    "{supply.count(:enough)}",
+    estimate(supply.short_by()),
+  ])
+
+  headings = ["Name", ">Too little", ">In a row", ">Unknown", ">Enough", ">Short by"]
+  section("DAYS SHORT OF WATER (under {liters_each(minimum)} a person)", headings, rows)
+}
 
 pub fn days_section(supplies: [Supply], clock: LocalClock) -> Text {
   var rows = List<List<Text>>()

@@ -103,6 +103,58 @@ test "a day has its own dry hours, and nothing is drawn while all the tanks are 
   ]
 }
 
+// The tank starts full, and gives so many centimeters on each day.
+fn giving(neighborhood: Str, days: [F64]) -> TankLog {
+  var levels: List<F64> = [200], level = 200.0
+  for fall in days {
+    if fall == silent {
+      levels.extend([silent, silent, silent, level])
+    } else {
+      level -= fall
+      levels.extend([level + fall, level + fall / 2.0, level, level])
+    }
+  }
+
+  log(neighborhood, levels)
+}
+
+test "an unknown day ends a run of days with too little, as a day with enough does" {
+  case = Case {
+    logs: [giving("Hill", [4, 4, each(silent, 30.0), 4, 4, 4, 30, 4])],
+    people: "Hill,100,",
+  }
+
+  expect case.rows("DAYS SHORT")
+    == if case.logs[0].levels.has(silent) {
+      ["Hill 6 3 1 1 7,800 L + unknown"]
+    } else {
+      ["Hill 6 3 0 2 7,800 L"]
+    }
+}
+
+test "the most days with too little come first, then the most liters, and then as NEIGHBORHOODS" {
+  case = Case {
+    logs: [
+      giving("A", [30, 30]),
+      giving("B", [30, silent]),
+      giving("C", [30, 20]),
+      giving("D", [30, 2]),
+      giving("E", [28, 28]),
+    ],
+    people: "A,100,\nB,100,\nC,100,\nD,100,\nE,100,",
+  }
+
+  expect case.rows("DAYS SHORT") == [
+    "E 2 2 0 0 200 L",
+    "D 1 1 0 1 1,400 L",
+    "C 1 1 0 1 500 L",
+    "B 0 0 1 1 unknown",
+    "A 0 0 0 2 0 L",
+  ]
+
+  expect case.rows("DAY BY DAY").map(row => "{row.first_bytes(1)}").join("") == "EEDDCCBBAA"
+}
+
 test "a period that's just one midnight has no days" {
   expect Case { logs: [log("Hill", [50])], people: "Hill,100," }.report()
     .ends_with("\n\nDAY BY DAY\nNone found.\n")

@@ -31,6 +31,9 @@ pub fn text(found: Findings, clock: LocalClock) -> Text {
 
   if found.census is some(counted) {
     supplies = daily.summarize(found, counted, listed)
+
+    // After NEIGHBORHOODS.
+    sections.insert(2, daily_report.shortfall_section(supplies, found.minimum))
     sections.push(daily_report.days_section(supplies, clock))
   }
 
