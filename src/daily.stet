@@ -3,7 +3,7 @@ import ./census { Census, People }
 import ./demand { Estimate }
 import ./findings { Findings }
 import ./history { History }
-import ./neighborhoods { Neighborhood }
+import ./neighborhoods { Neighborhood, key_of }
 import ./spans { Span }
 import ./spelling
 import ./units { LitersEach, Minimum }
@@ -23,6 +23,7 @@ pub data Day {
   short_by: Estimate,
   all_dry: Int,
   any_dry: Int,
+  may_have_drawn_more: Bool,  // It's too little, but a queue may have drawn a load.
 }
 
 // It's rounded down, so a day that fell short never shows the minimum.
@@ -50,12 +51,15 @@ pub fn Supply.short_by(self) -> Estimate { demand.total(@days.map(day => day.sho
 
 // Returns the worst off first. Those that tie keep their order in `listed`.
 pub fn summarize(found: Findings, counted: Census, listed: [Neighborhood]) -> List<Supply> {
-  groups = found.histories.group_by(own => spelling.key(own.tank.neighborhood))
+  groups = found.histories.group_by(own => key_of(own))
+  queues = queue_days(found)
   supplies = listed.map(each => {
-    members = groups.get(spelling.key(each.name)) else panic("a neighborhood has a tank")
+    key = spelling.key(each.name)
+    members = groups.get(key) else panic("a neighborhood has a tank")
     counts = counted.counts_of(each.name)
     days = List.filled_by(found.days.size, at => {
-      day_of(members, at, census.people_on(found.days[at].date, counts), found.minimum)
+      people = census.people_on(found.days[at].date, counts)
+      day_of(members, at, people, found.minimum, had_queue: queues.has((key, at)))
     })
 
     Supply { name: each.name, days }
@@ -64,8 +68,23 @@ pub fn summarize(found: Findings, counted: Census, listed: [Neighborhood]) -> Li
   supplies.sorted_by(supply => (-supply.count(:too_little), -supply.short_by().liters))
 }
 
+// Where and when a queue may have drawn an unexplained load, by the neighborhood's key and the
+// position of the day on which the refill began.
+fn queue_days(found: Findings) -> Set<(Text, Int)> {
+  var queues = Set<(Text, Int)>()
+  for load in 0..found.matching.plan.rounds.size {
+    if not found.matching.is_unexplained(load) { continue }
+    for target in found.queues(load) {
+      at = found.days.partition_point(day => day.span.to <= target.window.from)
+      _ = queues.add((key_of(found.histories[target.tank]), at))
+    }
+  }
+
+  queues
+}
+
 // `at` is the day's position in each tank's history.
-fn day_of(members: [History], at: Size, people: People?, minimum: Minimum) -> Day {
+fn day_of(members: [History], at: Size, people: People?, minimum: Minimum, had_queue: Bool) -> Day {
   span = members[0].days[at].span
   seen = demand.total(members.map(own => own.days[at].drawn))
   drawn = if members.all(own => own.was_watched(span)) {
@@ -84,6 +103,7 @@ fn day_of(members: [History], at: Size, people: People?, minimum: Minimum) -> Da
     short_by,
     all_dry: spans.seconds_covered(dry, members.size),
     any_dry: spans.seconds_covered(dry, 1),
+    may_have_drawn_more: had_queue and verdict == :too_little,
   }
 }
 

@@ -32,12 +32,14 @@ pub fn days_section(supplies: [Supply], clock: LocalClock) -> Text {
         estimate(day.short_by),
         hours(day.all_dry),
         hours(day.any_dry),
+        if day.may_have_drawn_more { "a queue may have drawn more" } else { "" },
       ])
     }
   }
 
   headings = [
     "Name", "Day", "Verdict", ">People", ">Drawn", ">Each", ">Short by", ">All dry", ">Any dry",
+    "Note",
   ]
   section("DAY BY DAY", headings, rows)
 }

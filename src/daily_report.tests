@@ -155,6 +155,39 @@ test "the most days with too little come first, then the most liters, and then a
   expect case.rows("DAY BY DAY").map(row => "{row.first_bytes(1)}").join("") == "EEDDCCBBAA"
 }
 
+fn Case.days_with_queues(self) -> List<Text> {
+  @rows("DAY BY DAY")
+    .filter(row => row.ends_with(" h a queue may have drawn more"))
+    .map(row => row.words().list()[..2].join(" "))
+}
+
+// Hill's second tank is empty at the second midnight, and six hours later it holds 3,000 L more.
+fn refilled_at_midnight(start_level: F64 = 5.0, liters: Int = 9000) -> Case {
+  Case {
+    logs: [
+      giving("Market", [4, 4, 4]),
+      giving("Hill", [4, 4, 4]),
+      log("hill", [13, 11, 9, 7, start_level, 65, 63, 61, 59, 57, 55, 53, 51]),
+    ],
+    people: "Hill,100,\nMarket,100,",
+    trips: "T1,2027-02-01 23:00,2027-02-02 03:00,{liters}",
+  }
+}
+
+test "a queue is noted on the day that the refill began, in its own neighborhood" {
+  case = refilled_at_midnight()
+  expect case.days_with_queues() == ["Hill 2027-02-02"]
+  expect Case { ..case, start: "2027-01-31 23:59" }.days_with_queues() == ["Hill 2027-02-01"]
+}
+
+test "it takes an empty reading, an unexplained load and a day with too little" {
+  expect refilled_at_midnight(start_level: 6.1).days_with_queues().is_empty()
+  expect refilled_at_midnight(liters: 3100).days_with_queues().is_empty()
+  expect Case { ..refilled_at_midnight(), trips: "" }.days_with_queues().is_empty()
+  expect Case { ..refilled_at_midnight(), people: each("Hill,10,", "") }.days_with_queues()
+    .is_empty()
+}
+
 test "a period that's just one midnight has no days" {
   expect Case { logs: [log("Hill", [50])], people: "Hill,100," }.report()
     .ends_with("\n\nDAY BY DAY\nNone found.\n")

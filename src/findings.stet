@@ -8,7 +8,7 @@ import ./matching { Matching, Sighting }
 import ./plan
 import ./readings { Sample }
 import ./rounds { Target }
-import ./spans { Span }
+import ./spans { Instant, Span }
 import ./tanks { Tank }
 import ./units { Minimum, Time }
 
@@ -95,6 +95,15 @@ pub fn work_out(records: Records, assumed: Assumptions) -> Findings {
 
   proof found.stops_follow_sightings(assumed)
   found
+}
+
+// A load's refills that began from an empty reading, in the order of its stops. People who have
+// queued there draw faster than the estimate allows for.
+pub fn Findings.queues(self, load: Size) -> List<Target> {
+  // A window begins at a trusted reading, which is in a dry spell just if it shows an empty tank.
+  @matching.plan.rounds[load].stops
+    .map(stop => stop.target)
+    .filter(target => @histories[target.tank].was_dry_at(Instant { time: target.window.from }))
 }
 
 spec fn Findings.stops_are_at_refills(self) -> Bool {

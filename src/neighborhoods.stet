@@ -54,7 +54,7 @@ fn by_neighborhood(histories: [History]) -> List<List<History>> {
   histories.group_by(own => key_of(own)).values()
 }
 
-fn key_of(own: History) -> Text { spelling.key(own.tank.neighborhood) }
+pub fn key_of(own: History) -> Text { spelling.key(own.tank.neighborhood) }
 
 fn summary_of(members: [History]) -> Neighborhood {
   // It went without just if all its tanks were dry for a while, or when one was seen empty.

@@ -2,7 +2,6 @@
 import ./findings { Findings }
 import ./layout { estimate, liters, names, section }
 import ./local_time { LocalClock }
-import ./spans { Instant }
 
 // The first two totals don't depend on which truck is credited with which refill.
 pub fn totals_section(found: Findings) -> Text {
@@ -41,8 +40,7 @@ pub fn unexplained_section(found: Findings, clock: LocalClock) -> Text {
 
 // An unexplained load points at a driver, so say what else could account for it.
 fn doubts(found: Findings, load: Size, clock: LocalClock) -> Text {
-  round = found.matching.plan.rounds[load]
-  trip = round.load.trip
+  trip = found.matching.plan.rounds[load].load.trip
   unseen: List<Text> = found.histories.filter_map(history => if history.was_watched(trip) {
     none
   } else {
@@ -53,14 +51,7 @@ fn doubts(found: Findings, load: Size, clock: LocalClock) -> Text {
     "{truck_name(found, rival)} at {clock.show_time(found.matching.plan.rounds[rival].load.trip.from)}"
   })
 
-  // People who have queued at an empty tank draw faster than the estimate allows for. A window
-  // begins at a trusted reading, which is in a dry spell just if it shows an empty tank.
-  var queues = List<Text>()
-  for stop in round.stops {
-    own = found.histories[stop.target.tank]
-    if own.was_dry_at(Instant { time: stop.target.window.from }) { queues.push(own.tank.name) }
-  }
-
+  queues: List<Text> = found.queues(load).map(target => found.histories[target.tank].tank.name)
   var notes = List<Text>()
   if not unseen.is_empty() { notes.push("no readings then from {names(unseen)}") }
   if not rivals.is_empty() { notes.push("the shortfall may belong to {names(rivals)}") }
