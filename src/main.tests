@@ -2,6 +2,7 @@
 import server/scenarios { CommandResult, run_command, write_file }
 import ./drawn_day { Day, TankDay, minutes_with, stamp }
 import ./printed { Amount, hours }
+import ./worked_days
 
 const tanks_csv =
   "tank,neighborhood,shape,height_cm,length_cm,width_cm,outlet_cm\nA,Hill,box,100,500,200,0\n"
@@ -246,6 +247,21 @@ test "the earliest long gap is given, by the local clocks" with scenarios {
     trip = "T1,2026-02-01T03:00Z,2027-02-01 08:00,500"
     expect run_with_rows("A,9999-12-31 23:59,43", trip, "--zone Africa/Nairobi")
       == gap_refusal("2026-02-01 06:00", "2027-02-01 06:00")
+  })
+}
+
+test "--people adds the two sections of each worked example, and changes no other" with scenarios {
+  case = worked_days.all[each(0..worked_days.all.size)]
+  with_tool(() => {
+    write_file("tanks.csv", "{tanks_csv.lines()[0]}\n{case.tanks}")
+    write_file("readings.csv", "tank,time,level_cm\n{case.readings}")
+    write_file("loads.csv", "truck,loaded,returned,liters\n{case.loads}")
+    write_file("people.csv", case.people)
+    command = "tanks.csv readings.csv loads.csv {case.options}"
+    without = run_command(command).stdout
+    expected = without.replace("\nTANKS\n", "\n{case.short}\n\nTANKS\n") + "\n{case.days}\n"
+    expect run_command("{command} --people people.csv {case.minimum}")
+      == CommandResult { stdout: expected }
   })
 }
 
