@@ -4,9 +4,8 @@ import random
 
 pub const liters_per_mm = 10
 
-// The day leaves out the night, when a steady draw would pass for a leak.
+// Unless it's drawn out, the day leaves out the night, when a steady draw would pass for a leak.
 const opens = 5 * 60
-const closes = 23 * 60
 
 pub data Seen { time: Int, level: Int }
 
@@ -37,7 +36,7 @@ pub data Day {
   trips: List<Trip> = [],
 }
 
-pub fn Day.draw(seed: u64) -> Day {
+pub fn Day.draw(seed: u64, closes: Int = 23 * 60) -> Day {
   var rng = random.new(seed)
   var day = Day {
     zone: ["UTC", "Asia/Kabul"][rng.below(2)],
@@ -48,7 +47,7 @@ pub fn Day.draw(seed: u64) -> Day {
     lists_drives: rng.chance(0.5),
   }
 
-  for i in 0..rng.between(1, 12) { day.tanks.push(day.draw_tank("W{i + 1}", edit rng)) }
+  for i in 0..rng.between(1, 12) { day.tanks.push(day.draw_tank("W{i + 1}", closes, edit rng)) }
   for truck in 0..rng.between(0, 3) {
     var from = opens + rng.below(240)
     while from < closes {
@@ -62,7 +61,7 @@ pub fn Day.draw(seed: u64) -> Day {
   day
 }
 
-fn Day.draw_tank(self, name: Str, edit rng: random.Rng) -> TankDay {
+fn Day.draw_tank(self, name: Str, closes: Int, edit rng: random.Rng) -> TankDay {
   var tank = TankDay {
     name,
     neighborhood: ["Hill", "hill", "Market", "School", "Well"][rng.below(5)],
@@ -253,8 +252,9 @@ pub fn Day.verdict(self, members: [TankDay]) -> Text {
 // Takes some stretches for each tank, and counts the minutes when at least `count` tanks are in
 // one.
 pub fn minutes_with(stretches: [List<Stretch>], count: Int) -> Int {
+  end = stretches.flat_map(own => own.map(each => each.to)).max() else 0
   List
-    .filled_by(2 * 1440, minute => stretches.count(own => own.any(each => each.has_minute(minute))))
+    .filled_by(end, minute => stretches.count(own => own.any(each => each.has_minute(minute))))
     .count(tanks => tanks >= count)
 }
 

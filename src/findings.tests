@@ -9,10 +9,9 @@ fn findings_in(real: World) -> Findings {
   assumed = Assumptions {}
   all_tanks = tanks.parse(real.tanks_csv)
   samples = readings.parse(real.readings_csv, all_tanks, assumed.clock)
-  work_out(
-    Records { tanks: all_tanks, samples, logbook: loads.parse(real.loads_csv, assumed.clock) },
-    assumed,
-  )
+  logbook = loads.parse(real.loads_csv, assumed.clock)
+  counted = census.parse("neighborhood,people\n", all_tanks)
+  work_out(Records { tanks: all_tanks, samples, logbook, census: counted }, assumed)
 }
 
 fn is_near(estimate: Int, truth: F64, share: F64) -> Bool {
@@ -31,6 +30,15 @@ test "the estimates are close to the truth" {
   expect is_near(dry_seconds / 60, F64(real.dry_minutes), 0.1)
   expect is_near(found.histories.sum(own => own.unmet().liters), real.unmet_liters, 0.1)
   expect is_near(found.refills.sum(refill => refill.liters()), F64(real.poured_liters), 0.03)
+}
+
+test "each day's draw is close to the truth, despite the noise, the leak and the dry spells" {
+  real = world.simulate_operation(short_of_water(each(1..4), each(4, 20, 60)))
+  found = findings_in(real)
+  expect found.days.size == real.drawn_liters.size
+  for at, truth in real.drawn_liters {
+    expect is_near(found.histories.sum(own => own.days[at].drawn.liters), truth, 0.05)
+  }
 }
 
 test "the one leak is found" {

@@ -1,6 +1,7 @@
 // These tests run the real main on a simulated machine.
 import server/scenarios { CommandResult, run_command, write_file }
 import ./drawn_day { Day, TankDay, minutes_with, stamp }
+import ./drawn_people { Survey }
 import ./printed { Amount, hours }
 import ./worked_days
 
@@ -359,11 +360,12 @@ test "two spellings are one truck and one neighborhood, unless they part digits 
 
 // The tests below read the rules back from the report that's printed for a random day.
 
-fn report_on(day: Day) -> Text {
-  files = day.files()
+fn report_on(day: Day) -> Text { report_from(day.files(), day.arguments()) }
+
+fn report_from(files: [(Text, Text)], arguments: Str) -> Text {
   var outcome = CommandResult {}
   scenarios.run(main, autostart: false, files: files.map(x => (x.0[..], x.1.bytes)), () => {
-    outcome = run_command(day.arguments())
+    outcome = run_command(arguments)
   })
 
   expect outcome.exit_code == 0 and outcome.stderr.is_empty()
@@ -455,6 +457,18 @@ test "each neighborhood is printed with what all its tanks showed, worst first" 
 
   worst_first = row(["went without", "may have gone without", "ran short", "unknown", "had water"])
   expect listed.map(cells => worst_first.find(cells[1]) else panic("that's a verdict")).is_sorted()
+}
+
+test "each neighborhood's days are printed as the rules say, worst first" (seed: u64)
+    with scenarios {
+  survey = Survey.draw(seed)
+  report = report_from(survey.files(), survey.arguments())
+  expected = printed.rows(report, "NEIGHBORHOODS")
+    .map(cells => survey.rows_of(cells[0]))
+    .sorted_by(rows => (-rows.too_little, -rows.liters_short))
+  expect printed.rows(report, "DAYS SHORT") == expected.map(rows => rows.summary)
+  expect printed.rows(report, "DAY BY DAY").map(cells => row(cells[..9]))
+    == expected.flat_map(rows => rows.days)
 }
 
 test "no truck is printed with more liters than it loaded" (seed: u64) with scenarios {

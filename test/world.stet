@@ -19,6 +19,7 @@ pub data World {
   loads_csv: Text = "truck,loaded,returned,liters\n",
   dry_minutes: Int = 0,
   unmet_liters: F64 = 0.0,
+  drawn_liters: List<F64> = [],  // From all the taps, on each day.
   poured_liters: Int = 0,
   load_count: Int = 0,
   robbed_lines: List<Int> = [],  // Their lines in loads_csv.
@@ -62,6 +63,7 @@ pub fn simulate_operation(setup: Setup) -> World {
     run.world.tanks_csv.add("W{tank + 1},Block {tank / 2 + 1},box,200,250,200,5\n")
   }
 
+  run.world.drawn_liters = List.filled(setup.days, 0.0)
   var free_at = List.filled(setup.trucks, 0)
   for now in 0..setup.days * 1440 {
     for truck in 0..setup.trucks {
@@ -131,6 +133,7 @@ fn Simulation.pass_minute(edit self, position: Int, now: Int) {
   }
 
   wanted = F64(usual_demand[now / 60 % 24]) * tank.crowd * tank.mood / 60.0
+  @world.drawn_liters[now / 1440] += min(wanted, tank.liters - outlet_liters)
   if tank.liters - wanted > outlet_liters {
     tank.liters -= wanted
   } else {
