@@ -22,6 +22,16 @@ pub fn Census.counts_of(self, neighborhood: Str) -> List<Count> {
 
 // Returns none if no count holds yet.
 pub fn people_on(date: Int, counts: [Count]) -> People? {
+  // It's the latest count that has begun by then.
+  claim (result is none) == every count in counts { date < count.from }
+  claim if result is some(people) {
+    any count in counts {
+      count.people == people
+        and count.from <= date
+        and every other in counts { other.from <= count.from or date < other.from }
+    }
+  }
+
   counts.filter(count => count.from <= date).max_by(count => count.from)?.people
 }
 

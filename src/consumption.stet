@@ -20,6 +20,13 @@ pub fn during(
   usual: Demand,
   clock: LocalClock,
 ) -> Estimate {
+  claim result.liters >= 0
+
+  // Nothing is drawn on a day that the tank spent dry.
+  claim if any spell in spells.dry_spells(gauge) { spell.span.holds(day) } {
+    result == Estimate { liters: 0, basis: :measured }
+  }
+
   first = max(gauge.readings.partition_point(reading => reading.time <= day.from) - 1, 0)
   end = gauge.readings.partition_point(reading => reading.time < day.to)
   var drawn = Tally {}

@@ -1,11 +1,10 @@
 // Says on which days each neighborhood's people drew too little.
-import ./census { Census, People }
+import ./census { Census, Count, People }
 import ./demand { Estimate }
 import ./findings { Findings }
 import ./history { History }
-import ./neighborhoods { Neighborhood, key_of }
+import ./neighborhoods { Neighborhood, by_neighborhood, key_of }
 import ./spans { Span }
-import ./spelling
 import ./units { LitersEach, Minimum }
 
 pub table Verdict | text: Str {
@@ -51,21 +50,91 @@ pub fn Supply.short_by(self) -> Estimate { demand.total(@days.map(day => day.sho
 
 // Returns the worst off first. Those that tie keep their order in `listed`.
 pub fn summarize(found: Findings, counted: Census, listed: [Neighborhood]) -> List<Supply> {
-  groups = found.histories.group_by(own => key_of(own))
-  queues = queue_days(found)
-  supplies = listed.map(each => {
-    key = spelling.key(each.name)
-    members = groups.get(key) else panic("a neighborhood has a tank")
-    counts = counted.counts_of(each.name)
-    days = List.filled_by(found.days.size, at => {
-      people = census.people_on(found.days[at].date, counts)
-      day_of(members, at, people, found.minimum, had_queue: queues.has((key, at)))
-    })
+  // Each neighborhood is there once, and is judged from all its tanks.
+  claim is_permutation(
+    result,
+    by_neighborhood(found.histories)
+      .map(members => supply_of(members, counted, found, queue_days(found))),
+  )
 
-    Supply { name: each.name, days }
+  queues = queue_days(found)
+  var ranks = Map<Text, Int>()
+  for rank, each in listed { ranks[each.name] = rank }
+  by_neighborhood(found.histories)
+    .map(members => supply_of(members, counted, found, queues))
+    .sorted_by(supply => {
+      rank = ranks.get(supply.name) else panic("every neighborhood is listed")
+      (-supply.count(:too_little), -supply.short_by().liters, rank)
+    })
+}
+
+fn supply_of(
+  members: [History],
+  counted: Census,
+  found: Findings,
+  queues: Set<(Text, Int)>,
+) -> Supply {
+  proved require every own in members { own.has_days(found.days) }
+  claim result.name == members[0].tank.neighborhood
+  claim is_supply_of(result, members, counted.counts_of(result.name), found)
+
+  name = members[0].tank.neighborhood
+  key = key_of(members[0])
+  counts = counted.counts_of(name)
+  days = List.filled_by(found.days.size, at => {
+    people = census.people_on(found.days[at].date, counts)
+    day_of(members, at, people, found.minimum, had_queue: queues.has((key, at)))
   })
 
-  supplies.sorted_by(supply => (-supply.count(:too_little), -supply.short_by().liters))
+  Supply { name, days }
+}
+
+// Each of the days is judged by the count that holds then.
+spec fn is_supply_of(supply: Supply, members: [History], counts: [Count], found: Findings) -> Bool {
+  supply.days.size == found.days.size and every at, day in supply.days {
+    day.span == found.days[at].span
+      and day.people == census.people_on(found.days[at].date, counts)
+      and adds_up(day, members, at)
+      and is_judged(day, found.minimum)
+      and does_no_harm(day, members)
+  }
+}
+
+// It's the tanks' sum, and is partly unknown just if one's share is, or one went unwatched.
+spec fn adds_up(day: Day, members: [History], at: Int) -> Bool {
+  (every own in members { 0 <= at < own.days.size })
+    and day.drawn.liters == members.sum(own => own.days[at].drawn.liters)
+    and (day.drawn.basis == :partial) == any own in members {
+      own.days[at].drawn.basis == :partial or not own.has_watch_over(day.span)
+    }
+}
+
+// The need is in tenths of a liter. What's lacking is the fewest whole liters that would meet it.
+spec fn is_judged(day: Day, minimum: Minimum) -> Bool {
+  people = day.people
+    else return day.verdict == :unknown and day.short_by == Estimate { basis: :partial }
+  need = minimum.units * people
+  if 10 * day.drawn.liters >= need {
+    day.verdict == :enough and day.short_by == Estimate { liters: 0, basis: :measured }
+  } else if day.drawn.basis == :partial {
+    day.verdict == :unknown and day.short_by == Estimate { basis: :partial }
+  } else {
+    day.verdict == :too_little
+      and day.short_by.basis == day.drawn.basis
+      and need <= 10 * (day.drawn.liters + day.short_by.liters) < need + 10
+  }
+}
+
+// A silent sensor never makes a day too little, and a day that all the tanks spent dry never passes
+// for enough, or for unknown if its people were counted.
+spec fn does_no_harm(day: Day, members: [History]) -> Bool {
+  (if day.verdict == :too_little {
+    every own in members { own.has_watch_over(day.span) }
+  })
+    and if every own in members { own.has_spell_over(day.span) } {
+      day.drawn == Estimate { liters: 0, basis: :measured }
+        and day.verdict == if day.people is none { :unknown } else { :too_little }
+    }
 }
 
 // Where and when a queue may have drawn an unexplained load, by the neighborhood's key and the
@@ -85,6 +154,15 @@ fn queue_days(found: Findings) -> Set<(Text, Int)> {
 
 // `at` is the day's position in each tank's history.
 fn day_of(members: [History], at: Size, people: People?, minimum: Minimum, had_queue: Bool) -> Day {
+  proved require every own in members {
+    at < own.days.size and own.days[at].span == members[0].days[at].span
+  }
+
+  claim result.span == members[0].days[at].span and result.people == people
+  claim adds_up(result, members, at)
+    and is_judged(result, minimum)
+    and does_no_harm(result, members)
+
   span = members[0].days[at].span
   seen = demand.total(members.map(own => own.days[at].drawn))
   drawn = if members.all(own => own.was_watched(span)) {

@@ -26,6 +26,7 @@ fn worse(a: Basis, b: Basis) -> Basis {
 pub fn total(estimates: [Estimate]) -> Estimate {
   claim result.liters == estimates.sum(estimate => estimate.liters)
   claim every estimate in estimates { Int(estimate.basis) <= Int(result.basis) }
+  claim result.basis == :measured or any estimate in estimates { estimate.basis == result.basis }
 
   var sum = Estimate {}
   for estimate in estimates {

@@ -20,15 +20,16 @@ pub data Records {
   census: Census? = none,
 }
 
-pub data Findings {
-  period: Span,
-  histories: List<History>,  // In the order of the tanks.
-  refills: List<Refill>,     // Those of all tanks, as `matching` numbers them.
-  matching: Matching,
-  census: Census?,
-  minimum: Minimum,
-  days: List<LocalDay>,  // There are none without a census.
+pub type Findings {
+  pub readonly period: Span,
+  pub readonly histories: List<History>,  // In the order of the tanks.
+  pub readonly refills: List<Refill>,     // Those of all tanks, as `matching` numbers them.
+  pub readonly matching: Matching,
+  pub readonly census: Census?,
+  pub readonly minimum: Minimum,
+  pub readonly days: List<LocalDay>,  // There are none without a census.
 }
+  claim every own in @histories { own.has_days(@days) }
 
 pub fn work_out(records: Records, assumed: Assumptions) -> Findings {
   // Each tank's history comes from its own samples, and covers the time of all the records.
@@ -39,6 +40,14 @@ pub fn work_out(records: Records, assumed: Assumptions) -> Findings {
       own,
       history.rebuild(records.tanks[i], records.samples[i], result.period, assumed, result.days),
     )
+  }
+
+  // The days are the period's, and none is worked out unless the people were counted.
+  claim identical(result.census, records.census) and result.minimum == assumed.minimum
+  claim if records.census is none {
+    result.days.is_empty()
+  } else {
+    result.days == assumed.clock.days(result.period)
   }
 
   // The rounds, and so what's proved of them, are about the logbook that was read.

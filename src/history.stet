@@ -58,6 +58,18 @@ pub type History {
     }
   }
 
+  claim every shortage in @shortages {
+    @logged is some(logged) and logged.holds(shortage.spell.span)
+  }
+
+  // No day's draw is below 0, and nothing is drawn on a day that the tank spent dry.
+  claim every day in @days {
+    day.drawn.liters >= 0
+      and if any shortage in @shortages { shortage.spell.span.holds(day.span) } {
+        day.drawn == Estimate { liters: 0, basis: :measured }
+      }
+  }
+
 pub fn rebuild(
   tank: Tank,
   samples: [Sample],
@@ -65,7 +77,7 @@ pub fn rebuild(
   assumed: Assumptions,
   days: [LocalDay] = [],
 ) -> History {
-  claim result.tank == tank
+  claim result.tank == tank and result.has_days(days)
   claim identical(
     result,
     History.of(screening.screen(tank, samples, assumed.sensor), period, assumed, days),
@@ -75,7 +87,8 @@ pub fn rebuild(
 }
 
 fn History.of(screened: Screened, period: Span, assumed: Assumptions, days: [LocalDay]) -> History {
-  claim result.tank == screened.gauge.tank
+  claim result.tank == screened.gauge.tank and result.has_days(days)
+  claim result.logged == spans.around(screened.gauge.readings.map(reading => reading.time))
 
   // It has just the empty readings, spells, silences and rises that the trusted readings show.
   claim result.seen_empty
@@ -179,9 +192,26 @@ fn draws_beside(rise: Rise, all_draws: [Draw]) -> List<Draw> {
 
 // Whether a refill at any time in the span would have shown in the readings.
 pub fn History.was_watched(self, span: Span) -> Bool {
+  claim result == @has_watch_over(span)
+
   next = @silences.partition_point(silence => silence.to <= span.from)
   if @silences.get(next) is some(silence) and silence.from < span.to { return false }
   @logged is some(logged) and logged.from <= span.from and span.to <= logged.to
+}
+
+// No part of the span is in a silence, before the first trusted reading or after the last.
+pub spec fn History.has_watch_over(self, span: Span) -> Bool {
+  @logged is some(logged)
+    and logged.holds(span)
+    and every silence in @silences { silence.to <= span.from or span.to <= silence.from }
+}
+
+pub spec fn History.has_spell_over(self, span: Span) -> Bool {
+  any shortage in @shortages { shortage.spell.span.holds(span) }
+}
+
+pub spec fn History.has_days(self, days: [LocalDay]) -> Bool {
+  @days.size == days.size and every at, day in days { @days[at].span == day.span }
 }
 
 pub fn History.dry_spans(self) -> List<Span> { @shortages.map(shortage => shortage.spell.span) }

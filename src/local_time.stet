@@ -80,6 +80,18 @@ pub data LocalDay { date: Int, span: Span }
 
 // The whole days that the period is in, without one that begins just as the period ends.
 pub fn LocalClock.days(self, period: Span) -> List<LocalDay> {
+  // Each day begins where the last one ended, so no second is in two of them.
+  claim every i in 1..result.size { result[i - 1].span.to == result[i].span.from }
+  claim every j in 0..result.size {
+    every i in 0..j {
+      result[i].span.to <= result[j].span.from and result[i].date < result[j].date
+    }
+  }
+
+  // They go on to the end of the period, and no further.
+  claim every day in result { day.span.from < min(day.span.to, period.to) }
+  claim if result.last() is some(last) { period.to <= last.span.to }
+
   var days = List<LocalDay>()
   var date = @wall_time(period.from).floor_div(units.day)
   var from = @start_of(date)

@@ -36,7 +36,7 @@ pub fn summarize(histories: [History]) -> List<Neighborhood> {
     .sorted_by(each => (Int(each.verdict), -each.all_dry, -each.unmet.liters))
 }
 
-fn by_neighborhood(histories: [History]) -> List<List<History>> {
+pub fn by_neighborhood(histories: [History]) -> List<List<History>> {
   // Each group has all the tanks of one neighborhood, and each neighborhood has just one group.
   claim every members in result {
     members.size > 0

@@ -14,6 +14,8 @@ pub fn Span.overlap(self, other: Span) -> Span? {
   if from < to { Span { from, to } } else { none }
 }
 
+pub spec fn Span.holds(self, other: Span) -> Bool { @from <= other.from and other.to <= @to }
+
 // A span's ends count as moments of it.
 pub spec fn has_moment(spans: [Span], time: Int) -> Bool {
   any span in spans { span.from <= time <= span.to }

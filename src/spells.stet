@@ -29,6 +29,9 @@ pub fn dry_spells(gauge: Gauge) -> List<DrySpell> {
   // No spell is made up between readings with water.
   claim every spell in result { was_seen(gauge, spell) }
 
+  // No time that counts as having had water is in a spell.
+  claim every spell in result { has_no_water(gauge, spell.span) }
+
   dry_runs(gauge).map(run => spell_of(gauge, run))
 }
 
@@ -49,6 +52,12 @@ spec fn has_only_empty_readings(gauge: Gauge, span: Span) -> Bool {
     if span.from <= reading.time <= span.to {
       reading.level <= gauge.tank.outlet + gauge.sensor.noise
     }
+  }
+}
+
+spec fn has_no_water(gauge: Gauge, span: Span) -> Bool {
+  every at in 0..gauge.readings.size {
+    if with_water_after(gauge, at) is some(wet) { wet.to <= span.from or span.to <= wet.from }
   }
 }
 
@@ -98,7 +107,7 @@ fn dry_runs(gauge: Gauge) -> List<Run> {
 fn spell_of(gauge: Gauge, run: Run) -> DrySpell {
   proved require is_dry_run(gauge, run)
   claim is_watched(gauge, result.span) and has_only_empty_readings(gauge, result.span)
-  claim was_seen(gauge, result)
+  claim was_seen(gauge, result) and has_no_water(gauge, result.span)
   claim every i in run.first..run.last + 1 {
     result.span.from <= gauge.readings[i].time <= result.span.to
   }
