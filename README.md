@@ -20,7 +20,7 @@ That prints [example/report.txt](example/report.txt), which has:
 It exits with 0 after a report, 2 if an input is refused, and 3 if the report couldn't be written.
 A pipe that's closed early ends it quietly with 141.
 
-## The three files
+## The files
 Each is a CSV file with a header. Rows may be in any order, and other columns are ignored.
 
 | File | Columns |
@@ -28,6 +28,7 @@ Each is a CSV file with a header. Rows may be in any order, and other columns ar
 | Tanks | `tank`, `neighborhood`, `shape`, its sizes, `outlet_cm`, and optionally `depot_minutes` |
 | Readings | `tank`, `time`, `level_cm` (the depth of the water) |
 | Loads | `truck`, `loaded`, `returned`, `liters` |
+| People, for `--people` | `neighborhood`, `people` (1 to 10,000,000), and optionally `from` |
 
 | Shape | Inside sizes |
 |-|-|
@@ -40,11 +41,16 @@ Each is a CSV file with a header. Rows may be in any order, and other columns ar
 one that nobody uses. `depot_minutes` is the shortest drive from where the trucks load. A time looks
 like `2027-01-04 06:30` or `2027-01-04T06:30:00+03:00`.
 
+`from` is a local date, such as `2027-01-06`. A count holds from that date, or from the start if it's
+blank, until the neighborhood's next dated count.
+
 One stray date would stretch the whole report. So the input is refused if the readings and loads
 together skip more than 180 days, and the message gives the times on each side of the first such gap.
 
 | Option | Default | Meaning |
 |-|-|-|
+| `--people` | | The file of people, which adds the liters per person, day by day |
+| `--minimum` | 15 | A person's daily liters, from 0.1 to 1,000 with at most one decimal. Needs `--people` |
 | `--zone` | UTC | The local time zone, such as `Africa/Nairobi`. Needed if times have an offset |
 | `--max-gap` | `2h` | A sensor that gives no usable level for longer is silent |
 | `--noise` | 10 | How many millimeters a reading may be off |
@@ -102,10 +108,46 @@ Other limits:
 - Frequent noisy readings can leave a few hundred liters of an honest refill with no truck.
 - A wrong date within 180 days of the others still stretches the period.
 
+## Liters per person
+
+    tmp/main example/tanks.csv example/readings.csv example/loads.csv --people example/people.csv
+
+That adds a section after NEIGHBORHOODS, and one at the end, which begins as shown:
+
+    DAYS SHORT OF WATER (under 15.0 L a person)
+    Name       Too little  In a row  Unknown  Enough         Short by
+    Hillside            1         1        0       2          3,673 L
+    Market              1         1        0       2            636 L
+    School              1         1        2       0  242 L + unknown
+    Riverbank           0         0        0       3              0 L
+
+    DAY BY DAY
+    Name       Day         Verdict     People              Drawn              Each  Short by  All dry  Any dry  Note
+    Hillside   2027-01-04  enough         600           12,037 L            20.0 L       0 L    0.0 h    0.0 h
+    Hillside   2027-01-05  enough         600           10,798 L            17.9 L       0 L    1.8 h    3.6 h
+    Hillside   2027-01-06  too little     600            5,327 L             8.8 L   3,673 L    8.7 h   10.4 h
+
+Drawn is how far the neighborhood's tanks fell on that local date, less any probable leak. During a
+refill it's the usual demand, and says **roughly** if those hours had to be borrowed. It's partly
+**unknown** if that demand is, or if any tank was unwatched for part of the day: in a silence, before
+its first trusted reading or after its last.
+
+A day had **enough** if the known liters reach the minimum times the people. Failing that, it's
+**unknown** if Drawn is partly unknown or no count holds, and otherwise it had **too little**. In a
+row is the longest run of such days. The neighborhoods with the most of them come first.
+
+Its limits:
+- Water from other sources, such as wells, rain or vendors, isn't seen.
+- A queue makes Drawn too low, since people who have waited draw faster than usual during a refill.
+  A "too little" day says "a queue may have drawn more" if a refill began that day from an empty
+  reading, and is credited to an unexplained load.
+- The first and last days are usually incomplete, so they're "enough" or "unknown".
+- Each tank's day is rounded by itself and is never below 0, so the days may not add up exactly.
+
 ## What's proved
 The proofs begin with the records as they were parsed, and end with the findings that the report
 puts into words. It's also proved that the command, when it exits with 0, has printed the whole
-report on the three files that it was given, with every option passed on. Parsing and wording are
+report on the files that it was given, with every option passed on. Parsing and wording are
 only tested.
 
 Trucks
@@ -154,6 +196,17 @@ Neighborhoods
   silence and no spell. Otherwise it ran short.
 - Its unmet demand is the sum of its tanks', and is marked incomplete if any was silent.
 
+Days
+- No second is in two days. Without `--people`, no day is worked out.
+- Each neighborhood is judged once for each day, from all its tanks and by its latest count that has
+  begun. Drawn is the sum of its tanks' days, and none of those is below 0.
+- A day is "enough" just if a count holds and the known liters reach the minimum times the people.
+  Failing that, it's "too little" just if a count holds and no part of Drawn is unknown, and then
+  Short by is the fewest whole liters that would have been enough.
+- A day is never "too little" if any of its tanks spent part of it in a silence, before its first
+  trusted reading or after its last.
+- A day that each of the tanks spent in a dry spell has 0 L drawn, and is "too little" if a count holds.
+
 ## What's only tested
 - Reading the files and the command line, including which spellings are one truck or neighborhood.
   Case, spaces and hyphens make no difference, except that "1-12", "11-2" and "112" are three names.
@@ -162,14 +215,18 @@ Neighborhoods
   begins and ends, and which hour of the day a time is in.
 - All estimates in liters: each hour's demand, adding it up over a spell, and the water drawn during
   a refill.
+- The liters that a tank gave on a day, including that none counts on two days, and where a local
+  day begins. Also Each, a day's dry hours and its note, the totals in DAYS SHORT OF WATER and the
+  order of the rows.
+- That `--people` changes no other section.
 - How well the rounds fit. The search for them isn't exhaustive, and may miss a better account.
 - The report's tables and notes, such as where a queue may have drawn a load, and each tank's own
   total hours.
 
 Tests run the command on random days, read its report back and compare it with a plain model. In
-those days each tank is drawn at a steady rate, so the unmet demand has to be exact or unknown. Other
-tests compare the findings with the truth in a simulated operation with noise, a leak and theft. None
-has used real field data.
+those days each tank is drawn at a steady rate, so the unmet demand has to be exact or unknown. With
+`--people`, the records run for several days. Other tests compare the findings with the truth in a
+simulated operation with noise, a leak and theft. None has used real field data.
 
 That a tank's trusted readings, dry spells and silences are in order of time is checked on every run,
 and the proofs rely on that check.

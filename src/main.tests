@@ -109,6 +109,7 @@ test "bad input is refused, and the file is named" with scenarios {
 const example_tanks: Str = embed "../example/tanks.csv"
 const example_readings: Str = embed "../example/readings.csv"
 const example_loads: Str = embed "../example/loads.csv"
+const example_people: Str = embed "../example/people.csv"
 const example_report: Str = embed "../example/report.txt"
 
 fn example_report_with(options: Str) -> Text {
@@ -116,6 +117,7 @@ fn example_report_with(options: Str) -> Text {
     ("tanks", example_tanks),
     ("readings", example_readings),
     ("loads", example_loads),
+    ("people", example_people),
   ]
 
   var report = ""
@@ -158,6 +160,13 @@ test "the example's dead sensor is still unknown in a report on the next day alo
     expect report.contains("School     unknown           1    0.0 h    0.0 h")
     expect report.contains("S1    6 readings at 0 from the start\n")
   })
+}
+
+test "the example's days are those that README.md shows" with scenarios {
+  report = example_report_with("--people people")
+  expect report.contains("Hillside            1         1        0       2          3,673 L\n")
+  expect printed.rows(report, "DAY BY DAY")[2].join("|")
+    == "Hillside|2027-01-06|too little|600|5,327 L|8.8 L|3,673 L|8.7 h|10.4 h"
 }
 
 test "--trust-zeros takes the example's dead sensor for a dry tank" with scenarios {
