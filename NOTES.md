@@ -1,11 +1,12 @@
 # Notes
 
 ## Open questions about the spec
-- **May rounding add to the days' total?** Each tank's day is rounded by itself, and never below 0. So a
-  fall of 25 L that midnight cuts in half gives 13 L to each day, and a day that only has a small rise
-  shows 0 L, though the next day counts the fall back. Rule 10 is taken to be about the liters before
-  that rounding. Carrying the remainder over would keep the total, but a day would no longer be its
-  own nearest liter.
+- **What if a truck loads again before its assumed return?** The ticket takes it to be back after
+  `--trip`, but that would put it on two trips at once (rule 2), and refusing would break rule 12. So
+  the assumed trip ends at that next loading, and its To says "about" that time.
+- **Is a truck that loads twice at one moment still refused, if a return is blank?** It is, and so is one
+  that loads during a trip whose return was logged. No return time would mend either, so the blank
+  isn't taken to be the reason. Accepting them would count a row that was copied twice as two loads.
 
 ## Rules that must always hold
 1. A truck is never credited with more liters than it loaded.
@@ -17,17 +18,21 @@
 7. A neighborhood whose tanks were all seen empty at once is always reported as having gone without.
 8. A neighborhood never merely "ran short" if, at some moment, one tank was dry and all the others were silent.
 9. A day is never "too little" if any of the neighborhood's tanks went unwatched for part of it.
-10. No liter counts on two days, and a day that all the tanks spent dry shows 0 L drawn.
+10. No liter counts on two days, before rounding, and a day that all the tanks spent dry shows 0 L drawn.
 11. Without `--people`, the report has no sections on days, and no time is spent on them.
+12. A blank `returned` is never the reason that a logbook is refused.
+13. An assumed return never makes a sensor count as silent.
+14. A logbook with all its return times gives the same report, whatever `--trip` is.
 
 ## Other rules
 Below, the tolerance is twice `--noise`, and a zero is any level no higher than `--noise`.
 
 Inputs
-- The report covers the time from the earliest row in the readings or loads to the latest.
-- If two consecutive times among all the readings, loadings and returns are more than 180 days of 24 hours apart, the input is refused. Rows with no usable level count. The message gives both times of the earliest such gap. Any other mistake in the files is reported first.
+- The report covers the time from the earliest row in the readings or loads to the latest. An assumed return doesn't stretch it.
+- If two consecutive times among all the readings, loadings and logged returns are more than 180 days of 24 hours apart, the input is refused. Rows with no usable level count. The message gives both times of the earliest such gap. Any other mistake in the files is reported first.
 - A reading for an unlisted tank is refused. So is a date with no time, and a local time that a clock change skips or repeats.
-- A logbook that has one truck on two trips at once is refused.
+- A logbook that has one truck on two trips at once is refused: it loads twice at one moment, or during a trip whose return was logged.
+- If `returned` is blank, the truck is taken to be back `--trip` after it loaded, in elapsed time, or at its next loading if that's sooner. The load is then matched like any other.
 - A tank measures at most 100 m each way. `depot_minutes` is given for every tank or for none.
 - Neighborhoods whose names differ only in case, spaces and hyphens are one, and so are trucks. But a run of spaces and hyphens between two digits counts as one separator: "1-12" and "1 12" are one name, and "11-2" and "112" are two others. Tanks' names are exact.
 - Any Unicode space, hyphen (U+2010, U+2011) or decimal digit counts as one there, but a dash such as "–" is no hyphen.
@@ -63,6 +68,7 @@ Refills and rounds
 - Several loads may share a refill. A share is at least half the refill, or more than the load's and the refill's margins together.
 - A refill's margin is the noise of its two readings, half of what was drawn meanwhile, and what the taps could have masked just before and after.
 - A load is unexplained if it has no stop, or if more is left than its margin, which is 3% of it plus its refills' margins.
+- A load with an assumed return has "about" before its To. If it's unexplained, its note begins with "no return time was logged". "No readings then" is about the whole assumed trip, even past the period's end, and makes no sensor silent.
 - If an unexplained load is credited with refills whose first readings show an empty tank, its note ends with "a queue may have drawn it at" and those tanks, in the order of the stops. That changes no figure.
 - On one trip, two tanks are at least `--drive` apart, and at least the difference between their `depot_minutes`. Between trips, a truck needs just the drives to the depot and back, even if they add up to less than `--drive`.
 - The same records always give the same report.
@@ -70,7 +76,7 @@ Refills and rounds
 Days, with `--people`
 - The days are the period's local dates, without the last if the period ends just as it begins, and without a date that the clocks skip. Each runs from its first moment to the next day's, even outside the period.
 - What people drew is counted between consecutive trusted readings with no silence between them. It's nothing in a dry spell, and otherwise the usual demand during a refill. Otherwise it's the fall, spread evenly over the time outside dry spells, less any leak in that time. A level below the outlet counts as the outlet, and a small rise is a negative fall.
-- Each tank's day is rounded to the nearest liter, with a half going up, and is never below 0. Then the tanks are added up.
+- Each tank's day is rounded to the nearest liter, with a half going up, and is never below 0. Then the tanks are added up. So 25 L that midnight cuts in half shows as 13 L on each day, which the owner accepts.
 - The sum is "roughly" if a refill's hours that day were borrowed. It's partly unknown if their demand is unknown, or if any tank spent part of the day in a silence, before its first trusted reading or after its last.
 - Each is rounded down to a tenth, and Short by up to a liter. Each takes the wording of its row's Drawn, so it can be "0.0 L + unknown". Short by does on a "too little" day, and is "0 L" on an "enough" day and "unknown" on an "unknown" one.
 - A "too little" day has the note "a queue may have drawn more" if one of the neighborhood's refills began that day from an empty reading, and is credited to an unexplained load. A reading at midnight is in the day that begins then.
