@@ -164,13 +164,17 @@ fn Records.period(self) -> Span {
     every sample in own { result.from <= sample.time <= result.to }
   }
 
-  claim every load in @logbook.loads { result.from <= load.trip.from and load.trip.to <= result.to }
+  claim every load in @logbook.loads {
+    result.from <= load.trip.from <= result.to
+      and if load.is_return_logged { load.trip.to <= result.to }
+  }
+
   claim @has_row_at(result.from) and @has_row_at(result.to)
 
   spans.around(@times()) else panic("a log with no readings is refused")
 }
 
-// Those of all rows, with a usable level or not.
+// Those of all rows, with a usable level or not. An assumed return is no record.
 fn Records.times(self) -> List<Time> {
   claim every time in result { @has_row_at(time) }
   claim every time: Int {
@@ -179,7 +183,7 @@ fn Records.times(self) -> List<Time> {
 
   var times = @samples.flat_map(own => own.map(sample => sample.time))
   times.extend(@logbook.loads.map(load => load.trip.from))
-  times.extend(@logbook.loads.map(load => load.trip.to))
+  times.extend(@logbook.loads.filter(load => load.is_return_logged).map(load => load.trip.to))
   times
 }
 
@@ -227,5 +231,8 @@ spec fn Records.are_consecutive(self, earlier: Int, later: Int) -> Bool {
 spec fn Records.has_row_at(self, time: Int) -> Bool {
   (any own in @samples {
     any sample in own { sample.time == time }
-  }) or any load in @logbook.loads { load.trip.from == time or load.trip.to == time }
+  })
+    or any load in @logbook.loads {
+      load.trip.from == time or (load.is_return_logged and load.trip.to == time)
+    }
 }

@@ -4,10 +4,16 @@ import ./local_time { LocalClock }
 import ./rows { BadFile, BadRow }
 import ./spans { Span }
 import ./spelling
-import ./units { Liters, Time }
+import ./units { Liters, Time, TripLength }
 
 // `truck` is a position in the logbook's list of trucks, and `trip` runs from loading to return.
-pub data Load { truck: Size, trip: Span, liters: Liters, line: Int = 0 }
+pub data Load {
+  truck: Size,
+  trip: Span,
+  liters: Liters,
+  line: Int = 0,
+  is_return_logged: Bool = true,  // If not, the trip's end is only assumed.
+}
 
 // The loads are in order of loading.
 pub type Logbook { pub readonly trucks: List<Text>, pub readonly loads: List<Load> }
@@ -41,18 +47,51 @@ pub fn Logbook.new(take trucks: List<Text>, take loads: List<Load>) -> Logbook {
   Logbook { trucks, loads }
 }
 
+// A load as the logbook has it.
+data Entry { truck: Size, loaded: Time, returned: Time?, liters: Liters, line: Int }
+  where returned is not some(back) or loaded < back
+
+pub const default_trip: TripLength = 3 * units.hour
+
+// A truck with no return time is taken to be back after the usual trip, or when it next loads if
+// that's sooner.
+fn with_returns(entries: [Entry], usual_trip: TripLength) -> List<Load> {
+  loadings = entries.map(entry => (entry.truck, entry.loaded)).sorted()
+  entries.map(entry => Load {
+    truck: entry.truck,
+    trip: Span {
+      from: entry.loaded,
+      to: entry.returned else assumed_return(entry, loadings, usual_trip),
+    },
+    liters: entry.liters,
+    line: entry.line,
+    is_return_logged: entry.returned is not none,
+  })
+}
+
+// `loadings` has each load's truck and time, in order.
+fn assumed_return(entry: Entry, loadings: [(Size, Time)], usual_trip: TripLength) -> Time {
+  usual = entry.loaded + usual_trip
+  next = loadings.partition_point(loading => loading <= (entry.truck, entry.loaded))
+  if loadings.get(next) is some((truck, loaded)) and truck == entry.truck {
+    min(usual, loaded)
+  } else {
+    usual
+  }
+}
+
 data Row { truck: Text, loaded: Text, returned: Text, liters: F64 }
 
 Row is csv.Csv
 
-pub fn parse(text: Str, clock: LocalClock) -> Logbook {
-  var trucks = List<Text>(), positions = Map<Text, Size>(), loads = List<Load>()
+pub fn parse(text: Str, clock: LocalClock, usual_trip: TripLength = default_trip) -> Logbook {
+  var trucks = List<Text>(), positions = Map<Text, Size>(), entries = List<Entry>()
   rows.each_row<Row>(text, [], (row, line) => {
     if row.truck.is_empty() { fail BadRow { message: "the truck needs a name" } }
 
-    from = clock.parse(row.loaded)
-    to = clock.parse(row.returned)
-    if to <= from {
+    loaded = clock.parse(row.loaded)
+    returned: Time? = if row.returned.is_blank() { none } else { clock.parse(row.returned) }
+    if returned is some(back) and back <= loaded {
       fail BadRow { message: "a truck must return after it loads" }
     }
 
@@ -63,8 +102,8 @@ pub fn parse(text: Str, clock: LocalClock) -> Logbook {
     // If T1 and t-1 were two trucks, the one that they name could be in two places at once.
     truck = positions.get_or_insert(spelling.key(row.truck), trucks.size)
     if truck == trucks.size { trucks.push(row.truck) }
-    loads.push(Load { truck, trip: Span { from, to }, liters, line })
+    entries.push(Entry { truck, loaded, returned, liters, line })
   })
 
-  Logbook(trucks, loads)
+  Logbook(trucks, with_returns(entries, usual_trip))
 }

@@ -48,3 +48,40 @@ test "other mistakes are refused" {
     message: "line 2: liters must be from 1 to a billion",
   }
 }
+
+test "a truck with no return time is taken to be back after 3 hours" {
+  expect read("T1,@06:00,{each("", " ", "\"\"", "\u{a0}")},500").loads
+    == [Load { truck: 0, trip: hours(6.0, 9.0), liters: 500, line: 2, is_return_logged: false }]
+}
+
+test "an assumed trip ends when that truck next loads, and not when another does" {
+  logbook = read("t-1,@08:00,@08:30,500\nT1,@06:00,,500\nT2,@06:30,,500\nT1,@07:00,,500")
+  expect logbook.loads.map(load => load.trip)
+    == [hours(6.0, 7.0), hours(6.5, 9.5), hours(7.0, 8.0), hours(8.0, 8.5)]
+}
+
+test "a load that no return time would fit is still refused" {
+  for rows in [
+    "T1,@06:00,@08:00,500\nT1,@07:59,,500",
+    "T1,@06:00,@08:00,500\nT1,@06:00,,500",
+    "T1,@06:00,,500\nT1,@06:00,,500",
+  ] {
+    expect read(rows) fails BadFile {
+      message: "line 3: T1 loads before it's back from another trip",
+    }
+  }
+}
+
+test "only the return may be blank, and its column must be there" {
+  expect read("T1,,{each("", "@08:00")},500") fails BadFile {
+    message: "line 2: expected a time such as 2027-01-04 06:30, but found \"\"",
+  }
+
+  expect read("T1,@06:00,later,500") fails BadFile {
+    message: "line 2: expected a time such as 2027-01-04 06:30, but found \"later\"",
+  }
+
+  expect parse("truck,loaded,liters\n", LocalClock.utc()) fails BadFile {
+    message: "there's no column called returned",
+  }
+}

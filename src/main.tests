@@ -260,6 +260,23 @@ test "the earliest long gap is given, by the local clocks" with scenarios {
   })
 }
 
+test "an assumed return doesn't stretch the period or silence a sensor" with scenarios {
+  with_tool(() => {
+    report = run_with_rows("", "T1,2027-02-01 10:00,,500").stdout
+    expect report.starts_with("Water from 2027-02-01 06:00 to 2027-02-01 10:00 (UTC)\n")
+    expect report.contains("Hill  had water") and report.contains("SILENT SENSORS\nNone found.")
+  })
+}
+
+test "an assumed return doesn't shorten a long gap, but its loading does" with scenarios {
+  with_tool(() => {
+    trip = "T1,2027-02-01 10:00,,500"
+    expect run_with_rows("A,2027-07-31 10:00,43", trip).exit_code == 0
+    expect run_with_rows("A,2027-07-31 10:01,43", trip)
+      == gap_refusal("2027-02-01 10:00", "2027-07-31 10:01")
+  })
+}
+
 test "--people adds the two sections of each worked example, and changes no other" with scenarios {
   case = worked_days.all[each(0..worked_days.all.size)]
   with_tool(() => {

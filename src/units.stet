@@ -24,6 +24,9 @@ pub const day = 86_400
 // How many seconds a drive takes.
 pub type Drive = Int where 1 <= it <= day
 
+// How many seconds a truck is taken to be out, if nobody noted its return.
+pub type TripLength = Int where 1 <= it <= day
+
 // Returns none unless the length is from 0 to 100 m.
 pub fn from_centimeters(centimeters: F64) -> Millimeters? {
   Millimeters.of(try (centimeters * 10.0).round().to_int())
