@@ -177,6 +177,25 @@ test "queues are named last, once each and in the order of the stops" {
   expect load.ends_with(" L no readings then from D; a queue may have drawn it at B, A")
 }
 
+test "an assumed return is shown as about, with its date if that's a later one" {
+  trips = "T1,@06:00,,2000\nT1,@07:30,@08:00,500\nT1,@22:00,,500"
+  expect rows_of(report_on([TankLog { levels: [50, 90, 90] }], trips: trips), "TRUCK ROUNDS") == [
+    "T1 2027-02-01 06:00 about 07:30 2,000 L 2,000 L",
+    "A 2027-02-01 06:05 06:07 2,000 L 2,000 L roughly 0 L",
+    "T1 2027-02-01 07:30 08:00 500 L 0 L",
+    "T1 2027-02-01 22:00 about 2027-02-02 01:00 500 L 0 L",
+  ]
+}
+
+test "a missing return time is the first of an unexplained load's notes" {
+  logs = [TankLog { levels: [5, 5, 25, 25, 25] }, TankLog { levels: [50] }]
+  [load] =
+    rows_of(report_on(logs, trips: "T1,@06:00,,9000"), unexplained) else panic("there's one load")
+  expect load.ends_with(
+    " L no return time was logged; no readings then from B; a queue may have drawn it at A"
+  )
+}
+
 const no_reading = F64(silent)
 
 test "a neighborhood with one tank dry and the other silent may have gone without" {

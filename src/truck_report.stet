@@ -40,8 +40,8 @@ pub fn unexplained_section(found: Findings, clock: LocalClock) -> Text {
 
 // An unexplained load points at a driver, so say what else could account for it.
 fn doubts(found: Findings, load: Size, clock: LocalClock) -> Text {
-  trip = found.matching.plan.rounds[load].load.trip
-  unseen: List<Text> = found.histories.filter_map(history => if history.was_watched(trip) {
+  own = found.matching.plan.rounds[load].load
+  unseen: List<Text> = found.histories.filter_map(history => if history.was_watched(own.trip) {
     none
   } else {
     history.tank.name
@@ -53,6 +53,7 @@ fn doubts(found: Findings, load: Size, clock: LocalClock) -> Text {
 
   queues: List<Text> = found.queues(load).map(target => found.histories[target.tank].tank.name)
   var notes = List<Text>()
+  if not own.is_return_logged { notes.push("no return time was logged") }
   if not unseen.is_empty() { notes.push("no readings then from {names(unseen)}") }
   if not rivals.is_empty() { notes.push("the shortfall may belong to {names(rivals)}") }
   if not queues.is_empty() { notes.push("a queue may have drawn it at {names(queues)}") }
@@ -85,7 +86,11 @@ pub fn rounds_section(found: Findings, clock: LocalClock) -> Text {
     rows.push([
       truck_name(found, load),
       clock.show(trip.from),
-      clock.show_end(trip),
+      if round.load.is_return_logged {
+        clock.show_end(trip)
+      } else {
+        "about {clock.show_end(trip)}"
+      },
       liters(round.load.liters),
       liters(round.load.liters - round.left()),
     ])
