@@ -13,7 +13,7 @@ import ./report
 import ./rounds { Haulage, PumpRate }
 import ./rows { BadFile }
 import ./tanks
-import ./units { Liters, Millimeters, Minimum }
+import ./units { Liters, Millimeters, Minimum, TripLength }
 
 // Rebuilds water deliveries and shortages from the levels in shared tanks.
 data Options {
@@ -31,6 +31,7 @@ data Options {
   leak_rate: Liters = 20,      // a leak loses more liters than this in an hour
   pump_rate: PumpRate = 1000,  // the most liters that a truck unloads in a minute
   drive: Interval = 5m,        // the shortest drive between two places
+  trip: Interval = 3h,         // how long a truck is out, if its return isn't logged
 }
   where night_starts != night_ends, "the night can't start and end at the same hour",
     minimum is none or people is not none, "--minimum needs --people"
@@ -70,6 +71,7 @@ fn Options.assumptions(self) -> Assumptions {
       and result.leak_rate == @leak_rate
       and result.haulage.pump_rate == @pump_rate
       and result.haulage.drive == @drive.seconds()
+      and result.trip == @trip.seconds()
       and result.minimum == (@minimum else 15)
   }
 
@@ -78,12 +80,13 @@ fn Options.assumptions(self) -> Assumptions {
     sensor: Sensor { noise: @noise, max_gap: @max_gap.seconds(), trusts_zeros: @trust_zeros },
     night: Night { starts: @night_starts, ends: @night_ends },
     haulage: Haulage { pump_rate: @pump_rate, drive: @drive.seconds() },
+    trip: @trip.seconds(),
     leak_rate: @leak_rate,
     minimum: @minimum else default_minimum,
   }
 }
 
-fn Options.read_records(self, clock: LocalClock) -> Records {
+fn Options.read_records(self, clock: LocalClock, trip: TripLength) -> Records {
   // Each part is what its own file held.
   claim if succeeds {
     any io.read_text(path, _) returned text {
@@ -101,7 +104,9 @@ fn Options.read_records(self, clock: LocalClock) -> Records {
 
   claim if succeeds {
     any io.read_text(path, _) returned text {
-      path == @loads.path() and loads.parse(text, clock) returns parsed and parsed == result.logbook
+      path == @loads.path()
+        and loads.parse(text, clock, trip) returns parsed
+        and parsed == result.logbook
     }
   }
 
@@ -120,7 +125,7 @@ fn Options.read_records(self, clock: LocalClock) -> Records {
 
   all_tanks = read_file(@tanks, text => tanks.parse(text))
   samples = read_file(@readings, text => readings.parse(text, all_tanks, clock))
-  logbook = read_file(@loads, text => loads.parse(text, clock))
+  logbook = read_file(@loads, text => loads.parse(text, clock, trip))
   counted: Census? = if @people is some(file) {
     read_file(file, text => census.parse(text, all_tanks))
   } else {
@@ -142,15 +147,16 @@ fn make_report(options: Options) -> Text {
   // It's the report on those records, under the options that were given.
   claim if succeeds {
     assumed = options.assumptions()
-    any Options.read_records(given, clock) returned records {
+    any Options.read_records(given, clock, trip) returned records {
       identical(given, options)
         and identical(clock, assumed.clock)
+        and trip == assumed.trip
         and result == report.text(findings.work_out(records, assumed), clock)
     }
   }
 
   assumptions = options.assumptions()
-  records = options.read_records(assumptions.clock)
+  records = options.read_records(assumptions.clock, assumptions.trip)
   report.text(findings.work_out(records, assumptions), assumptions.clock)
 }
 

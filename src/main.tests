@@ -195,7 +195,7 @@ test "the options' defaults are those in README.md" with scenarios {
       )
     expect defaults == [
       "--max-gap 7200s", "--noise 10", "--night-starts 0", "--night-ends 4", "--leak-rate 20",
-      "--pump-rate 1000", "--drive 300s",
+      "--pump-rate 1000", "--drive 300s", "--trip 10800s",
     ]
   })
 }
@@ -274,6 +274,38 @@ test "an assumed return doesn't shorten a long gap, but its loading does" with s
     expect run_with_rows("A,2027-07-31 10:00,43", trip).exit_code == 0
     expect run_with_rows("A,2027-07-31 10:01,43", trip)
       == gap_refusal("2027-02-01 10:00", "2027-07-31 10:01")
+  })
+}
+
+test "--trip is from 1s to 24h, and says when a truck is taken to be back" with scenarios {
+  with_tool(() => {
+    trip = "T1,2027-02-01 07:30:59,,500"
+    for (length, back) in [("1s", "07:31"), ("90m", "09:00"), ("24h", "2027-02-02 07:30")] {
+      expect run_with_rows("", trip, "--trip {length}").stdout.contains("07:30  about {back}  ")
+    }
+
+    for length in ["0s", "999ms", "86401s", "3"] {
+      outcome = run_with_rows("", trip, "--trip {length}")
+      expect outcome.exit_code == 2 and outcome.stderr.contains("--trip")
+    }
+  })
+}
+
+test "--trip changes nothing in the example, which has all its return times" with scenarios {
+  expect example_report_with("--trip {each("1s", "24h")}") == example_report
+}
+
+test "a return that's assumed past the end of the calendar is shown as its last minute"
+    with scenarios {
+  with_tool(() => {
+    write_file("readings.csv", "tank,time,level_cm\nA,9999-12-31 23:00,50\n")
+    write_file("loads.csv", "truck,loaded,returned,liters\nT1,9999-12-31 23:59,,500\n")
+
+    // West of UTC, the calendar ends when UTC's does.
+    (zone, last) =
+      each(("UTC", "23:59"), ("Pacific/Kiritimati", "23:59"), ("Pacific/Pago_Pago", "12:59"))
+    expect run_command("tanks.csv readings.csv loads.csv --trip 24h --zone {zone}").stdout
+      .contains("9999-12-31 {last}  about 9999-12-31 {last}")
   })
 }
 
