@@ -4,6 +4,7 @@ import ./drawn_day { Day, TankDay, minutes_with, stamp }
 import ./drawn_people { Survey }
 import ./printed { Amount, hours }
 import ./worked_days
+import ./worked_trips
 
 const tanks_csv =
   "tank,neighborhood,shape,height_cm,length_cm,width_cm,outlet_cm\nA,Hill,box,100,500,200,0\n"
@@ -306,6 +307,30 @@ test "a return that's assumed past the end of the calendar is shown as its last 
       each(("UTC", "23:59"), ("Pacific/Kiritimati", "23:59"), ("Pacific/Pago_Pago", "12:59"))
     expect run_command("tanks.csv readings.csv loads.csv --trip 24h --zone {zone}").stdout
       .contains("9999-12-31 {last}  about 9999-12-31 {last}")
+  })
+}
+
+test "each worked example of a load with no return time" with scenarios {
+  case = worked_trips.all[each(0..worked_trips.all.size)]
+  with_tool(() => {
+    write_file("tanks.csv", "{tanks_csv.lines()[0]}\n{case.tanks}")
+    write_file("readings.csv", "tank,time,level_cm\n{case.readings}")
+    write_file("loads.csv", "truck,loaded,returned,liters\n{case.loads}")
+    report = run_command("tanks.csv readings.csv loads.csv {case.options}").stdout
+    expect report.starts_with("{case.period}\n") and report.contains("SILENT SENSORS\nNone found.")
+    expect report.contains("CAN'T EXPLAIN\n{case.unexplained}\n\n")
+    expect report.contains("that fits)\n{case.rounds}\n\n")
+  })
+}
+
+test "the worked examples that are refused, though a return may be blank" with scenarios {
+  with_tool(() => {
+    expect run_with_rows("A,2027-07-31 13:00,100", "T1,2027-02-01 12:00,,5000")
+      == gap_refusal("2027-02-01 12:00", "2027-07-31 13:00")
+    expect run_with_rows("", "T1,2027-02-01 07:30,,5000\nT2,2027-02-01 08:00,later,5000")
+      == refusal("trips.csv: line 3: expected a time such as 2027-01-04 06:30, but found \"later\"")
+    expect run_with_rows("", "T1,2027-02-01 07:30,,5000", "--trip 25h")
+      == refusal("--trip: must be from 1s to 24h (see --help)")
   })
 }
 
