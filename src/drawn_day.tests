@@ -23,7 +23,7 @@ pub data TankDay {
   junk: List<Junk> = [],
 }
 
-pub data Trip { truck: Text, time: Stretch, liters: Int }
+pub data Trip { truck: Text, time: Stretch, liters: Int, is_return_logged: Bool = true }
 
 pub data Day {
   zone: Text,
@@ -32,11 +32,12 @@ pub data Day {
   pump_rate: Int,
   drive: Int,
   lists_drives: Bool,  // If not, every tank is `drive` from the depot.
+  usual_trip: Int = 180,
   tanks: List<TankDay> = [],
   trips: List<Trip> = [],
 }
 
-pub fn Day.draw(seed: u64, closes: Int = 23 * 60) -> Day {
+pub fn Day.draw(seed: u64, closes: Int = 23 * 60, may_lack_returns: Bool = true) -> Day {
   var rng = random.new(seed)
   var day = Day {
     zone: ["UTC", "Asia/Kabul"][rng.below(2)],
@@ -58,7 +59,23 @@ pub fn Day.draw(seed: u64, closes: Int = 23 * 60) -> Day {
   }
 
   rng.shuffle(edit day.trips)
+  day.usual_trip = [1, 180, 1440, rng.between(20, 300)][rng.below(4)]
+  if may_lack_returns and rng.chance(0.5) {
+    day.trips = day.trips.map(trip => if rng.chance(0.5) { day.without_return(trip) } else { trip })
+  }
+
   day
+}
+
+// The truck is taken to be out until the usual trip is over or it loads again.
+fn Day.without_return(self, trip: Trip) -> Trip {
+  var to = trip.time.from + 1
+  while to < trip.time.from + @usual_trip
+      and not @trips.any(other => other.truck == trip.truck and other.time.from == to) {
+    to += 1
+  }
+
+  Trip { ..trip, time: Stretch { from: trip.time.from, to }, is_return_logged: false }
 }
 
 fn Day.draw_tank(self, name: Str, closes: Int, edit rng: random.Rng) -> TankDay {
@@ -117,7 +134,7 @@ fn centimeters(level: Int) -> Text { "{level / 10}.{level % 10}" }
 
 pub fn Day.arguments(self) -> Text {
   "tanks readings loads --zone {@zone} --max-gap {@max_gap}m --noise {@noise}"
-    + " --pump-rate {@pump_rate} --drive {@drive}m"
+    + " --pump-rate {@pump_rate} --drive {@drive}m --trip {@usual_trip}m"
 }
 
 pub fn Day.files(self) -> List<(Text, Text)> {
@@ -137,7 +154,8 @@ pub fn Day.files(self) -> List<(Text, Text)> {
 
   var loads = "truck,loaded,returned,liters\n"
   for trip in @trips {
-    loads.add("{trip.truck},{stamp(trip.time.from)},{stamp(trip.time.to)},{trip.liters}\n")
+    returned = if trip.is_return_logged { stamp(trip.time.to) } else { "" }
+    loads.add("{trip.truck},{stamp(trip.time.from)},{returned},{trip.liters}\n")
   }
 
   [("tanks", tanks), ("readings", readings), ("loads", loads)]
@@ -155,7 +173,8 @@ pub fn Stretch.touches(self, time: Int) -> Bool { @from <= time <= @to }
 fn Stretch.touches_half(self, half: Int) -> Bool { 2 * @from <= half <= 2 * @to }
 
 pub fn Day.period(self) -> Stretch {
-  var times = @trips.flat_map(trip => [trip.time.from, trip.time.to])
+  var times = @trips.map(trip => trip.time.from)
+  times += @trips.filter(trip => trip.is_return_logged).map(trip => trip.time.to)
   for tank in @tanks {
     times += tank.seen.map(seen => seen.time) + tank.junk.map(junk => junk.time)
   }

@@ -1,6 +1,6 @@
 // These tests run the real main on a simulated machine.
 import server/scenarios { CommandResult, run_command, write_file }
-import ./drawn_day { Day, TankDay, minutes_with, stamp }
+import ./drawn_day { Day, TankDay, Trip, minutes_with, stamp }
 import ./drawn_people { Survey }
 import ./printed { Amount, hours }
 import ./worked_days
@@ -576,19 +576,42 @@ test "no truck is printed with more liters than it loaded" (seed: u64) with scen
   }
 }
 
+test "a load with no return time has the stops that it would if the assumed time were logged" (
+  seed: u64,
+) with scenarios {
+  day = Day.draw(seed)
+  filled_in = Day { ..day, trips: day.trips.map(trip => Trip { ..trip, is_return_logged: true }) }
+  expect printed.rounds(report_on(day)).map(round => (round.trip.time, round.stops))
+    == printed.rounds(report_on(filled_in)).map(round => (round.trip.time, round.stops))
+}
+
+test "--trip changes nothing if every return is logged, and never what's said of the tanks" (
+  seed: u64,
+) with scenarios {
+  day = Day.draw(seed)
+  report = report_on(day)
+  other = report_on(Day { ..day, usual_trip: 1441 - day.usual_trip })
+  expect report.cut_text("DELIVERIES").0 == other.cut_text("DELIVERIES").0
+  if day.trips.all(trip => trip.is_return_logged) { expect report == other }
+}
+
 fn first_few(names: [Text]) -> Text {
   more = if names.size > 3 { " and {names.size - 3} more" } else { "" }
   "{names.first_items(3).join(", ")}{more}"
 }
 
-test "an unexplained load is printed with the tanks that had no readings then" (seed: u64)
-    with scenarios {
+test "an unexplained load is printed with a missing return time, and the tanks that had no readings then" (
+  seed: u64,
+) with scenarios {
   day = Day.draw(seed)
   for cells in printed.rows(report_on(day), "LOADS THE") {
     trip = day.trips.first_where(each => cells[..2] == row([each.truck, stamp(each.time.from)]))
       else panic("it's in the logbook")
     unseen = day.tanks.filter(tank => not day.was_watched(tank, trip.time)).map(tank => tank.name)
-    note = cells.get(5) else ""
+    whole = cells.get(5) else ""
+    expect (whole.cut(';').0 == "no return time was logged") == not trip.is_return_logged
+
+    note = whole.trim_prefix("no return time was logged; ")
     if unseen.is_empty() {
       expect not note.contains("no readings")
     } else {
@@ -633,7 +656,7 @@ test "no truck is printed in two places at once, or with no time to drive and pu
 // On this day, two tanks are 1 and 12 minutes from the depot, and --drive is 17 minutes.
 test "a truck that reloads drives by the depot's minutes, even if --drive is longer"
     with scenarios {
-  expect_timetables(Day.draw(21_474_836_614))
+  expect_timetables(Day.draw(21_474_836_614, may_lack_returns: false))
 }
 
 fn expect_timetables(day: Day) {

@@ -35,10 +35,15 @@ pub data Round { trip: Trip, credited: Int, stops: List<Stop> = [] }
 pub fn rounds(report: Str) -> List<Round> {
   var found = List<Round>()
   for cells in rows(report, "TRUCK ROUNDS") {
-    time = Stretch { from: minute(cells[1]), to: minute(cells[2]) }
+    time = Stretch { from: minute(cells[1]), to: minute(cells[2].trim_prefix("about ")) }
     if cells[0].starts_with("T") {
       found.push(Round {
-        trip: Trip { truck: cells[0], time, liters: liters(cells[3]) },
+        trip: Trip {
+          truck: cells[0],
+          time,
+          liters: liters(cells[3]),
+          is_return_logged: not cells[2].starts_with("about "),
+        },
         credited: liters(cells[4]),
       })
     } else {
@@ -55,8 +60,10 @@ pub fn rounds(report: Str) -> List<Round> {
   found
 }
 
-// Every trip is on the drawn day itself.
+// Every trip is on the drawn day itself, but a return may be assumed on the next.
 fn minute(cell: Str) -> Int {
+  if cell.strip_prefix("2027-01-05 ") is some(time) { return 1440 + minute(time) }
+
   [some(hour), some(past)] = cell.trim_prefix("2027-01-04 ").split(':').map(part => part.to_int())
     else panic("that's a time")
   hour * 60 + past
