@@ -28,7 +28,20 @@ pub spec fn trips_are_apart(loads: [Load]) -> Bool {
   }
 }
 
+spec fn has_clash(loads: [Load]) -> Bool {
+  any i in 0..loads.size {
+    any j in 0..loads.size { i != j and not are_apart(loads[i], loads[j]) }
+  }
+}
+
+spec fn are_apart(a: Load, b: Load) -> Bool {
+  a.truck != b.truck or a.trip.to <= b.trip.from or b.trip.to <= a.trip.from
+}
+
 pub fn Logbook.new(take trucks: List<Text>, take loads: List<Load>) -> Logbook {
+  claim if fails { has_clash(old loads) }
+  claim if succeeds { is_permutation(result.loads, old loads) }
+
   loads.sort_by(load => (load.trip.from, load.trip.to))
   var back_at = Map<Int, Time>()
   for at, load in loads {
@@ -36,7 +49,13 @@ pub fn Logbook.new(take trucks: List<Text>, take loads: List<Load>) -> Logbook {
       back_at.get(loads[i].truck) is some(back) and loads[i].trip.to <= back
     }
 
+    invariant every truck, back in back_at {
+      any i in 0..at { loads[i].truck == truck and loads[i].trip.to == back }
+    }
+
     if back_at.get(load.truck) is some(back) and load.trip.from < back {
+      prove has_clash(loads)
+      proof permutation_all_pairs(loads, old loads, (a, b) => are_apart(a, b))
       truck = trucks[load.truck]
       fail BadFile { message: "line {load.line}: {truck} loads before it's back from another trip" }
     }
@@ -56,6 +75,23 @@ pub const default_trip: TripLength = 3 * units.hour
 // A truck with no return time is taken to be back after the usual trip, or when it next loads if
 // that's sooner.
 fn with_returns(entries: [Entry], usual_trip: TripLength) -> List<Load> {
+  // Nothing that was logged is changed, whatever the usual trip is.
+  claim result.size == entries.size and every i, entry in entries {
+    load = result[i]
+    load.truck == entry.truck
+      and load.trip.from == entry.loaded
+      and load.liters == entry.liters
+      and load.line == entry.line
+      and load.is_return_logged == (entry.returned is not none)
+      and if entry.returned is some(back) { load.trip.to == back }
+  }
+
+  claim every i, entry in entries {
+    if entry.returned is none {
+      is_assumed_return(result[i].trip.to, entry, entries, usual_trip)
+    }
+  }
+
   loadings = entries.map(entry => (entry.truck, entry.loaded)).sorted()
   entries.map(entry => Load {
     truck: entry.truck,
@@ -69,6 +105,16 @@ fn with_returns(entries: [Entry], usual_trip: TripLength) -> List<Load> {
   })
 }
 
+// It's the first moment at which the usual trip is over or the truck loads again.
+spec fn is_assumed_return(back: Int, entry: Entry, entries: [Entry], usual_trip: Int) -> Bool {
+  entry.loaded < back <= entry.loaded + usual_trip
+    and (back == entry.loaded + usual_trip
+      or any other in entries { other.truck == entry.truck and other.loaded == back })
+    and every other in entries {
+      not (other.truck == entry.truck and entry.loaded < other.loaded < back)
+    }
+}
+
 // `loadings` has each load's truck and time, in order.
 fn assumed_return(entry: Entry, loadings: [(Size, Time)], usual_trip: TripLength) -> Time {
   usual = entry.loaded + usual_trip
@@ -78,6 +124,28 @@ fn assumed_return(entry: Entry, loadings: [(Size, Time)], usual_trip: TripLength
   } else {
     usual
   }
+}
+
+fn logbook_of(take trucks: List<Text>, entries: [Entry], usual_trip: TripLength) -> Logbook {
+  // A blank return is never the reason for a refusal.
+  claim if fails {
+    any i in 0..entries.size {
+      any j in 0..entries.size { i != j and loads_during(entries[i], entries[j]) }
+    }
+  }
+
+  claim if succeeds {
+    is_permutation(result.loads, with_returns(entries, usual_trip))
+  }
+
+  Logbook(trucks, with_returns(entries, usual_trip))
+}
+
+// The logged times alone put one truck on both trips at once.
+spec fn loads_during(entry: Entry, other: Entry) -> Bool {
+  entry.truck == other.truck
+    and (entry.loaded == other.loaded
+      or (other.returned is some(back) and other.loaded < entry.loaded < back))
 }
 
 data Row { truck: Text, loaded: Text, returned: Text, liters: F64 }
@@ -105,5 +173,5 @@ pub fn parse(text: Str, clock: LocalClock, usual_trip: TripLength = default_trip
     entries.push(Entry { truck, loaded, returned, liters, line })
   })
 
-  Logbook(trucks, with_returns(entries, usual_trip))
+  logbook_of(trucks, entries, usual_trip)
 }
