@@ -54,8 +54,6 @@ pub fn Logbook.new(take trucks: List<Text>, take loads: List<Load>) -> Logbook {
     }
 
     if back_at.get(load.truck) is some(back) and load.trip.from < back {
-      prove has_clash(loads)
-      proof permutation_all_pairs(loads, old loads, (a, b) => are_apart(a, b))
       truck = trucks[load.truck]
       fail BadFile { message: "line {load.line}: {truck} loads before it's back from another trip" }
     }
