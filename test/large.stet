@@ -24,6 +24,20 @@ fn main() {
     fail error.other("{unexplained} of {real.load_count} honest loads are unexplained")
   }
 
+  // With no return times at all, every load still has its round.
+  var blank = "truck,loaded,returned,liters\n"
+  for line in real.loads_csv.lines()[1..] {
+    [truck, loaded, _, liters] = line.split(',').list() else panic("a load has four cells")
+    blank.add("{truck},{loaded},,{liters}\n")
+  }
+
+  io.save("blank.csv", blank)
+  assumed = exec.output("{program} tanks.csv readings.csv blank.csv", timeout: 2m)
+  marked = section(assumed, "TRUCK ROUNDS").count(line => line.contains(" about "))
+  if marked != real.load_count {
+    fail error.other("{marked} assumed returns for {real.load_count} loads")
+  }
+
   // However many trips weren't logged, a few with a wrong date don't hold up the report. The
   // first loads on the earliest day that's allowed, 180 days before the first reading.
   for (one_in, mistyped, loaded) in [
