@@ -27,7 +27,7 @@ Each is a CSV file with a header. Rows may be in any order, and other columns ar
 |-|-|
 | Tanks | `tank`, `neighborhood`, `shape`, its sizes, `outlet_cm`, and optionally `depot_minutes` |
 | Readings | `tank`, `time`, `level_cm` (the depth of the water) |
-| Loads | `truck`, `loaded`, `returned`, `liters` |
+| Loads | `truck`, `loaded`, `returned` (which may be blank), `liters` |
 | People, for `--people` | `neighborhood`, `people` (1 to 10,000,000), and optionally `from` |
 
 | Shape | Inside sizes |
@@ -44,6 +44,11 @@ like `2027-01-04 06:30` or `2027-01-04T06:30:00+03:00`.
 `from` is a local date, such as `2027-01-06`. A count holds from that date, or from the start if it's
 blank, until the neighborhood's next dated count.
 
+If `returned` is blank, the truck is taken to be back 3 hours after it loaded, or after `--trip`. That's
+elapsed time, even across a change of the clocks. If the same truck loads again sooner, it's taken to
+be back then. The load is matched to refills like any other. An assumed return isn't a record, so it
+doesn't stretch the report's period or count in the rule on gaps below.
+
 One stray date would stretch the whole report. So the input is refused if the readings and loads
 together skip more than 180 days, and the message gives the times on each side of the first such gap.
 
@@ -59,6 +64,7 @@ together skip more than 180 days, and the message gives the times on each side o
 | `--leak-rate` | 20 | A leak loses more liters than this in an hour |
 | `--pump-rate` | 1000 | The most liters that a truck unloads in a minute |
 | `--drive` | `5m` | The shortest drive between two tanks on one trip, or from the depot if that isn't given |
+| `--trip` | `3h` | How long a truck is out if its return isn't logged, from `1s` to `24h` |
 
 ## Reading the report
 A neighborhood gets the first of these verdicts that fits, and they're listed in this order:
@@ -99,6 +105,10 @@ together, a shortfall can land on the wrong one or be spread among them, and the
 the other trips. In simulations with 3,000 L stolen from some loads, one truck's robbed loads were
 all found. With two trucks, between a third and three quarters of the flagged loads were the robbed
 ones, and with six or more, a third at best. The totals loaded and poured don't depend on the match.
+
+A load with no return time has **about** before its To in TRUCK ROUNDS, as in "about 10:30". If it's
+unexplained, its note begins with "no return time was logged". A trip that really took longer than was
+assumed may leave its load unexplained, and a shorter one may be credited with another truck's water.
 
 Other limits:
 - A queue makes the liters poured too low, since people who have waited at an empty tank draw faster
@@ -161,10 +171,16 @@ Trucks
 - A load counts as unexplained just if it has no stop, or more is missing than 3% of it plus its
   refills' margins. A refill lacks a truck just if none of it is credited, or more than its margin
   isn't.
+- A load with no return time is back after `--trip`, or at its truck's next loading if that's sooner.
+  No logged time is changed, whatever `--trip` is.
+- Once its rows are read, a logbook is refused only if a truck loads twice at one moment, or during a
+  trip whose return was logged. So a missing return is never the reason. That a blank cell is read as
+  one is only tested.
 
 Dry and silent tanks
 - No report is printed if the readings and loads skip more than 180 days. Such a gap is found just if
   there is one, and it's the earliest.
+- An assumed return counts neither in those gaps nor in the period, so it never makes a sensor silent.
 - The report's period runs from the earliest row to the latest. A tank's silences are just the gaps
   of more than `--max-gap` between its trusted readings, before the first or after the last, or the
   whole period if it has none.
@@ -218,15 +234,16 @@ Days
 - The liters that a tank gave on a day, including that none counts on two days, and where a local
   day begins. Also Each, a day's dry hours and its note, the totals in DAYS SHORT OF WATER and the
   order of the rows.
-- That `--people` changes no other section.
+- That `--people` changes no other section, and that `--trip` changes nothing in the report on a
+  logbook with all its return times.
 - How well the rounds fit. The search for them isn't exhaustive, and may miss a better account.
 - The report's tables and notes, such as where a queue may have drawn a load, and each tank's own
   total hours.
 
 Tests run the command on random days, read its report back and compare it with a plain model. In
-those days each tank is drawn at a steady rate, so the unmet demand has to be exact or unknown. With
-`--people`, the records run for several days. Other tests compare the findings with the truth in a
-simulated operation with noise, a leak and theft. None has used real field data.
+those days each tank is drawn at a steady rate, so the unmet demand has to be exact or unknown. Some
+lack return times. With `--people`, the records run for several days. Other tests compare the findings
+with the truth in a simulated operation with noise, a leak and theft. None has used real field data.
 
 That a tank's trusted readings, dry spells and silences are in order of time is checked on every run,
 and the proofs rely on that check.
