@@ -155,10 +155,13 @@ Its limits:
 - Each tank's day is rounded by itself and is never below 0, so the days may not add up exactly.
 
 ## What's proved
-The proofs begin with the records as they were parsed, and end with the findings that the report
-puts into words. It's also proved that the command, when it exits with 0, has printed the whole
-report on the files that it was given, with every option passed on. Parsing and wording are
-only tested.
+The rules below are proved. Reading the files and wording the report are only tested. It's also proved
+that the command, when it exits with 0, has printed the whole report on the files that it was given,
+with every option passed on.
+
+A **trusted** reading is one that wasn't set aside as a spike, a doubtful zero or another fault.
+Refills, dry spells and silences come from those alone. Choosing them is mostly only tested, so a real
+empty reading may be set aside, and a faulty one may be trusted.
 
 Trucks
 - A truck is never credited with more liters than it loaded, nor a refill with more than the
@@ -168,18 +171,20 @@ Trucks
 - A refill is a gain of more than twice `--noise` between two trusted readings, with no fall of that
   size between them. A tank's refills don't overlap, and each is offered to the trucks just once.
   Every step up of that size between consecutive readings is in a refill.
-- A load counts as unexplained just if it has no stop, or more is missing than 3% of it plus its
-  refills' margins. A refill lacks a truck just if none of it is credited, or more than its margin
-  isn't.
+- A load is unexplained exactly when it has no stop, or more of it is missing than 3% plus its
+  refills' margins. A refill's margin is an estimate of how far its liters may be off.
+- A refill lacks a truck exactly when none of it is credited, or more than its margin is left over.
 - A load with no return time is back after `--trip`, or at its truck's next loading if that's sooner.
   No logged time is changed, whatever `--trip` is.
-- Once its rows are read, a logbook is refused only if a truck loads twice at one moment, or during a
-  trip whose return was logged. So a missing return is never the reason. That a blank cell is read as
-  one is only tested.
+- Apart from a bad row or a gap of over 180 days, a logbook is refused only if a truck loads twice at
+  one moment, or during a trip whose return was logged. An assumed return never causes such a clash.
+
+These rules limit what a truck is credited with. That an honest load gets its stops is only tested,
+and it can fail when several loads in a row fill one tank ([REVIEWS.md](REVIEWS.md)).
 
 Dry and silent tanks
-- No report is printed if the readings and loads skip more than 180 days. Such a gap is found just if
-  there is one, and it's the earliest.
+- No report is printed if the readings and loads skip more than 180 days. A gap that's refused is a
+  real one, and the earliest.
 - An assumed return counts neither in those gaps nor in the period, so it never makes a sensor silent.
 - The report's period runs from the earliest row to the latest. A tank's silences are just the gaps
   of more than `--max-gap` between its trusted readings, before the first or after the last, or the
@@ -189,36 +194,38 @@ Dry and silent tanks
   such a reading.
 - Each trusted reading is a level that was sent for that tank and time, cut down to the tank's top.
   An empty reading is never set aside as stuck.
-- If the outlet is higher than twice `--noise`, and without `--trust-zeros`, a zero is trusted only
-  after a trusted reading that's below the outlet by more than the noise, or at most the noise above
-  that zero, or in a steady sinking among trusted readings. So zeros from the start are never
-  trusted there.
+- Zeros from the start are never trusted. A later zero is trusted only in a steady sinking, or if the
+  trusted level before it was within the noise of it, or below the outlet by more than the noise.
+  This holds only without `--trust-zeros`, and for an outlet that's higher than twice `--noise`.
 
 Demand
-- A spell's unmet demand is learned from just the falls between two consecutive trusted readings that
-  both show water, with no silence or refill between them. No other time counts as watched.
-- An hour of the day is measured just if it was watched for 30 minutes. Its demand is unknown just
-  if the day or the night that it's in was watched for less. If no hour's demand is known, neither is
-  that of any spell longer than a moment.
+- Time in which a tank was seen empty never counts as low demand. Demand is learned only between two
+  consecutive trusted readings that both show water, with no silence or refill between them.
+- An hour of the day is measured exactly when there are at least 30 minutes of such time in it, over
+  all days. A daytime hour's demand is unknown exactly when all the daytime hours together have less
+  than that, and likewise at night.
+- If no hour's demand is known, a spell's unmet demand is unknown, unless the spell has no length.
+  That it says "unknown" or "roughly" in other cases is only tested.
 
 Neighborhoods
-- Each neighborhood is summed up once, from all its tanks. Its three times count exactly the seconds
-  when all were dry, any was dry and any was silent.
-- It went without just if its "All dry" time is above zero, or all its tanks were in dry spells when
-  a trusted reading showed one empty. So it did if they were all seen empty at once.
-- Failing that, it may have gone without just if, at some moment, some of its tanks were dry and all
-  the others were silent. So it never merely ran short then.
-- It had water just if no tank had a dry spell or a silence, and is unknown just if there was a
-  silence and no spell. Otherwise it ran short.
-- Its unmet demand is the sum of its tanks', and is marked incomplete if any was silent.
+- Each neighborhood is summed up once, from all its tanks. Its "All dry", "Any dry" and "Any unknown"
+  times are exactly those of its tanks' dry spells and silences.
+- It went without exactly when its "All dry" time is above zero, or all its tanks were in dry spells
+  when a trusted reading showed one empty. So it did if trusted readings showed them all empty at
+  once.
+- Failing that, it may have gone without exactly when, at some moment, some of its tanks were dry and
+  all the others were silent. So it never merely ran short then.
+- It had water exactly when no tank had a dry spell or a silence, and is unknown exactly when there
+  was a silence and no spell. Otherwise it ran short.
+- Its unmet demand is the sum of its tanks', and is at least partly unknown if any was silent.
 
 Days
 - No second is in two days. Without `--people`, no day is worked out.
 - Each neighborhood is judged once for each day, from all its tanks and by its latest count that has
   begun. Drawn is the sum of its tanks' days, and none of those is below 0.
-- A day is "enough" just if a count holds and the known liters reach the minimum times the people.
-  Failing that, it's "too little" just if a count holds and no part of Drawn is unknown, and then
-  Short by is the fewest whole liters that would have been enough.
+- A day is "enough" exactly when a count holds and the known liters reach the minimum times the
+  people. Failing that, it's "too little" exactly when a count holds and no part of Drawn is unknown,
+  and then Short by is the fewest whole liters that would have been enough.
 - A day is never "too little" if any of its tanks spent part of it in a silence, before its first
   trusted reading or after its last.
 - A day that each of the tanks spent in a dry spell has 0 L drawn, and is "too little" if a count holds.
@@ -231,9 +238,9 @@ Days
   begins and ends, and which hour of the day a time is in.
 - All estimates in liters: each hour's demand, adding it up over a spell, and the water drawn during
   a refill.
-- The liters that a tank gave on a day, including that none counts on two days, and where a local
-  day begins. Also Each, a day's dry hours and its note, the totals in DAYS SHORT OF WATER and the
-  order of the rows.
+- The liters that a tank gave on a day, including that none counts on two days. Where a local day
+  begins, and that the days cover the whole period. Also Each, a day's dry hours and its note, the
+  totals in DAYS SHORT OF WATER and the order of the rows.
 - That `--people` changes no other section, and that `--trip` changes nothing in the report on a
   logbook with all its return times.
 - How well the rounds fit. The search for them isn't exhaustive, and may miss a better account.
