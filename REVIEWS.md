@@ -88,3 +88,105 @@ README.md does warn of these:
 - **One visit a night can pass for a leak.** With readings at 01:00 and 03:00, 300 L fetched on each of
   two nights is a leak of 150 L/h.
 - **One wrong date within 180 days** makes a neighborhood that had water "unknown".
+
+## 2027-01-09, a second look, of 3794a16
+
+The code is as it was above, so bugs 1 and 2 are still open. Tried, on the built program: leaks that
+change, or that meet people at night; a short load next to an honest one; sensors that flicker, jitter
+or repeat; stray quotes, decimal commas, control characters and other encodings; and simulated seasons
+of 60 tanks and 12 honest trucks, with readings from 5 minutes to a day apart, up to ten stops a load,
+a logbook that's 3 hours off, half the sensors missing, or no return times. None panicked, and no
+season took over 3 s.
+
+Four more bugs were found. The examples use the default options, and this tank, which holds 50 L a cm.
+Its levels are exact and hourly.
+
+    tank,neighborhood,shape,height_cm,length_cm,width_cm,outlet_cm
+    A,Hill,box,200,250,200,5
+
+### Bug 3: the honest driver is listed, and the one who was 4,000 L short is cleared
+    truck,loaded,returned,liters
+    T1,2027-01-04 08:00,2027-01-04 08:55,5000
+    T2,2027-01-04 09:00,2027-01-04 09:55,5000
+
+A's levels from 06:00 are 62, 60, 58, 76, 174, 172, 170. People draw 100 L an hour.
+
+**Right:** T1 is listed with about 4,000 L unexplained, and T2 isn't. The trips don't overlap, and the
+09:00 reading lies between them. The tank gained 900 L in T1's hour, and 4,900 L in T2's.
+
+**Seen:** T2 is listed with 4,000 L unexplained, and T1 isn't listed. T1 is credited with pouring
+5,000 L from 08:05 to 08:10, which the 09:00 reading rules out. With 156 in place of 76, so that T2
+really is the short one, the report is the same to the byte.
+
+T2's note does say that the shortfall may belong to T1. But README.md gives that limit only for trucks
+that are "out together", and here the levels do say which truck it was. It also happens with readings
+5 minutes apart, and with trips three hours apart if the level creeps up by 1 mm an hour between them.
+
+### Bug 4: a small visit at night makes a leak lose more water than ever left the tank
+In bugs 4 to 6 there are no loads. The readings run from 2027-01-04 00:00 to the midnight that ends the
+last day, and people draw 1 cm an hour from 06:00 to 18:00, which is 600 L a day.
+
+Over two days, A leaks 1 cm every hour, and somebody fetches 4 cm between 03:00 and 04:00 each night.
+The levels begin 190, 189, 188, 187, 182, 181, 180, 178 and end at 110. Hill has 50 people.
+
+**Right:** a leak of about 50 L/h and 2,400 L, and two days of 800 L, which is "enough". The leak can't
+be faster, since the level falls by just 50 L an hour from 18:00 to 03:00. In all, 4,000 L left the tank.
+
+**Seen:** a leak of 100 L/h that lost 4,800 L. Both days are "too little", with 0 L drawn.
+
+- Start at 96 and go on for three days, with the level stopping at 5. The tank is dry from 05:30 on the
+  third day, and its unmet demand should be 600 L. **The report says 0 L,** with no "roughly".
+- It needs no real leak. Start at 190 for two days, with no leak and 3 cm fetched between 00:00 and
+  01:00. The level is flat from 01:00 to 06:00 and from 18:00 to midnight, and 1,500 L leave in all. The
+  report has a leak that lost 1,800 L, and two "too little" days of 0 L that should be 750 L and
+  "enough". README.md says that a visit can pass for a leak only if no reading is near the middle of
+  the night, but there's one at 02:00.
+
+### Bug 5: a leak that changes keeps one rate, so the days get the wrong verdicts
+Start at 190. A leaks 0.6 cm an hour on the first day, and 4 cm an hour on the second, to end at 55.6.
+Hill has 100 people.
+
+**Right:** about 5,500 L were lost, and both days are "too little", with 600 L drawn. The second night
+shows 200 L/h plainly, and the report counts it as a night of the leak. By NOTES.md, a leak is no part
+of demand.
+
+**Seen:** 30 L/h, and 1,440 L lost. The second day is "enough", with 4,680 L drawn, or 46.8 L each
+where people got 6.
+
+It goes the other way when a leak is partly mended. With 2.5 cm an hour for two days and 0.6 on the
+third, the leak "lost" 9,000 L, though just 8,520 L left the tank. For 40 people, the third day is "too
+little" with 0 L, and should be "enough" with 600 L. A test fixes the rate as the nights' lower median,
+but neither README.md nor NOTES.md gives that rule or its limit.
+
+### Bug 6: a larger visit at night hides a leak altogether
+As in bug 4's first case, but 10 cm are fetched between 03:00 and 04:00. The levels begin 190, 189, 188,
+187, 176, 175, 174, 172 and end at 98. Hill has 100 people.
+
+**Right:** a leak is listed. By NOTES.md, a night leaks if half of it was seen with water, it lost more
+than the tolerance and `--leak-rate`, and both its halves lost water. Each night here was seen whole and
+lost 700 L: 100 L in its first half, and 600 L in its second. People drew 1,100 L a day, "too little".
+
+**Seen:** PROBABLE LEAKS says "None found." Both days are "enough", with 2,300 L drawn.
+
+### For the owner to decide
+These follow the written rules or the CSV format, but could hurt a user. README.md warns only of the
+last one.
+- **"None found" for leaks can mean that no night could be judged.** With `--max-gap 4h` and readings
+  every 3 hours from 02:00, a steady loss of 100 L/h is no leak, and counts as water drawn. From 00:00,
+  it's found.
+- **Daily readings give sure but wrong answers.** With `--max-gap 24h`, levels of about 100 each morning,
+  and 3,000 L delivered and drawn each day, 100 people have "too little" on every whole day, with at most
+  50 L drawn. All five loads are unexplained, with no note.
+- **A stuck sensor that jitters is believed for days.** With 88 and 88.1 in turn for three days, the
+  neighborhood "had water" with no unknown hours, and its whole days are "too little" with 0 L.
+- **An empty tank that reads just under 0 is unknown.** With the outlet at 0, levels of 12, 9, 6, 3, -0.2,
+  -0.3, -0.1, -0.4 give no dry spell, though those are well within `--noise` of empty.
+- **Two empty readings at one time cancel each other.** If 5 and 5.1 are both sent at each of three
+  hours, as by two exports that round differently, there's no dry spell.
+- **A slow fill that's read in whole centimeters is never found.** In a tank of 1,000 L a cm, read every
+  15 minutes, 100, 100, 101, 101 and so on up to 110 gives 0 L poured, and ten honest loads are listed.
+- **Ditto marks in an ignored column swallow rows, with no warning.** If two loads in a row each have a
+  bare `"` as their note, the second is read as part of that note, and is missing from the report.
+  Readings are lost in the same way, which turned "went without" into "unknown".
+- **The search lists some honest drivers.** In a busy season with no theft and no sensor error, 84 of
+  6,023 loads were unexplained, and 85 refills had no truck.
