@@ -4,6 +4,7 @@ import ./drawn_day { Day, TankDay, Trip, minutes_with, stamp }
 import ./drawn_people { Survey }
 import ./printed { Amount, hours }
 import ./worked_days
+import ./worked_hours { Worked }
 import ./worked_trips
 
 const tanks_csv =
@@ -453,6 +454,17 @@ fn report_from(files: [(Text, Text)], arguments: Str) -> Text {
 
   expect outcome.exit_code == 0 and outcome.stderr.is_empty()
   outcome.stdout
+}
+
+fn expect_sections(case: Worked) {
+  sections = report_from(case.files(), "tanks readings loads").trim_end().split_text("\n\n").list()
+  for expected in case.sections {
+    expect sections.first_where(section => section.starts_with(expected.lines()[0])) == expected
+  }
+}
+
+test "of two trucks that fill a tank in turn, the one that fell short is listed" with scenarios {
+  expect_sections(worked_hours.short_then_honest)
 }
 
 test "a silent or dead sensor is printed as unknown, and an empty tank as dry" (seed: u64)
