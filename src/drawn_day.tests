@@ -169,6 +169,10 @@ pub fn Stretch.has_minute(self, minute: Int) -> Bool { @from <= minute < @to }
 
 pub fn Stretch.touches(self, time: Int) -> Bool { @from <= time <= @to }
 
+pub fn Stretch.overlaps(self, other: Stretch) -> Bool {
+  max(@from, other.from) < min(@to, other.to)
+}
+
 // Takes a time in half minutes.
 fn Stretch.touches_half(self, half: Int) -> Bool { 2 * @from <= half <= 2 * @to }
 
@@ -310,6 +314,99 @@ pub fn Day.fillings(self, tank: TankDay) -> List<Filling> {
   fillings
 }
 
+// From a filling's last reading at or before the trip to its first at or after it, or its own ends.
+pub fn TankDay.part(self, filling: Filling, trip: Trip) -> Stretch {
+  var part = filling.time
+  for seen in @seen.filter(seen => filling.time.touches(seen.time)) {
+    if seen.time <= trip.time.from { part.from = max(part.from, seen.time) }
+    if seen.time >= trip.time.to { part.to = min(part.to, seen.time) }
+  }
+
+  part
+}
+
+// What was poured between two of a filling's readings.
+pub fn Day.poured(self, tank: TankDay, filling: Filling, time: Stretch) -> Int {
+  if time == filling.time { return filling.liters() }
+
+  seen = tank.seen.filter(seen => time.touches(seen.time))
+  with_water = time.minutes() - minutes_with([[time], @spells(tank)], 2)
+  (seen[seen.size - 1].level - seen[0].level) * liters_per_mm + (@demand(tank, with_water) else 0)
+}
+
 pub fn Day.tank(self, name: Str) -> TankDay {
   @tanks.first_where(tank => tank.name == name) else panic("that's a tank")
+}
+
+// Honest loads fill one tank in turn. The records are exact, with a reading between any two trips.
+pub fn Day.draw_shuttle(seed: u64) -> Day {
+  var rng = random.new(seed)
+  var day = Day {
+    zone: "UTC",
+    max_gap: 120,
+    noise: rng.between(0, 10),
+    pump_rate: 5000,
+    drive: 5,
+    lists_drives: false,
+  }
+
+  var tank = TankDay {
+    name: "W1",
+    neighborhood: "Hill",
+    outlet: 50,
+    fall: 10 * rng.between(1, 4),
+    depot_drive: day.drive,
+  }
+
+  tank.read(opens, 600)
+  for _ in 0..3 { tank.read_at(tank.latest().time + 20) }
+
+  turns = rng.between(1, 40)
+  while day.trips.size < turns and tank.latest().time < 21 * 60 and tank.latest().level < 1500 {
+    from = tank.latest().time + rng.below(2) * rng.below(10)
+    time = Stretch { from, to: from + rng.between(15, 50) }
+    end = time.to + rng.below(2) * rng.below(10)
+
+    // The pump runs for 3 minutes, and the tank may be read just before and after.
+    pumps_from = rng.between(time.from + day.drive, time.to - day.drive - 3)
+    if rng.chance(0.1) { tank.read_at(pumps_from) }
+    next = if rng.chance(0.1) { pumps_from + 3 } else { end }
+    gain = 2 * day.noise + rng.between(1, [10, 60, 400][rng.below(3)])
+    liters = (gain + tank.fall * (next - tank.latest().time) / 10) * liters_per_mm
+    tank.read(next, tank.latest().level + gain)
+    if next < end { tank.read_at(end) }
+
+    day.trips.push(Trip { truck: "T{rng.between(1, 3)}", time, liters })
+  }
+
+  for _ in 0..2 { tank.read_at(tank.latest().time + 20) }
+  day.tanks.push(tank)
+  day
+}
+
+// The same levels, but some loads were larger than what was poured, and up to three more trucks
+// were out and brought nothing.
+pub fn Day.with_thefts(take self, seed: u64) -> Day {
+  var rng = random.new(seed)
+  for edit trip in @trips {
+    if rng.chance(0.3) { trip.liters += rng.between(1, 5000) }
+  }
+
+  for truck in 0..rng.between(0, 3) {
+    from = @trips[rng.below(@trips.size)].time.from + rng.below(2) * rng.below(30)
+    time = Stretch { from, to: from + rng.between(15, 70) }
+    @trips.push(Trip { truck: "T{truck + 4}", time, liters: rng.between(500, 5000) })
+  }
+
+  rng.shuffle(edit @trips)
+  self
+}
+
+fn TankDay.latest(self) -> Seen { @seen[@seen.size - 1] }
+
+fn TankDay.read(edit self, time: Int, level: Int) { @seen.push(Seen { time, level }) }
+
+// Nothing has been poured since the last reading.
+fn TankDay.read_at(edit self, time: Int) {
+  @read(time, @latest().level - @fall * (time - @latest().time) / 10)
 }

@@ -1,6 +1,6 @@
 // These tests run the real main on a simulated machine.
 import server/scenarios { CommandResult, run_command, write_file }
-import ./drawn_day { Day, TankDay, Trip, minutes_with, stamp }
+import ./drawn_day { Day, Stretch, TankDay, Trip, minutes_with, stamp }
 import ./drawn_people { Survey }
 import ./printed { Amount, hours }
 import ./worked_days
@@ -733,4 +733,50 @@ test "each printed stop is at a real refill of its tank, and no water is credite
     ("{fillings.size}", fillings.sum(filling => filling.liters())),
     ("{stops.size}", stops.sum(stop => stop.credited)),
   ]
+}
+
+test "no load is credited with more than was poured between the readings on each side of its trip" (
+  seed: u64,
+) with scenarios {
+  day = each(Day.draw(seed), Day.draw_shuttle(seed).with_thefts(seed))
+  for round in printed.rounds(report_on(day)) {
+    for tank in day.tanks {
+      for filling in day.fillings(tank) {
+        credited = round.credit(filling)
+        expect credited == 0
+          or credited <= day.poured(tank, filling, tank.part(filling, round.trip))
+      }
+    }
+  }
+}
+
+test "a shortfall may belong to just the loads that the readings can't tell from it" (seed: u64)
+    with scenarios {
+  day = each(Day.draw(seed), Day.draw_shuttle(seed).with_thefts(seed))
+  report = report_on(day)
+  all_rounds = printed.rounds(report)
+  for cells in printed.rows(report, "LOADS THE") {
+    trip = day.trips.first_where(each => cells[..2] == row([each.truck, stamp(each.time.from)]))
+      else panic("it's in the logbook")
+    var rivals = List<Text>()
+    for tank in day.tanks {
+      open = Stretch {
+        from: trip.time.from + tank.depot_drive,
+        to: trip.time.to - tank.depot_drive,
+      }
+
+      for filling in day.fillings(tank).filter(each => each.time.overlaps(open)) {
+        for other in all_rounds.filter(other => other.trip != trip and other.credit(filling) > 0) {
+          if tank.part(filling, trip).overlaps(tank.part(filling, other.trip)) {
+            rivals.push_unique("{other.trip.truck} at {stamp(other.trip.time.from).last_bytes(5)}")
+          }
+        }
+      }
+    }
+
+    (_, after) = (cells.get(5) else "").cut_text("the shortfall may belong to ")
+    note = (after else "").cut(';').0
+    expect rivals.count(rival => note.contains(rival)) == min(rivals.size, 3)
+    expect note.count(" at ") == min(rivals.size, 3)
+  }
 }

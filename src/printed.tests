@@ -1,5 +1,5 @@
 // Reads a printed report back.
-import ./drawn_day { Stretch, Trip }
+import ./drawn_day { Filling, Stretch, Trip }
 
 // A section's rows, each without its blank cells.
 pub fn rows(report: Str, title: Str) -> List<List<Text>> {
@@ -30,6 +30,12 @@ pub fn liters(cell: Str) -> Int {
 pub data Stop { tank: Text, time: Stretch, credited: Int, rise: Int, drawn: Int }
 
 pub data Round { trip: Trip, credited: Int, stops: List<Stop> = [] }
+
+pub fn Round.credit(self, filling: Filling) -> Int {
+  @stops
+    .filter(stop => stop.tank == filling.tank and filling.time.has_minute(stop.time.from))
+    .sum(stop => stop.credited)
+}
 
 // A truck's name begins with T, and a tank's doesn't.
 pub fn rounds(report: Str) -> List<Round> {
