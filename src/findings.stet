@@ -84,6 +84,7 @@ pub fn work_out(records: Records, assumed: Assumptions) -> Findings {
       sightings.push(Sighting {
         target: Target { refill: refills.size, tank, depot_drive, window: refill.rise.span },
         liters: refill.liters(),
+        pour: refill.pour,
         margin: refill.margin(),
         is_watched: refill.rise.is_watched,
       })
@@ -149,6 +150,7 @@ spec fn are_sightings_of(
       and target.depot_drive == (histories[target.tank].tank.depot_drive else assumed.haulage.drive)
       and target.window == refill.rise.span
       and sighting.liters == refill.rise.liters + refill.drawn.liters
+      and sighting.pour == refill.pour
       and sighting.margin == refill.rise.noise + refill.drawn.liters / 2 + refill.hidden
       and sighting.is_watched == refill.rise.is_watched
   }

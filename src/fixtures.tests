@@ -1,5 +1,6 @@
 // Small tanks and logs for the tests.
 import ./gauge { Gauge, Reading, Sensor }
+import ./pours { Mark, Pour }
 import ./spans { Span }
 import ./tanks { Tank }
 import ./units { Millimeters }
@@ -25,6 +26,11 @@ pub fn every_few_minutes(minutes: Int, levels: [Int]) -> Gauge {
   }
 
   Gauge { tank: box_tank(), sensor: Sensor {}, readings }
+}
+
+// A refill that was read only at its two ends.
+pub fn one_step(window: Span, liters: Int) -> Pour {
+  Pour { marks: [Mark { time: window.from, poured: 0 }, Mark { time: window.to, poured: liters }] }
 }
 
 // A span in hours from the first midnight.

@@ -1,10 +1,12 @@
 // Puts together all that one tank's readings say.
 import ./assumptions { Assumptions }
 import ./consumption
-import ./demand { Demand, Estimate }
+import ./demand { Demand, Estimate, Tally }
 import ./draws { Draw }
+import ./gauge { Gauge }
 import ./leaks { Leak }
 import ./local_time { LocalClock, LocalDay }
+import ./pours { Mark, Pour }
 import ./readings { Sample }
 import ./rises { Rise }
 import ./screening { Fault, Screened }
@@ -21,7 +23,7 @@ pub data Loss { leak: Leak, liters: Int }
 
 // `drawn` is what left the tank while its level was rising, by the taps or by a leak.
 // `hidden` is how much more may have been poured just outside the rise, masked by the taps.
-pub data Refill { rise: Rise, drawn: Estimate, hidden: Int = 0 }
+pub data Refill { rise: Rise, drawn: Estimate, pour: Pour, hidden: Int = 0 }
 
 // What was poured in.
 pub fn Refill.liters(self) -> Int { @rise.liters + @drawn.liters }
@@ -137,14 +139,20 @@ fn History.of(screened: Screened, period: Span, assumed: Assumptions, days: [Loc
 
   refills = all_rises.map(rise => {
     // Nobody knows for how much of a silence there was water to draw.
-    if not rise.is_watched { return Refill { rise, drawn: Estimate { basis: :partial } } }
+    drawn = if rise.is_watched {
+      outflow(usual, all_leaks, rise.span.without(dry), assumed.clock)
+    } else {
+      Estimate { basis: :partial }
+    }
 
-    drawn = outflow(usual, all_leaks, rise.span.without(dry), assumed.clock)
+    pour = pour_of(rise, drawn, gauge, usual, all_leaks, assumed.clock)
+    if not rise.is_watched { return Refill { rise, drawn, pour } }
+
     hidden = draws_beside(rise, all_draws).sum(draw => {
       max(outflow(usual, all_leaks, [draw.span], assumed.clock).liters - draw.liters, 0)
     })
 
-    Refill { rise, drawn, hidden }
+    Refill { rise, drawn, pour, hidden }
   })
 
   logged = spans.around(gauge.readings.map(reading => reading.time))
@@ -179,6 +187,32 @@ fn outflow(usual: Demand, all_leaks: [Leak], during: [Span], clock: LocalClock) 
     ..fetched,
     liters: fetched.liters + units.whole(leaks.liters_during(all_leaks, during)),
   }
+}
+
+// Says how much of a refill had been poured by each of its readings.
+fn pour_of(
+  rise: Rise,
+  drawn: Estimate,
+  gauge: Gauge,
+  usual: Demand,
+  all_leaks: [Leak],
+  clock: LocalClock,
+) -> Pour {
+  first = gauge.readings.partition_point(reading => reading.time < rise.span.from)
+  last = gauge.readings.partition_point(reading => reading.time < rise.span.to)
+  var marks: List<Mark> = [Mark { time: rise.span.from, poured: 0 }], so_far = Tally {}
+  for at in first + 1..last {
+    if spells.with_water_after(gauge, at - 1) is some(with_water) {
+      so_far.add_demand(usual, with_water, clock)
+      so_far.liters += leaks.liters_during(all_leaks, [with_water])
+    }
+
+    gained = gauge.readings[at].liters - gauge.readings[first].liters
+    marks.push(Mark { time: gauge.time(at), poured: gained + units.whole(so_far.liters) })
+  }
+
+  marks.push(Mark { time: rise.span.to, poured: rise.liters + drawn.liters })
+  Pour { marks }
 }
 
 // The draws just before and after a rise. If a truck pumped for only a moment of one, the level

@@ -33,6 +33,13 @@ test "nothing is drawn before the water reaches an empty tank" {
   expect refills.map(refill => refill.drawn.liters) == [200]
 }
 
+test "what was poured by each of a refill's readings includes the draw, once there was water" {
+  [refill] =
+    history_of(steady + [12, 8, 4, 0, 0, 10, 40, 50]).refills else panic("there's one refill")
+  expect refill.pour.marks.map(mark => (mark.time / 3600, mark.poured))
+    == [(11, 0), (12, 1200), (13, 4600), (14, 6000)]
+}
+
 test "a refill in a silence counts for its rise alone" {
   refills = history_of(steady + [silent, silent, silent, 50]).refills
   expect refills.map(refill => (refill.liters(), refill.drawn.basis)) == [(3400, :partial)]

@@ -2,11 +2,12 @@
 import random
 import ./loads { Load, Logbook }
 import ./plan { Plan }
+import ./pours { Pour }
 import ./rounds { Haulage, Round, Target }
 import ./units
 
 // A refill that needs a truck. `liters` may be off by `margin`.
-pub data Sighting { target: Target, liters: Size, margin: Int, is_watched: Bool = true }
+pub data Sighting { target: Target, liters: Size, pour: Pour, margin: Int, is_watched: Bool = true }
 
 pub type Matching {
   pub readonly plan: Plan,
@@ -17,6 +18,7 @@ pub type Matching {
   // The plan is about these sightings.
   claim @plan.targets == @sightings.map(sighting => sighting.target)
   claim @plan.poured == @sightings.map(sighting => sighting.liters)
+  claim @plan.pours == @sightings.map(sighting => sighting.pour)
 
 pub fn assemble(logbook: Logbook, take sightings: List<Sighting>, haulage: Haulage) -> Matching {
   proved require every refill, sighting in sightings { sighting.target.refill == refill }
@@ -30,7 +32,8 @@ pub fn assemble(logbook: Logbook, take sightings: List<Sighting>, haulage: Haula
   }
 
   targets = sightings.map(sighting => sighting.target)
-  plan = Plan(logbook, targets, sightings.map(sighting => sighting.liters), haulage)
+  poured = sightings.map(sighting => sighting.liters)
+  plan = Plan(logbook, targets, poured, sightings.map(sighting => sighting.pour), haulage)
   var matching = Matching { plan, sightings, loads_near, refills_near }
   for load in 0..logbook.loads.size { matching.fill([load], copy matching.refills_near[load]) }
   matching.improve()
@@ -90,12 +93,15 @@ pub fn Matching.lacks_truck(self, refill: Size) -> Bool {
   left == @sightings[refill].liters or left > @sightings[refill].margin
 }
 
-// The other loads that were credited with a refill that this one could have made.
+// The other loads that were credited with water that this one could have poured.
 pub fn Matching.rivals(self, load: Size) -> List<Size> {
   var found = Set<Size>()
   for refill in @refills_near[load] {
+    part = @plan.part(load, refill)
     for other in @loads_near[refill] {
-      if other != load and @stops_at(other, refill) { found.add(other) }
+      if other != load and @stops_at(other, refill) and @plan.part(other, refill).overlaps(part) {
+        found.add(other)
+      }
     }
   }
 
@@ -220,7 +226,8 @@ fn Matching.share(self, load: Size, refill: Size) -> Int {
   open = rounds.reach(round.load, sighting.target) else return 0
   pumped = open.seconds().mul_div(round.haulage.pump_rate, units.minute, :floor)
     else panic("the fastest pump's liters in all of time fit in an Int")
-  liters = min(min(round.left(), @plan.uncredited[refill]), pumped)
+  part = @plan.part(load, refill)
+  liters = min(min(round.left(), pumped), min(@plan.uncredited[refill], part.liters))
 
   // A load's last few liters may only be error, and are no reason to think that it stopped here.
   if 2 * liters >= sighting.liters or liters > @margin(load) + sighting.margin { liters } else { 0 }

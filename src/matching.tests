@@ -1,4 +1,4 @@
-import ./fixtures { hours }
+import ./fixtures { hours, one_step }
 import ./spans { Span }
 
 // Each load has a truck of its own, and each refill has a tank of its own.
@@ -10,8 +10,9 @@ fn match_up(
 ) -> Matching {
   loads = List.filled_by(trips.size, i => Load { truck: i, trip: trips[i].0, liters: trips[i].1 })
   sightings = List.filled_by(refills.size, i => {
-    target = Target { refill: i, tank: i, depot_drive: 300, window: refills[i].0 }
-    Sighting { target, liters: refills[i].1, margin: 200, is_watched }
+    (window, liters) = refills[i]
+    target = Target { refill: i, tank: i, depot_drive: 300, window }
+    Sighting { target, liters, pour: one_step(window, liters), margin: 200, is_watched }
   })
 
   assemble(Logbook(loads.map(load => "T{load.truck}"), loads), sightings, haulage)

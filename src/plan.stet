@@ -1,16 +1,19 @@
 // Which load is credited with which refill. The search can only change a plan through this module,
 // so whatever it tries, the rules below hold.
 import ./loads { Logbook }
+import ./pours { Part, Pour }
 import ./rounds { Haulage, Round, Stop, Target }
 import ./units { Liters }
 
-// `targets` has the place and time of each refill, and `poured` and `uncredited` have its liters.
+// `targets` has the place and time of each refill, `poured` and `uncredited` have its liters, and
+// `pours` says when those were poured.
 pub type Plan {
   pub readonly logbook: Logbook,
   pub readonly haulage: Haulage,
   pub readonly rounds: List<Round>,
   pub readonly targets: List<Target>,
   pub readonly poured: List<Size>,
+  pub readonly pours: List<Pour>,
   pub readonly uncredited: List<Int>,
 }
   // Each load in the logbook has one round.
@@ -33,6 +36,13 @@ pub type Plan {
       and @rounds.sum(round => round.credit(refill)) + @uncredited[refill] == @poured[refill]
   }
 
+  // No load is credited with more of a refill than was poured in its part.
+  claim @pours.size == @poured.size and every round in @rounds {
+    every refill, pour in @pours {
+      round.credit(refill) <= max(pour.part(round.load.trip).liters, 0)
+    }
+  }
+
 spec fn are_numbered(targets: [Target]) -> Bool {
   every refill, target in targets { target.refill == refill }
 }
@@ -41,9 +51,10 @@ pub fn Plan.new(
   take logbook: Logbook,
   take targets: List<Target>,
   take poured: List<Size>,
+  take pours: List<Pour>,
   haulage: Haulage,
 ) -> Plan {
-  proved require are_numbered(targets) and targets.size == poured.size
+  proved require are_numbered(targets) and targets.size == poured.size == pours.size
 
   Plan {
     rounds: logbook.loads.map(load => Round(load, haulage)),
@@ -52,7 +63,12 @@ pub fn Plan.new(
     haulage,
     targets,
     poured,
+    pours,
   }
+}
+
+pub fn Plan.part(self, load: Size, refill: Size) -> Part {
+  @pours[refill].part(@rounds[load].load.trip)
 }
 
 // Returns false, and changes nothing, if the stop doesn't fit.
@@ -60,6 +76,7 @@ pub fn Plan.add(edit self, load: Size, refill: Size, liters: Liters) -> Bool {
   claim result or identical(self, old self)
 
   if liters > @uncredited[refill] { return false }
+  if @rounds[load].credit(refill) + liters > @part(load, refill).liters { return false }
   round = @rounds[load].with_stop(Stop { target: @targets[refill], liters }) else return false
   @rounds[load] = round
   @uncredited[refill] -= liters

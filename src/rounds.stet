@@ -122,7 +122,7 @@ pub fn Round.with_stop(self, stop: Stop) -> Round? {
 }
 
 // The liters that this round is credited with at one refill.
-pub spec fn Round.credit(self, refill: Int) -> Int {
+pub fn Round.credit(self, refill: Int) -> Int {
   @stops.sum(stop => if stop.target.refill == refill { stop.liters } else { 0 })
 }
 
