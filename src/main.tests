@@ -467,6 +467,14 @@ test "of two trucks that fill a tank in turn, the one that fell short is listed"
   expect_sections(worked_hours.short_then_honest)
 }
 
+test "five loads in a row are all credited" with scenarios {
+  expect_sections(worked_hours.five_in_a_row)
+}
+
+test "a small load after two large ones is credited" with scenarios {
+  expect_sections(worked_hours.small_after_two_large)
+}
+
 test "a silent or dead sensor is printed as unknown, and an empty tank as dry" (seed: u64)
     with scenarios {
   day = Day.draw(seed)
