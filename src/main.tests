@@ -788,3 +788,9 @@ test "a shortfall may belong to just the loads that the readings can't tell from
     expect note.count(" at ") == min(rivals.size, 3)
   }
 }
+
+test "honest loads that fill one tank in turn are all credited in full" (seed: u64) with scenarios {
+  report = report_on(Day.draw_shuttle(seed))
+  for round in printed.rounds(report) { expect round.credited == round.trip.liters }
+  expect report.contains("CAN'T EXPLAIN\nNone found.") and report.contains("NO TRUCK\nNone found.")
+}
