@@ -24,6 +24,7 @@
 13. An assumed return never makes a sensor count as silent.
 14. A logbook with all its return times gives the same report, whatever `--trip` is.
 15. No load is credited with more than was poured between the readings on each side of its trip.
+16. On exact records, honest loads that fill one tank in turn, with readings between their trips, are all explained, however many.
 
 ## Other rules
 Below, the tolerance is twice `--noise`, and a zero is any level no higher than `--noise`.
@@ -69,7 +70,7 @@ Refills and rounds
 - A load's part of a refill runs from the refill's last reading at or before the loading to its first at or after the return, or else to the refill's own ends. The load gets no more than the rise in its part, plus what was drawn meanwhile. What had been poured by each reading is rounded to a liter, so that parts in a row add up to the refill.
 - "The shortfall may belong to" names a load with a stop at a refill that this one could have made, if their parts overlap for more than a moment.
 - Margins, and the columns Rise, Drawn meanwhile and Also out, are those of the whole refill.
-- Several loads may share a refill. A share is at least half the refill, or more than the load's and the refill's margins together.
+- Several loads may share a refill. A share is at least half of the load's part, or more than the load's and the refill's margins together.
 - A refill's margin is the noise of its two readings, half of what was drawn meanwhile, and what the taps could have masked just before and after.
 - A load is unexplained if it has no stop, or if more is left than its margin, which is 3% of it plus its refills' margins.
 - A load with an assumed return has "about" before its To. If it's unexplained, its note begins with "no return time was logged". "No readings then" is about the whole assumed trip, even past the period's end, and makes no sensor silent.

@@ -172,20 +172,27 @@ fn Matching.redeal(edit self, group: [Size], edit rng: random.Rng) {
   }
 }
 
-// A load's own refills, and those near it that lack a truck. A trip with a mistyped date can be
+// A load's own refills, and those near it that have room for it. A trip with a mistyped date can be
 // near a whole season's refills, so it gets a different stretch of them each time.
 fn Matching.refills_to_deal(self, load: Size, edit rng: random.Rng) -> List<Size> {
   near = @refills_near[load]
   if near.size <= most_to_deal {
-    return near.filter(refill => @lacks_truck(refill) or @stops_at(load, refill))
+    return near.filter(refill => @has_room(refill, load) or @stops_at(load, refill))
   }
 
   first = rng.below(near.size - most_to_deal + 1)
   own = @plan.rounds[load].stops.map(stop => stop.target.refill)
-  own + near[first..first + most_to_deal].filter(refill => @lacks_truck(refill))
+  own + near[first..first + most_to_deal].filter(refill => @has_room(refill, load))
 }
 
 const most_to_deal = 200
+
+// A long refill's margin can be wider than a whole load, so even one that doesn't lack a truck may
+// have a share left.
+fn Matching.has_room(self, refill: Size, load: Size) -> Bool {
+  left = @plan.uncredited[refill]
+  @lacks_truck(refill) or (left > 0 and 2 * left >= @plan.part(load, refill).liters)
+}
 
 // How poor an account this is, in liters. The extra costs favor the simplest story: few stops, and
 // one load that's far short over several that are each a little short.
@@ -206,10 +213,10 @@ fn Matching.fill(edit self, loads: [Size], refills: [Size]) {
   claim @plan.logbook == old @plan.logbook and @plan.haulage == old @plan.haulage
 
   for refill in refills {
-    if not @lacks_truck(refill) { continue }
+    if @plan.uncredited[refill] == 0 { continue }
     for load in loads.sorted_by(load => -@share(load, refill)) {
       liters = @share(load, refill)
-      if liters > 0 and @lacks_truck(refill) { _ = @plan.add(load, refill, liters) }
+      if liters > 0 { _ = @plan.add(load, refill, liters) }
     }
   }
 }
@@ -230,5 +237,5 @@ fn Matching.share(self, load: Size, refill: Size) -> Int {
   liters = min(min(round.left(), pumped), min(@plan.uncredited[refill], part.liters))
 
   // A load's last few liters may only be error, and are no reason to think that it stopped here.
-  if 2 * liters >= sighting.liters or liters > @margin(load) + sighting.margin { liters } else { 0 }
+  if 2 * liters >= part.liters or liters > @margin(load) + sighting.margin { liters } else { 0 }
 }
