@@ -177,6 +177,13 @@ test "queues are named last, once each and in the order of the stops" {
   expect load.ends_with(" L no readings then from D; a queue may have drawn it at B, A")
 }
 
+test "two loads aren't credited with the same water, at the cost of an honest one after them" {
+  trips = "T1,@08:00,@08:55,3000\nT2,@08:00,@08:55,3000\nT3,@09:00,@09:55,3000"
+  report = report_on([TankLog { levels: [62, 60, 58, 116, 174, 172, 170] }], trips: trips)
+  [load] = rows_of(report, unexplained) else panic("one load is missing")
+  expect load.contains(" 08:00 3,000 L 3,000 L 90 L the shortfall may belong to T")
+}
+
 test "an assumed return is shown as about, with its date if that's a later one" {
   trips = "T1,@06:00,,2000\nT1,@07:30,@08:00,500\nT1,@22:00,,500"
   expect rows_of(report_on([TankLog { levels: [50, 90, 90] }], trips: trips), "TRUCK ROUNDS") == [
