@@ -314,10 +314,10 @@ pub fn Day.fillings(self, tank: TankDay) -> List<Filling> {
   fillings
 }
 
-// From a filling's last reading at or before the trip to its first at or after it, or its own ends.
-pub fn TankDay.part(self, filling: Filling, trip: Trip) -> Stretch {
-  var part = filling.time
-  for seen in @seen.filter(seen => filling.time.touches(seen.time)) {
+// The part of `whole` from the last reading at or before the trip to the first at or after it.
+pub fn TankDay.part(self, whole: Stretch, trip: Trip) -> Stretch {
+  var part = whole
+  for seen in @seen {
     if seen.time <= trip.time.from { part.from = max(part.from, seen.time) }
     if seen.time >= trip.time.to { part.to = min(part.to, seen.time) }
   }

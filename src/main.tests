@@ -752,7 +752,7 @@ test "no load is credited with more than was poured between the readings on each
       for filling in day.fillings(tank) {
         credited = round.credit(filling)
         expect credited == 0
-          or credited <= day.poured(tank, filling, tank.part(filling, round.trip))
+          or credited <= day.poured(tank, filling, tank.part(filling.time, round.trip))
       }
     }
   }
@@ -775,7 +775,7 @@ test "a shortfall may belong to just the loads that the readings can't tell from
 
       for filling in day.fillings(tank).filter(each => each.time.overlaps(open)) {
         for other in all_rounds.filter(other => other.trip != trip and other.credit(filling) > 0) {
-          if tank.part(filling, trip).overlaps(tank.part(filling, other.trip)) {
+          if tank.part(filling.time, trip).overlaps(tank.part(filling.time, other.trip)) {
             rivals.push_unique("{other.trip.truck} at {stamp(other.trip.time.from).last_bytes(5)}")
           }
         }
@@ -793,4 +793,39 @@ test "honest loads that fill one tank in turn are all credited in full" (seed: u
   report = report_on(Day.draw_shuttle(seed))
   for round in printed.rounds(report) { expect round.credited == round.trip.liters }
   expect report.contains("CAN'T EXPLAIN\nNone found.") and report.contains("NO TRUCK\nNone found.")
+}
+
+test "the loads between two readings are credited with no more than was poured between them" (
+  seed: u64,
+) with scenarios {
+  day = Day.draw_shuttle(seed).with_thefts(seed)
+  tank = day.tanks[0]
+  all_rounds = printed.rounds(report_on(day))
+  for filling in day.fillings(tank) {
+    shares = all_rounds
+      .map(round => (tank.part(filling.time, round.trip), round.credit(filling)))
+      .filter(((_, liters)) => liters > 0)
+    for (first, _) in shares {
+      for (last, _) in shares.filter(((part, _)) => part.to > first.from) {
+        inside = shares.filter(((part, _)) => first.from <= part.from and part.to <= last.to)
+        expect inside.sum(((_, liters)) => liters)
+          <= day.poured(tank, filling, Stretch { from: first.from, to: last.to })
+      }
+    }
+  }
+}
+
+test "a load that was out alone is credited with just what it poured, whatever the others stole" (
+  seed: u64,
+) with scenarios {
+  honest = Day.draw_shuttle(seed)
+  day = honest.with_thefts(seed)
+  tank = day.tanks[0]
+  for round in printed.rounds(report_on(day)) {
+    real = honest.trips.first_where(trip => trip.time == round.trip.time) else continue
+    around = tank.part(day.period(), real)
+    if day.trips.count(trip => trip.time.overlaps(around)) == 1 {
+      expect round.credited == real.liters
+    }
+  }
 }
