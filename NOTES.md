@@ -68,6 +68,7 @@ Refills and rounds
 - Smaller steps up count if they follow each other and add up to more than the tolerance, or lie between larger ones. A refill goes on past a pause of up to ten minutes, but not past a fall of more than the tolerance.
 - A rise across a silence counts for the rise alone, and is credited only if just one load was out.
 - A load's part of a refill runs from the refill's last reading at or before the loading to its first at or after the return, or else to the refill's own ends. The load gets no more than the rise in its part, plus what was drawn meanwhile. What had been poured by each reading is rounded to a liter, so that parts in a row add up to the refill.
+- Loads whose parts overlap can't have the same water. Together they get no more than was poured in the time that their parts cover, leaving out any dips from noise.
 - "The shortfall may belong to" names a load with a stop at a refill that this one could have made, if their parts overlap for more than a moment.
 - Margins, and the columns Rise, Drawn meanwhile and Also out, are those of the whole refill.
 - Several loads may share a refill. A share is at least half of the load's part, or more than the load's and the refill's margins together.

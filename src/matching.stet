@@ -2,7 +2,7 @@
 import random
 import ./loads { Load, Logbook }
 import ./plan { Plan }
-import ./pours { Pour }
+import ./pours { Pour, Share }
 import ./rounds { Haulage, Round, Target }
 import ./units
 
@@ -96,16 +96,18 @@ pub fn Matching.lacks_truck(self, refill: Size) -> Bool {
 // The other loads that were credited with water that this one could have poured.
 pub fn Matching.rivals(self, load: Size) -> List<Size> {
   var found = Set<Size>()
-  for refill in @refills_near[load] {
-    part = @plan.part(load, refill)
-    for other in @loads_near[refill] {
-      if other != load and @stops_at(other, refill) and @plan.part(other, refill).overlaps(part) {
-        found.add(other)
-      }
-    }
-  }
-
+  for refill in @refills_near[load] { found.extend(@rivals_at(load, refill)) }
   found.keys()
+}
+
+// A part ends at readings, so another load's part overlaps it just if that load's trip does.
+fn Matching.rivals_at(self, load: Size, refill: Size) -> List<Size> {
+  part = @plan.pours[refill].span(@plan.part(load, refill))
+  @loads_near[refill].filter(other => {
+    other != load
+      and @plan.rounds[other].load.trip.overlap(part) is not none
+      and @stops_at(other, refill)
+  })
 }
 
 fn Matching.stops_at(self, load: Size, refill: Size) -> Bool {
@@ -172,24 +174,24 @@ fn Matching.redeal(edit self, group: [Size], edit rng: random.Rng) {
   }
 }
 
-// A load's own refills, and those near it that have room for it. A trip with a mistyped date can be
-// near a whole season's refills, so it gets a different stretch of them each time.
+// A load's own refills, and those near it that it may get a share of. A trip with a mistyped date
+// can be near a whole season's refills, so it gets a different stretch of them each time.
 fn Matching.refills_to_deal(self, load: Size, edit rng: random.Rng) -> List<Size> {
   near = @refills_near[load]
   if near.size <= most_to_deal {
-    return near.filter(refill => @has_room(refill, load) or @stops_at(load, refill))
+    return near.filter(refill => @may_have_share(refill, load) or @stops_at(load, refill))
   }
 
   first = rng.below(near.size - most_to_deal + 1)
   own = @plan.rounds[load].stops.map(stop => stop.target.refill)
-  own + near[first..first + most_to_deal].filter(refill => @has_room(refill, load))
+  own + near[first..first + most_to_deal].filter(refill => @may_have_share(refill, load))
 }
 
 const most_to_deal = 200
 
 // A long refill's margin can be wider than a whole load, so even one that doesn't lack a truck may
 // have a share left.
-fn Matching.has_room(self, refill: Size, load: Size) -> Bool {
+fn Matching.may_have_share(self, refill: Size, load: Size) -> Bool {
   left = @plan.uncredited[refill]
   @lacks_truck(refill) or (left > 0 and 2 * left >= @plan.part(load, refill).liters)
 }
@@ -214,8 +216,11 @@ fn Matching.fill(edit self, loads: [Size], refills: [Size]) {
 
   for refill in refills {
     if @plan.uncredited[refill] == 0 { continue }
-    for load in loads.sorted_by(load => -@share(load, refill)) {
-      liters = @share(load, refill)
+    var offers = loads.map(load => (load, @share(load, refill)))
+    offers.sort_by(offer => -offer.1)
+    for at, (load, offered) in offers {
+      if offered == 0 { break }
+      liters = if at == 0 { offered } else { @share(load, refill) }
       if liters > 0 { _ = @plan.add(load, refill, liters) }
     }
   }
@@ -228,14 +233,33 @@ fn Matching.share(self, load: Size, refill: Size) -> Int {
 
   // A silence may span many trips, and a guess among them could hide a missing load.
   if not sighting.is_watched and @loads_near[refill].size > 1 { return 0 }
-  if @stops_at(load, refill) { return 0 }
+  if round.left() == 0 or @stops_at(load, refill) { return 0 }
 
   open = rounds.reach(round.load, sighting.target) else return 0
   pumped = open.seconds().mul_div(round.haulage.pump_rate, units.minute, :floor)
     else panic("the fastest pump's liters in all of time fit in an Int")
   part = @plan.part(load, refill)
-  liters = min(min(round.left(), pumped), min(@plan.uncredited[refill], part.liters))
+  most = min(min(round.left(), pumped), min(@plan.uncredited[refill], part.liters))
 
   // A load's last few liters may only be error, and are no reason to think that it stopped here.
-  if 2 * liters >= part.liters or liters > @margin(load) + sighting.margin { liters } else { 0 }
+  least = max(min(part.liters.ceil_div(2), @margin(load) + sighting.margin + 1), 1)
+  if most < least { return 0 }
+
+  liters = min(most, @room(load, refill))
+  if liters >= least { liters } else { 0 }
+}
+
+// How much of a load's part the other loads can spare.
+fn Matching.room(self, load: Size, refill: Size) -> Int {
+  pour = @plan.pours[refill]
+  part = @plan.part(load, refill)
+  if pour.span(part) == @plan.targets[refill].window { return @plan.uncredited[refill] }
+  if @rivals_at(load, refill).is_empty() { return part.liters }
+
+  others = @loads_near[refill].filter(other => @stops_at(other, refill)).map(other => Share {
+    part: @plan.part(other, refill),
+    liters: @plan.rounds[other].credit(refill),
+  })
+
+  pour.room(part, others)
 }

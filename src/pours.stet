@@ -12,6 +12,9 @@ pub data Pour { marks: List<Mark> }
 // A trip's part of a refill runs between two of its marks, which are given by their positions.
 pub data Part { first: Size, last: Size, liters: Int }
 
+// What a load is credited with in its part.
+pub data Share { part: Part, liters: Int }
+
 pub fn Pour.part(self, trip: Span) -> Part {
   claim @starts_part(result.first, trip) and @ends_part(result.last, trip)
   claim result.liters == @marks[result.last].poured - @marks[result.first].poured
@@ -35,7 +38,27 @@ spec fn Pour.ends_part(self, at: Int, trip: Span) -> Bool {
     and (at == 0 or @marks[at - 1].time < trip.to)
 }
 
-// Parts that only meet at a reading don't overlap.
-pub fn Part.overlaps(self, other: Part) -> Bool {
-  max(@first, other.first) < min(@last, other.last)
+pub fn Pour.span(self, part: Part) -> Span {
+  Span { from: @marks[part.first].time, to: @marks[part.last].time }
+}
+
+// How much of a part is free, if the other loads pour their shares at whatever times leave the
+// most.
+pub fn Pour.room(self, part: Part, others: [Share]) -> Int {
+  var steps = List.filled_by(@marks.size - 1, at => @marks[at + 1].poured - @marks[at].poured)
+  var placed = 0
+
+  // The most water is placed if the part that ends first goes first, and takes the earliest.
+  for share in (others + [Share { part, liters: part.liters }]).sorted_by(each => each.part.last) {
+    var wanted = share.liters
+    for edit step in steps[share.part.first..share.part.last] {
+      taken = max(min(wanted, step), 0)
+      step -= taken
+      wanted -= taken
+    }
+
+    placed += share.liters - wanted
+  }
+
+  placed - others.sum(share => share.liters)
 }
