@@ -457,7 +457,7 @@ fn report_from(files: [(Text, Text)], arguments: Str) -> Text {
 }
 
 fn expect_sections(case: Worked) {
-  sections = report_from(case.files(), "tanks readings loads").trim_end().split_text("\n\n").list()
+  sections = report_from(case.files(), case.arguments()).trim_end().split_text("\n\n").list()
   for expected in case.sections {
     expect sections.first_where(section => section.starts_with(expected.lines()[0])) == expected
   }
@@ -473,6 +473,10 @@ test "five loads in a row are all credited" with scenarios {
 
 test "a small load after two large ones is credited" with scenarios {
   expect_sections(worked_hours.small_after_two_large)
+}
+
+test "a leak that grows or is partly mended has a row for each rate" with scenarios {
+  expect_sections(each(worked_hours.leak_that_grows, worked_hours.leak_partly_mended))
 }
 
 test "a silent or dead sensor is printed as unknown, and an empty tank as dry" (seed: u64)
