@@ -4,6 +4,7 @@ import ./fixtures { box_tank }
 import ./gauge { Sensor }
 import ./history { History }
 import ./readings { Sample }
+import ./tanks { Tank }
 
 // Takes hours since the first midnight, and levels in centimeters. The outlet is at 5 cm.
 fn history_of(log: [(F64, F64)], assumed: Assumptions) -> History {
@@ -81,4 +82,44 @@ test "the days add up to what a sinking tank lost, but for their rounding" (
   if own.faults.is_empty() {
     expect 2 * (total - 10 * (950 - level)).abs() <= own.days.size
   }
+}
+
+// Millimeters that leak out each hour, and that are fetched in one hour of the night.
+data TrueDay { leak: Int, visit: Int = 0, visit_hour: Int = 0 }
+
+// People also draw 100 L an hour from 06:00 to 18:00. The tank is too tall to run dry.
+fn history_over(days: [TrueDay]) -> History {
+  var samples: List<Sample> = [Sample { time: 0, level: 99_000 }], level = 99_000
+  for day in days {
+    for hour in 0..24 {
+      level -= day.leak
+      if hour == day.visit_hour { level -= day.visit }
+      if 6 <= hour < 18 { level -= 10 }
+      samples.push(Sample { time: samples.size * units.hour, level })
+    }
+  }
+
+  tank = Tank { ..box_tank(50), shape: :box(5000, 2000, units.max_length) }
+  period = fixtures.hours(0.0, F64(24 * days.size))
+  assumed = Assumptions {}
+  history.rebuild(tank, samples, period, assumed, assumed.clock.days(period))
+}
+
+fn expect_the_truth(days: [TrueDay]) {
+  own = history_over(days)
+  expect own.days.map(day => day.drawn.liters) == days.map(day => 1200 + 10 * day.visit)
+  expect own.losses.sum(loss => loss.liters) == days.sum(day => 240 * day.leak)
+}
+
+type Step = Int where 0 <= it <= 5
+type Nights = Int where 2 <= it <= 5
+
+test "however a leak changes, what it loses is never drawn, nor what's drawn lost" (
+  first: (Step, Nights),
+  later: List<(Step, Nights)>,
+) {
+  // Two nights' noise could explain 10 mm an hour, so these rates can just be told apart.
+  expect_the_truth(([first] + later.first_items(8)).flat_map(((step, nights)) => {
+    List.filled(nights, TrueDay { leak: 6 + 11 * step })
+  }))
 }
