@@ -62,6 +62,8 @@ Leaks
 - A night leaks if at least half of it was seen with water, it lost more than both the tolerance and `--leak-rate`, and both its halves lost water. The halves meet at the reading nearest the middle of the time that was seen.
 - A leak takes two such nights with no tight night between them. Nights that say nothing are skipped.
 - A leak is taken to run, by day too, halfway to the nearest tight nights, or else to the ends of the report.
+- One of a leak's nights begins a new row if its rate, and that of the leak's next night if any, differ from that of the row's first night by more than two nights' noise could explain. A night's noise is its tolerance spread over the time that was seen. The new row runs from its First seen, and may have just one night.
+- A row's rate is the lower median of its nights, and is used in every estimate for its time.
 
 Refills and rounds
 - A refill is a rise of more than the tolerance, plus the usual draw and any leak meanwhile. A delivery that the taps hide entirely isn't found.

@@ -4,37 +4,73 @@ import ./draws { Draw }
 import ./spans { Span }
 import ./units
 
+// A leak that changes is one of these for each of its rates.
 pub data Leak {
-  nights: List<Span>,  // When it was seen, which is on two nights or more.
-  span: Span,          // When it's taken to have run: halfway to the nearest nights without it.
+  nights: List<Span>,  // When it was seen.
+  span: Span,          // When it's taken to have run at this rate.
   liters_per_second: F64,
 }
 
-type Verdict = leaking(liters_per_second: F64) | tight
+// Noise may have put it off by `error`, which is in liters a second too.
+data Rate { liters_per_second: F64, error: F64 }
+
+type Verdict = leaking(Rate) | tight
 
 data JudgedNight { span: Span, verdict: Verdict }
 
+data LeakingNight { span: Span, rate: Rate }
+
+// A leak takes two nights, and runs halfway to the nearest nights without it.
 pub fn find(draws: [Draw], period: Span, assumed: Assumptions) -> List<Leak> {
   nights = by_night(draws, assumed).filter_map(own => judge(own, assumed))
   var leaks = List<Leak>(), first = 0
   for run in nights.chunks_by(night => night.verdict is :tight) {
     end = first + run.size
-    rates = run.filter_map(night => if night.verdict is :leaking(rate) { rate } else { none })
-    if rates.size >= 2 {
+    leaking = run.filter_map(night => {
+      if night.verdict is :leaking(rate) { LeakingNight { span: night.span, rate } } else { none }
+    })
+
+    if leaking.size >= 2 {
       from = if first == 0 { period.from } else { between(nights[first - 1], nights[first]) }
       to = if end == nights.size { period.to } else { between(nights[end - 1], nights[end]) }
-      leaks.push(Leak {
-        nights: run.map(night => night.span),
-        span: Span { from, to },
-        // Anyone who fetches water at night adds to the loss, so take the lower median.
-        liters_per_second: rates.sorted_by(rate => rate)[(rates.size - 1) / 2],
-      })
+      leaks.append(split_at_changes(leaking, Span { from, to }))
     }
 
     first = end
   }
 
   leaks
+}
+
+fn split_at_changes(nights: [LeakingNight], whole: Span) -> List<Leak> {
+  var leaks = List<Leak>(), first = 0, from = whole.from
+  for end in 1..=nights.size {
+    // One odd night is no change, unless it's the last.
+    if not nights[end..].first_items(2).all(next => next.rate.differs_from(nights[first].rate)) {
+      continue
+    }
+
+    to = if end == nights.size { whole.to } else { nights[end].span.from }
+    rates = nights[first..end].map(night => night.rate.liters_per_second)
+    leaks.push(Leak {
+      nights: nights[first..end].map(night => night.span),
+      span: Span { from, to },
+      // Anyone who fetches water at night adds to the loss, so take the lower median.
+      liters_per_second: rates.sorted_by(rate => rate)[(rates.size - 1) / 2],
+    })
+
+    first = end
+    from = to
+  }
+
+  leaks
+}
+
+// Floats can leave a difference that the noise just explains a hair too large.
+const hair = 1e-9
+
+fn Rate.differs_from(self, other: Rate) -> Bool {
+  (@liters_per_second - other.liters_per_second).abs() > (@error + other.error) * (1.0 + hair)
 }
 
 fn between(earlier: JudgedNight, later: JudgedNight) -> Int {
@@ -69,7 +105,10 @@ fn judge(draws: [Draw], assumed: Assumptions) -> JudgedNight? {
   halves = [Loss.of(draws[..middle]), Loss.of(draws[middle..])]
   is_steady =
     halves.all(half => F64(half.liters + half.noise / 2) >= rate * F64(half.seconds) / 2.0)
-  JudgedNight { span, verdict: if is_steady { :leaking(rate) } else { :tight } }
+  if not is_steady { return JudgedNight { span, verdict: :tight } }
+
+  error = F64(whole.noise) / F64(whole.seconds)
+  JudgedNight { span, verdict: :leaking(Rate { liters_per_second: rate, error }) }
 }
 
 // Where to cut draws that last `seconds` in all, so that the two parts are nearest in length.

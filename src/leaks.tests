@@ -41,6 +41,29 @@ test "a leak may run for weeks, and its rate is the lower median of its nights" 
   expect leak.nights.size == 20 and units.whole(leak.liters_per_second * 3600.0) == 100
 }
 
+// Takes the centimeters that each night lost in an hour. Gives each row's nights and liters an
+// hour.
+fn rows_for(falls: [Int]) -> List<(Int, Int)> {
+  leaks_in(falls.map(fall => [50, 50 - fall, 50 - 2 * fall, 50 - 3 * fall, 50 - 4 * fall]))
+    .map(leak => (leak.nights.size, units.whole(leak.liters_per_second * 3600.0)))
+}
+
+test "a change takes two nights in a row or the last one, and more than their noise" {
+  expect rows_for([1, 3, 1, 1]) == [(4, 100)]
+  expect rows_for([1, 3, 3, 1]) == [(1, 100), (2, 300), (1, 100)]
+  expect rows_for([3, 1, 5]) == [(1, 300), (1, 100), (1, 500)]
+  expect rows_for([each(1, 3), 2, 2]) == [(3, 200)]
+}
+
+test "a leak that creeps up is compared with its row's first night" {
+  expect rows_for([1, 2, 2, 3, 4, 5]) == [(3, 200), (2, 300), (1, 500)]
+}
+
+test "a new rate runs from its first night, even after nights that say nothing" {
+  expect leaks_in([tight, leaking, empty, [50, 47, 44, 41, 38], tight]).map(leak => leak.span)
+    == [hours(14.0, 72.0), hours(72.0, 86.0)]
+}
+
 test "half of a night has to be seen" {
   two_hours = [50, 48, 46, silent, silent]
   expect leaks_in([two_hours, two_hours]).size == 1
