@@ -479,6 +479,18 @@ test "a leak that grows or is partly mended has a row for each rate" with scenar
   expect_sections(each(worked_hours.leak_that_grows, worked_hours.leak_partly_mended))
 }
 
+test "a visit at night doesn't inflate a leak" with scenarios {
+  expect_sections(worked_hours.leak_and_small_visit)
+}
+
+test "a visit at night doesn't invent a leak" with scenarios {
+  expect_sections(worked_hours.visit_to_tight_tank)
+}
+
+test "a visit at night doesn't hide a leak" with scenarios {
+  expect_sections(worked_hours.leak_and_large_visit)
+}
+
 test "a silent or dead sensor is printed as unknown, and an empty tank as dry" (seed: u64)
     with scenarios {
   day = Day.draw(seed)

@@ -241,3 +241,98 @@ pub const leak_partly_mended = Worked {
       """,
   ],
 }
+
+pub const leak_and_small_visit = Worked {
+  first_hour: 0,
+  levels: [
+    """
+      190 189 188 187 182 181 180 178 176 174 172 170
+      168 166 164 162 160 158 156 155 154 153 152 151
+      150 149 148 147 142 141 140 138 136 134 132 130
+      128 126 124 122 120 118 116 115 114 113 112 111
+      110
+      """,
+  ],
+  people: 50,
+  sections: [
+    """
+      DAYS SHORT OF WATER (under 15.0 L a person)
+      Name  Too little  In a row  Unknown  Enough  Short by
+      Hill           0         0        0       2       0 L
+      """,
+    """
+      PROBABLE LEAKS
+      Tank  First seen        Last seen         Nights    Rate     Lost
+      A     2027-01-04 00:00  2027-01-05 04:00       2  50 L/h  2,400 L
+      """,
+    """
+      DAY BY DAY
+      Name  Day         Verdict  People  Drawn    Each  Short by  All dry  Any dry  Note
+      Hill  2027-01-04  enough       50  800 L  16.0 L       0 L    0.0 h    0.0 h
+      Hill  2027-01-05  enough       50  800 L  16.0 L       0 L    0.0 h    0.0 h
+      """,
+  ],
+}
+
+pub const visit_to_tight_tank = Worked {
+  first_hour: 0,
+  levels: [
+    """
+      190 187 187 187 187 187 187 186 185 184 183 182
+      181 180 179 178 177 176 175 175 175 175 175 175
+      175 172 172 172 172 172 172 171 170 169 168 167
+      166 165 164 163 162 161 160 160 160 160 160 160
+      160
+      """,
+  ],
+  people: 50,
+  sections: [
+    """
+      DAYS SHORT OF WATER (under 15.0 L a person)
+      Name  Too little  In a row  Unknown  Enough  Short by
+      Hill           0         0        0       2       0 L
+      """,
+    """
+      PROBABLE LEAKS
+      None found.
+      """,
+    """
+      DAY BY DAY
+      Name  Day         Verdict  People  Drawn    Each  Short by  All dry  Any dry  Note
+      Hill  2027-01-04  enough       50  750 L  15.0 L       0 L    0.0 h    0.0 h
+      Hill  2027-01-05  enough       50  750 L  15.0 L       0 L    0.0 h    0.0 h
+      """,
+  ],
+}
+
+pub const leak_and_large_visit = Worked {
+  first_hour: 0,
+  levels: [
+    """
+      190 189 188 187 176 175 174 172 170 168 166 164
+      162 160 158 156 154 152 150 149 148 147 146 145
+      144 143 142 141 130 129 128 126 124 122 120 118
+      116 114 112 110 108 106 104 103 102 101 100 99
+      98
+      """,
+  ],
+  people: 100,
+  sections: [
+    """
+      DAYS SHORT OF WATER (under 15.0 L a person)
+      Name  Too little  In a row  Unknown  Enough  Short by
+      Hill           2         2        0       0     800 L
+      """,
+    """
+      PROBABLE LEAKS
+      Tank  First seen        Last seen         Nights    Rate     Lost
+      A     2027-01-04 00:00  2027-01-05 04:00       2  50 L/h  2,400 L
+      """,
+    """
+      DAY BY DAY
+      Name  Day         Verdict     People    Drawn    Each  Short by  All dry  Any dry  Note
+      Hill  2027-01-04  too little     100  1,100 L  11.0 L     400 L    0.0 h    0.0 h
+      Hill  2027-01-05  too little     100  1,100 L  11.0 L     400 L    0.0 h    0.0 h
+      """,
+  ],
+}
