@@ -123,3 +123,21 @@ test "however a leak changes, what it loses is never drawn, nor what's drawn los
     List.filled(nights, TrueDay { leak: 6 + 11 * step })
   }))
 }
+
+// Both are just enough for the noise not to explain them.
+type LeakFall = Int where 10 <= it <= 200
+type Visit = Int where 21 <= it <= 1000
+
+type NightHour = Int where 0 <= it <= 3
+
+test "what's fetched at night is drawn, and what leaks is lost, whatever the size of either" (
+  leak: LeakFall,
+  first: (Visit, NightHour),
+  later: List<(Visit, NightHour)?>,
+) {
+  fall = each(0, leak)
+  expect_the_truth(([some(first), none] + later.first_items(8)).map(night => {
+    (visit, visit_hour) = night else return TrueDay { leak: fall }
+    TrueDay { leak: fall, visit, visit_hour }
+  }))
+}

@@ -1,8 +1,9 @@
 import ./draws
-import ./fixtures { hourly, hours, silent }
-import ./gauge { Gauge, Reading }
+import ./fixtures { box_tank, hourly, hours, silent }
+import ./gauge { Gauge, Reading, Sensor }
 import ./local_time { Night }
 import ./rises
+import ./tanks { Tank }
 
 // Takes each night's levels from 00:00 to 04:00. The sensor is silent by day.
 fn leaks_in(nights: [[Int; 5]], assumed: Assumptions = Assumptions {}) -> List<Leak> {
@@ -104,4 +105,31 @@ test "a leak is told from one visit, whenever else the night was read" (
   minutes = Set.of([0, 120, 240] + others.map(minute => Int(minute))).keys().sorted()
   expect leaks_at(minutes, minute => if minute < visit { 500 } else { 420 }).is_empty()
   expect leaks_at(minutes, minute => 500 - minute / 3).size == 1
+}
+
+type AnyMinute = Int where 0 <= it <= 300
+type Fall = Int where 0 <= it <= 100
+type Noise = Int where 0 <= it <= 30
+
+test "with a reading at the night's middle, one visit a night never makes a tight tank leak" (
+  others: List<AnyMinute>,
+  visit: NightMinute,
+  fall: Fall,
+  below_top: Fall,
+  noise: Noise,
+) {
+  // The liters that the noise stands for can differ from one level to the next.
+  tank = Tank { ..box_tank(), shape: each(:box(5000, 2000, 1000), :lying(1000, 9000)) }
+  minutes = Set.of([120] + others.first_items(6).map(minute => Int(minute))).keys().sorted()
+  var readings = List<Reading>()
+  for night in 0..2 {
+    for minute in minutes {
+      level = 1000 - below_top - if minute < visit { 0 } else { fall }
+      time = night * units.day + minute * units.minute
+      readings.push(Reading { time, level, liters: tank.shape.liters_at(level) })
+    }
+  }
+
+  gauge = Gauge { tank, sensor: Sensor { noise }, readings }
+  expect find(draws.find(gauge, rises.find(gauge)), hours(0.0, 48.0), Assumptions {}).is_empty()
 }
