@@ -1,12 +1,14 @@
 # Notes
 
 ## Open questions about the spec
-- **What if a truck loads again before its assumed return?** The ticket takes it to be back after
-  `--trip`, but that would put it on two trips at once (rule 2), and refusing would break rule 12. So
-  the assumed trip ends at that next loading, and its To says "about" that time.
-- **Is a truck that loads twice at one moment still refused, if a return is blank?** It is, and so is one
-  that loads during a trip whose return was logged. No return time would mend either, so the blank
-  isn't taken to be the reason. Accepting them would count a row that was copied twice as two loads.
+- **What if the rule on visits would call one visit a leak?** The halves are those of the time that was
+  seen, so one can be short or empty. With readings just from 01:00 to 04:00, 150 L fetched at 03:30 leaves
+  the first hour short by only the noise, and the whole loss would leak, against rule 17. So a night says
+  nothing if all its loss came between two readings on one side of its middle. The price is that a real
+  leak is missed on a night that's read only at 00:00 and 02:00, or at 02:00 and 04:00.
+- **Should a short half be enough to make a night tight?** By the ticket it is, and the program follows that.
+  But levels of 105.9, 103.8, 102.1, 102.3 cm at 00:49, 01:29, 02:46 and 03:31 come from a steady leak and
+  errors within the noise, and their last 45 minutes end the leak. Such a night could say nothing instead.
 
 ## Rules that must always hold
 1. A truck is never credited with more liters than it loaded.
@@ -25,6 +27,7 @@
 14. A logbook with all its return times gives the same report, whatever `--trip` is.
 15. No load is credited with more than was poured between the readings on each side of its trip.
 16. On exact records, honest loads that fill one tank in turn, with readings between their trips, are all explained, however many.
+17. With exact levels and a reading at the night's middle, one visit a night never makes a tight tank leak.
 
 ## Other rules
 Below, the tolerance is twice `--noise`, and a zero is any level no higher than `--noise`.
@@ -33,7 +36,7 @@ Inputs
 - The report covers the time from the earliest row in the readings or loads to the latest. An assumed return doesn't stretch it.
 - If two consecutive times among all the readings, loadings and logged returns are more than 180 days of 24 hours apart, the input is refused. Rows with no usable level count. The message gives both times of the earliest such gap. Any other mistake in the files is reported first.
 - A reading for an unlisted tank is refused. So is a date with no time, and a local time that a clock change skips or repeats.
-- A logbook that has one truck on two trips at once is refused: it loads twice at one moment, or during a trip whose return was logged.
+- A logbook that has one truck on two trips at once is refused: it loads twice at one moment, even if a return is blank, or during a trip whose return was logged.
 - If `returned` is blank, the truck is taken to be back `--trip` after it loaded, in elapsed time, or at its next loading if that's sooner. The load is then matched like any other.
 - A tank measures at most 100 m each way. `depot_minutes` is given for every tank or for none.
 - Neighborhoods whose names differ only in case, spaces and hyphens are one, and so are trucks. But a run of spaces and hyphens between two digits counts as one separator: "1-12" and "1 12" are one name, and "11-2" and "112" are two others. Tanks' names are exact.
@@ -59,10 +62,12 @@ Dry spells and demand
 - A leak is no part of demand.
 
 Leaks
-- A night leaks if at least half of it was seen with water, it lost more than both the tolerance and `--leak-rate`, and both its halves lost water. The halves meet at the reading nearest the middle of the time that was seen.
+- A night says nothing unless at least half of it was seen with water. It leaks if it lost more than both the tolerance and `--leak-rate`, is tight if it lost at most half of the larger, and otherwise says nothing.
+- If one half lost less than its share of the night's loss, by time, by more than the noise, the whole night is judged at that half's rate. If it would then leak, but that half lost less than the tolerance, it says nothing. The halves meet at the reading nearest the middle of the time that was seen.
+- A night that would leak says nothing if its level changed just once, between two readings on one side of the night's middle. A reading at the middle is on both sides.
 - A leak takes two such nights with no tight night between them. Nights that say nothing are skipped.
 - A leak is taken to run, by day too, halfway to the nearest tight nights, or else to the ends of the report.
-- One of a leak's nights begins a new row if its rate, and that of the leak's next night if any, differ from that of the row's first night by more than two nights' noise could explain. A night's noise is its tolerance spread over the time that was seen. The new row runs from its First seen, and may have just one night.
+- One of a leak's nights begins a new row if its rate, and that of the leak's next night if any, differ from that of the row's first night by more than two nights' noise could explain. A night's noise is the tolerance, once for each unbroken stretch of it, spread over the time that was seen. That holds even if it was judged by one half. The new row runs from its First seen, and may have just one night.
 - A row's rate is the lower median of its nights, and is used in every estimate for its time.
 
 Refills and rounds

@@ -95,20 +95,33 @@ fn judge(draws: [Draw], assumed: Assumptions) -> JudgedNight? {
   if whole.seconds * 2 < assumed.night.hours() * units.hour { return none }
 
   span = Span { from: draws[0].span.from, to: draws[draws.size - 1].span.to }
-  enough = max(F64(whole.noise), F64(assumed.leak_rate * whole.seconds) / F64(units.hour))
-  if F64(whole.liters) <= enough / 2.0 { return JudgedNight { span, verdict: :tight } }
-  if F64(whole.liters) <= enough { return none }
 
   // People come and go, but a leak runs in both halves of the night.
-  rate = F64(whole.liters) / F64(whole.seconds)
   middle = middle_of(draws, whole.seconds)
   halves = [Loss.of(draws[..middle]), Loss.of(draws[middle..])]
-  is_steady =
-    halves.all(half => F64(half.liters + half.noise / 2) >= rate * F64(half.seconds) / 2.0)
-  if not is_steady { return JudgedNight { span, verdict: :tight } }
+  slower = halves.first_where(half => half.is_slower_than(whole))
+  steady = slower else whole
 
-  error = F64(whole.noise) / F64(whole.seconds)
-  JudgedNight { span, verdict: :leaking(Rate { liters_per_second: rate, error }) }
+  lost = F64(steady.liters * whole.seconds) / F64(steady.seconds)
+  enough = max(F64(whole.noise), F64(assumed.leak_rate * whole.seconds) / F64(units.hour))
+  if lost <= enough / 2.0 { return JudgedNight { span, verdict: :tight } }
+  if lost <= enough or steady.liters < steady.noise or may_be_one_visit(draws, assumed) {
+    return none
+  }
+
+  rate = Rate {
+    liters_per_second: F64(steady.liters) / F64(steady.seconds),
+    error: F64(whole.noise) / F64(whole.seconds),
+  }
+
+  JudgedNight { span, verdict: :leaking(rate) }
+}
+
+// Whether all of the loss came between two readings on one side of the night's middle. The halves
+// don't show that if one of them is very short, or has no readings.
+fn may_be_one_visit(draws: [Draw], assumed: Assumptions) -> Bool {
+  draws.filter(draw => draw.liters != 0) is [only]
+    and not assumed.clock.crosses_middle(only.span, assumed.night)
 }
 
 // Where to cut draws that last `seconds` in all, so that the two parts are nearest in length.
@@ -123,6 +136,7 @@ fn middle_of(draws: [Draw], seconds: Int) -> Size {
   panic("nothing comes after the last draw")
 }
 
+// `noise` is that of two readings, so it's twice --noise in liters.
 data Loss { liters: Int = 0, seconds: Int = 0, noise: Int = 0 }
 
 fn Loss.of(draws: [Draw]) -> Loss {
@@ -136,6 +150,11 @@ fn Loss.of(draws: [Draw]) -> Loss {
   }
 
   loss
+}
+
+// Whether it's less than its share of the whole, by time, by more than one reading's noise.
+fn Loss.is_slower_than(self, whole: Loss) -> Bool {
+  2 * (whole.liters * @seconds - @liters * whole.seconds) > @noise * whole.seconds
 }
 
 // How much leaks out in these spans, from a tank with water in it.

@@ -7,7 +7,8 @@ import ./tanks { Tank }
 
 // Takes each night's levels from 00:00 to 04:00. The sensor is silent by day.
 fn leaks_in(nights: [[Int; 5]], assumed: Assumptions = Assumptions {}) -> List<Leak> {
-  gauge = hourly(nights.flat_map(night => copy night[..] + List.filled(19, silent)))
+  levels = nights.flat_map(night => copy night[..] + List.filled(19, silent))
+  gauge = Gauge { ..hourly(levels), sensor: assumed.sensor }
   find(draws.find(gauge, rises.find(gauge)), hours(0.0, F64(24 * nights.size)), assumed)
 }
 
@@ -89,6 +90,40 @@ fn leaks_at(minutes: [Int], millimeters: fn(Int) -> Int) -> List<Leak> {
 
   gauge = Gauge { ..hourly([]), readings }
   find(draws.find(gauge, rises.find(gauge)), hours(0.0, 48.0), Assumptions {})
+}
+
+// Takes the millimeters that were lost before 02:00 and after it, and gives the liters an hour.
+fn rates_with_halves(early: Int, late: Int) -> List<Int> {
+  leaks_at([0, 120, 240], minute => 500 - [0, early, early + late][minute / 120])
+    .map(leak => units.whole(leak.liters_per_second * 3600.0))
+}
+
+test "a night is judged by its slower half, once that's short of its share by more than the noise" {
+  expect rates_with_halves(20, 40) == [150] and rates_with_halves(40, 20) == [150]
+  expect rates_with_halves(20, 41) == [100] and rates_with_halves(41, 20) == [100]
+}
+
+test "the slower half has to lose twice the noise, or the night says nothing" {
+  expect rates_with_halves(19, 80).is_empty()
+
+  // With this noise, the middle night's first half says too little, unless it's flat.
+  assumed = Assumptions { sensor: Sensor { noise: 15 } }
+  fast = [50, 48, 46, 44, 42]
+  expect leaks_in([fast, [50, 49, 48, 40, 40], fast], assumed).map(leak => leak.nights.size) == [2]
+  expect leaks_in([fast, [50, 50, 50, 40, 40], fast], assumed).is_empty()
+}
+
+test "a half's share is by time" {
+  [leak] = leaks_at([0, 80, 200], minute => 500 - minute) else panic("there's one leak")
+  expect units.whole(leak.liters_per_second * 3600.0) == 600
+}
+
+test "one fall that's seen in a night is a leak only if it crosses the night's middle" {
+  expect leaks_at([60, 180], minute => 500 - minute).size == 1
+  expect leaks_at(each([0, 120], [120, 240]), minute => 500 - minute).is_empty()
+
+  // The first hour is short of its share by just the noise.
+  expect leaks_at([60, 120, 180, 240], minute => if minute < 200 { 500 } else { 470 }).is_empty()
 }
 
 test "one visit late in the night is no leak, though most readings came early" {

@@ -135,3 +135,10 @@ pub fn LocalClock.night_around(self, span: Span, night: Night) -> Int? {
   ends = date * units.day + (night.starts + night.hours()) * units.hour
   if max(@wall_time(span.from), @wall_time(span.to)) <= ends { date } else { none }
 }
+
+// Whether a span that's in one night begins before its middle and ends after it.
+pub fn LocalClock.crosses_middle(self, span: Span, night: Night) -> Bool {
+  from = (@wall_time(span.from) - night.starts * units.hour).floor_mod(units.day)
+  to = (@wall_time(span.to) - night.starts * units.hour).floor_mod(units.day)
+  from < night.hours() * units.hour / 2 < to
+}
