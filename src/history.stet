@@ -113,6 +113,15 @@ fn History.of(screened: Screened, period: Span, assumed: Assumptions, days: [Loc
     shortage.unmet == learned.during([shortage.spell.span], assumed.clock)
   }
 
+  // A refill's liters are followed from each of its trusted readings to the next.
+  claim every refill in result.refills {
+    refill.pour.marks[0] == Mark { time: refill.rise.span.from, poured: 0 }
+      and refill.pour.marks[refill.pour.marks.size - 1].time == refill.rise.span.to
+      and refill.pour.marks[refill.pour.marks.size - 1].poured
+        == refill.rise.liters + refill.drawn.liters
+      and marks_each_reading(refill.pour, screened.gauge, refill.rise.span)
+  }
+
   // Nothing is added to a rise that nobody watched.
   claim every refill in result.refills {
     refill.rise.is_watched or refill.drawn == Estimate { liters: 0, basis: :partial }
@@ -198,7 +207,12 @@ fn pour_of(
   all_leaks: [Leak],
   clock: LocalClock,
 ) -> Pour {
-  first = gauge.readings.partition_point(reading => reading.time < rise.span.from)
+  claim result.marks[0] == Mark { time: rise.span.from, poured: 0 }
+  claim result.marks[result.marks.size - 1].time == rise.span.to
+  claim result.marks[result.marks.size - 1].poured == rise.liters + drawn.liters
+  claim marks_each_reading(result, gauge, rise.span)
+
+  first = gauge.readings.partition_point(reading => reading.time <= rise.span.from) - 1
   last = gauge.readings.partition_point(reading => reading.time < rise.span.to)
   var marks: List<Mark> = [Mark { time: rise.span.from, poured: 0 }], so_far = Tally {}
   for at in first + 1..last {
@@ -213,6 +227,14 @@ fn pour_of(
 
   marks.push(Mark { time: rise.span.to, poured: rise.liters + drawn.liters })
   Pour { marks }
+}
+
+spec fn marks_each_reading(pour: Pour, gauge: Gauge, span: Span) -> Bool {
+  every reading in gauge.readings {
+    if span.from <= reading.time <= span.to {
+      any mark in pour.marks { mark.time == reading.time }
+    }
+  }
 }
 
 // The draws just before and after a rise. If a truck pumped for only a moment of one, the level

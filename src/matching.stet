@@ -258,7 +258,7 @@ fn Matching.room(self, load: Size, refill: Size) -> Int {
 
   others = @loads_near[refill].filter(other => @stops_at(other, refill)).map(other => Share {
     part: @plan.part(other, refill),
-    liters: @plan.rounds[other].credit(refill),
+    liters: @plan.rounds[other].liters_at(refill),
   })
 
   pour.room(part, others)

@@ -39,7 +39,7 @@ pub type Plan {
   // No load is credited with more of a refill than was poured in its part.
   claim @pours.size == @poured.size and every round in @rounds {
     every refill, pour in @pours {
-      round.credit(refill) <= max(pour.part(round.load.trip).liters, 0)
+      round.credit(refill) <= max(pour.poured_around(round.load.trip), 0)
     }
   }
 
@@ -76,7 +76,7 @@ pub fn Plan.add(edit self, load: Size, refill: Size, liters: Liters) -> Bool {
   claim result or identical(self, old self)
 
   if liters > @uncredited[refill] { return false }
-  if @rounds[load].credit(refill) + liters > @part(load, refill).liters { return false }
+  if @rounds[load].liters_at(refill) + liters > @part(load, refill).liters { return false }
   round = @rounds[load].with_stop(Stop { target: @targets[refill], liters }) else return false
   @rounds[load] = round
   @uncredited[refill] -= liters

@@ -16,26 +16,19 @@ pub data Part { first: Size, last: Size, liters: Int }
 pub data Share { part: Part, liters: Int }
 
 pub fn Pour.part(self, trip: Span) -> Part {
-  claim @starts_part(result.first, trip) and @ends_part(result.last, trip)
-  claim result.liters == @marks[result.last].poured - @marks[result.first].poured
+  claim result.liters == @poured_around(trip)
 
   first = max(@marks.partition_point(mark => mark.time <= trip.from) - 1, 0)
   last = min(@marks.partition_point(mark => mark.time < trip.to), @marks.size - 1)
   Part { first, last, liters: @marks[last].poured - @marks[first].poured }
 }
 
-// It's the last reading at or before the loading, or the refill's first if there's none.
-spec fn Pour.starts_part(self, at: Int, trip: Span) -> Bool {
-  0 <= at < @marks.size
-    and (at == 0 or @marks[at].time <= trip.from)
-    and (at == @marks.size - 1 or trip.from < @marks[at + 1].time)
-}
-
-// It's the first reading at or after the return, or the refill's last if there's none.
-spec fn Pour.ends_part(self, at: Int, trip: Span) -> Bool {
-  0 <= at < @marks.size
-    and (at == @marks.size - 1 or trip.to <= @marks[at].time)
-    and (at == 0 or @marks[at - 1].time < trip.to)
+// From the last reading at or before the loading to the first at or after the return. Lacking
+// either, it goes to the refill's own end.
+pub spec fn Pour.poured_around(self, trip: Span) -> Int {
+  first = @marks.find_last_where(mark => mark.time <= trip.from) else 0
+  last = @marks.find_where(mark => mark.time >= trip.to) else @marks.size - 1
+  @marks[last].poured - @marks[first].poured
 }
 
 pub fn Pour.span(self, part: Part) -> Span {

@@ -122,7 +122,13 @@ pub fn Round.with_stop(self, stop: Stop) -> Round? {
 }
 
 // The liters that this round is credited with at one refill.
-pub fn Round.credit(self, refill: Int) -> Int {
+pub spec fn Round.credit(self, refill: Int) -> Int {
+  @stops.sum(stop => if stop.target.refill == refill { stop.liters } else { 0 })
+}
+
+pub fn Round.liters_at(self, refill: Size) -> Int {
+  claim result == @credit(refill)
+
   @stops.sum(stop => if stop.target.refill == refill { stop.liters } else { 0 })
 }
 
