@@ -157,11 +157,12 @@ fn Loss.is_slower_than(self, whole: Loss) -> Bool {
   2 * (whole.liters * @seconds - @liters * whole.seconds) > @noise * whole.seconds
 }
 
-// How much leaks out in these spans, from a tank with water in it.
+// How much leaks out in these spans, from a tank with water in it. The leaks are in order of time.
 pub fn liters_during(leaks: [Leak], spans: [Span]) -> F64 {
   var liters = 0.0
-  for leak in leaks {
-    for span in spans {
+  for span in spans {
+    for leak in leaks[leaks.partition_point(each => each.span.to <= span.from)..] {
+      if leak.span.from >= span.to { break }
       if leak.span.overlap(span) is some(shared) {
         liters += leak.liters_per_second * F64(shared.seconds())
       }
