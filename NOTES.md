@@ -9,6 +9,9 @@
 - **Should a short half be enough to make a night tight?** By the ticket it is, and the program follows that.
   But levels of 105.9, 103.8, 102.1, 102.3 cm at 00:49, 01:29, 02:46 and 03:31 come from a steady leak and
   errors within the noise, and their last 45 minutes end the leak. Such a night could say nothing instead.
+- **Does rule 16 cover a load that barely raises the level?** The ticket keeps the refills as they are, so a
+  step up of no more than the tolerance at a refill's start or end is still no part of it. With hourly levels
+  of 100, 90, 80, 95, 97, 87, the load that made the 97 is listed, unless `--noise` is below 10.
 
 ## Rules that must always hold
 1. A truck is never credited with more liters than it loaded.

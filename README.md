@@ -99,12 +99,21 @@ can't always settle it, so there are limits:
 Unmet demand is what a tank's users drew at the same hours when it had water. It says **roughly**
 if some hours had to be borrowed from others, and **unknown** where nothing is known.
 
+Several loads may fill a tank in one refill. A load's **part** of it runs between the readings on each
+side of its trip, and the load is credited with no more than was poured then: the rise, plus what was
+drawn meanwhile. Margins, and the columns Rise, Drawn meanwhile and Also out, are the whole refill's.
+
+A leak takes two nights. If one half of a night lost clearly less than its share, somebody is taken to
+have fetched water in the other, and the night is judged at the slower half's rate. A leak whose rate
+changes by more than the noise can explain has a row in PROBABLE LEAKS for each rate.
+
 The rounds are one account that fits the records. **An unexplained load is a reason to ask, and not
-proof of theft.** Levels don't say which truck came, so when trucks with like loads are out
-together, a shortfall can land on the wrong one or be spread among them, and the load's note names
-the other trips. In simulations with 3,000 L stolen from some loads, one truck's robbed loads were
-all found. With two trucks, between a third and three quarters of the flagged loads were the robbed
-ones, and with six or more, a third at best. The totals loaded and poured don't depend on the match.
+proof of theft.** Levels don't say which truck came, so when trucks with like loads are out together, or
+have no reading between their trips, a shortfall can land on the wrong one or be spread among them, and
+the load's note names the trips whose parts overlap its own. In simulations with 3,000 L stolen from
+some loads, one truck's robbed loads were all found. With two trucks, between a third and three quarters
+of the flagged loads were the robbed ones, and with six or more, a third at best. The totals loaded and
+poured don't depend on the match.
 
 A load with no return time has **about** before its To in TRUCK ROUNDS, as in "about 10:30". If it's
 unexplained, its note begins with "no return time was logged". A trip that really took longer than was
@@ -114,7 +123,15 @@ Other limits:
 - A queue makes the liters poured too low, since people who have waited at an empty tank draw faster
   than usual while it fills. So an unexplained load's note names the tanks that were empty when its
   refills began. A delivery that's drained between two readings may be taken for a spike.
-- One visit a night can pass for a leak, if no reading is near the middle of the night.
+- A long refill has a wide margin, since that includes half of all that was drawn during it. A load in
+  one can fall well short and not be listed. And with no readings between the trips, an honest load
+  that's less than half of its part can get nothing.
+- A load that raises the level by no more than twice `--noise` isn't seen, unless it lies between
+  larger steps or adds up with other small ones.
+- A leak's change shows only from the next night, and one that's over after a night may not show.
+- Visits in both halves of a night can pass for a leak. So can one visit that goes on from one half into
+  the other, or any visit if there's no reading at the middle of the night.
+- With sparse, noisy readings, a short half of a night can seem to lose nothing, which ends a leak early.
 - Frequent noisy readings can leave a few hundred liters of an honest refill with no truck.
 - A wrong date within 180 days of the others still stretches the period.
 
@@ -166,6 +183,8 @@ empty reading may be set aside, and a faulty one may be trusted.
 Trucks
 - A truck is never credited with more liters than it loaded, nor a refill with more than the
   estimate of what was poured.
+- No load is credited with more of a refill than the estimate of what was poured between the trusted
+  readings on each side of its trip.
 - A truck is never at two tanks at once, on one trip or across trips. Each stop lies within its trip
   and within a refill of that very tank, with time to pump and to drive.
 - A refill is a gain of more than twice `--noise` between two trusted readings, with no fall of that
@@ -180,7 +199,7 @@ Trucks
   one moment, or during a trip whose return was logged. An assumed return never causes such a clash.
 
 These rules limit what a truck is credited with. That an honest load gets its stops is only tested,
-and it can fail when several loads in a row fill one tank ([REVIEWS.md](REVIEWS.md)).
+and so is that loads whose parts overlap aren't credited with the same stretch of a refill.
 
 Dry and silent tanks
 - No report is printed if the readings and loads skip more than 180 days. A gap that's refused is a
@@ -234,10 +253,11 @@ Days
 - Reading the files and the command line, including which spellings are one truck or neighborhood.
   Case, spaces and hyphens make no difference, except that "1-12", "11-2" and "112" are three names.
 - The rest of deciding which readings to trust, including that good ones and real zeros are kept.
-- Volumes, leaks, finding a refill that's made of small steps, just where a refill or a dry spell
+- Leaks, including their changes, and that one visit a night never makes a tight tank leak.
+- Volumes, finding a refill that's made of small steps, just where a refill or a dry spell
   begins and ends, and which hour of the day a time is in.
 - All estimates in liters: each hour's demand, adding it up over a spell, and the water drawn during
-  a refill.
+  a refill or a part of one.
 - The liters that a tank gave on a day, including that none counts on two days. Where a local day
   begins, and that the days cover the whole period. Also Each, a day's dry hours and its note, the
   totals in DAYS SHORT OF WATER and the order of the rows.
@@ -249,11 +269,13 @@ Days
 
 Tests run the command on random days, read its report back and compare it with a plain model. In
 those days each tank is drawn at a steady rate, so the unmet demand has to be exact or unknown. Some
-lack return times. With `--people`, the records run for several days. Other tests compare the findings
-with the truth in a simulated operation with noise, a leak and theft. None has used real field data.
+lack return times. With `--people`, the records run for several days. On other random days, trucks fill
+one tank in turn, and each honest load has to be credited in full. Other tests compare the findings
+with the truth, for leaks that change or meet a visit, and in a simulated operation with noise, a leak
+and theft. None has used real field data.
 
 That a tank's trusted readings, dry spells and silences are in order of time is checked on every run,
 and the proofs rely on that check.
 
 A season of 60 tanks and 12 trucks takes about 2 seconds. A year of 200 tanks and 40 trucks, with
-5 million readings, takes about 90 seconds and 400 MB.
+5 million readings, takes about 2 minutes and 470 MB.

@@ -1,5 +1,7 @@
 # Reviews
 
+Bugs 1 and 3 to 6 have since been fixed. Bug 2 is still open.
+
 ## 2027-01-09, of 76c8608
 
 Tried, on the built program: odd times, cells, headers, names, zones and pipes; blank returns and
