@@ -5,6 +5,7 @@ import ./drawn_people { Survey }
 import ./printed { Amount, hours }
 import ./worked_days
 import ./worked_hours { Worked }
+import ./worked_shares
 import ./worked_trips
 
 const tanks_csv =
@@ -473,6 +474,24 @@ test "five loads in a row are all credited" with scenarios {
 
 test "a small load after two large ones is credited" with scenarios {
   expect_sections(worked_hours.small_after_two_large)
+}
+
+test "loads that share the time between two readings of a long refill are all credited"
+    with scenarios {
+  expect_sections(
+    each(
+      worked_shares.three_trucks_an_hour, worked_shares.three_trips_between_readings,
+      worked_shares.staggered_trips,
+    )
+  )
+}
+
+test "a divided load is credited with its share of a long refill" with scenarios {
+  expect_sections(worked_shares.one_load_divided)
+}
+
+test "2,500 L is a large enough share of a 5,000 L load, but not of 5,001 L" with scenarios {
+  expect_sections(worked_shares.just_half_a_load)
 }
 
 test "a leak that grows or is partly mended has a row for each rate" with scenarios {

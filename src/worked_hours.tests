@@ -3,11 +3,13 @@ import ./drawn_day { stamp }
 
 // `levels` has the centimeters in tank A and then in B, and `sections` are part of the report.
 pub data Worked {
+  options: Str = "",
   tanks: Str = """
     tank,neighborhood,shape,height_cm,length_cm,width_cm,outlet_cm
     A,Hill,box,200,250,200,5
     """,
   first_hour: Int,
+  hours_apart: Int = 1,
   levels: List<Text>,
   loads: Str = "",
   people: Int? = none,  // In Hill.
@@ -18,7 +20,7 @@ pub fn Worked.files(self) -> List<(Text, Text)> {
   var readings = "tank,time,level_cm\n"
   for tank, own in @levels {
     for at, level in own.words().list() {
-      readings.add("{["A", "B"][tank]},{stamp(60 * (@first_hour + at))},{level}\n")
+      readings.add("{["A", "B"][tank]},{stamp(60 * (@first_hour + at * @hours_apart))},{level}\n")
     }
   }
 
@@ -36,7 +38,8 @@ pub fn Worked.files(self) -> List<(Text, Text)> {
 }
 
 pub fn Worked.arguments(self) -> Text {
-  if @people is none { "tanks readings loads" } else { "tanks readings loads --people people" }
+  people = if @people is none { "" } else { "--people people" }
+  "tanks readings loads {people} {@options}"
 }
 
 pub const short_then_honest = Worked {
