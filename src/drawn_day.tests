@@ -341,26 +341,8 @@ pub fn Day.tank(self, name: Str) -> TankDay {
 // Honest loads fill one tank in turn. The records are exact, with a reading between any two trips.
 pub fn Day.draw_shuttle(seed: u64) -> Day {
   var rng = random.new(seed)
-  var day = Day {
-    zone: "UTC",
-    max_gap: 120,
-    noise: rng.between(0, 10),
-    pump_rate: 5000,
-    drive: 5,
-    lists_drives: false,
-  }
-
-  var tank = TankDay {
-    name: "W1",
-    neighborhood: "Hill",
-    outlet: 50,
-    fall: 10 * rng.between(1, 4),
-    depot_drive: day.drive,
-  }
-
-  tank.read(opens, 600)
-  for _ in 0..3 { tank.read_at(tank.latest().time + 20) }
-
+  var day = Day.draw_exact(edit rng)
+  var tank = day.draw_first_hour(edit rng)
   turns = rng.between(1, 40)
   while day.trips.size < turns and tank.latest().time < 21 * 60 and tank.latest().level < 1500 {
     from = tank.latest().time + rng.below(2) * rng.below(10)
@@ -382,6 +364,83 @@ pub fn Day.draw_shuttle(seed: u64) -> Day {
   for _ in 0..2 { tank.read_at(tank.latest().time + 20) }
   day.tanks.push(tank)
   day
+}
+
+// Honest loads are poured whole into one refill, and the records are exact. Any number of them may
+// come between two readings, and their trips overlap in any way.
+pub fn Day.draw_convoy(seed: u64) -> Day {
+  var rng = random.new(seed)
+  var day = Day.draw_exact(edit rng)
+  var tank = day.draw_first_hour(edit rng)
+  steps = rng.between(1, 15)
+  most_loads = rng.between(1, 8)
+  most_slack = [0, 20, 120, 300][rng.below(4)]
+
+  // `carried` is what the last truck had poured by the latest reading, if it was still pumping.
+  var carried = 0
+  for step in 0..steps {
+    before = tank.latest()
+    minutes = rng.between(4, 60)
+    gain = 2 * day.noise + rng.between(1, [10, 70][rng.below(2)])
+    tank.read(before.time + minutes, before.level + gain)
+
+    var left = (gain + tank.fall * minutes / 10) * liters_per_mm
+    for loads_left in reverse 1..rng.between(1, most_loads) + 1 {
+      liters = if loads_left == 1 { left } else { rng.between(1, left / loads_left) }
+      left -= liters
+      if left == 0 and carried == 0 and step + 1 < steps and rng.chance(0.3) {
+        carried = liters
+        break
+      }
+
+      from = before.time + if carried > 0 { -1 } else { rng.below(minutes - 1) }
+      day.send(carried + liters, Stretch { from, to: from + 2 }, most_slack, edit rng)
+      carried = 0
+    }
+  }
+
+  for _ in 0..2 { tank.read_at(tank.latest().time + 20) }
+  day.tanks.push(tank)
+  rng.shuffle(edit day.trips)
+  day
+}
+
+// Adds a trip with time to drive to the tank and back, by the first truck that's free.
+fn Day.send(edit self, liters: Int, pumping: Stretch, most_slack: Int, edit rng: random.Rng) {
+  time = Stretch {
+    from: pumping.from - @drive - rng.between(0, most_slack),
+    to: pumping.to + @drive + rng.between(0, most_slack),
+  }
+
+  var truck = 1
+  while @trips.any(trip => trip.truck == "T{truck}" and trip.time.overlaps(time)) { truck += 1 }
+  @trips.push(Trip { truck: "T{truck}", time, liters })
+}
+
+fn Day.draw_exact(edit rng: random.Rng) -> Day {
+  Day {
+    zone: "UTC",
+    max_gap: 120,
+    noise: rng.between(0, 10),
+    pump_rate: 5000,
+    drive: 5,
+    lists_drives: false,
+  }
+}
+
+// A tank that has been watched for long enough to know its draw.
+fn Day.draw_first_hour(self, edit rng: random.Rng) -> TankDay {
+  var tank = TankDay {
+    name: "W1",
+    neighborhood: "Hill",
+    outlet: 50,
+    fall: 10 * rng.between(1, 4),
+    depot_drive: @drive,
+  }
+
+  tank.read(opens, 600)
+  for _ in 0..3 { tank.read_at(tank.latest().time + 20) }
+  tank
 }
 
 // The same levels, but some loads were larger than what was poured, and up to three more trucks

@@ -825,8 +825,20 @@ test "a shortfall may belong to just the loads that the readings can't tell from
 }
 
 test "honest loads that fill one tank in turn are all credited in full" (seed: u64) with scenarios {
-  report = report_on(Day.draw_shuttle(seed))
-  for round in printed.rounds(report) { expect round.credited == round.trip.liters }
+  expect_credited_in_full(Day.draw_shuttle(seed))
+}
+
+test "loads that are poured whole into one refill are all credited in full, however they overlap" (
+  seed: u64,
+) with scenarios {
+  expect_credited_in_full(Day.draw_convoy(seed))
+}
+
+fn expect_credited_in_full(day: Day) {
+  report = report_on(day)
+  all_rounds = printed.rounds(report)
+  expect all_rounds.size == day.trips.size
+  for round in all_rounds { expect round.credited == round.trip.liters }
   expect report.contains("CAN'T EXPLAIN\nNone found.") and report.contains("NO TRUCK\nNone found.")
 }
 
