@@ -2,7 +2,7 @@
 import random
 import ./loads { Load, Logbook }
 import ./plan { Plan }
-import ./pours { Pour, Share }
+import ./pours { Part, Pour, Share }
 import ./rounds { Haulage, Round, Target }
 import ./units
 
@@ -193,8 +193,12 @@ const most_to_deal = 200
 // have a share left.
 fn Matching.may_have_share(self, refill: Size, load: Size) -> Bool {
   left = @plan.uncredited[refill]
-  @lacks_truck(refill) or (left > 0 and 2 * left >= @plan.part(load, refill).liters)
+  @lacks_truck(refill)
+    or (left > 0 and left >= half_of_smaller(@plan.rounds[load].load, @plan.part(load, refill)))
 }
+
+// A share of this many liters is large enough, however wide the margins are.
+fn half_of_smaller(load: Load, part: Part) -> Int { min(load.liters, part.liters).ceil_div(2) }
 
 // How poor an account this is, in liters. The extra costs favor the simplest story: few stops, and
 // one load that's far short over several that are each a little short.
@@ -242,7 +246,7 @@ fn Matching.share(self, load: Size, refill: Size) -> Int {
   most = min(min(round.left(), pumped), min(@plan.uncredited[refill], part.liters))
 
   // A load's last few liters may only be error, and are no reason to think that it stopped here.
-  least = max(min(part.liters.ceil_div(2), @margin(load) + sighting.margin + 1), 1)
+  least = max(min(half_of_smaller(round.load, part), @margin(load) + sighting.margin + 1), 1)
   if most < least { return 0 }
 
   liters = min(most, @room(load, refill))

@@ -112,10 +112,34 @@ test "a refill that's smaller than its margin still needs a truck" {
   expect match_up([], [(hours(6.0, 9.0), 150)]).lacks_truck(0)
 }
 
-test "a share that's within the margins has to be half of its refill" {
+// Whether a share is credited, if the pump is too slow for a larger one.
+fn is_large_enough(share: Int, loaded: Int, poured: Int) -> Bool {
+  window = Span { from: 3600, to: 3600 + share * units.minute }
+  haulage = Haulage { pump_rate: 1 }
+  credits = match_up([(hours(0.0, 9.0), loaded)], [(window, poured)], haulage: haulage).credits()
+  expect credits == [[share]] or credits == [[]]
+  credits == [[share]]
+}
+
+test "a share that's within the margins has to be half of its refill or half of its load" {
+  expect is_large_enough(150, loaded: 1000, poured: 300)
+  expect not is_large_enough(150, loaded: 1000, poured: 301)
+  expect is_large_enough(150, loaded: 300, poured: 1000)
+  expect not is_large_enough(150, loaded: 301, poured: 1000)
+}
+
+test "a share that's beyond the margins needn't be half of either" {
+  expect is_large_enough(231, loaded: 1000, poured: 1000)
+  expect not is_large_enough(230, loaded: 1000, poured: 1000)
+}
+
+test "the search offers a load what's left within a refill's margin, if that's half of the load" {
   trip = hours(6.0, 9.0)
-  expect match_up([(trip, 150)], [(trip, 300)]).credits() == [[150]]
-  expect match_up([(trip, 149)], [(trip, 300)]).credits() == [[]]
+  var matching = match_up([(trip, 5000), (trip, 300), (trip, 301)], [(trip, 5150)])
+  for load in 0..3 { matching.plan.clear(load) }
+  expect matching.plan.add(0, refill: 0, liters: 5000)
+  expect matching.plan.uncredited == [150] and not matching.lacks_truck(0)
+  expect matching.may_have_share(0, load: 1) and not matching.may_have_share(0, load: 2)
 }
 
 test "a load that was out but got none of the refill is no rival" {
