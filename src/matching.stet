@@ -158,6 +158,9 @@ fn Matching.redeal(edit self, group: [Size], edit rng: random.Rng) {
     for refill in @refills_to_deal(load, edit rng) { refills.push_unique(refill) }
   }
 
+  // Whole loads at the only refill can't be dealt any better, and a long refill is slow to deal.
+  if refills.size == 1 and group.all(load => @plan.rounds[load].left() == 0) { return }
+
   cost_before = @cost(group, refills)
   for load in group { @plan.clear(load) }
   rng.shuffle(edit refills)

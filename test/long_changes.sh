@@ -1,5 +1,5 @@
 #!/bin/sh
-# Runs the built program, $PROGRAM, on a refill of 2,016 loads and on a year of leaks that change.
+# Runs the built program, $PROGRAM, on a refill of 6,048 loads and on a year of leaks that change.
 set -eu
 
 # A tank of 200 L a cm gives 2,000 L an hour. From February 2, a truck pours 2,600 L in each hour of
@@ -26,6 +26,16 @@ awk 'BEGIN {
 "$PROGRAM" tanks.csv readings.csv loads.csv --leak-rate 5000 > report
 grep -qE '^Poured, by the readings +1 +5,241,600 L$' report
 grep -qE "^Credited to trucks' stops +2016 +5,241,600 L$" report
+
+# Three trucks bring the same water, and two of them are still out when the tank is next read.
+awk -F '[,:]' 'NR == 1 { print; next }
+  NR > 2 { print "T2," last ":20," $2 ":15,900\nT3," last ":40," $2 ":35,900" }
+  { print "T1," $2 ":00," $2 ":55,800"; last = $2 }
+  END { print "T2," last ":20," last ":55,900\nT3," last ":40," last ":55,900" }
+' loads.csv > staggered.csv
+
+"$PROGRAM" tanks.csv readings.csv staggered.csv --leak-rate 5000 > report
+grep -qE "^Credited to trucks' stops +6048 +5,241,600 L$" report
 
 # In each of 100 tanks, a leak is 50 L an hour for two days and then 150 L for two, all year. The
 # tank is refilled from 12:00 to 13:00.
