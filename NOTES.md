@@ -1,17 +1,7 @@
 # Notes
 
 ## Open questions about the spec
-- **What if the rule on visits would call one visit a leak?** The halves are those of the time that was
-  seen, so one can be short or empty. With readings just from 01:00 to 04:00, 150 L fetched at 03:30 leaves
-  the first hour short by only the noise, and the whole loss would leak, against rule 17. So a night says
-  nothing if all its loss came between two readings on one side of its middle. The price is that a real
-  leak is missed on a night that's read only at 00:00 and 02:00, or at 02:00 and 04:00.
-- **Should a short half be enough to make a night tight?** By the ticket it is, and the program follows that.
-  But levels of 105.9, 103.8, 102.1, 102.3 cm at 00:49, 01:29, 02:46 and 03:31 come from a steady leak and
-  errors within the noise, and their last 45 minutes end the leak. Such a night could say nothing instead.
-- **Does rule 16 cover a load that barely raises the level?** The ticket keeps the refills as they are, so a
-  step up of no more than the tolerance at a refill's start or end is still no part of it. With hourly levels
-  of 100, 90, 80, 95, 97, 87, the load that made the 97 is listed, unless `--noise` is below 10.
+None.
 
 ## Rules that must always hold
 1. A truck is never credited with more liters than it loaded.
@@ -29,8 +19,9 @@
 13. An assumed return never makes a sensor count as silent.
 14. A logbook with all its return times gives the same report, whatever `--trip` is.
 15. No load is credited with more than was poured between the readings on each side of its trip.
-16. On exact records, honest loads that fill one tank in turn, with readings between their trips, are all explained, however many.
+16. On exact records, honest loads that fill one tank in turn, with readings between their trips, are all explained, however many. That doesn't cover a load that raises the level by no more than twice `--noise`.
 17. With exact levels and a reading at the night's middle, one visit a night never makes a tight tank leak.
+18. On exact records with a known, steady draw, if all the loads were poured whole into one refill, all are credited in full, however many they are and however their trips overlap. A silence or a dry spell in the refill leaves the draw unknown.
 
 ## Other rules
 Below, the tolerance is twice `--noise`, and a zero is any level no higher than `--noise`.
@@ -66,8 +57,8 @@ Dry spells and demand
 
 Leaks
 - A night says nothing unless at least half of it was seen with water. It leaks if it lost more than both the tolerance and `--leak-rate`, is tight if it lost at most half of the larger, and otherwise says nothing.
-- If one half lost less than its share of the night's loss, by time, by more than the noise, the whole night is judged at that half's rate. If it would then leak, but that half lost less than the tolerance, it says nothing. The halves meet at the reading nearest the middle of the time that was seen.
-- A night that would leak says nothing if its level changed just once, between two readings on one side of the night's middle. A reading at the middle is on both sides.
+- If one half lost less than its share of the night's loss, by time, by more than the noise, the whole night is judged at that half's rate. If it would then leak, but that half lost less than the tolerance, it says nothing. The halves meet at the reading nearest the middle of the time that was seen. Even a short half can make a night tight, and so end a leak, which the owner accepts.
+- A night that would leak says nothing if its level changed just once, between two readings on one side of the night's middle. A reading at the middle is on both sides. So a real leak is missed on a night that's read only at 00:00 and 02:00, or at 02:00 and 04:00, which the owner accepts.
 - A leak takes two such nights with no tight night between them. Nights that say nothing are skipped.
 - A leak is taken to run, by day too, halfway to the nearest tight nights, or else to the ends of the report.
 - One of a leak's nights begins a new row if its rate, and that of the leak's next night if any, differ from that of the row's first night by more than two nights' noise could explain. A night's noise is the tolerance, once for each unbroken stretch of it, spread over the time that was seen. That holds even if it was judged by one half. The new row runs from its First seen, and may have just one night.
@@ -75,13 +66,13 @@ Leaks
 
 Refills and rounds
 - A refill is a rise of more than the tolerance, plus the usual draw and any leak meanwhile. A delivery that the taps hide entirely isn't found.
-- Smaller steps up count if they follow each other and add up to more than the tolerance, or lie between larger ones. A refill goes on past a pause of up to ten minutes, but not past a fall of more than the tolerance.
+- Smaller steps up count if they follow each other and add up to more than the tolerance, or lie between larger ones. Otherwise one at a refill's start or end is no part of it. A refill goes on past a pause of up to ten minutes, but not past a fall of more than the tolerance.
 - A rise across a silence counts for the rise alone, and is credited only if just one load was out.
 - A load's part of a refill runs from the refill's last reading at or before the loading to its first at or after the return, or else to the refill's own ends. The load gets no more than the rise in its part, plus what was drawn meanwhile. What had been poured by each reading is rounded to a liter, so that parts in a row add up to the refill.
 - Loads whose parts overlap can't have the same water. Together they get no more than was poured in the time that their parts cover, leaving out any dips from noise.
 - "The shortfall may belong to" names a load with a stop at a refill that this one could have made, if their parts overlap for more than a moment.
 - Margins, and the columns Rise, Drawn meanwhile and Also out, are those of the whole refill.
-- Several loads may share a refill. A share is at least half of the load's part, or more than the load's and the refill's margins together.
+- Several loads may share a refill. A share is at least half of the load's part, or at least half of the liters loaded, or more than the load's and the refill's margins together.
 - A refill's margin is the noise of its two readings, half of what was drawn meanwhile, and what the taps could have masked just before and after.
 - A load is unexplained if it has no stop, or if more is left than its margin, which is 3% of it plus its refills' margins.
 - A load with an assumed return has "about" before its To. If it's unexplained, its note begins with "no return time was logged". "No readings then" is about the whole assumed trip, even past the period's end, and makes no sensor silent.

@@ -102,6 +102,8 @@ if some hours had to be borrowed from others, and **unknown** where nothing is k
 Several loads may fill a tank in one refill. A load's **part** of it runs between the readings on each
 side of its trip, and the load is credited with no more than was poured then: the rise, plus what was
 drawn meanwhile. Margins, and the columns Rise, Drawn meanwhile and Also out, are the whole refill's.
+A share is large enough to be credited if it's at least half of the load or half of its part, or more
+than the load's and the refill's margins together.
 
 A leak takes two nights. If one half of a night lost clearly less than its share, somebody is taken to
 have fetched water in the other, and the night is judged at the slower half's rate. A leak whose rate
@@ -124,8 +126,11 @@ Other limits:
   than usual while it fills. So an unexplained load's note names the tanks that were empty when its
   refills began. A delivery that's drained between two readings may be taken for a spike.
 - A long refill has a wide margin, since that includes half of all that was drawn during it. A load in
-  one can fall well short and not be listed. And with no readings between the trips, an honest load
-  that's less than half of its part can get nothing.
+  one can fall well short and not be listed.
+- Less than half of a divided load may go uncredited in a long refill.
+- Where the taps draw about as fast as trucks pour, sparse readings hide deliveries, so the liters
+  poured are too low and honest loads are listed. In a simulation of one busy tank, hourly readings
+  found about 60% of the water, and readings every five minutes 94% or more.
 - A load that raises the level by no more than twice `--noise` isn't seen, unless it lies between
   larger steps or adds up with other small ones.
 - A leak's change shows only from the next night, and one that's over after a night may not show.
@@ -270,12 +275,13 @@ Days
 Tests run the command on random days, read its report back and compare it with a plain model. In
 those days each tank is drawn at a steady rate, so the unmet demand has to be exact or unknown. Some
 lack return times. With `--people`, the records run for several days. On other random days, trucks fill
-one tank in turn, and each honest load has to be credited in full. Other tests compare the findings
-with the truth, for leaks that change or meet a visit, and in a simulated operation with noise, a leak
-and theft. None has used real field data.
+one tank, in turn or with trips that overlap in any way, and each honest load has to be credited in
+full. Other tests compare the findings with the truth, for leaks that change or meet a visit, and in a
+simulated operation with noise, a leak and theft. None has used real field data.
 
 That a tank's trusted readings, dry spells and silences are in order of time is checked on every run,
 and the proofs rely on that check.
 
 A season of 60 tanks and 12 trucks takes about 2 seconds. A year of 200 tanks and 40 trucks, with
-5 million readings, takes about 2 minutes and 470 MB.
+5 million readings, takes about 2 minutes and 470 MB. One refill that's shared by 6,000 honest loads takes
+about 2 seconds, but one of 2,000 overlapping loads, a tenth of them robbed, takes half a minute.
