@@ -5,23 +5,31 @@ None.
 
 ## Rules that must always hold
 1. A truck is never credited with more liters than it loaded.
-2. A truck is never in two places at once, however the logbook varies its name's case, spaces and hyphens.
+2. A truck is never in two places at once, however the logbook varies its name's case, spaces and
+   hyphens. The one limit is Turkish dotted and dotless i, which can split a name in capitals:
+   "Işık" and "IŞIK" are two trucks.
 3. An empty tank's lack of outflow never counts as low demand.
-4. A silent or dead sensor is reported as unknown, and never as a dry tank, within the limits that README.md gives.
-5. A tank that a trusted reading shows empty is always reported as dry.
-6. The same water is never credited twice: a refill's shares add up to no more than the refill.
-7. A neighborhood whose tanks were all seen empty at once is always reported as having gone without.
-8. A neighborhood never merely "ran short" if, at some moment, one tank was dry and all the others were silent.
-9. A day is never "too little" if any of the neighborhood's tanks went unwatched for part of it.
-10. No liter counts on two days, before rounding, and a day that all the tanks spent dry shows 0 L drawn.
-11. Without `--people`, the report has no sections on days, and no time is spent on them.
-12. A blank `returned` is never the reason that a logbook is refused.
-13. An assumed return never makes a sensor count as silent.
-14. A logbook with all its return times gives the same report, whatever `--trip` is.
-15. No load is credited with more than was poured between the readings on each side of its trip.
-16. On exact records, honest loads that fill one tank in turn, with readings between their trips, are all explained, however many. That doesn't cover a load that raises the level by no more than twice `--noise`.
-17. With exact levels and a reading at the night's middle, one visit a night never makes a tight tank leak.
-18. On exact records with a known, steady draw, if all the loads were poured whole into one refill, all are credited in full, however many they are and however their trips overlap. A silence or a dry spell in the refill leaves the draw unknown.
+4. A silent or dead sensor is reported as unknown, and never as a dry tank, within the limits that
+   README.md gives.
+5. A tank that a trusted reading shows empty is always reported as dry, and a neighborhood whose
+   tanks were all seen empty at once as having gone without.
+6. A neighborhood never merely "ran short" if, at some moment, one tank was dry and all the others
+   were silent.
+7. No water is credited twice, or to a load that wasn't out for it. A refill's shares add up to no
+   more than the refill, and no load gets more than was poured between the readings on each side of
+   its trip.
+8. On exact records, honest loads that fill one tank are all explained, however many there are:
+   - If they come in turn, with readings between their trips, that covers each load that raises the
+     level by more than twice `--noise`.
+   - If all are poured whole into one refill, with a known, steady draw, all are credited in full,
+     however their trips overlap. A silence or a dry spell in the refill leaves the draw unknown.
+9. A blank `returned` is never the reason that a logbook is refused, or that a sensor counts as
+   silent.
+10. With exact levels and a reading at the night's middle, one visit a night never makes a tight tank
+    leak.
+11. A day is never "too little" if any of the neighborhood's tanks went unwatched for part of it.
+12. No liter counts on two days, before rounding, and a day that all the tanks spent dry shows 0 L
+    drawn.
 
 ## Other rules
 Below, the tolerance is twice `--noise`, and a zero is any level no higher than `--noise`.
