@@ -1,4 +1,4 @@
-import ./fixtures { box_tank }
+import ./testing/fixtures { box_tank }
 
 const header = "neighborhood,people,from\n"
 

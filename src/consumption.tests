@@ -1,6 +1,6 @@
 // These tests go from a tank's levels to what was drawn on each day. A centimeter holds 100 L.
 import ./assumptions { Assumptions }
-import ./fixtures { box_tank }
+import ./testing/fixtures { box_tank }
 import ./gauge { Sensor }
 import ./history { History }
 import ./readings { Sample }

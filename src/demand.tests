@@ -1,5 +1,5 @@
 import ./draws
-import ./fixtures { every_few_minutes, hourly, hours, silent }
+import ./testing/fixtures { every_few_minutes, hourly, hours, silent }
 import ./rises
 
 fn demand_for(levels: [Int], span: Span) -> Estimate {

@@ -1,4 +1,4 @@
-import ./fixtures { hourly, hours, silent }
+import ./testing/fixtures { hourly, hours, silent }
 import ./rises
 
 test "running out, standing empty, refilling and silence are no draws" {

@@ -1,4 +1,4 @@
-import ./fixtures { box_tank, hours, silent }
+import ./testing/fixtures { box_tank, hours, silent }
 import ./gauge { Sensor }
 import ./units { Millimeters }
 

@@ -1,5 +1,5 @@
 import ./draws
-import ./fixtures { box_tank, hourly, hours, silent }
+import ./testing/fixtures { box_tank, hourly, hours, silent }
 import ./gauge { Gauge, Reading, Sensor }
 import ./local_time { Night }
 import ./rises

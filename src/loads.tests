@@ -1,4 +1,4 @@
-import ./fixtures { hours }
+import ./testing/fixtures { hours }
 
 fn read(rows: Str) -> Logbook {
   parse("truck,loaded,returned,liters\n{rows.replace("@", "1970-01-01 ")}", LocalClock.utc())

@@ -1,8 +1,8 @@
 // These tests run the real main on a simulated machine.
 import server/scenarios { CommandResult, run_command, write_file }
-import ./drawn_day { Day, Stretch, TankDay, Trip, minutes_with, stamp }
-import ./drawn_people { Survey }
-import ./printed { Amount, hours }
+import ./testing/drawn_day { Day, Stretch, TankDay, Trip, minutes_with, stamp }
+import ./testing/drawn_people { Survey }
+import ./testing/printed { Amount, hours }
 import ./worked_days
 import ./worked_hours { Worked }
 import ./worked_shares

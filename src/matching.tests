@@ -1,4 +1,4 @@
-import ./fixtures { hours, one_step }
+import ./testing/fixtures { hours, one_step }
 import ./spans { Span }
 
 // Each load has a truck of its own, and each refill has a tank of its own.

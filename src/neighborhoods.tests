@@ -1,5 +1,5 @@
 import ./assumptions { Assumptions }
-import ./fixtures { box_tank, hours, silent }
+import ./testing/fixtures { box_tank, hours, silent }
 import ./gauge { Sensor }
 import ./readings { Sample }
 import ./tanks { Tank }

@@ -1,4 +1,4 @@
-import ./fixtures { hours, one_step }
+import ./testing/fixtures { hours, one_step }
 import ./loads { Load }
 
 test "two loads may share a refill, but not exceed it" {

@@ -1,4 +1,4 @@
-import ./fixtures { hours }
+import ./testing/fixtures { hours }
 
 // Takes the liters that had been poured by each full hour, from 01:00.
 fn hourly(poured: [Int]) -> Pour {

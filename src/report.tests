@@ -1,6 +1,6 @@
 // These tests go from a few tanks' levels to the words of the report.
 import ./assumptions { Assumptions }
-import ./fixtures { silent }
+import ./testing/fixtures { silent }
 import ./findings { Records }
 import ./gauge { Sensor }
 import ./loads

@@ -1,4 +1,4 @@
-import ./fixtures { every_few_minutes, hourly, hours, silent }
+import ./testing/fixtures { every_few_minutes, hourly, hours, silent }
 import ./gauge { Reading }
 
 fn gains(gauge: Gauge) -> List<Int> { find(gauge).map(rise => rise.liters) }

@@ -1,4 +1,4 @@
-import ./fixtures { hours }
+import ./testing/fixtures { hours }
 
 const load = Load { truck: 0, trip: Span { from: 0, to: 7200 }, liters: 10_000 }
 

@@ -1,4 +1,4 @@
-import ./fixtures { box_tank }
+import ./testing/fixtures { box_tank }
 
 fn screen_hourly(levels: [Int], sensor: Sensor = Sensor {}, outlet: Int = 0) -> Screened {
   samples = List.filled_by(levels.size, i => Sample { time: i * 3600, level: levels[i] * 10 })

@@ -1,4 +1,4 @@
-import ./fixtures { hourly, hours, silent }
+import ./testing/fixtures { hourly, hours, silent }
 
 fn dry_hours(levels: [Int]) -> List<Span> { dry_spells(hourly(levels)).map(spell => spell.span) }
 

@@ -1,5 +1,5 @@
 // The owner's worked examples with hourly levels, which begin on 2027-01-04.
-import ./drawn_day { stamp }
+import ./testing/drawn_day { stamp }
 
 // `levels` has the centimeters in tank A and then in B, and `sections` are part of the report.
 pub data Worked {

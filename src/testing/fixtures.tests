@@ -1,9 +1,9 @@
 // Small tanks and logs for the tests.
-import ./gauge { Gauge, Reading, Sensor }
-import ./pours { Mark, Pour }
-import ./spans { Span }
-import ./tanks { Tank }
-import ./units { Millimeters }
+import ../gauge { Gauge, Reading, Sensor }
+import ../pours { Mark, Pour }
+import ../spans { Span }
+import ../tanks { Tank }
+import ../units { Millimeters }
 
 // It's 1 m high, and each centimeter holds 100 L.
 pub fn box_tank(outlet: Millimeters = 0) -> Tank {
