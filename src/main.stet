@@ -160,7 +160,7 @@ fn make_report(options: Options) -> Text {
   report.text(findings.work_out(records, assumptions), assumptions.clock)
 }
 
-fn main() -> u8 {
+pub fn main() -> u8 {
   // It exits with 0 only after printing that whole report, and nothing else.
   claim if result == 0 {
     any cli.read<Options>(_, _, _, _, _) returned given {

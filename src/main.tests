@@ -1,5 +1,6 @@
 // These tests run the real main on a simulated machine.
-import server/scenarios { CommandResult, run_command, write_file }
+import server/scenarios { CommandResult }
+import ./testing/command { Inputs, loads_csv, people_csv, readings_csv, tanks_csv }
 import ./testing/drawn_day { Day, Stretch, TankDay, Trip, minutes_with, stamp }
 import ./testing/drawn_people { Survey }
 import ./testing/printed { Amount, hours }
@@ -8,105 +9,75 @@ import ./worked_hours { Worked }
 import ./worked_shares
 import ./worked_trips
 
-const tanks_csv =
-  "tank,neighborhood,shape,height_cm,length_cm,width_cm,outlet_cm\nA,Hill,box,100,500,200,0\n"
+with scenarios
 
-const readings_csv = """
-  tank,time,level_cm
-  A,2027-01-04 06:00,5
-  A,2027-01-04 07:00,0
-  A,2027-01-04 08:00,0
-  A,2027-01-04 09:00,NA
-  A,2027-01-04 12:00,0
-  A,2027-01-04 13:00,60
-  """
-
-const loads_csv = "truck,loaded,returned,liters\nT1,2027-01-04 12:00,2027-01-04 13:00,8000\n"
-
-const people_csv = "neighborhood,people,from\nHill,200,2027-01-04\n"
-
-fn with_tool(scene: fn()) {
-  scenarios.run(
-    main,
-    autostart: false,
-    files: [
-      ("tanks.csv", tanks_csv),
-      ("readings.csv", readings_csv),
-      ("loads.csv", loads_csv),
-      ("people.csv", people_csv),
-      ("empty.csv", ""),
-    ],
-    scene,
-  )
+// A tank runs dry, goes silent and is refilled.
+const dry_morning = Inputs {
+  tanks: tanks_csv("A,Hill,box,100,500,200,0\n"),
+  readings: readings_csv("""
+    A,2027-01-04 06:00,5
+    A,2027-01-04 07:00,0
+    A,2027-01-04 08:00,0
+    A,2027-01-04 09:00,NA
+    A,2027-01-04 12:00,0
+    A,2027-01-04 13:00,60
+    """),
+  loads: loads_csv("T1,2027-01-04 12:00,2027-01-04 13:00,8000\n"),
 }
+
+const hill_people = people_csv("Hill,200,2027-01-04\n")
 
 fn refusal(message: Str) -> CommandResult {
   CommandResult { exit_code: 2, stderr: "drytanks: {message}\n" }
 }
 
-test "the report lists the neighborhoods and the tanks" with scenarios {
-  with_tool(() => {
-    report = run_command("tanks.csv readings.csv loads.csv").stdout
-    expect report.contains("Hill  went without") and report.contains("A     Hill          10,000 L")
-  })
+test "the report lists the neighborhoods and the tanks" {
+  report = dry_morning.report()
+  expect report.contains("Hill  went without") and report.contains("A     Hill          10,000 L")
 }
 
-test "--max-gap says how long a sensor may say nothing" with scenarios {
-  with_tool(() => {
-    strict = run_command("tanks.csv readings.csv loads.csv").stdout
-    expect strict.contains("06:30  2027-01-04 08:00  1.5 h     1.0 h  unknown  unknown after\n")
-    expect strict.contains("A     2027-01-04 08:00  2027-01-04 12:00  4.0 h\n")
+test "--max-gap says how long a sensor may say nothing" {
+  strict = dry_morning.report()
+  expect strict.contains("06:30  2027-01-04 08:00  1.5 h     1.0 h  unknown  unknown after\n")
+  expect strict.contains("A     2027-01-04 08:00  2027-01-04 12:00  4.0 h\n")
 
-    lenient = run_command("tanks.csv readings.csv loads.csv --max-gap 4h").stdout
-    expect lenient.contains("06:30  2027-01-04 12:30  6.0 h")
-    expect lenient.contains("SILENT SENSORS\nNone found.")
-    expect run_command("tanks.csv readings.csv loads.csv --max-gap 0s").exit_code == 2
-  })
+  lenient = dry_morning.with_options("--max-gap 4h").report()
+  expect lenient.contains("06:30  2027-01-04 12:30  6.0 h")
+  expect lenient.contains("SILENT SENSORS\nNone found.")
+  expect dry_morning.with_options("--max-gap 0s").run().exit_code == 2
 }
 
-test "a load is credited with what the readings show, and the rest is unexplained" with scenarios {
-  with_tool(() => {
-    report = run_command("tanks.csv readings.csv loads.csv").stdout
-    expect report.contains("  A          2027-01-04 12:05  12:11            6,000 L  6,000 L")
-    expect report.contains(
-      "T1     2027-01-04 12:00  8,000 L      2,000 L   390 L  a queue may have drawn it at A\n"
-    )
-  })
+test "a load is credited with what the readings show, and the rest is unexplained" {
+  report = dry_morning.report()
+  expect report.contains("  A          2027-01-04 12:05  12:11            6,000 L  6,000 L")
+  expect report.contains(
+    "T1     2027-01-04 12:00  8,000 L      2,000 L   390 L  a queue may have drawn it at A\n"
+  )
 }
 
-test "a truck that had no time to stop is credited with nothing" with scenarios {
-  with_tool(() => {
-    report =
-      run_command("tanks.csv readings.csv loads.csv {each("--drive 30m", "--pump-rate 1")}").stdout
-    expect report.contains("T1     2027-01-04 12:00  8,000 L      8,000 L")
-    expect report.contains("A     2027-01-04 12:00  2027-01-04 13:00  6,000 L     6,000 L\n")
-  })
+test "a truck that had no time to stop is credited with nothing" {
+  report = dry_morning.with_options(each("--drive 30m", "--pump-rate 1")).report()
+  expect report.contains("T1     2027-01-04 12:00  8,000 L      8,000 L")
+  expect report.contains("A     2027-01-04 12:00  2027-01-04 13:00  6,000 L     6,000 L\n")
 }
 
-test "an unexplained load names the trip that its shortfall may belong to" with scenarios {
-  with_tool(() => {
-    write_file("two.csv", loads_csv + "T2,2027-01-04 12:10,2027-01-04 13:00,6000\n")
-    expect run_command("tanks.csv readings.csv two.csv").stdout
-      .contains("8,000 L      8,000 L   240 L  the shortfall may belong to T2 at 12:10\n")
-  })
+test "an unexplained load names the trip that its shortfall may belong to" {
+  two_loads = dry_morning.loads + "T2,2027-01-04 12:10,2027-01-04 13:00,6000\n"
+  expect Inputs { ..dry_morning, loads: two_loads }.report()
+    .contains("8,000 L      8,000 L   240 L  the shortfall may belong to T2 at 12:10\n")
 }
 
-test "the report counts the readings that were set aside" with scenarios {
-  with_tool(() => {
-    expect run_command("tanks.csv readings.csv loads.csv").stdout
-      .contains("1 reading with no possible level")
-  })
+test "the report counts the readings that were set aside" {
+  expect dry_morning.report().contains("1 reading with no possible level")
 }
 
-test "bad input is refused, and the file is named" with scenarios {
-  with_tool(() => {
-    expect run_command("gone.csv readings.csv loads.csv")
-      == refusal("gone.csv: no such file or folder")
-    expect run_command("tanks.csv empty.csv loads.csv")
-      == refusal("empty.csv: there's no column called tank")
-    expect run_command("tanks.csv readings.csv loads.csv --zone Mars")
-      == refusal("there's no time zone called Mars")
-  })
+test "bad input is refused, and the file is named" {
+  expect command.run(dry_morning.files(), "gone.csv readings.csv loads.csv")
+    == refusal("gone.csv: no such file or folder")
+  expect Inputs { ..dry_morning, readings: "" }.run()
+    == refusal("readings.csv: there's no column called tank")
+  expect dry_morning.with_options("--zone Mars").run()
+    == refusal("there's no time zone called Mars")
 }
 
 const example_tanks: Str = embed "../example/tanks.csv"
@@ -115,111 +86,83 @@ const example_loads: Str = embed "../example/loads.csv"
 const example_people: Str = embed "../example/people.csv"
 const example_report: Str = embed "../example/report.txt"
 
-fn example_report_with(options: Str) -> Text {
-  files: List<(Str, Str)> = [
-    ("tanks", example_tanks),
-    ("readings", example_readings),
-    ("loads", example_loads),
-    ("people", example_people),
-  ]
+// Hillside runs dry, R1 leaks 55 L an hour, S1's sensor dies for a night, and T1 comes back from
+// one trip 3,500 L short.
+const example = Inputs { tanks: example_tanks, readings: example_readings, loads: example_loads }
 
-  var report = ""
-  scenarios.run(main, autostart: false, files: files.map(x => (x.0, x.1.bytes)), () => {
-    report = run_command("tanks readings loads {options}").stdout
-  })
-
-  report
-}
-
-// In the example, Hillside runs dry, R1 leaks 55 L an hour, S1's sensor dies for a night, and T1
-// comes back from one trip 3,500 L short.
-test "the example's whole report, whatever the order of its readings" with scenarios {
+test "the example's whole report, whatever the order of its readings" {
   lines = example_readings.lines()
-  levels = if each(false, true) {
-    ([lines[0]] + lines[1..].reversed()).join("\n")
-  } else {
-    "{example_readings}"
-  }
-
-  files: List<(Str, Str)> = [
-    ("tanks", example_tanks),
-    ("readings", levels),
-    ("loads", example_loads),
-  ]
-  scenarios.run(main, autostart: false, files: files.map(x => (x.0, x.1.bytes)), () => {
-    expect run_command("tanks readings loads") == CommandResult { stdout: example_report }
-  })
+  backward = Inputs { ..example, readings: ([lines[0]] + lines[1..].reversed()).join("\n") }
+  expect each(example, backward).report() == example_report
 }
 
-test "the example's dead sensor is still unknown in a report on the next day alone" with scenarios {
+test "the example's dead sensor is still unknown in a report on the next day alone" {
   [levels, trips] = [example_readings, example_loads].map(text => {
     lines = text.lines()
     ([lines[0]] + lines.filter(line => line.contains("2027-01-06"))).join("\n")
   }) else panic("there are two files")
 
-  files: List<(Str, Str)> = [("tanks", example_tanks), ("readings", levels), ("loads", trips)]
-  scenarios.run(main, autostart: false, files: files.map(x => (x.0, x.1.bytes)), () => {
-    report = run_command("tanks readings loads").stdout
-    expect report.contains("School     unknown           1    0.0 h    0.0 h")
-    expect report.contains("S1    6 readings at 0 from the start\n")
-  })
+  report = Inputs { ..example, readings: levels, loads: trips }.report()
+  expect report.contains("School     unknown           1    0.0 h    0.0 h")
+  expect report.contains("S1    6 readings at 0 from the start\n")
 }
 
-test "the example's days are those that README.md shows" with scenarios {
-  report = example_report_with("--people people")
+test "the example's days are those that README.md shows" {
+  report = Inputs { ..example, people: example_people }.report()
   expect report.contains("Hillside            1         1        0       2          3,673 L\n")
   expect printed.rows(report, "DAY BY DAY")[2].join("|")
     == "Hillside|2027-01-06|too little|600|5,327 L|8.8 L|3,673 L|8.7 h|10.4 h"
 }
 
-test "--trust-zeros takes the example's dead sensor for a dry tank" with scenarios {
-  report = example_report_with("--trust-zeros")
+test "--trust-zeros takes the example's dead sensor for a dry tank" {
+  report = example.with_options("--trust-zeros").report()
   expect report.contains("School     went without") and report.contains("ASIDE\nNone found.")
 }
 
-test "a leak is missed if --leak-rate or --noise allows for it" with scenarios {
+test "a leak is missed if --leak-rate or --noise allows for it" {
   // R1 loses about 55 L an hour, which is 4.5 cm in a night.
-  expect example_report_with(each("--leak-rate 60", "--noise 40")).contains("LEAKS\nNone found.")
+  report = example.with_options(each("--leak-rate 60", "--noise 40")).report()
+  expect report.contains("LEAKS\nNone found.")
 }
 
-test "leaks are looked for from --night-starts to --night-ends" with scenarios {
-  expect example_report_with("--night-starts 1")
-    .contains("R1    2027-01-04 01:40  2027-01-06 03:40")
-  expect example_report_with("--night-ends 3").contains("R1    2027-01-04 00:00  2027-01-06 02:32")
+test "leaks are looked for from --night-starts to --night-ends" {
+  late_start = example.with_options("--night-starts 1").report()
+  expect late_start.contains("R1    2027-01-04 01:40  2027-01-06 03:40")
+
+  early_end = example.with_options("--night-ends 3").report()
+  expect early_end.contains("R1    2027-01-04 00:00  2027-01-06 02:32")
 }
 
-test "the options' defaults are those in README.md" with scenarios {
-  with_tool(() => {
-    defaults = run_command("--help").stdout
-      .lines()
-      .filter(line => line.ends_with(" by default)"))
-      .map(
-        line => "{line.trim().cut(' ').0} {line.trim_suffix(" by default)").cut_last('(').1 else ""}"
-      )
-    expect defaults == [
-      "--max-gap 7200s", "--noise 10", "--night-starts 0", "--night-ends 4", "--leak-rate 20",
-      "--pump-rate 1000", "--drive 300s", "--trip 10800s",
-    ]
-  })
+test "--trip changes nothing in the example, which has all its return times" {
+  expect example.with_options("--trip {each("1s", "24h")}").report() == example_report
 }
 
-test "a night of no length is refused" with scenarios {
-  with_tool(() => {
-    expect run_command("tanks.csv readings.csv loads.csv --night-starts 4")
-      == refusal("the night can't start and end at the same hour (see --help)")
-  })
+test "the options' defaults are those in README.md" {
+  shown = command.run([], "--help").stdout
+    .lines()
+    .filter(line => line.ends_with(" by default)"))
+    .map(
+      line => "{line.trim().cut(' ').0} {line.trim_suffix(" by default)").cut_last('(').1 else ""}"
+    )
+  expect shown == [
+    "--max-gap 7200s", "--noise 10", "--night-starts 0", "--night-ends 4", "--leak-rate 20",
+    "--pump-rate 1000", "--drive 300s", "--trip 10800s",
+  ]
 }
 
-test "--zone says what the clocks showed" with scenarios {
-  with_tool(() => {
-    write_file("utc.csv", "tank,time,level_cm\nA,2027-01-04T03:00Z,50\n")
-    expect run_command("tanks.csv utc.csv loads.csv --zone Africa/Nairobi").stdout
-      .starts_with("Water from 2027-01-04 06:00 to 2027-01-04 13:00 (Africa/Nairobi)\n")
-  })
+test "a night of no length is refused" {
+  expect dry_morning.with_options("--night-starts 4").run()
+    == refusal("the night can't start and end at the same hour (see --help)")
+}
+
+test "--zone says what the clocks showed" {
+  in_utc = Inputs { ..dry_morning, readings: readings_csv("A,2027-01-04T03:00Z,50\n") }
+  expect in_utc.with_options("--zone Africa/Nairobi")
+    .report()
+    .starts_with("Water from 2027-01-04 06:00 to 2027-01-04 13:00 (Africa/Nairobi)\n")
 }
 
 const four_readings = """
-  tank,time,level_cm
   A,2027-02-01 06:00,50
   A,2027-02-01 07:00,48
   A,2027-02-01 08:00,46
@@ -227,10 +170,13 @@ const four_readings = """
   """
 
 // Adds rows to those readings and to an empty logbook.
-fn run_with_rows(levels: Str, trips: Str = "", options: Str = "") -> CommandResult {
-  write_file("levels.csv", "{four_readings}\n{levels}")
-  write_file("trips.csv", "truck,loaded,returned,liters\n{trips}")
-  run_command("tanks.csv levels.csv trips.csv {options}")
+fn with_rows(levels: Str, trips: Str = "", options: Str = "") -> Inputs {
+  Inputs {
+    tanks: dry_morning.tanks,
+    readings: readings_csv("{four_readings}\n{levels}"),
+    loads: loads_csv(trips),
+    options,
+  }
 }
 
 fn gap_refusal(from: Str, to: Str) -> CommandResult {
@@ -239,159 +185,140 @@ fn gap_refusal(from: Str, to: Str) -> CommandResult {
   )
 }
 
-test "a stray date is refused, even in a row with no level" with scenarios {
-  with_tool(() => {
-    expect run_with_rows("A,1970-01-01 00:00,{each("43", "NA")}")
-      == gap_refusal("1970-01-01 00:00", "2027-02-01 06:00")
-  })
+test "a stray date is refused, even in a row with no level" {
+  expect with_rows("A,1970-01-01 00:00,{each("43", "NA")}").run()
+    == gap_refusal("1970-01-01 00:00", "2027-02-01 06:00")
 }
 
-test "rows may be 180 days apart, and not a second more" with scenarios {
-  with_tool(() => {
-    expect run_with_rows("A,2027-07-31 09:00,43").stdout
-      .contains("Hill  unknown      1    0.0 h    0.0 h     4320.0 h  unknown\n")
-    expect run_with_rows("A,2027-07-31 09:00:01,43")
-      == gap_refusal("2027-02-01 09:00", "2027-07-31 09:00")
-  })
+test "rows may be 180 days apart, and not a second more" {
+  expect with_rows("A,2027-07-31 09:00,43")
+    .report()
+    .contains("Hill  unknown      1    0.0 h    0.0 h     4320.0 h  unknown\n")
+  expect with_rows("A,2027-07-31 09:00:01,43").run()
+    == gap_refusal("2027-02-01 09:00", "2027-07-31 09:00")
 }
 
-test "the earliest long gap is given, by the local clocks" with scenarios {
-  with_tool(() => {
-    trip = "T1,2026-02-01T03:00Z,2027-02-01 08:00,500"
-    expect run_with_rows("A,9999-12-31 23:59,43", trip, "--zone Africa/Nairobi")
-      == gap_refusal("2026-02-01 06:00", "2027-02-01 06:00")
-  })
+test "the earliest long gap is given, by the local clocks" {
+  trip = "T1,2026-02-01T03:00Z,2027-02-01 08:00,500"
+  expect with_rows("A,9999-12-31 23:59,43", trip, "--zone Africa/Nairobi").run()
+    == gap_refusal("2026-02-01 06:00", "2027-02-01 06:00")
 }
 
-test "an assumed return doesn't stretch the period or silence a sensor" with scenarios {
-  with_tool(() => {
-    report = run_with_rows("", "T1,2027-02-01 10:00,,500").stdout
-    expect report.starts_with("Water from 2027-02-01 06:00 to 2027-02-01 10:00 (UTC)\n")
-    expect report.contains("Hill  had water") and report.contains("SILENT SENSORS\nNone found.")
-  })
+test "an assumed return doesn't stretch the period or silence a sensor" {
+  report = with_rows("", "T1,2027-02-01 10:00,,500").report()
+  expect report.starts_with("Water from 2027-02-01 06:00 to 2027-02-01 10:00 (UTC)\n")
+  expect report.contains("Hill  had water") and report.contains("SILENT SENSORS\nNone found.")
 }
 
-test "an assumed return doesn't shorten a long gap, but its loading does" with scenarios {
-  with_tool(() => {
-    trip = "T1,2027-02-01 10:00,,500"
-    expect run_with_rows("A,2027-07-31 10:00,43", trip).exit_code == 0
-    expect run_with_rows("A,2027-07-31 10:01,43", trip)
-      == gap_refusal("2027-02-01 10:00", "2027-07-31 10:01")
-  })
+test "an assumed return doesn't shorten a long gap, but its loading does" {
+  trip = "T1,2027-02-01 10:00,,500"
+  expect with_rows("A,2027-07-31 10:00,43", trip).run().exit_code == 0
+  expect with_rows("A,2027-07-31 10:01,43", trip).run()
+    == gap_refusal("2027-02-01 10:00", "2027-07-31 10:01")
 }
 
-test "--trip is from 1s to 24h, and says when a truck is taken to be back" with scenarios {
-  with_tool(() => {
-    trip = "T1,2027-02-01 07:30:59,,500"
-    for (length, back) in [("1s", "07:31"), ("90m", "09:00"), ("24h", "2027-02-02 07:30")] {
-      expect run_with_rows("", trip, "--trip {length}").stdout.contains("07:30  about {back}  ")
-    }
+test "--trip is from 1s to 24h, and says when a truck is taken to be back" {
+  trip = "T1,2027-02-01 07:30:59,,500"
+  for (length, back) in [("1s", "07:31"), ("90m", "09:00"), ("24h", "2027-02-02 07:30")] {
+    expect with_rows("", trip, "--trip {length}").report().contains("07:30  about {back}  ")
+  }
 
-    for length in ["0s", "999ms", "86401s", "3"] {
-      outcome = run_with_rows("", trip, "--trip {length}")
-      expect outcome.exit_code == 2 and outcome.stderr.contains("--trip")
-    }
-  })
+  for length in ["0s", "999ms", "86401s", "3"] {
+    outcome = with_rows("", trip, "--trip {length}").run()
+    expect outcome.exit_code == 2 and outcome.stderr.contains("--trip")
+  }
 }
 
-test "--trip changes nothing in the example, which has all its return times" with scenarios {
-  expect example_report_with("--trip {each("1s", "24h")}") == example_report
+test "a return that's assumed past the end of the calendar is shown as its last minute" {
+  // West of UTC, the calendar ends when UTC's does.
+  (zone, last) =
+    each(("UTC", "23:59"), ("Pacific/Kiritimati", "23:59"), ("Pacific/Pago_Pago", "12:59"))
+  inputs = Inputs {
+    tanks: dry_morning.tanks,
+    readings: readings_csv("A,9999-12-31 23:00,50\n"),
+    loads: loads_csv("T1,9999-12-31 23:59,,500\n"),
+    options: "--trip 24h --zone {zone}",
+  }
+
+  expect inputs.report().contains("9999-12-31 {last}  about 9999-12-31 {last}")
 }
 
-test "a return that's assumed past the end of the calendar is shown as its last minute"
-    with scenarios {
-  with_tool(() => {
-    write_file("readings.csv", "tank,time,level_cm\nA,9999-12-31 23:00,50\n")
-    write_file("loads.csv", "truck,loaded,returned,liters\nT1,9999-12-31 23:59,,500\n")
-
-    // West of UTC, the calendar ends when UTC's does.
-    (zone, last) =
-      each(("UTC", "23:59"), ("Pacific/Kiritimati", "23:59"), ("Pacific/Pago_Pago", "12:59"))
-    expect run_command("tanks.csv readings.csv loads.csv --trip 24h --zone {zone}").stdout
-      .contains("9999-12-31 {last}  about 9999-12-31 {last}")
-  })
-}
-
-test "each worked example of a load with no return time" with scenarios {
+test "each worked example of a load with no return time" {
   case = worked_trips.all[each(0..worked_trips.all.size)]
-  with_tool(() => {
-    write_file("tanks.csv", "{tanks_csv.lines()[0]}\n{case.tanks}")
-    write_file("readings.csv", "tank,time,level_cm\n{case.readings}")
-    write_file("loads.csv", "truck,loaded,returned,liters\n{case.loads}")
-    report = run_command("tanks.csv readings.csv loads.csv {case.options}").stdout
-    expect report.starts_with("{case.period}\n") and report.contains("SILENT SENSORS\nNone found.")
-    expect report.contains("CAN'T EXPLAIN\n{case.unexplained}\n\n")
-    expect report.contains("that fits)\n{case.rounds}\n\n")
-  })
+  report = Inputs {
+    tanks: tanks_csv(case.tanks),
+    readings: readings_csv(case.readings),
+    loads: loads_csv(case.loads),
+    options: case.options,
+  }.report()
+
+  expect report.starts_with("{case.period}\n") and report.contains("SILENT SENSORS\nNone found.")
+  expect report.contains("CAN'T EXPLAIN\n{case.unexplained}\n\n")
+  expect report.contains("that fits)\n{case.rounds}\n\n")
 }
 
-test "the worked examples that are refused, though a return may be blank" with scenarios {
-  with_tool(() => {
-    expect run_with_rows("A,2027-07-31 13:00,100", "T1,2027-02-01 12:00,,5000")
-      == gap_refusal("2027-02-01 12:00", "2027-07-31 13:00")
-    expect run_with_rows("", "T1,2027-02-01 07:30,,5000\nT2,2027-02-01 08:00,later,5000")
-      == refusal("trips.csv: line 3: expected a time such as 2027-01-04 06:30, but found \"later\"")
-    expect run_with_rows("", "T1,2027-02-01 07:30,,5000", "--trip 25h")
-      == refusal("--trip: must be from 1s to 24h (see --help)")
-  })
+test "a gap, a bad time and a bad --trip are refused, though a return may be blank" {
+  expect with_rows("A,2027-07-31 13:00,100", "T1,2027-02-01 12:00,,5000").run()
+    == gap_refusal("2027-02-01 12:00", "2027-07-31 13:00")
+  expect with_rows("", "T1,2027-02-01 07:30,,5000\nT2,2027-02-01 08:00,later,5000").run()
+    == refusal("loads.csv: line 3: expected a time such as 2027-01-04 06:30, but found \"later\"")
+  expect with_rows("", "T1,2027-02-01 07:30,,5000", "--trip 25h").run()
+    == refusal("--trip: must be from 1s to 24h (see --help)")
 }
 
-test "--people adds the two sections of each worked example, and changes no other" with scenarios {
+test "--people adds the two sections of each worked example, and changes no other" {
   case = worked_days.all[each(0..worked_days.all.size)]
-  with_tool(() => {
-    write_file("tanks.csv", "{tanks_csv.lines()[0]}\n{case.tanks}")
-    write_file("readings.csv", "tank,time,level_cm\n{case.readings}")
-    write_file("loads.csv", "truck,loaded,returned,liters\n{case.loads}")
-    write_file("people.csv", case.people)
-    command = "tanks.csv readings.csv loads.csv {case.options}"
-    without = run_command(command).stdout
-    expected = without.replace("\nTANKS\n", "\n{case.short}\n\nTANKS\n") + "\n{case.days}\n"
-    expect run_command("{command} --people people.csv {case.minimum}")
-      == CommandResult { stdout: expected }
-  })
+  without = Inputs {
+    tanks: tanks_csv(case.tanks),
+    readings: readings_csv(case.readings),
+    loads: loads_csv(case.loads),
+    options: case.options,
+  }
+
+  expect Inputs {
+    ..without,
+    people: case.people,
+    options: "{case.options} {case.minimum}",
+  }.report()
+    == without.report().replace("\nTANKS\n", "\n{case.short}\n\nTANKS\n") + "\n{case.days}\n"
 }
 
-test "--minimum is from 0.1 to 1,000 with one decimal, and needs --people" with scenarios {
-  with_tool(() => {
-    files = "tanks.csv readings.csv loads.csv"
-    expect run_command("{files} --minimum 15") == refusal("--minimum needs --people (see --help)")
-    for (minimum, exit_code) in [
-      ("0.1", 0),
-      ("1000", 0),
-      ("7.50", 0),
-      ("0", 2),
-      ("1000.1", 2),
-      ("7.55", 2),
-      ("-1", 2),
-      ("NaN", 2),
-    ] {
-      expect run_command("{files} --people people.csv --minimum {minimum}").exit_code == exit_code
-    }
-  })
+test "--minimum is from 0.1 to 1,000 with one decimal, and needs --people" {
+  expect dry_morning.with_options("--minimum 15").run()
+    == refusal("--minimum needs --people (see --help)")
+  for (minimum, exit_code) in [
+    ("0.1", 0),
+    ("1000", 0),
+    ("7.50", 0),
+    ("0", 2),
+    ("1000.1", 2),
+    ("7.55", 2),
+    ("-1", 2),
+    ("NaN", 2),
+  ] {
+    inputs = Inputs { ..dry_morning, people: hill_people, options: "--minimum {minimum}" }
+    expect inputs.run().exit_code == exit_code
+  }
 }
 
-test "a mistake in the people is refused, and comes before a stray date" with scenarios {
-  with_tool(() => {
-    write_file("people.csv", people_csv + "Market,90,\n")
-    expect run_with_rows("A,1970-01-01 00:00,43", options: "--people people.csv")
-      == refusal("people.csv: line 3: no tank is in a neighborhood called \"Market\"")
-  })
+test "a mistake in the people is refused, and comes before a stray date" {
+  expect Inputs { ..with_rows("A,1970-01-01 00:00,43"), people: hill_people + "Market,90,\n" }.run()
+    == refusal("people.csv: line 3: no tank is in a neighborhood called \"Market\"")
 }
 
+// In the order of `Inputs.files`.
 type InputFile = tanks | readings | loads | people
 
-test "a damaged file gives a report or a refusal" (damaged: InputFile, position: u16, byte: u8)
-    with scenarios {
-  var texts = [tanks_csv, readings_csv, loads_csv, people_csv].map(text => copy text.bytes)
-  edit text = texts[Int(damaged)]
+test "a damaged file gives a report or a refusal" (damaged: InputFile, position: u16, byte: u8) {
+  inputs = Inputs { ..dry_morning, people: hill_people }
+  var files = inputs.files()
+  var text = copy files[Int(damaged)].1
   text[Int(position) % text.size] = byte
-  files = InputFile.all.map(file => (file.name, texts[Int(file)][..]))
-  scenarios.run(main, autostart: false, files: files, () => {
-    for options in ["", "--people people"] {
-      outcome = run_command("tanks readings loads {options}")
-      expect if outcome.exit_code == 2 { outcome.stdout.is_empty() } else { outcome.exit_code == 0 }
-    }
-  })
+  files[Int(damaged)].1 = text
+  for options in ["", "--people people.csv"] {
+    outcome = command.run(files, "tanks.csv readings.csv loads.csv {options}")
+    expect if outcome.exit_code == 2 { outcome.stdout.is_empty() } else { outcome.exit_code == 0 }
+  }
 }
 
 // Each of a name's characters can be written in two ways.
@@ -418,7 +345,7 @@ data Written { symbol: Symbol, first: Filler, second: Filler }
 test "two spellings are one truck and one neighborhood, unless they part digits differently" (
   name: List<Written>,
   ending: Filler,
-) with scenarios {
+) {
   first = "t" + name.map(each => "{each.first.text}{each.symbol.small}").join("")
   second = "{ending.text}T{name.map(each => "{each.second.text}{each.symbol.capital}").join("")}{ending.text}"
   var are_one = true
@@ -428,56 +355,39 @@ test "two spellings are one truck and one neighborhood, unless they part digits 
     }
   }
 
-  with_tool(() => {
-    write_file("two.csv", tanks_csv.replace("Hill", first) + "B,{second},box,100,500,200,0\n")
-    report = run_command("two.csv readings.csv loads.csv").stdout
-    expect printed.rows(report, "NEIGHBORHOODS").size == if are_one { 1 } else { 2 }
+  two_tanks = dry_morning.tanks.replace("Hill", first) + "B,{second},box,100,500,200,0\n"
+  report = Inputs { ..dry_morning, tanks: two_tanks }.report()
+  expect printed.rows(report, "NEIGHBORHOODS").size == if are_one { 1 } else { 2 }
 
-    write_file(
-      "two.csv",
-      loads_csv.replace("T1", first) + "{second},2027-01-04 12:10,2027-01-04 13:00,6000\n",
-    )
-    outcome = run_command("tanks.csv readings.csv two.csv")
-    expect outcome.exit_code == if are_one { 2 } else { 0 }
-    expect outcome.stderr.contains("another trip") == are_one
-  })
+  two_loads =
+    dry_morning.loads.replace("T1", first) + "{second},2027-01-04 12:10,2027-01-04 13:00,6000\n"
+  outcome = Inputs { ..dry_morning, loads: two_loads }.run()
+  expect outcome.exit_code == if are_one { 2 } else { 0 }
+  expect outcome.stderr.contains("another trip") == are_one
 }
 
 // The tests below read the rules back from the report that's printed for a random day.
 
-fn report_on(day: Day) -> Text { report_from(day.files(), day.arguments()) }
-
-fn report_from(files: [(Text, Text)], arguments: Str) -> Text {
-  var outcome = CommandResult {}
-  scenarios.run(main, autostart: false, files: files.map(x => (x.0[..], x.1.bytes)), () => {
-    outcome = run_command(arguments)
-  })
-
-  expect outcome.exit_code == 0 and outcome.stderr.is_empty()
-  outcome.stdout
-}
+fn report_on(day: Day) -> Text { day.inputs().report() }
 
 fn expect_sections(case: Worked) {
-  sections = report_from(case.files(), case.arguments()).trim_end().split_text("\n\n").list()
+  sections = case.inputs().report().trim_end().split_text("\n\n").list()
   for expected in case.sections {
     expect sections.first_where(section => section.starts_with(expected.lines()[0])) == expected
   }
 }
 
-test "of two trucks that fill a tank in turn, the one that fell short is listed" with scenarios {
+test "of two trucks that fill a tank in turn, the one that fell short is listed" {
   expect_sections(worked_hours.short_then_honest)
 }
 
-test "five loads in a row are all credited" with scenarios {
-  expect_sections(worked_hours.five_in_a_row)
-}
+test "five loads in a row are all credited" { expect_sections(worked_hours.five_in_a_row) }
 
-test "a small load after two large ones is credited" with scenarios {
+test "a small load after two large ones is credited" {
   expect_sections(worked_hours.small_after_two_large)
 }
 
-test "loads that share the time between two readings of a long refill are all credited"
-    with scenarios {
+test "loads that share the time between two readings of a long refill are all credited" {
   expect_sections(
     each(
       worked_shares.three_trucks_an_hour, worked_shares.three_trips_between_readings,
@@ -486,32 +396,27 @@ test "loads that share the time between two readings of a long refill are all cr
   )
 }
 
-test "a divided load is credited with its share of a long refill" with scenarios {
+test "a divided load is credited with its share of a long refill" {
   expect_sections(worked_shares.one_load_divided)
 }
 
-test "2,500 L is a large enough share of a 5,000 L load, but not of 5,001 L" with scenarios {
+test "2,500 L is a large enough share of a 5,000 L load, but not of 5,001 L" {
   expect_sections(worked_shares.just_half_a_load)
 }
 
-test "a leak that grows or is partly mended has a row for each rate" with scenarios {
+test "a leak that grows or is partly mended has a row for each rate" {
   expect_sections(each(worked_hours.leak_that_grows, worked_hours.leak_partly_mended))
 }
 
-test "a visit at night doesn't inflate a leak" with scenarios {
+test "a visit at night doesn't inflate a leak" {
   expect_sections(worked_hours.leak_and_small_visit)
 }
 
-test "a visit at night doesn't invent a leak" with scenarios {
-  expect_sections(worked_hours.visit_to_tight_tank)
-}
+test "a visit at night doesn't invent a leak" { expect_sections(worked_hours.visit_to_tight_tank) }
 
-test "a visit at night doesn't hide a leak" with scenarios {
-  expect_sections(worked_hours.leak_and_large_visit)
-}
+test "a visit at night doesn't hide a leak" { expect_sections(worked_hours.leak_and_large_visit) }
 
-test "a silent or dead sensor is printed as unknown, and an empty tank as dry" (seed: u64)
-    with scenarios {
+test "a silent or dead sensor is printed as unknown, and an empty tank as dry" (seed: u64) {
   day = Day.draw(seed)
   report = report_on(day)
   expect report.starts_with(
@@ -558,7 +463,7 @@ fn Day.unmet(self, members: [TankDay]) -> Amount {
 
 test "the unmet demand that's printed is the true draw or unknown, however long a tank stood empty" (
   seed: u64,
-) with scenarios {
+) {
   day = Day.draw(seed)
   report = report_on(day)
   expect printed.rows(report, "DRY SPELLS").map(cells => printed.amount(cells[5]))
@@ -573,8 +478,7 @@ test "the unmet demand that's printed is the true draw or unknown, however long 
     == day.tanks.map(tank => day.unmet([tank]))
 }
 
-test "each neighborhood is printed with what all its tanks showed, worst first" (seed: u64)
-    with scenarios {
+test "each neighborhood is printed with what all its tanks showed, worst first" (seed: u64) {
   day = Day.draw(seed)
   listed = printed.rows(report_on(day), "NEIGHBORHOODS")
   groups = day.tanks.group_by(tank => tank.neighborhood.lower_ascii()).values()
@@ -597,10 +501,9 @@ test "each neighborhood is printed with what all its tanks showed, worst first" 
   expect listed.map(cells => worst_first.find(cells[1]) else panic("that's a verdict")).is_sorted()
 }
 
-test "each neighborhood's days are printed as the rules say, worst first" (seed: u64)
-    with scenarios {
+test "each neighborhood's days are printed as the rules say, worst first" (seed: u64) {
   survey = Survey.draw(seed)
-  report = report_from(survey.files(), survey.arguments())
+  report = survey.inputs().report()
   expected = printed.rows(report, "NEIGHBORHOODS")
     .map(cells => survey.rows_of(cells[0]))
     .sorted_by(rows => (-rows.too_little, -rows.liters_short))
@@ -609,7 +512,7 @@ test "each neighborhood's days are printed as the rules say, worst first" (seed:
     == expected.flat_map(rows => rows.days)
 }
 
-test "no truck is printed with more liters than it loaded" (seed: u64) with scenarios {
+test "no truck is printed with more liters than it loaded" (seed: u64) {
   day = Day.draw(seed)
   report = report_on(day)
   all_rounds = printed.rounds(report)
@@ -633,7 +536,7 @@ test "no truck is printed with more liters than it loaded" (seed: u64) with scen
 
 test "a load with no return time has the stops that it would if the assumed time were logged" (
   seed: u64,
-) with scenarios {
+) {
   day = Day.draw(seed)
   filled_in = Day { ..day, trips: day.trips.map(trip => Trip { ..trip, is_return_logged: true }) }
   expect printed.rounds(report_on(day)).map(round => (round.trip.time, round.stops))
@@ -642,7 +545,7 @@ test "a load with no return time has the stops that it would if the assumed time
 
 test "--trip changes nothing if every return is logged, and never what's said of the tanks" (
   seed: u64,
-) with scenarios {
+) {
   day = Day.draw(seed)
   report = report_on(day)
   other = report_on(Day { ..day, usual_trip: 1441 - day.usual_trip })
@@ -657,7 +560,7 @@ fn first_few(names: [Text]) -> Text {
 
 test "an unexplained load is printed with a missing return time, and the tanks that had no readings then" (
   seed: u64,
-) with scenarios {
+) {
   day = Day.draw(seed)
   for cells in printed.rows(report_on(day), "LOADS THE") {
     trip = day.trips.first_where(each => cells[..2] == row([each.truck, stamp(each.time.from)]))
@@ -675,8 +578,7 @@ test "an unexplained load is printed with a missing return time, and the tanks t
   }
 }
 
-test "an unexplained load is printed with the tanks that were empty when it came" (seed: u64)
-    with scenarios {
+test "an unexplained load is printed with the tanks that were empty when it came" (seed: u64) {
   day = Day.draw(seed)
   report = report_on(day)
   all_rounds = printed.rounds(report)
@@ -703,14 +605,12 @@ test "an unexplained load is printed with the tanks that were empty when it came
   }
 }
 
-test "no truck is printed in two places at once, or with no time to drive and pump" (seed: u64)
-    with scenarios {
+test "no truck is printed in two places at once, or with no time to drive and pump" (seed: u64) {
   expect_timetables(Day.draw(seed))
 }
 
 // On this day, two tanks are 1 and 12 minutes from the depot, and --drive is 17 minutes.
-test "a truck that reloads drives by the depot's minutes, even if --drive is longer"
-    with scenarios {
+test "a truck that reloads drives by the depot's minutes, even if --drive is longer" {
   expect_timetables(Day.draw(21_474_836_614, may_lack_returns: false))
 }
 
@@ -741,8 +641,9 @@ fn expect_timetables(day: Day) {
   }
 }
 
-test "each printed stop is at a real refill of its tank, and no water is credited twice" (seed: u64)
-    with scenarios {
+test "each printed stop is at a real refill of its tank, and no water is credited twice" (
+  seed: u64,
+) {
   day = Day.draw(seed)
   report = report_on(day)
   stops = printed.rounds(report).flat_map(round => round.stops)
@@ -780,7 +681,7 @@ test "each printed stop is at a real refill of its tank, and no water is credite
 
 test "no load is credited with more than was poured between the readings on each side of its trip" (
   seed: u64,
-) with scenarios {
+) {
   day = each(Day.draw(seed), Day.draw_shuttle(seed).with_thefts(seed))
   for round in printed.rounds(report_on(day)) {
     for tank in day.tanks {
@@ -793,8 +694,7 @@ test "no load is credited with more than was poured between the readings on each
   }
 }
 
-test "a shortfall may belong to just the loads that the readings can't tell from it" (seed: u64)
-    with scenarios {
+test "a shortfall may belong to just the loads that the readings can't tell from it" (seed: u64) {
   day = each(Day.draw(seed), Day.draw_shuttle(seed).with_thefts(seed))
   report = report_on(day)
   all_rounds = printed.rounds(report)
@@ -824,13 +724,13 @@ test "a shortfall may belong to just the loads that the readings can't tell from
   }
 }
 
-test "honest loads that fill one tank in turn are all credited in full" (seed: u64) with scenarios {
+test "honest loads that fill one tank in turn are all credited in full" (seed: u64) {
   expect_credited_in_full(Day.draw_shuttle(seed))
 }
 
 test "loads that are poured whole into one refill are all credited in full, however they overlap" (
   seed: u64,
-) with scenarios {
+) {
   expect_credited_in_full(Day.draw_convoy(seed))
 }
 
@@ -844,7 +744,7 @@ fn expect_credited_in_full(day: Day) {
 
 test "the loads between two readings are credited with no more than was poured between them" (
   seed: u64,
-) with scenarios {
+) {
   day = Day.draw_shuttle(seed).with_thefts(seed)
   tank = day.tanks[0]
   all_rounds = printed.rounds(report_on(day))
@@ -864,7 +764,7 @@ test "the loads between two readings are credited with no more than was poured b
 
 test "a load that was out alone is credited with just what it poured, whatever the others stole" (
   seed: u64,
-) with scenarios {
+) {
   honest = Day.draw_shuttle(seed)
   day = honest.with_thefts(seed)
   tank = day.tanks[0]

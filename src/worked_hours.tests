@@ -1,4 +1,5 @@
 // The owner's worked examples with hourly levels, which begin on 2027-01-04.
+import ./testing/command { Inputs, loads_csv }
 import ./testing/drawn_day { stamp }
 
 // `levels` has the centimeters in tank A and then in B, and `sections` are part of the report.
@@ -16,7 +17,7 @@ pub data Worked {
   sections: List<Text>,
 }
 
-pub fn Worked.files(self) -> List<(Text, Text)> {
+pub fn Worked.inputs(self) -> Inputs {
   var readings = "tank,time,level_cm\n"
   for tank, own in @levels {
     for at, level in own.words().list() {
@@ -24,22 +25,8 @@ pub fn Worked.files(self) -> List<(Text, Text)> {
     }
   }
 
-  var files: List<(Text, Text)> = [
-    ("tanks", @tanks),
-    ("readings", readings),
-    ("loads", "truck,loaded,returned,liters\n{@loads}"),
-  ]
-
-  if @people is some(count) {
-    files.push(("people", "neighborhood,people\nHill,{count}\n"))
-  }
-
-  files
-}
-
-pub fn Worked.arguments(self) -> Text {
-  people = if @people is none { "" } else { "--people people" }
-  "tanks readings loads {people} {@options}"
+  people = @people.map(count => "neighborhood,people\nHill,{count}\n")
+  Inputs { tanks: @tanks, readings, loads: loads_csv(@loads), people, options: @options }
 }
 
 pub const short_then_honest = Worked {

@@ -1,6 +1,7 @@
 // A random day's records, and what the rules say of them, worked out minute by minute. It shares no
 // code with the program. Times are in minutes since midnight, and levels are in millimeters.
 import random
+import ./command { Inputs, loads_csv, readings_csv }
 
 pub const liters_per_mm = 10
 
@@ -132,14 +133,9 @@ pub fn stamp(minute: Int) -> Text {
 
 fn centimeters(level: Int) -> Text { "{level / 10}.{level % 10}" }
 
-pub fn Day.arguments(self) -> Text {
-  "tanks readings loads --zone {@zone} --max-gap {@max_gap}m --noise {@noise}"
-    + " --pump-rate {@pump_rate} --drive {@drive}m --trip {@usual_trip}m"
-}
-
-pub fn Day.files(self) -> List<(Text, Text)> {
+pub fn Day.inputs(self) -> Inputs {
   var tanks = "tank,neighborhood,shape,height_cm,length_cm,width_cm,outlet_cm,depot_minutes\n"
-  var readings = "tank,time,level_cm\n"
+  var readings = readings_csv("")
   for tank in @tanks {
     drive = if @lists_drives { "{tank.depot_drive}" } else { "" }
     tanks.add(
@@ -152,13 +148,15 @@ pub fn Day.files(self) -> List<(Text, Text)> {
     for junk in tank.junk { readings.add("{tank.name},{stamp(junk.time)},{junk.cell}\n") }
   }
 
-  var loads = "truck,loaded,returned,liters\n"
+  var loads = loads_csv("")
   for trip in @trips {
     returned = if trip.is_return_logged { stamp(trip.time.to) } else { "" }
     loads.add("{trip.truck},{stamp(trip.time.from)},{returned},{trip.liters}\n")
   }
 
-  [("tanks", tanks), ("readings", readings), ("loads", loads)]
+  options = "--zone {@zone} --max-gap {@max_gap}m --noise {@noise}"
+    + " --pump-rate {@pump_rate} --drive {@drive}m --trip {@usual_trip}m"
+  Inputs { tanks, readings, loads, options }
 }
 
 pub data Stretch { from: Int, to: Int }

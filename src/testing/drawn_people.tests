@@ -1,6 +1,7 @@
 // Random counts of people for a few days of records, and what the rules on days say of them, worked
 // out minute by minute in exact fractions. It shares no code with the program.
 import random
+import ./command { Inputs, people_csv }
 import ./drawn_day { Day, Stretch, TankDay, liters_per_mm }
 import ./printed { hours }
 
@@ -31,20 +32,16 @@ fn date(day: Int) -> Text { "2027-01-{(4 + day).zero_pad(2)}" }
 
 fn tenths(count: Int) -> Text { "{(count / 10).with_commas()}.{count % 10}" }
 
-// The tanks are drawn on by night too, which mustn't pass for a leak.
-pub fn Survey.arguments(self) -> Text {
-  "{@records.arguments()} --leak-rate 1000000 --people people --minimum {tenths(@minimum)}"
-}
-
-pub fn Survey.files(self) -> List<(Text, Text)> {
-  var people = "neighborhood,people,from\n"
+pub fn Survey.inputs(self) -> Inputs {
+  var people = people_csv("")
   for count in @counts {
     people.add("{count.neighborhood},{count.people},{count.from.map(day => date(day)) else ""}\n")
   }
 
-  var files = @records.files()
-  files.push(("people", people))
-  files
+  // The tanks are drawn on by night too, which mustn't pass for a leak.
+  inputs = @records.inputs()
+  options = "{inputs.options} --leak-rate 1000000 --minimum {tenths(@minimum)}"
+  Inputs { ..inputs, people, options }
 }
 
 fn Survey.people(self, neighborhood: Str, day: Int) -> Int? {
