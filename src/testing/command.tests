@@ -57,3 +57,17 @@ pub fn readings_csv(rows: Str) -> Text { "tank,time,level_cm\n{rows}" }
 pub fn loads_csv(rows: Str) -> Text { "truck,loaded,returned,liters\n{rows}" }
 
 pub fn people_csv(rows: Str) -> Text { "neighborhood,people,from\n{rows}" }
+
+// A tank runs dry, goes silent and is refilled. It suits a test that changes one thing in it.
+pub const dry_morning = Inputs {
+  tanks: tanks_csv("A,Hill,box,100,500,200,0\n"),
+  readings: readings_csv("""
+    A,2027-01-04 06:00,5
+    A,2027-01-04 07:00,0
+    A,2027-01-04 08:00,0
+    A,2027-01-04 09:00,NA
+    A,2027-01-04 12:00,0
+    A,2027-01-04 13:00,60
+    """),
+  loads: loads_csv("T1,2027-01-04 12:00,2027-01-04 13:00,8000\n"),
+}

@@ -159,6 +159,8 @@ pub fn Day.inputs(self) -> Inputs {
   Inputs { tanks, readings, loads, options }
 }
 
+pub fn Day.report(self) -> Text { @inputs().report() }
+
 pub data Stretch { from: Int, to: Int }
 
 pub fn Stretch.minutes(self) -> Int { @to - @from }

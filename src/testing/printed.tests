@@ -10,6 +10,9 @@ pub fn rows(report: Str, title: Str) -> List<List<Text>> {
   })
 }
 
+// Makes cells that are written in a test comparable with a row that was read.
+pub fn row(cells: [Text]) -> List<Text> { copy cells }
+
 pub fn hours(minutes: Int) -> Text { "{(F64(minutes) / 60.0).to_fixed(1)} h" }
 
 // `liters` is the part that's known.
