@@ -1,15 +1,15 @@
 import ./draws
-import ./testing/fixtures { every_few_minutes, hourly, hours, silent }
+import ./testing/fixtures { every_few_minutes, hourly, hours }
 import ./rises
 
-fn demand_for(levels: [Int], span: Span) -> Estimate {
+fn demand_for(levels: [F64], span: Span) -> Estimate {
   gauge = hourly(levels)
   clock = LocalClock.utc()
   Demand.learn(draws.find(gauge, rises.find(gauge)), [], clock, Night {}).during([span], clock)
 }
 
 // Nothing is drawn until 04:00, then 200 L in one hour and 1,000 L in the next.
-const morning: List<Int> = [14, 14, 14, 14, 14, 12, 2]
+const morning: List<F64> = [14, 14, 14, 14, 14, 12, 2]
 
 test "each hour of the day has its own demand" {
   expect demand_for(morning, hours(24.0, 28.0)) == Estimate { liters: 0 }
@@ -37,7 +37,8 @@ test "a total is as weak as its weakest part" {
 }
 
 // A level in centimeters for each 50 minutes, so that most draws lie across two hours of the day.
-type Level = Int where silent <= it <= 6
+// The lowest is `silent`.
+type Level = Int where -1 <= it <= 6
 type Minute = Int where 0 <= it <= 2000
 
 test "the demand agrees with a minute-by-minute count" (
@@ -46,7 +47,7 @@ test "the demand agrees with a minute-by-minute count" (
   starts: Hour,
   ends: Hour,
 ) {
-  gauge = every_few_minutes(50, levels)
+  gauge = every_few_minutes(50, levels.map(level => F64(level)))
   all_draws = draws.find(gauge, rises.find(gauge))
   leak = Leak {
     nights: [],

@@ -6,15 +6,15 @@ import ./rises
 import ./tanks { Tank }
 
 // Takes each night's levels from 00:00 to 04:00. The sensor is silent by day.
-fn leaks_in(nights: [[Int; 5]], assumed: Assumptions = Assumptions {}) -> List<Leak> {
+fn leaks_in(nights: [[F64; 5]], assumed: Assumptions = Assumptions {}) -> List<Leak> {
   levels = nights.flat_map(night => copy night[..] + List.filled(19, silent))
   gauge = Gauge { ..hourly(levels), sensor: assumed.sensor }
   find(draws.find(gauge, rises.find(gauge)), hours(0.0, F64(24 * nights.size)), assumed)
 }
 
-const leaking = [50, 49, 48, 47, 46]
-const tight = [50, 50, 51, 50, 50]
-const empty = [0, 0, 0, 0, 0]
+const leaking: [F64; 5] = [50, 49, 48, 47, 46]
+const tight: [F64; 5] = [50, 50, 51, 50, 50]
+const empty: [F64; 5] = [0, 0, 0, 0, 0]
 
 test "a steady loss on two nights is a leak" {
   [leak] = leaks_in([tight, leaking, leaking, tight]) else panic("there's one leak")
@@ -29,7 +29,8 @@ test "an empty night doesn't show that a leak has stopped" {
 }
 
 test "noise, one visit a night and a short look are no leak" {
-  night = each([50, 50, 49, 49, 48], [50, 42, 42, 42, 42], [50, 45, silent, silent, silent])
+  night: [F64; 5] =
+    each([50, 50, 49, 49, 48], [50, 42, 42, 42, 42], [50, 45, silent, silent, silent])
   expect leaks_in([night, night, night]).is_empty()
 }
 
@@ -45,7 +46,7 @@ test "a leak may run for weeks, and its rate is the lower median of its nights" 
 
 // Takes the centimeters that each night lost in an hour. Gives each row's nights and liters an
 // hour.
-fn rows_for(falls: [Int]) -> List<(Int, Int)> {
+fn rows_for(falls: [F64]) -> List<(Int, Int)> {
   leaks_in(falls.map(fall => [50, 50 - fall, 50 - 2 * fall, 50 - 3 * fall, 50 - 4 * fall]))
     .map(leak => (leak.nights.size, units.whole(leak.liters_per_second * 3600.0)))
 }
@@ -67,13 +68,13 @@ test "a new rate runs from its first night, even after nights that say nothing" 
 }
 
 test "half of a night has to be seen" {
-  two_hours = [50, 48, 46, silent, silent]
+  two_hours: [F64; 5] = [50, 48, 46, silent, silent]
   expect leaks_in([two_hours, two_hours]).size == 1
   expect leaks_in([two_hours, two_hours], Assumptions { night: Night { ends: 5 } }).is_empty()
 }
 
 test "a night that's seen in two pieces has the noise of both" {
-  refilled = [50, 48, 80, 78, silent]
+  refilled: [F64; 5] = [50, 48, 80, 78, silent]
   expect leaks_in([refilled, refilled]).is_empty()
 }
 
@@ -108,7 +109,7 @@ test "the slower half has to lose twice the noise, or the night says nothing" {
 
   // With this noise, the middle night's first half says too little, unless it's flat.
   assumed = Assumptions { sensor: Sensor { noise: 15 } }
-  fast = [50, 48, 46, 44, 42]
+  fast: [F64; 5] = [50, 48, 46, 44, 42]
   expect leaks_in([fast, [50, 49, 48, 40, 40], fast], assumed).map(leak => leak.nights.size) == [2]
   expect leaks_in([fast, [50, 50, 50, 40, 40], fast], assumed).is_empty()
 }

@@ -1,19 +1,18 @@
 import ./assumptions { Assumptions }
-import ./testing/fixtures { box_tank, hours, silent }
+import ./testing/fixtures { box_tank, hourly_samples, hours, silent }
 import ./gauge { Sensor }
 import ./readings { Sample }
 import ./tanks { Tank }
-import ./units { Millimeters }
 
 // Takes a level in centimeters for each of six hours.
-fn tank_in(neighborhood: Str, levels: [Int; 6]) -> History {
-  samples = List.filled_by(6, i => Sample { time: i * 3600, level: Millimeters.of(levels[i] * 10) })
-  history.rebuild(Tank { ..box_tank(), neighborhood }, samples, hours(0.0, 5.0), Assumptions {})
+fn tank_in(neighborhood: Str, levels: [F64; 6]) -> History {
+  tank = Tank { ..box_tank(), neighborhood }
+  history.rebuild(tank, hourly_samples(levels), hours(0.0, 5.0), Assumptions {})
 }
 
-const wet = [50, 45, 40, 35, 30, 25]
-const dry_early = [0, 0, 0, 50, 45, 40]
-const dry_late = [10, 5, 0, 0, 0, 0]
+const wet: [F64; 6] = [50, 45, 40, 35, 30, 25]
+const dry_early: [F64; 6] = [0, 0, 0, 50, 45, 40]
+const dry_late: [F64; 6] = [10, 5, 0, 0, 0, 0]
 const mute = [silent; 6]
 
 test "a neighborhood goes without while all its tanks are dry, however it's spelled" {

@@ -1,6 +1,6 @@
 import ./testing/fixtures { hourly, hours, silent }
 
-fn dry_hours(levels: [Int]) -> List<Span> { dry_spells(hourly(levels)).map(spell => spell.span) }
+fn dry_hours(levels: [F64]) -> List<Span> { dry_spells(hourly(levels)).map(spell => spell.span) }
 
 test "a dry spell reaches halfway to the readings with water" {
   expect dry_spells(hourly([9, 4, 0, 1, 0, 80])) == [

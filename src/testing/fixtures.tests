@@ -1,6 +1,7 @@
-// Small tanks and logs for the tests.
+// Small tanks, gauges and refills, for the tests that call a module directly.
 import ../gauge { Gauge, Reading, Sensor }
 import ../pours { Mark, Pour }
+import ../readings { Sample }
 import ../spans { Span }
 import ../tanks { Tank }
 import ../units { Millimeters }
@@ -10,22 +11,29 @@ pub fn box_tank(outlet: Millimeters = 0) -> Tank {
   Tank { name: "A", neighborhood: "Hill", shape: :box(5000, 2000, 1000), outlet }
 }
 
-// Marks an hour with no reading.
-pub const silent = -1
+// Stands in a list of levels for a time with no reading.
+pub const silent = -1.0
 
 // A gauge with a level in centimeters for each hour, starting at midnight.
-pub fn hourly(levels: [Int]) -> Gauge { every_few_minutes(60, levels) }
+pub fn hourly(levels: [F64]) -> Gauge { every_few_minutes(60, levels) }
 
-pub fn every_few_minutes(minutes: Int, levels: [Int]) -> Gauge {
+pub fn every_few_minutes(minutes: Int, levels: [F64]) -> Gauge {
   var readings = List<Reading>()
-  for i, level in levels {
-    time = i * minutes * units.minute
-    if level != silent {
-      readings.push(Reading { time, level: level * 10, liters: level * 100 })
-    }
+  for i, centimeters in levels {
+    if centimeters == silent { continue }
+    level = units.from_centimeters(centimeters) else panic("that's a length")
+    readings.push(Reading { time: i * minutes * units.minute, level, liters: level * 10 })
   }
 
   Gauge { tank: box_tank(), sensor: Sensor {}, readings }
+}
+
+// The same levels as rows of the log, before they're screened. A silent one has no level.
+pub fn hourly_samples(levels: [F64]) -> List<Sample> {
+  List.filled_by(levels.size, i => Sample {
+    time: i * units.hour,
+    level: units.from_centimeters(levels[i]),
+  })
 }
 
 // A refill that was read only at its two ends.

@@ -10,6 +10,11 @@ pub fn rows(report: Str, title: Str) -> List<List<Text>> {
   })
 }
 
+// The same rows, each with one space between its cells.
+pub fn lines(report: Str, title: Str) -> List<Text> {
+  rows(report, title).map(cells => cells.join(" "))
+}
+
 // Makes cells that are written in a test comparable with a row that was read.
 pub fn row(cells: [Text]) -> List<Text> { copy cells }
 
