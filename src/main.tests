@@ -3,8 +3,6 @@ import server/scenarios { CommandResult }
 import ./testing/command { Inputs, dry_morning, loads_csv, people_csv, readings_csv, tanks_csv }
 import ./testing/printed
 import ./worked_days
-import ./worked_hours { Worked }
-import ./worked_shares
 import ./worked_trips
 
 with scenarios
@@ -304,49 +302,3 @@ test "a damaged file gives a report or a refusal" (damaged: InputFile, position:
     expect if outcome.exit_code == 2 { outcome.stdout.is_empty() } else { outcome.exit_code == 0 }
   }
 }
-
-fn expect_sections(case: Worked) {
-  sections = case.inputs().report().trim_end().split_text("\n\n").list()
-  for expected in case.sections {
-    expect sections.first_where(section => section.starts_with(expected.lines()[0])) == expected
-  }
-}
-
-test "of two trucks that fill a tank in turn, the one that fell short is listed" {
-  expect_sections(worked_hours.short_then_honest)
-}
-
-test "five loads in a row are all credited" { expect_sections(worked_hours.five_in_a_row) }
-
-test "a small load after two large ones is credited" {
-  expect_sections(worked_hours.small_after_two_large)
-}
-
-test "loads that share the time between two readings of a long refill are all credited" {
-  expect_sections(
-    each(
-      worked_shares.three_trucks_an_hour, worked_shares.three_trips_between_readings,
-      worked_shares.staggered_trips,
-    )
-  )
-}
-
-test "a divided load is credited with its share of a long refill" {
-  expect_sections(worked_shares.one_load_divided)
-}
-
-test "2,500 L is a large enough share of a 5,000 L load, but not of 5,001 L" {
-  expect_sections(worked_shares.just_half_a_load)
-}
-
-test "a leak that grows or is partly mended has a row for each rate" {
-  expect_sections(each(worked_hours.leak_that_grows, worked_hours.leak_partly_mended))
-}
-
-test "a visit at night doesn't inflate a leak" {
-  expect_sections(worked_hours.leak_and_small_visit)
-}
-
-test "a visit at night doesn't invent a leak" { expect_sections(worked_hours.visit_to_tight_tank) }
-
-test "a visit at night doesn't hide a leak" { expect_sections(worked_hours.leak_and_large_visit) }

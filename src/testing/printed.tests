@@ -1,11 +1,14 @@
 // Reads a printed report back.
 import ./drawn_day { Filling, Stretch, Trip }
 
+fn section(report: Str, title: Str) -> Str {
+  report.trim_end().split_text("\n\n").first_where(part => part.starts_with(title))
+    else panic("the report has no section that begins with {title}")
+}
+
 // A section's rows, each without its blank cells.
 pub fn rows(report: Str, title: Str) -> List<List<Text>> {
-  part = report.split_text("\n\n").first_where(part => part.starts_with(title))
-    else panic("the report has every section")
-  part.lines()[2..].map(line => {
+  section(report, title).lines()[2..].map(line => {
     line.split_text("  ").filter(cell => not cell.is_blank()).map(cell => "{cell.trim()}")
   })
 }
@@ -13,6 +16,11 @@ pub fn rows(report: Str, title: Str) -> List<List<Text>> {
 // The same rows, each with one space between its cells.
 pub fn lines(report: Str, title: Str) -> List<Text> {
   rows(report, title).map(cells => cells.join(" "))
+}
+
+// Each of these whole sections is in the report, to the byte, and is found by its first line.
+pub fn expect_sections(report: Str, sections: [Str]) {
+  for expected in sections { expect section(report, expected.lines()[0]) == expected }
 }
 
 // Makes cells that are written in a test comparable with a row that was read.

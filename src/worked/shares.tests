@@ -1,33 +1,37 @@
 // The owner's worked examples of loads that share a long refill of a large tank.
-import ./worked_hours { Worked }
+import server/scenarios
+import ../testing/command { Inputs, loads_csv, tanks_csv }
+import ../testing/printed { expect_sections }
+import ../testing/tank_logs { readings }
 
-const large_tank = """
-  tank,neighborhood,shape,height_cm,length_cm,width_cm,outlet_cm
-  A,Hill,box,500,500,400,5
-  """
+with scenarios
 
-pub const three_trucks_an_hour = Worked {
-  tanks: large_tank,
-  first_hour: 6,
-  levels: ["100 90 80 145 210 275 340 405 395 385"],
-  loads: """
-    T1,2027-01-04 08:00,2027-01-04 08:55,5000
-    T2,2027-01-04 08:00,2027-01-04 08:55,5000
-    T3,2027-01-04 08:00,2027-01-04 08:55,5000
-    T1,2027-01-04 09:00,2027-01-04 09:55,5000
-    T2,2027-01-04 09:00,2027-01-04 09:55,5000
-    T3,2027-01-04 09:00,2027-01-04 09:55,5000
-    T1,2027-01-04 10:00,2027-01-04 10:55,5000
-    T2,2027-01-04 10:00,2027-01-04 10:55,5000
-    T3,2027-01-04 10:00,2027-01-04 10:55,5000
-    T1,2027-01-04 11:00,2027-01-04 11:55,5000
-    T2,2027-01-04 11:00,2027-01-04 11:55,5000
-    T3,2027-01-04 11:00,2027-01-04 11:55,5000
-    T1,2027-01-04 12:00,2027-01-04 12:55,5000
-    T2,2027-01-04 12:00,2027-01-04 12:55,5000
-    T3,2027-01-04 12:00,2027-01-04 12:55,5000
-    """,
-  sections: [
+const large_tank = tanks_csv("A,Hill,box,500,500,400,5")
+
+test "three trucks that come in each hour of a long refill are all credited" {
+  inputs = Inputs {
+    tanks: large_tank,
+    readings: readings("2027-01-04 06:00", [[100, 90, 80, 145, 210, 275, 340, 405, 395, 385]]),
+    loads: loads_csv("""
+      T1,2027-01-04 08:00,2027-01-04 08:55,5000
+      T2,2027-01-04 08:00,2027-01-04 08:55,5000
+      T3,2027-01-04 08:00,2027-01-04 08:55,5000
+      T1,2027-01-04 09:00,2027-01-04 09:55,5000
+      T2,2027-01-04 09:00,2027-01-04 09:55,5000
+      T3,2027-01-04 09:00,2027-01-04 09:55,5000
+      T1,2027-01-04 10:00,2027-01-04 10:55,5000
+      T2,2027-01-04 10:00,2027-01-04 10:55,5000
+      T3,2027-01-04 10:00,2027-01-04 10:55,5000
+      T1,2027-01-04 11:00,2027-01-04 11:55,5000
+      T2,2027-01-04 11:00,2027-01-04 11:55,5000
+      T3,2027-01-04 11:00,2027-01-04 11:55,5000
+      T1,2027-01-04 12:00,2027-01-04 12:55,5000
+      T2,2027-01-04 12:00,2027-01-04 12:55,5000
+      T3,2027-01-04 12:00,2027-01-04 12:55,5000
+      """),
+  }
+
+  expect_sections(inputs.report(), [
     """
       DELIVERIES
       Water                      Times    In all
@@ -77,26 +81,27 @@ pub const three_trucks_an_hour = Worked {
       T3           2027-01-04 12:00  12:55  5,000 L   5,000 L
         A          2027-01-04 12:05  12:10            5,000 L  65,000 L  roughly 10,000 L  T1, T2
       """,
-  ],
+  ])
 }
 
-pub const three_trips_between_readings = Worked {
-  tanks: large_tank,
-  first_hour: 6,
-  hours_apart: 2,
-  levels: ["120 100 140 180 220 200"],
-  loads: """
-    T1,2027-01-04 08:00,2027-01-04 08:35,4000
-    T1,2027-01-04 08:40,2027-01-04 09:15,4000
-    T1,2027-01-04 09:20,2027-01-04 09:55,4000
-    T1,2027-01-04 10:00,2027-01-04 10:35,4000
-    T1,2027-01-04 10:40,2027-01-04 11:15,4000
-    T1,2027-01-04 11:20,2027-01-04 11:55,4000
-    T1,2027-01-04 12:00,2027-01-04 12:35,4000
-    T1,2027-01-04 12:40,2027-01-04 13:15,4000
-    T1,2027-01-04 13:20,2027-01-04 13:55,4000
-    """,
-  sections: [
+test "one truck's three trips between two readings are all credited" {
+  inputs = Inputs {
+    tanks: large_tank,
+    readings: readings("2027-01-04 06:00", [[120, 100, 140, 180, 220, 200]], hours_apart: 2),
+    loads: loads_csv("""
+      T1,2027-01-04 08:00,2027-01-04 08:35,4000
+      T1,2027-01-04 08:40,2027-01-04 09:15,4000
+      T1,2027-01-04 09:20,2027-01-04 09:55,4000
+      T1,2027-01-04 10:00,2027-01-04 10:35,4000
+      T1,2027-01-04 10:40,2027-01-04 11:15,4000
+      T1,2027-01-04 11:20,2027-01-04 11:55,4000
+      T1,2027-01-04 12:00,2027-01-04 12:35,4000
+      T1,2027-01-04 12:40,2027-01-04 13:15,4000
+      T1,2027-01-04 13:20,2027-01-04 13:55,4000
+      """),
+  }
+
+  expect_sections(inputs.report(), [
     """
       DELIVERIES
       Water                      Times    In all
@@ -134,26 +139,28 @@ pub const three_trips_between_readings = Worked {
       T1           2027-01-04 13:20  13:55  4,000 L   4,000 L
         A          2027-01-04 13:25  13:29            4,000 L  24,000 L  roughly 12,000 L
       """,
-  ],
+  ])
 }
 
-pub const staggered_trips = Worked {
-  tanks: large_tank,
-  first_hour: 6,
-  levels: ["100 90 80 115 150 185 220 255 245 235"],
-  loads: """
-    T1,2027-01-04 07:45,2027-01-04 08:40,4000
-    T2,2027-01-04 08:20,2027-01-04 09:15,5000
-    T1,2027-01-04 08:45,2027-01-04 09:40,4000
-    T2,2027-01-04 09:20,2027-01-04 10:15,5000
-    T1,2027-01-04 09:45,2027-01-04 10:40,4000
-    T2,2027-01-04 10:20,2027-01-04 11:15,5000
-    T1,2027-01-04 10:45,2027-01-04 11:40,4000
-    T2,2027-01-04 11:20,2027-01-04 12:15,5000
-    T1,2027-01-04 11:45,2027-01-04 12:40,4000
-    T2,2027-01-04 12:20,2027-01-04 13:15,5000
-    """,
-  sections: [
+test "staggered trips in a long refill are all credited" {
+  inputs = Inputs {
+    tanks: large_tank,
+    readings: readings("2027-01-04 06:00", [[100, 90, 80, 115, 150, 185, 220, 255, 245, 235]]),
+    loads: loads_csv("""
+      T1,2027-01-04 07:45,2027-01-04 08:40,4000
+      T2,2027-01-04 08:20,2027-01-04 09:15,5000
+      T1,2027-01-04 08:45,2027-01-04 09:40,4000
+      T2,2027-01-04 09:20,2027-01-04 10:15,5000
+      T1,2027-01-04 09:45,2027-01-04 10:40,4000
+      T2,2027-01-04 10:20,2027-01-04 11:15,5000
+      T1,2027-01-04 10:45,2027-01-04 11:40,4000
+      T2,2027-01-04 11:20,2027-01-04 12:15,5000
+      T1,2027-01-04 11:45,2027-01-04 12:40,4000
+      T2,2027-01-04 12:20,2027-01-04 13:15,5000
+      """),
+  }
+
+  expect_sections(inputs.report(), [
     """
       DELIVERIES
       Water                      Times    In all
@@ -193,35 +200,39 @@ pub const staggered_trips = Worked {
       T2           2027-01-04 12:20  13:15  5,000 L   5,000 L
         A          2027-01-04 12:25  12:30            5,000 L  35,000 L  roughly 10,000 L  T1
       """,
-  ],
+  ])
 }
 
-pub const one_load_divided = Worked {
-  tanks: """
-    tank,neighborhood,shape,height_cm,length_cm,width_cm,outlet_cm
-    A,Hill,box,500,500,400,5
-    B,Market,box,200,250,200,5
-    """,
-  first_hour: 6,
-  levels: ["100 90 80 145 210 275 340 405 395 385", "60 58 116 114 112 110 108 106 104 102"],
-  loads: """
-    T1,2027-01-04 08:00,2027-01-04 08:55,5000
-    T2,2027-01-04 08:00,2027-01-04 08:55,5000
-    T3,2027-01-04 07:00,2027-01-04 08:55,8000
-    T1,2027-01-04 09:00,2027-01-04 09:55,5000
-    T2,2027-01-04 09:00,2027-01-04 09:55,5000
-    T3,2027-01-04 09:00,2027-01-04 09:55,5000
-    T1,2027-01-04 10:00,2027-01-04 10:55,5000
-    T2,2027-01-04 10:00,2027-01-04 10:55,5000
-    T3,2027-01-04 10:00,2027-01-04 10:55,5000
-    T1,2027-01-04 11:00,2027-01-04 11:55,5000
-    T2,2027-01-04 11:00,2027-01-04 11:55,5000
-    T3,2027-01-04 11:00,2027-01-04 11:55,5000
-    T1,2027-01-04 12:00,2027-01-04 12:55,5000
-    T2,2027-01-04 12:00,2027-01-04 12:55,5000
-    T3,2027-01-04 12:00,2027-01-04 12:55,5000
-    """,
-  sections: [
+test "a divided load is credited with its share of a long refill" {
+  inputs = Inputs {
+    tanks: tanks_csv("""
+      A,Hill,box,500,500,400,5
+      B,Market,box,200,250,200,5
+      """),
+    readings: readings("2027-01-04 06:00", [
+      [100, 90, 80, 145, 210, 275, 340, 405, 395, 385],
+      [60, 58, 116, 114, 112, 110, 108, 106, 104, 102],
+    ]),
+    loads: loads_csv("""
+      T1,2027-01-04 08:00,2027-01-04 08:55,5000
+      T2,2027-01-04 08:00,2027-01-04 08:55,5000
+      T3,2027-01-04 07:00,2027-01-04 08:55,8000
+      T1,2027-01-04 09:00,2027-01-04 09:55,5000
+      T2,2027-01-04 09:00,2027-01-04 09:55,5000
+      T3,2027-01-04 09:00,2027-01-04 09:55,5000
+      T1,2027-01-04 10:00,2027-01-04 10:55,5000
+      T2,2027-01-04 10:00,2027-01-04 10:55,5000
+      T3,2027-01-04 10:00,2027-01-04 10:55,5000
+      T1,2027-01-04 11:00,2027-01-04 11:55,5000
+      T2,2027-01-04 11:00,2027-01-04 11:55,5000
+      T3,2027-01-04 11:00,2027-01-04 11:55,5000
+      T1,2027-01-04 12:00,2027-01-04 12:55,5000
+      T2,2027-01-04 12:00,2027-01-04 12:55,5000
+      T3,2027-01-04 12:00,2027-01-04 12:55,5000
+      """),
+  }
+
+  expect_sections(inputs.report(), [
     """
       DELIVERIES
       Water                      Times    In all
@@ -272,19 +283,21 @@ pub const one_load_divided = Worked {
       T3           2027-01-04 12:00  12:55  5,000 L   5,000 L
         A          2027-01-04 12:05  12:10            5,000 L  65,000 L  roughly 10,000 L  T1, T2
       """,
-  ],
+  ])
 }
 
-pub const just_half_a_load = Worked {
-  options: "--pump-rate 100",
-  tanks: large_tank,
-  first_hour: 6,
-  levels: ["100 90 80 145 210 275 340 405 395 385"],
-  loads: """
-    T1,2027-01-04 09:00,2027-01-04 09:35,5000
-    T2,2027-01-04 11:00,2027-01-04 11:35,5001
-    """,
-  sections: [
+test "2,500 L is a large enough share of a 5,000 L load, but not of 5,001 L" {
+  inputs = Inputs {
+    tanks: large_tank,
+    readings: readings("2027-01-04 06:00", [[100, 90, 80, 145, 210, 275, 340, 405, 395, 385]]),
+    loads: loads_csv("""
+      T1,2027-01-04 09:00,2027-01-04 09:35,5000
+      T2,2027-01-04 11:00,2027-01-04 11:35,5001
+      """),
+    options: "--pump-rate 100",
+  }
+
+  expect_sections(inputs.report(), [
     """
       DELIVERIES
       Water                      Times    In all
@@ -309,5 +322,5 @@ pub const just_half_a_load = Worked {
         A          2027-01-04 09:05  09:30            2,500 L  65,000 L  roughly 10,000 L  T2
       T2           2027-01-04 11:00  11:35  5,001 L       0 L
       """,
-  ],
+  ])
 }
