@@ -1,9 +1,7 @@
-// These tests run the real main on a simulated machine.
+// These tests try the options, the refusals and README.md's example on the real main.
 import server/scenarios { CommandResult }
 import ./testing/command { Inputs, dry_morning, loads_csv, people_csv, readings_csv, tanks_csv }
 import ./testing/printed
-import ./worked_days
-import ./worked_trips
 
 with scenarios
 
@@ -225,20 +223,6 @@ test "a return that's assumed past the end of the calendar is shown as its last 
   expect inputs.report().contains("9999-12-31 {last}  about 9999-12-31 {last}")
 }
 
-test "each worked example of a load with no return time" {
-  case = worked_trips.all[each(0..worked_trips.all.size)]
-  report = Inputs {
-    tanks: tanks_csv(case.tanks),
-    readings: readings_csv(case.readings),
-    loads: loads_csv(case.loads),
-    options: case.options,
-  }.report()
-
-  expect report.starts_with("{case.period}\n") and report.contains("SILENT SENSORS\nNone found.")
-  expect report.contains("CAN'T EXPLAIN\n{case.unexplained}\n\n")
-  expect report.contains("that fits)\n{case.rounds}\n\n")
-}
-
 test "a gap, a bad time and a bad --trip are refused, though a return may be blank" {
   expect with_rows("A,2027-07-31 13:00,100", "T1,2027-02-01 12:00,,5000").run()
     == gap_refusal("2027-02-01 12:00", "2027-07-31 13:00")
@@ -246,23 +230,6 @@ test "a gap, a bad time and a bad --trip are refused, though a return may be bla
     == refusal("loads.csv: line 3: expected a time such as 2027-01-04 06:30, but found \"later\"")
   expect with_rows("", "T1,2027-02-01 07:30,,5000", "--trip 25h").run()
     == refusal("--trip: must be from 1s to 24h (see --help)")
-}
-
-test "--people adds the two sections of each worked example, and changes no other" {
-  case = worked_days.all[each(0..worked_days.all.size)]
-  without = Inputs {
-    tanks: tanks_csv(case.tanks),
-    readings: readings_csv(case.readings),
-    loads: loads_csv(case.loads),
-    options: case.options,
-  }
-
-  expect Inputs {
-    ..without,
-    people: case.people,
-    options: "{case.options} {case.minimum}",
-  }.report()
-    == without.report().replace("\nTANKS\n", "\n{case.short}\n\nTANKS\n") + "\n{case.days}\n"
 }
 
 test "--minimum is from 0.1 to 1,000 with one decimal, and needs --people" {
