@@ -9,7 +9,7 @@ fn findings_in(real: World) -> Findings {
   assumed = Assumptions {}
   all_tanks = tanks.parse(real.tanks_csv)
   samples = readings.parse(real.readings_csv, all_tanks, assumed.clock)
-  logbook = loads.parse(real.loads_csv, assumed.clock)
+  logbook = loads.parse(real.loads_csv, assumed.clock, assumed.trip)
   counted = census.parse("neighborhood,people\n", all_tanks)
   work_out(Records { tanks: all_tanks, samples, logbook, census: counted }, assumed)
 }

@@ -1,4 +1,5 @@
 // A tank's trusted readings, and what they can tell.
+import ./defaults
 import ./spans { Span }
 import ./tanks { Tank }
 import ./units { Liters, Millimeters, Time }
@@ -9,9 +10,9 @@ pub type Gap = Int where 1 <= it <= units.day
 
 // How far the sensors can be trusted.
 pub data Sensor {
-  noise: Millimeters = 10,        // A reading may be off by this much.
-  max_gap: Gap = 2 * units.hour,  // A sensor that says nothing for longer is silent.
-  trusts_zeros: Bool = false,     // Every run of zeros is taken for an empty tank.
+  noise: Millimeters = defaults.noise,        // A reading may be off by this much.
+  max_gap: Gap = defaults.max_gap.seconds(),  // A sensor that says nothing for longer is silent.
+  trusts_zeros: Bool = false,                 // Every run of zeros is taken for an empty tank.
 }
 
 // Two readings may each be off in opposite directions, so a smaller change may be no change.

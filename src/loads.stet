@@ -68,8 +68,6 @@ pub fn Logbook.new(take trucks: List<Text>, take loads: List<Load>) -> Logbook {
 data Entry { truck: Size, loaded: Time, returned: Time?, liters: Liters, line: Int }
   where returned is not some(back) or loaded < back
 
-pub const default_trip: TripLength = 3 * units.hour
-
 // A truck with no return time is taken to be back after the usual trip, or when it next loads if
 // that's sooner.
 fn with_returns(entries: [Entry], usual_trip: TripLength) -> List<Load> {
@@ -150,7 +148,7 @@ data Row { truck: Text, loaded: Text, returned: Text, liters: F64 }
 
 Row is csv.Csv
 
-pub fn parse(text: Str, clock: LocalClock, usual_trip: TripLength = default_trip) -> Logbook {
+pub fn parse(text: Str, clock: LocalClock, usual_trip: TripLength) -> Logbook {
   var trucks = List<Text>(), positions = Map<Text, Size>(), entries = List<Entry>()
   rows.each_row<Row>(text, [], (row, line) => {
     if row.truck.is_empty() { fail BadRow { message: "the truck needs a name" } }

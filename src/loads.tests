@@ -1,8 +1,10 @@
+import ./defaults
+import ./testing/command { loads_csv }
 import ./testing/fixtures { hours }
 
-fn read(rows: Str) -> Logbook {
-  parse("truck,loaded,returned,liters\n{rows.replace("@", "1970-01-01 ")}", LocalClock.utc())
-}
+fn read_file(text: Str) -> Logbook { parse(text, LocalClock.utc(), defaults.trip.seconds()) }
+
+fn read(rows: Str) -> Logbook { read_file(loads_csv(rows.replace("@", "1970-01-01 "))) }
 
 test "loads are put in order, and one trip may start as another ends" {
   logbook = read("T1,@08:00,@09:00,500.9\nT2,@07:00,@09:00,800\nT1,@06:00,@08:00,700")
@@ -81,7 +83,7 @@ test "only the return may be blank, and its column must be there" {
     message: "line 2: expected a time such as 2027-01-04 06:30, but found \"later\"",
   }
 
-  expect parse("truck,loaded,liters\n", LocalClock.utc()) fails BadFile {
+  expect read_file("truck,loaded,liters\n") fails BadFile {
     message: "there's no column called returned",
   }
 }

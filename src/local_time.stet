@@ -2,6 +2,7 @@
 import time { Date, DayNumber }
 import tzdata
 import zone
+import ./defaults
 import ./rows { BadRow }
 import ./spans { Span }
 import ./units { Time }
@@ -123,7 +124,7 @@ fn LocalClock.start_of(self, date: Int) -> Time {
 pub type Hour = Int where 0 <= it <= 23
 
 // The hours when hardly anyone fetches water. They may run across midnight.
-pub data Night { starts: Hour = 0, ends: Hour = 4 }
+pub data Night { starts: Hour = defaults.night_starts, ends: Hour = defaults.night_ends }
 
 pub fn Night.hours(self) -> Int { (@ends - @starts).floor_mod(24) }
 

@@ -2,8 +2,9 @@
 import cli
 import io
 import system
-import ./assumptions { Assumptions, default_minimum }
+import ./assumptions { Assumptions }
 import ./census { Census }
+import ./defaults
 import ./findings { Records }
 import ./gauge { Sensor }
 import ./loads
@@ -17,21 +18,36 @@ import ./units { Liters, Millimeters, Minimum, TripLength }
 
 // Rebuilds water deliveries and shortages from the levels in shared tanks.
 data Options {
-  tanks: cli.File,             // CSV of the tanks and their shapes
-  readings: cli.File,          // CSV of the levels in the tanks
-  loads: cli.File,             // CSV of when each truck loaded and returned
-  people: cli.File?,           // CSV of how many people live in each neighborhood
-  minimum: Minimum?,           // the liters that a person needs in a day (default: 15)
-  zone: Text?,                 // the local time zone, such as Africa/Nairobi (default: UTC)
-  max_gap: Interval = 2h,      // a sensor that says nothing for longer is silent
-  noise: Millimeters = 10,     // how many millimeters a reading may be off
-  trust_zeros: Bool,           // take every run of zeros for an empty tank
-  night_starts: Hour = 0,      // the hour from which hardly anyone fetches water
-  night_ends: Hour = 4,        // the hour at which they begin again
-  leak_rate: Liters = 20,      // a leak loses more liters than this in an hour
-  pump_rate: PumpRate = 1000,  // the most liters that a truck unloads in a minute
-  drive: Interval = 5m,        // the shortest drive between two places
-  trip: Interval = 3h,         // how long a truck is out, if its return isn't logged
+  // CSV of the tanks and their shapes
+  tanks: cli.File,
+  // CSV of the levels in the tanks
+  readings: cli.File,
+  // CSV of when each truck loaded and returned
+  loads: cli.File,
+  // CSV of how many people live in each neighborhood
+  people: cli.File?,
+  // the liters that a person needs in a day (default: 15)
+  minimum: Minimum?,
+  // the local time zone, such as Africa/Nairobi (default: UTC)
+  zone: Text?,
+  // a sensor that says nothing for longer is silent
+  max_gap: Interval = defaults.max_gap,
+  // how many millimeters a reading may be off
+  noise: Millimeters = defaults.noise,
+  // take every run of zeros for an empty tank
+  trust_zeros: Bool,
+  // the hour from which hardly anyone fetches water
+  night_starts: Hour = defaults.night_starts,
+  // the hour at which they begin again
+  night_ends: Hour = defaults.night_ends,
+  // a leak loses more liters than this in an hour
+  leak_rate: Liters = defaults.leak_rate,
+  // the most liters that a truck unloads in a minute
+  pump_rate: PumpRate = defaults.pump_rate,
+  // the shortest drive between two places
+  drive: Interval = defaults.drive,
+  // how long a truck is out, if its return isn't logged
+  trip: Interval = defaults.trip,
 }
   where night_starts != night_ends, "the night can't start and end at the same hour",
     minimum is none or people is not none, "--minimum needs --people"
@@ -82,7 +98,7 @@ fn Options.assumptions(self) -> Assumptions {
     haulage: Haulage { pump_rate: @pump_rate, drive: @drive.seconds() },
     trip: @trip.seconds(),
     leak_rate: @leak_rate,
-    minimum: @minimum else default_minimum,
+    minimum: @minimum else defaults.minimum,
   }
 }
 

@@ -130,6 +130,11 @@ test "the options' defaults are those in README.md" {
   ]
 }
 
+test "--help gives the default of --minimum" {
+  help = command.run([], "--help").stdout
+  expect help.contains("in a day (default: {defaults.minimum.text().without_trailing_zeros()})\n")
+}
+
 test "a night of no length is refused" {
   expect dry_morning.with_options("--night-starts 4").run()
     == refusal("the night can't start and end at the same hour (see --help)")

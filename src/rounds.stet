@@ -1,4 +1,5 @@
 // One load's stops, with a timetable that a truck could keep.
+import ./defaults
 import ./loads { Load }
 import ./spans { Span }
 import ./units { Drive, Liters }
@@ -7,8 +8,8 @@ pub type PumpRate = Liters where it > 0
 
 // The best that any truck can do.
 pub data Haulage {
-  pump_rate: PumpRate = 1000,       // Liters a minute.
-  drive: Drive = 5 * units.minute,  // The shortest drive from one tank to another.
+  pump_rate: PumpRate = defaults.pump_rate,  // Liters a minute.
+  drive: Drive = defaults.drive.seconds(),   // The shortest drive from one tank to another.
 }
 
 // A refill, as a place and a time for a truck to be.
