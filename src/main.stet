@@ -5,11 +5,12 @@ import system
 import ./assumptions { Assumptions }
 import ./census { Census }
 import ./defaults
-import ./findings { Records }
+import ./findings
 import ./gauge { Sensor }
 import ./loads
 import ./local_time { Hour, LocalClock, Night }
 import ./readings
+import ./records { Records, most_days_apart }
 import ./report
 import ./rounds { Haulage, PumpRate }
 import ./rows { BadFile }
@@ -151,7 +152,7 @@ fn Options.read_records(self, clock: LocalClock, trip: TripLength) -> Records {
   records = Records { tanks: all_tanks, samples, logbook, census: counted }
   if records.first_long_gap() is some(gap) {
     fail BadInput {
-      message: "the readings and loads skip more than {findings.most_days_apart} days,"
+      message: "the readings and loads skip more than {most_days_apart} days,"
         + " from {clock.show(gap.from)} to {clock.show(gap.to)}, so check those dates",
     }
   }
