@@ -8,8 +8,8 @@ import ./spans { Span }
 import ./spells
 import ./units
 
-// Floats can leave an exact half liter a hair short, and it should still round up.
-const hair = 1e-7
+// Floats can leave an exact half liter a little short, and it should still round up.
+const rounding_slack = 1e-7
 
 // It's just what the readings show, so the caller has to allow for a time that nobody watched.
 pub fn during(
@@ -41,7 +41,7 @@ pub fn during(
     }
   }
 
-  Estimate { liters: max(units.whole(drawn.liters + hair), 0), basis: drawn.basis }
+  Estimate { liters: max(units.whole(drawn.liters + rounding_slack), 0), basis: drawn.basis }
 }
 
 // A rise begins and ends at readings, so a span between two is wholly in it or out of it.

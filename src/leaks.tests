@@ -1,9 +1,11 @@
+// These tests go from levels to leaks, so they cover nights.stet too.
 import ./draws
 import ./testing/fixtures { box_tank, hourly, hours, silent }
 import ./gauge { Gauge, Reading, Sensor }
 import ./local_time { Night }
 import ./rises
 import ./tanks { Tank }
+import ./units
 
 // Takes each night's levels from 00:00 to 04:00. The sensor is silent by day.
 fn leaks_in(nights: [[F64; 5]], assumed: Assumptions = Assumptions {}) -> List<Leak> {
