@@ -1,8 +1,7 @@
 // Works out what people drew from one tank in a day.
-import ./demand { Demand, Estimate, Tally }
+import ./demand { Estimate, Tally }
 import ./gauge { Gauge }
-import ./leaks { Leak }
-import ./local_time { LocalClock }
+import ./outflow { Outflow }
 import ./rises { Rise }
 import ./spans { Span }
 import ./spells
@@ -12,14 +11,7 @@ import ./units
 const rounding_slack = 1e-7
 
 // It's just what the readings show, so the caller has to allow for a time that nobody watched.
-pub fn during(
-  day: Span,
-  gauge: Gauge,
-  all_rises: [Rise],
-  all_leaks: [Leak],
-  usual: Demand,
-  clock: LocalClock,
-) -> Estimate {
+pub fn during(day: Span, gauge: Gauge, all_rises: [Rise], outflow: Outflow) -> Estimate {
   claim result.liters >= 0
 
   // Nothing is drawn on a day that the tank spent dry.
@@ -34,10 +26,10 @@ pub fn during(
     with_water = spells.with_water_after(gauge, at) else continue
     today = with_water.overlap(day) else continue
     if is_in_refill(today, all_rises) {
-      drawn.add_demand(usual, today, clock)
+      drawn.add_demand(outflow.usual, today, outflow.clock)
     } else {
       share = F64(fall_after(gauge, at) * today.seconds()) / F64(with_water.seconds())
-      drawn.liters += share - leaks.liters_during(all_leaks, [today])
+      drawn.liters += share - outflow.by_leaks([today])
     }
   }
 

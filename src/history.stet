@@ -5,7 +5,8 @@ import ./demand { Demand, Estimate, Tally }
 import ./draws { Draw }
 import ./gauge { Gauge }
 import ./leaks { Leak }
-import ./local_time { LocalClock, LocalDay }
+import ./local_time { LocalDay }
+import ./outflow { Outflow }
 import ./pours { Mark, Pour }
 import ./readings { Sample }
 import ./rises { Rise }
@@ -130,18 +131,14 @@ fn History.of(screened: Screened, period: Span, assumed: Assumptions, days: [Loc
   gauge = screened.gauge
   all_rises = rises.find(gauge)
   all_draws = draws.find(gauge, all_rises)
-  all_leaks = leaks.find(all_draws, period, assumed)
-  usual = Demand.learn(all_draws, all_leaks, assumed.clock, assumed.night)
+  outflow = Outflow.learn(all_draws, period, assumed)
 
   silences = spells.silences(gauge, period)
   dry_spells = spells.dry_spells(gauge)
   dry = dry_spells.map(spell => spell.span)
   dry_or_silent = dry + silences
-  shortages = dry_spells.map(spell => {
-    Shortage { spell, unmet: usual.during([spell.span], assumed.clock) }
-  })
-
-  losses = all_leaks.map(leak => {
+  shortages = dry_spells.map(spell => Shortage { spell, unmet: outflow.by_taps([spell.span]) })
+  losses = outflow.leaks.map(leak => {
     with_water = leak.span.without(dry_or_silent)
     Loss { leak, liters: units.whole(leaks.liters_during([leak], with_water)) }
   })
@@ -149,17 +146,16 @@ fn History.of(screened: Screened, period: Span, assumed: Assumptions, days: [Loc
   refills = all_rises.map(rise => {
     // Nobody knows for how much of a silence there was water to draw.
     drawn = if rise.is_watched {
-      outflow(usual, all_leaks, rise.span.without(dry), assumed.clock)
+      outflow.total(rise.span.without(dry))
     } else {
       Estimate { basis: :partial }
     }
 
-    pour = pour_of(rise, drawn, gauge, usual, all_leaks, assumed.clock)
+    pour = pour_of(rise, drawn, gauge, outflow)
     if not rise.is_watched { return Refill { rise, drawn, pour } }
 
-    hidden = draws_beside(rise, all_draws).sum(draw => {
-      max(outflow(usual, all_leaks, [draw.span], assumed.clock).liters - draw.liters, 0)
-    })
+    hidden = draws_beside(rise, all_draws)
+      .sum(draw => { max(outflow.total([draw.span]).liters - draw.liters, 0) })
 
     Refill { rise, drawn, pour, hidden }
   })
@@ -184,29 +180,13 @@ fn History.of(screened: Screened, period: Span, assumed: Assumptions, days: [Loc
     refills,
     days: days.map(day => DayDrawn {
       span: day.span,
-      drawn: consumption.during(day.span, gauge, all_rises, all_leaks, usual, assumed.clock),
+      drawn: consumption.during(day.span, gauge, all_rises, outflow),
     }),
   }
 }
 
-// What would leave a tank with water in these spans, by the taps and by leaks.
-fn outflow(usual: Demand, all_leaks: [Leak], during: [Span], clock: LocalClock) -> Estimate {
-  fetched = usual.during(during, clock)
-  Estimate {
-    ..fetched,
-    liters: fetched.liters + units.whole(leaks.liters_during(all_leaks, during)),
-  }
-}
-
 // Says how much of a refill had been poured by each of its readings.
-fn pour_of(
-  rise: Rise,
-  drawn: Estimate,
-  gauge: Gauge,
-  usual: Demand,
-  all_leaks: [Leak],
-  clock: LocalClock,
-) -> Pour {
+fn pour_of(rise: Rise, drawn: Estimate, gauge: Gauge, outflow: Outflow) -> Pour {
   claim result.marks[0] == Mark { time: rise.span.from, poured: 0 }
   claim result.marks[result.marks.size - 1].time == rise.span.to
   claim result.marks[result.marks.size - 1].poured == rise.liters + drawn.liters
@@ -217,14 +197,15 @@ fn pour_of(
   var marks: List<Mark> = [Mark { time: rise.span.from, poured: 0 }], so_far = Tally {}
   for at in first + 1..last {
     if spells.with_water_after(gauge, at - 1) is some(with_water) {
-      so_far.add_demand(usual, with_water, clock)
-      so_far.liters += leaks.liters_during(all_leaks, [with_water])
+      outflow.add_to(edit so_far, with_water)
     }
 
     gained = gauge.readings[at].liters - gauge.readings[first].liters
     marks.push(Mark { time: gauge.time(at), poured: gained + units.whole(so_far.liters) })
   }
 
+  // The running total could end a liter away from `drawn`. So the last mark is the refill's own
+  // liters, and parts in a row add up to just what the report says was poured.
   marks.push(Mark { time: rise.span.to, poured: rise.liters + drawn.liters })
   Pour { marks }
 }
