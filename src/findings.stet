@@ -1,11 +1,12 @@
 // Works out all that the report shows.
 import ./assumptions { Assumptions }
 import ./census { Census }
-import ./history { History, Refill }
+import ./history { History }
 import ./local_time { LocalDay }
 import ./matching { Matching, Sighting }
 import ./plan
 import ./records { Records }
+import ./refills { Refill }
 import ./rounds { Target }
 import ./spans { Instant, Span }
 import ./units { Minimum }

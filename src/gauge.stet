@@ -27,6 +27,13 @@ pub fn Sensor.shows_zero(self, level: Millimeters) -> Bool { level <= @noise }
 pub data Gauge { tank: Tank, sensor: Sensor, readings: List<Reading> }
   where every i in 1..readings.size { readings[i - 1].time < readings[i].time }
 
+// From the first reading to the last.
+pub fn Gauge.logged(self) -> Span? { spans.around(@readings.map(reading => reading.time)) }
+
+pub fn Gauge.times_seen_empty(self) -> List<Time> {
+  @readings.filter(reading => @sensor.shows_dry(@tank, reading.level)).map(reading => reading.time)
+}
+
 // The methods below name a reading by its position.
 
 pub fn Gauge.time(self, at: Size) -> Time { @readings[at].time }

@@ -1,15 +1,15 @@
 // Puts together all that one tank's readings say.
 import ./assumptions { Assumptions }
 import ./consumption
-import ./demand { Demand, Estimate, Tally }
-import ./draws { Draw }
-import ./gauge { Gauge }
+import ./demand { Demand, Estimate }
+import ./draws
 import ./leaks { Leak }
 import ./local_time { LocalDay }
 import ./outflow { Outflow }
-import ./pours { Mark, Pour }
+import ./pours { Mark }
 import ./readings { Sample }
-import ./rises { Rise }
+import ./refills { Refill, marks_each_reading }
+import ./rises
 import ./screening { Fault, Screened }
 import ./spans { Instant, Span }
 import ./spells { DrySpell }
@@ -21,16 +21,6 @@ pub data Shortage { spell: DrySpell, unmet: Estimate }
 
 // `liters` is what leaked out while the tank was known to have water.
 pub data Loss { leak: Leak, liters: Int }
-
-// `drawn` is what left the tank while its level was rising, by the taps or by a leak.
-// `hidden` is how much more may have been poured just outside the rise, masked by the taps.
-pub data Refill { rise: Rise, drawn: Estimate, pour: Pour, hidden: Int = 0 }
-
-// What was poured in.
-pub fn Refill.liters(self) -> Int { @rise.liters + @drawn.liters }
-
-// How far `liters` may be off. A given hour's draw can differ a lot from the usual one.
-pub fn Refill.margin(self) -> Int { @rise.noise + @drawn.liters / 2 + @hidden }
 
 // What people were seen to draw in a day. They may have drawn more while nobody watched.
 pub data DayDrawn { span: Span, drawn: Estimate }
@@ -129,55 +119,28 @@ fn History.of(screened: Screened, period: Span, assumed: Assumptions, days: [Loc
   }
 
   gauge = screened.gauge
-  all_rises = rises.find(gauge)
-  all_draws = draws.find(gauge, all_rises)
-  outflow = Outflow.learn(all_draws, period, assumed)
-
   silences = spells.silences(gauge, period)
   dry_spells = spells.dry_spells(gauge)
   dry = dry_spells.map(spell => spell.span)
-  dry_or_silent = dry + silences
-  shortages = dry_spells.map(spell => Shortage { spell, unmet: outflow.by_taps([spell.span]) })
-  losses = outflow.leaks.map(leak => {
-    with_water = leak.span.without(dry_or_silent)
-    Loss { leak, liters: units.whole(leaks.liters_during([leak], with_water)) }
-  })
-
-  refills = all_rises.map(rise => {
-    // Nobody knows for how much of a silence there was water to draw.
-    drawn = if rise.is_watched {
-      outflow.total(rise.span.without(dry))
-    } else {
-      Estimate { basis: :partial }
-    }
-
-    pour = pour_of(rise, drawn, gauge, outflow)
-    if not rise.is_watched { return Refill { rise, drawn, pour } }
-
-    hidden = draws_beside(rise, all_draws)
-      .sum(draw => { max(outflow.total([draw.span]).liters - draw.liters, 0) })
-
-    Refill { rise, drawn, pour, hidden }
-  })
-
-  logged = spans.around(gauge.readings.map(reading => reading.time))
+  logged = gauge.logged()
+  seen_empty = gauge.times_seen_empty()
   proof spells.logged_ends_are_readings(gauge, period, silences, logged)
-  seen_empty = gauge.readings
-    .filter(reading => gauge.sensor.shows_dry(gauge.tank, reading.level))
-    .map(reading => reading.time)
   prove every time in seen_empty {
     any spell in dry_spells { spell.span.from <= time <= spell.span.to }
   }
 
+  all_rises = rises.find(gauge)
+  all_draws = draws.find(gauge, all_rises)
+  outflow = Outflow.learn(all_draws, period, assumed)
   History {
     tank: gauge.tank,
     faults: screened.faults,
     logged,
     silences,
     seen_empty,
-    shortages,
-    losses,
-    refills,
+    shortages: dry_spells.map(spell => Shortage { spell, unmet: outflow.by_taps([spell.span]) }),
+    losses: losses_of(outflow, dry + silences),
+    refills: all_rises.map(rise => Refill.of(rise, gauge, all_draws, dry, outflow)),
     days: days.map(day => DayDrawn {
       span: day.span,
       drawn: consumption.during(day.span, gauge, all_rises, outflow),
@@ -185,46 +148,12 @@ fn History.of(screened: Screened, period: Span, assumed: Assumptions, days: [Loc
   }
 }
 
-// Says how much of a refill had been poured by each of its readings.
-fn pour_of(rise: Rise, drawn: Estimate, gauge: Gauge, outflow: Outflow) -> Pour {
-  claim result.marks[0] == Mark { time: rise.span.from, poured: 0 }
-  claim result.marks[result.marks.size - 1].time == rise.span.to
-  claim result.marks[result.marks.size - 1].poured == rise.liters + drawn.liters
-  claim marks_each_reading(result, gauge, rise.span)
-
-  first = gauge.readings.partition_point(reading => reading.time <= rise.span.from) - 1
-  last = gauge.readings.partition_point(reading => reading.time < rise.span.to)
-  var marks: List<Mark> = [Mark { time: rise.span.from, poured: 0 }], so_far = Tally {}
-  for at in first + 1..last {
-    if spells.with_water_after(gauge, at - 1) is some(with_water) {
-      outflow.add_to(edit so_far, with_water)
-    }
-
-    gained = gauge.readings[at].liters - gauge.readings[first].liters
-    marks.push(Mark { time: gauge.time(at), poured: gained + units.whole(so_far.liters) })
-  }
-
-  // The running total could end a liter away from `drawn`. So the last mark is the refill's own
-  // liters, and parts in a row add up to just what the report says was poured.
-  marks.push(Mark { time: rise.span.to, poured: rise.liters + drawn.liters })
-  Pour { marks }
-}
-
-spec fn marks_each_reading(pour: Pour, gauge: Gauge, span: Span) -> Bool {
-  every reading in gauge.readings {
-    if span.from <= reading.time <= span.to {
-      any mark in pour.marks { mark.time == reading.time }
-    }
-  }
-}
-
-// The draws just before and after a rise. If a truck pumped for only a moment of one, the level
-// still fell, but by less than usual.
-fn draws_beside(rise: Rise, all_draws: [Draw]) -> List<Draw> {
-  after = all_draws.partition_point(draw => draw.span.from < rise.span.to)
-  [after - 1, after]
-    .filter_map(at => all_draws.get(at))
-    .filter(draw => draw.span.to == rise.span.from or draw.span.from == rise.span.to)
+// A leak stops while the tank is dry, and nobody knows what it lost in a silence.
+fn losses_of(outflow: Outflow, dry_or_silent: [Span]) -> List<Loss> {
+  outflow.leaks.map(leak => {
+    with_water = leak.span.without(dry_or_silent)
+    Loss { leak, liters: units.whole(leaks.liters_during([leak], with_water)) }
+  })
 }
 
 // Whether a refill at any time in the span would have shown in the readings.
