@@ -143,9 +143,9 @@ fn queue_days(found: Findings) -> Set<(Text, Int)> {
   var queues = Set<(Text, Int)>()
   for load in 0..found.matching.plan.rounds.size {
     if not found.matching.is_unexplained(load) { continue }
-    for target in found.queues(load) {
-      at = found.days.partition_point(day => day.span.to <= target.window.from)
-      _ = queues.add((key_of(found.histories[target.tank]), at))
+    for refill in found.queues(load) {
+      at = found.days.partition_point(day => day.span.to <= refill.rise.span.from)
+      _ = queues.add((key_of(found.histories[refill.site.tank]), at))
     }
   }
 

@@ -29,7 +29,8 @@ test "the estimates are close to the truth" {
   dry_seconds = found.histories.sum(own => spans.total_seconds(own.dry_spans()))
   expect is_near(dry_seconds / 60, F64(real.dry_minutes), 0.1)
   expect is_near(found.histories.sum(own => own.unmet().liters), real.unmet_liters, 0.1)
-  expect is_near(found.refills.sum(refill => refill.liters()), F64(real.poured_liters), 0.03)
+  poured = found.matching.plan.refills.sum(refill => refill.liters())
+  expect is_near(poured, F64(real.poured_liters), 0.03)
 }
 
 test "each day's draw is close to the truth, despite the noise, the leak and the dry spells" {

@@ -8,7 +8,7 @@ import ./local_time { LocalDay }
 import ./outflow { Outflow }
 import ./pours { Mark }
 import ./readings { Sample }
-import ./refills { Refill, marks_each_reading }
+import ./refills { Refill, Site, marks_each_reading }
 import ./rises
 import ./screening { Fault, Screened }
 import ./spans { Instant, Span }
@@ -63,24 +63,33 @@ pub type History {
       }
   }
 
+// `position` is the tank's in the list of tanks.
 pub fn rebuild(
   tank: Tank,
   samples: [Sample],
   period: Span,
   assumed: Assumptions,
   days: [LocalDay] = [],
+  position: Size = 0,
 ) -> History {
-  claim result.tank == tank and result.has_days(days)
+  claim result.tank == tank and result.has_days(days) and result.has_refills_at(position, assumed)
   claim identical(
     result,
-    History.of(screening.screen(tank, samples, assumed.sensor), period, assumed, days),
+    History.of(screening.screen(tank, samples, assumed.sensor), period, assumed, days, position),
   )
 
-  History.of(screening.screen(tank, samples, assumed.sensor), period, assumed, days)
+  History.of(screening.screen(tank, samples, assumed.sensor), period, assumed, days, position)
 }
 
-fn History.of(screened: Screened, period: Span, assumed: Assumptions, days: [LocalDay]) -> History {
+fn History.of(
+  screened: Screened,
+  period: Span,
+  assumed: Assumptions,
+  days: [LocalDay],
+  position: Size,
+) -> History {
   claim result.tank == screened.gauge.tank and result.has_days(days)
+  claim result.has_refills_at(position, assumed)
   claim result.logged == spans.around(screened.gauge.readings.map(reading => reading.time))
 
   // It has just the empty readings, spells, silences and rises that the trusted readings show.
@@ -132,6 +141,7 @@ fn History.of(screened: Screened, period: Span, assumed: Assumptions, days: [Loc
   all_rises = rises.find(gauge)
   all_draws = draws.find(gauge, all_rises)
   outflow = Outflow.learn(all_draws, period, assumed)
+  site = Site { tank: position, depot_drive: gauge.tank.depot_drive else assumed.haulage.drive }
   History {
     tank: gauge.tank,
     faults: screened.faults,
@@ -140,7 +150,7 @@ fn History.of(screened: Screened, period: Span, assumed: Assumptions, days: [Loc
     seen_empty,
     shortages: dry_spells.map(spell => Shortage { spell, unmet: outflow.by_taps([spell.span]) }),
     losses: losses_of(outflow, dry + silences),
-    refills: all_rises.map(rise => Refill.of(rise, gauge, all_draws, dry, outflow)),
+    refills: all_rises.map(rise => Refill.of(site, rise, gauge, all_draws, dry, outflow)),
     days: days.map(day => DayDrawn {
       span: day.span,
       drawn: consumption.during(day.span, gauge, all_rises, outflow),
@@ -178,6 +188,13 @@ pub spec fn History.has_spell_over(self, span: Span) -> Bool {
 
 pub spec fn History.has_days(self, days: [LocalDay]) -> Bool {
   @days.size == days.size and every at, day in days { @days[at].span == day.span }
+}
+
+pub spec fn History.has_refills_at(self, position: Int, assumed: Assumptions) -> Bool {
+  every refill in @refills {
+    refill.site.tank == position
+      and refill.site.depot_drive == (@tank.depot_drive else assumed.haulage.drive)
+  }
 }
 
 pub fn History.dry_spans(self) -> List<Span> { @shortages.map(shortage => shortage.spell.span) }

@@ -2,61 +2,51 @@
 import random
 import ./loads { Load, Logbook }
 import ./plan { Plan }
-import ./pours { Part, Pour, Share }
-import ./rounds { Haulage, Round, Target }
+import ./pours { Part, Share }
+import ./refills { Refill }
+import ./rounds { Haulage, Round }
 import ./units
-
-// A refill that needs a truck. `liters` may be off by `margin`.
-pub data Sighting { target: Target, liters: Size, pour: Pour, margin: Int, is_watched: Bool = true }
 
 pub type Matching {
   pub readonly plan: Plan,
-  pub readonly sightings: List<Sighting>,
   pub readonly loads_near: List<List<Size>>,  // For each refill, the loads that could be there.
   refills_near: List<List<Size>>,             // For each load, the refills that it could be at.
 }
-  // The plan is about these sightings.
-  claim @plan.targets == @sightings.map(sighting => sighting.target)
-  claim @plan.poured == @sightings.map(sighting => sighting.liters)
-  claim @plan.pours == @sightings.map(sighting => sighting.pour)
 
-pub fn assemble(logbook: Logbook, take sightings: List<Sighting>, haulage: Haulage) -> Matching {
-  proved require every refill, sighting in sightings { sighting.target.refill == refill }
+pub fn assemble(logbook: Logbook, take refills: List<Refill>, haulage: Haulage) -> Matching {
   claim result.plan.logbook == logbook and result.plan.haulage == haulage
-  claim result.sightings == old sightings
+  claim result.plan.refills == old refills
 
-  loads_near = find_loads_near(logbook.loads, sightings)
+  loads_near = find_loads_near(logbook.loads, refills)
   var refills_near = List.filled(logbook.loads.size, List<Size>())
   for refill, near in loads_near {
     for load in near { refills_near[load].push(refill) }
   }
 
-  targets = sightings.map(sighting => sighting.target)
-  poured = sightings.map(sighting => sighting.liters)
-  plan = Plan(logbook, targets, poured, sightings.map(sighting => sighting.pour), haulage)
-  var matching = Matching { plan, sightings, loads_near, refills_near }
+  var matching = Matching { plan: Plan(logbook, refills, haulage), loads_near, refills_near }
   for load in 0..logbook.loads.size { matching.fill([load], copy matching.refills_near[load]) }
   matching.improve()
   matching
 }
 
 // Sweeps through time, so that a long logbook isn't searched again for each refill.
-fn find_loads_near(loads: [Load], sightings: [Sighting]) -> List<List<Size>> {
-  var near = List.filled(sightings.size, List<Size>()), out = List<Size>(), next = 0
-  for target in sightings.map(sighting => sighting.target).sorted_by(target => target.window.from) {
-    while next < loads.size and loads[next].trip.from <= target.window.from {
+fn find_loads_near(loads: [Load], refills: [Refill]) -> List<List<Size>> {
+  var near = List.filled(refills.size, List<Size>()), out = List<Size>(), next = 0
+  for (_, at) in List.filled_by(refills.size, at => (refills[at].rise.span.from, at)).sorted() {
+    window = refills[at].rise.span
+    while next < loads.size and loads[next].trip.from <= window.from {
       out.push(next)
       next += 1
     }
 
-    out.retain(load => loads[load].trip.to > target.window.from)
+    out.retain(load => loads[load].trip.to > window.from)
     var found = copy out
     for load in next..loads.size {
-      if loads[load].trip.from >= target.window.to { break }
+      if loads[load].trip.from >= window.to { break }
       found.push(load)
     }
 
-    near[target.refill] = found.filter(load => rounds.reach(loads[load], target) is not none)
+    near[at] = found.filter(load => rounds.reach(loads[load], refills[at]) is not none)
   }
 
   near
@@ -66,7 +56,7 @@ fn find_loads_near(loads: [Load], sightings: [Sighting]) -> List<List<Size>> {
 // it allows 3% for hoses, spills and the loading meter.
 pub fn Matching.margin(self, load: Size) -> Int {
   round = @plan.rounds[load]
-  round.load.liters * 3 / 100 + round.stops.sum(stop => @sightings[stop.target.refill].margin)
+  round.load.liters * 3 / 100 + round.stops.sum(stop => @plan.refills[stop.refill].margin())
 }
 
 pub fn Matching.is_unexplained(self, load: Size) -> Bool {
@@ -74,7 +64,7 @@ pub fn Matching.is_unexplained(self, load: Size) -> Bool {
   claim {
     stops = @plan.rounds[load].stops
     loaded = @plan.logbook.loads[load].liters
-    allowed = loaded * 3 / 100 + stops.sum(stop => @sightings[stop.target.refill].margin)
+    allowed = loaded * 3 / 100 + stops.sum(stop => margin_of(@plan.refills[stop.refill]))
     result == (stops.size == 0 or loaded - stops.sum(stop => stop.liters) > allowed)
   }
 
@@ -86,11 +76,16 @@ pub fn Matching.is_unexplained(self, load: Size) -> Bool {
 pub fn Matching.lacks_truck(self, refill: Size) -> Bool {
   claim {
     credited = @plan.rounds.sum(round => round.credit(refill))
-    result == (credited == 0 or @sightings[refill].liters - credited > @sightings[refill].margin)
+    own = @plan.refills[refill]
+    result == (credited == 0 or own.rise.liters + own.drawn.liters - credited > margin_of(own))
   }
 
   left = @plan.uncredited[refill]
-  left == @sightings[refill].liters or left > @sightings[refill].margin
+  left == @plan.refills[refill].liters() or left > @plan.refills[refill].margin()
+}
+
+spec fn margin_of(refill: Refill) -> Int {
+  refill.rise.noise + refill.drawn.liters / 2 + refill.hidden
 }
 
 // The other loads that were credited with water that this one could have poured.
@@ -102,7 +97,7 @@ pub fn Matching.rivals(self, load: Size) -> List<Size> {
 
 // A part ends at readings, so another load's part overlaps it just if that load's trip does.
 fn Matching.rivals_at(self, load: Size, refill: Size) -> List<Size> {
-  part = @plan.pours[refill].span(@plan.part(load, refill))
+  part = @plan.refills[refill].pour.span(@plan.part(load, refill))
   @loads_near[refill].filter(other => {
     other != load
       and @plan.rounds[other].load.trip.overlap(part) is not none
@@ -111,7 +106,7 @@ fn Matching.rivals_at(self, load: Size, refill: Size) -> List<Size> {
 }
 
 fn Matching.stops_at(self, load: Size, refill: Size) -> Bool {
-  @plan.rounds[load].stops.any(stop => stop.target.refill == refill)
+  @plan.rounds[load].stops.any(stop => stop.refill == refill)
 }
 
 // A first-come assignment leaves honest loads unexplained, since an early load takes refills that a
@@ -170,7 +165,7 @@ fn Matching.redeal(edit self, group: [Size], edit rng: random.Rng) {
   for load in group { @plan.clear(load) }
   for at, load in group {
     for stop in stops_before[at] {
-      if not @plan.add(load, stop.target.refill, stop.liters) {
+      if not @plan.add(load, stop.refill, stop.liters) {
         panic("the stops fitted before, in this order")
       }
     }
@@ -186,7 +181,7 @@ fn Matching.refills_to_deal(self, load: Size, edit rng: random.Rng) -> List<Size
   }
 
   first = rng.below(near.size - most_to_deal + 1)
-  own = @plan.rounds[load].stops.map(stop => stop.target.refill)
+  own = @plan.rounds[load].stops.map(stop => stop.refill)
   own + near[first..first + most_to_deal].filter(refill => @may_have_share(refill, load))
 }
 
@@ -234,39 +229,42 @@ fn Matching.fill(edit self, loads: [Size], refills: [Size]) {
 }
 
 // How much of a refill a load could be given now.
-fn Matching.share(self, load: Size, refill: Size) -> Int {
+fn Matching.share(self, load: Size, at: Size) -> Int {
   round = @plan.rounds[load]
-  sighting = @sightings[refill]
+  refill = @plan.refills[at]
 
   // A silence may span many trips, and a guess among them could hide a missing load.
-  if not sighting.is_watched and @loads_near[refill].size > 1 { return 0 }
-  if round.left() == 0 or @stops_at(load, refill) { return 0 }
+  if not refill.rise.is_watched and @loads_near[at].size > 1 { return 0 }
+  if round.left() == 0 or @stops_at(load, at) { return 0 }
 
-  open = rounds.reach(round.load, sighting.target) else return 0
+  open = rounds.reach(round.load, refill) else return 0
   pumped = open.seconds().mul_div(round.haulage.pump_rate, units.minute, :floor)
     else panic("the fastest pump's liters in all of time fit in an Int")
-  part = @plan.part(load, refill)
-  most = min(min(round.left(), pumped), min(@plan.uncredited[refill], part.liters))
+  part = @plan.part(load, at)
+  most = min(min(round.left(), pumped), min(@plan.uncredited[at], part.liters))
 
   // A load's last few liters may only be error, and are no reason to think that it stopped here.
-  least = max(min(half_of_smaller(round.load, part), @margin(load) + sighting.margin + 1), 1)
+  least = max(min(half_of_smaller(round.load, part), @margin(load) + refill.margin() + 1), 1)
   if most < least { return 0 }
 
-  liters = min(most, @room(load, refill))
+  liters = min(most, @room(load, at, part))
   if liters >= least { liters } else { 0 }
 }
 
-// How much of a load's part the other loads can spare.
-fn Matching.room(self, load: Size, refill: Size) -> Int {
-  pour = @plan.pours[refill]
-  part = @plan.part(load, refill)
-  if pour.span(part) == @plan.targets[refill].window { return @plan.uncredited[refill] }
-  if @rivals_at(load, refill).is_empty() { return part.liters }
+// How much of a load's part the other loads can spare. Pour.room goes through all of a refill's
+// readings and shares, which is slow in a long one, so two plain cases are answered without it.
+fn Matching.room(self, load: Size, at: Size, part: Part) -> Int {
+  refill = @plan.refills[at]
 
-  others = @loads_near[refill].filter(other => @stops_at(other, refill)).map(other => Share {
-    part: @plan.part(other, refill),
-    liters: @plan.rounds[other].liters_at(refill),
-  })
+  // If the part is the whole refill, every other share lies inside it, and just the rest is free.
+  if refill.pour.span(part) == refill.rise.span { return @plan.uncredited[at] }
 
-  pour.room(part, others)
+  // If no credited load's part overlaps it, none of its water is spoken for.
+  if @rivals_at(load, at).is_empty() { return part.liters }
+
+  others = @loads_near[at]
+    .filter(other => @stops_at(other, at))
+    .map(other => Share { part: @plan.part(other, at), liters: @plan.rounds[other].liters_at(at) })
+
+  refill.pour.room(part, others)
 }

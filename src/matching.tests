@@ -1,4 +1,5 @@
 import ./testing/fixtures { hours, one_step }
+import ./refills { Site }
 import ./spans { Span }
 
 // Each load has a truck of its own, and each refill has a tank of its own.
@@ -9,13 +10,12 @@ fn match_up(
   haulage: Haulage = Haulage {},
 ) -> Matching {
   loads = List.filled_by(trips.size, i => Load { truck: i, trip: trips[i].0, liters: trips[i].1 })
-  sightings = List.filled_by(refills.size, i => {
+  seen = List.filled_by(refills.size, i => {
     (window, liters) = refills[i]
-    target = Target { refill: i, tank: i, depot_drive: 300, window }
-    Sighting { target, liters, pour: one_step(window, liters), margin: 200, is_watched }
+    one_step(Site { tank: i, depot_drive: 300 }, window, liters, is_watched)
   })
 
-  assemble(Logbook(loads.map(load => "T{load.truck}"), loads), sightings, haulage)
+  assemble(Logbook(loads.map(load => "T{load.truck}"), loads), seen, haulage)
 }
 
 fn Matching.credits(self) -> List<List<Int>> {
@@ -91,8 +91,8 @@ test "the sweep finds just the loads that could be at a refill" (
   refills: List<(Quarter, Quarter, Hundreds)>,
 ) {
   matching = match_up(sized(trips), sized(refills))
-  for refill, sighting in matching.sightings {
-    window = sighting.target.window
+  for refill, own in matching.plan.refills {
+    window = own.rise.span
     for at, load in matching.plan.logbook.loads {
       could_be_there = load.trip.from + 300 < window.to and window.from < load.trip.to - 300
       expect matching.loads_near[refill].has(at) == could_be_there

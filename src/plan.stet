@@ -1,20 +1,18 @@
 // Which load is credited with which refill. The search can only change a plan through this module,
 // so whatever it tries, the rules below hold.
 import ./loads { Logbook }
-import ./pours { Part, Pour }
-import ./rounds { Haulage, Round, Stop, Target }
+import ./pours { Part }
+import ./refills { Refill }
+import ./rounds { Haulage, Round, Stop }
 import ./units { Liters }
 
-// `targets` has the place and time of each refill, `poured` and `uncredited` have its liters, and
-// `pours` says when those were poured.
+// A load and a refill are each named by their position.
 pub type Plan {
   pub readonly logbook: Logbook,
   pub readonly haulage: Haulage,
-  pub readonly rounds: List<Round>,
-  pub readonly targets: List<Target>,
-  pub readonly poured: List<Size>,
-  pub readonly pours: List<Pour>,
-  pub readonly uncredited: List<Int>,
+  pub readonly refills: List<Refill>,  // Those of all tanks.
+  pub readonly rounds: List<Round>,    // For each load, its stops.
+  pub readonly uncredited: List<Int>,  // For each refill, the liters that no stop accounts for.
 }
   // Each load in the logbook has one round.
   claim @rounds.size == @logbook.loads.size
@@ -22,53 +20,34 @@ pub type Plan {
 
   claim every round in @rounds { round.haulage == @haulage }
 
-  // Each stop has the place and time of the refill that it's credited with.
-  claim are_numbered(@targets) and @targets.size == @poured.size
-  claim every round in @rounds {
-    every stop in round.stops {
-      stop.target.refill < @targets.size and stop.target == @targets[stop.target.refill]
-    }
-  }
+  // Each stop is at the place and time of its refill, with time to drive and to pump.
+  claim every round in @rounds { round.is_feasible(@refills) }
 
   // The same water is never credited twice.
-  claim @uncredited.size == @poured.size and every refill in 0..@poured.size {
-    @uncredited[refill] >= 0
-      and @rounds.sum(round => round.credit(refill)) + @uncredited[refill] == @poured[refill]
+  claim @uncredited.size == @refills.size and every at, refill in @refills {
+    @uncredited[at] >= 0
+      and @rounds.sum(round => round.credit(at)) + @uncredited[at] == refill.liters()
   }
 
   // No load is credited with more of a refill than was poured in its part.
-  claim @pours.size == @poured.size and every round in @rounds {
-    every refill, pour in @pours {
-      round.credit(refill) <= max(pour.poured_around(round.load.trip), 0)
+  claim every round in @rounds {
+    every at, refill in @refills {
+      round.credit(at) <= max(refill.pour.poured_around(round.load.trip), 0)
     }
   }
 
-spec fn are_numbered(targets: [Target]) -> Bool {
-  every refill, target in targets { target.refill == refill }
-}
-
-pub fn Plan.new(
-  take logbook: Logbook,
-  take targets: List<Target>,
-  take poured: List<Size>,
-  take pours: List<Pour>,
-  haulage: Haulage,
-) -> Plan {
-  proved require are_numbered(targets) and targets.size == poured.size == pours.size
-
+pub fn Plan.new(take logbook: Logbook, take refills: List<Refill>, haulage: Haulage) -> Plan {
   Plan {
     rounds: logbook.loads.map(load => Round(load, haulage)),
-    uncredited: poured.map(liters => Int(liters)),
+    uncredited: refills.map(refill => refill.liters()),
     logbook,
     haulage,
-    targets,
-    poured,
-    pours,
+    refills,
   }
 }
 
 pub fn Plan.part(self, load: Size, refill: Size) -> Part {
-  @pours[refill].part(@rounds[load].load.trip)
+  @refills[refill].pour.part(@rounds[load].load.trip)
 }
 
 // Returns false, and changes nothing, if the stop doesn't fit.
@@ -77,7 +56,7 @@ pub fn Plan.add(edit self, load: Size, refill: Size, liters: Liters) -> Bool {
 
   if liters > @uncredited[refill] { return false }
   if @rounds[load].liters_at(refill) + liters > @part(load, refill).liters { return false }
-  round = @rounds[load].with_stop(Stop { target: @targets[refill], liters }) else return false
+  round = @rounds[load].with_stop(Stop { refill, liters }, @refills) else return false
   @rounds[load] = round
   @uncredited[refill] -= liters
   true
@@ -96,7 +75,7 @@ fn give_back(edit uncredited: List<Int>, round: Round) {
       and uncredited[refill] == (old uncredited)[refill] + round.credit(refill)
   }
 
-  for stop in round.stops { uncredited[stop.target.refill] += stop.liters }
+  for stop in round.stops { uncredited[stop.refill] += stop.liters }
 }
 
 // No two stops by one truck share a moment, on one trip or on two, unless they're at one tank.
@@ -104,7 +83,8 @@ pub proof fn never_in_two_places(plan: Plan, load_a: Size, a: Size, load_b: Size
   require load_a < plan.rounds.size and a < plan.rounds[load_a].stops.size
   require load_b < plan.rounds.size and b < plan.rounds[load_b].stops.size
   require plan.logbook.loads[load_a].truck == plan.logbook.loads[load_b].truck
-  require plan.rounds[load_a].stops[a].target.tank != plan.rounds[load_b].stops[b].target.tank
+  require plan.refills[plan.rounds[load_a].stops[a].refill].site.tank
+    != plan.refills[plan.rounds[load_b].stops[b].refill].site.tank
   claim plan.rounds[load_a].times[a].to < plan.rounds[load_b].times[b].from
     or plan.rounds[load_b].times[b].to < plan.rounds[load_a].times[a].from
 }
@@ -118,6 +98,6 @@ pub proof fn never_more_than_loaded(plan: Plan, load: Size) {
 // No stop is larger than its refill.
 pub proof fn never_more_than_poured(plan: Plan) {
   claim every round in plan.rounds {
-    every stop in round.stops { stop.liters <= plan.poured[stop.target.refill] }
+    every stop in round.stops { stop.liters <= plan.refills[stop.refill].liters() }
   }
 }

@@ -7,11 +7,21 @@ import ./pours { Mark, Pour }
 import ./rises { Rise }
 import ./spans { Span }
 import ./spells
-import ./units
+import ./units { Drive }
 
-// `drawn` is what left the tank while its level was rising, by the taps or by a leak.
-// `hidden` is how much more may have been poured just outside the rise, masked by the taps.
-pub data Refill { rise: Rise, drawn: Estimate, pour: Pour, hidden: Int = 0 }
+// A tank, as a place for a truck to go.
+pub data Site {
+  tank: Size,          // Its position in the list of tanks.
+  depot_drive: Drive,  // The shortest drive from where the trucks load.
+}
+
+pub data Refill {
+  site: Site,
+  rise: Rise,
+  drawn: Estimate,  // What left the tank while its level was rising, by the taps or by a leak.
+  pour: Pour,
+  hidden: Int = 0,  // How much more may have been poured just outside the rise, masked by the taps.
+} where rise.liters + drawn.liters >= 0
 
 // What was poured in.
 pub fn Refill.liters(self) -> Int { @rise.liters + @drawn.liters }
@@ -21,6 +31,7 @@ pub fn Refill.margin(self) -> Int { @rise.noise + @drawn.liters / 2 + @hidden }
 
 // `dry` has the tank's dry spells.
 pub fn Refill.of(
+  site: Site,
   rise: Rise,
   gauge: Gauge,
   all_draws: [Draw],
@@ -34,7 +45,7 @@ pub fn Refill.of(
     (Estimate { basis: :partial }, 0)
   }
 
-  Refill { rise, drawn, pour: pour_of(rise, drawn, gauge, outflow), hidden }
+  Refill { site, rise, drawn, pour: pour_of(rise, drawn, gauge, outflow), hidden }
 }
 
 // Says how much of a refill had been poured by each of its readings.

@@ -1,6 +1,7 @@
 // One load's stops, with a timetable that a truck could keep.
 import ./defaults
 import ./loads { Load }
+import ./refills { Refill, Site }
 import ./spans { Span }
 import ./units { Drive, Liters }
 
@@ -12,18 +13,11 @@ pub data Haulage {
   drive: Drive = defaults.drive.seconds(),   // The shortest drive from one tank to another.
 }
 
-// A refill, as a place and a time for a truck to be.
-pub data Target {
-  refill: Size,  // Its position among all refills.
-  tank: Size,
-  depot_drive: Drive,
-  window: Span,
-}
-
-pub data Stop { target: Target, liters: Liters }
+// `refill` is a position in the list of all refills, which the functions below take as `refills`.
+pub data Stop { refill: Size, liters: Liters }
 
 // If one tank is an hour from the depot and another ten minutes, they're at least 50 minutes apart.
-pub fn Haulage.between(self, a: Target, b: Target) -> Int {
+pub fn Haulage.between(self, a: Site, b: Site) -> Int {
   // A round's claims measure its drives by this.
   claim a.tank == b.tank or result >= @drive
   claim a.depot_drive + result >= b.depot_drive and b.depot_drive + result >= a.depot_drive
@@ -31,10 +25,10 @@ pub fn Haulage.between(self, a: Target, b: Target) -> Int {
   max(if a.tank == b.tank { 0 } else { @drive }, (a.depot_drive - b.depot_drive).abs())
 }
 
-// When a load could be at a target if it stopped nowhere else.
-pub fn reach(load: Load, target: Target) -> Span? {
-  from = max(load.trip.from + target.depot_drive, target.window.from)
-  to = min(load.trip.to - target.depot_drive, target.window.to)
+// When a load could be at a refill if it stopped nowhere else.
+pub fn reach(load: Load, refill: Refill) -> Span? {
+  from = max(load.trip.from + refill.site.depot_drive, refill.rise.span.from)
+  to = min(load.trip.to - refill.site.depot_drive, refill.rise.span.to)
   if from < to { Span { from, to } } else { none }
 }
 
@@ -47,25 +41,42 @@ pub type Round {
 }
   // A truck is never credited with more liters than it loaded.
   claim @stops.sum(stop => stop.liters) <= @load.liters
-  claim is_timetable(@load, @haulage, @stops, @times)
 
-spec fn is_timetable(load: Load, haulage: Haulage, stops: [Stop], times: [Span]) -> Bool {
+pub spec fn Round.is_feasible(self, refills: [Refill]) -> Bool {
+  is_timetable(@load, @haulage, @stops, @times, refills)
+}
+
+spec fn is_timetable(
+  load: Load,
+  haulage: Haulage,
+  stops: [Stop],
+  times: [Span],
+  refills: [Refill],
+) -> Bool {
   times.size == stops.size
-    and (every i in 0..stops.size { is_time_for(load, haulage, stops[i], times[i]) })
+    and (every i in 0..stops.size { is_time_for(load, haulage, stops[i], times[i], refills) })
     // The truck leaves each stop in time to drive to every later one.
     and every j in 0..stops.size {
       every i in 0..j {
-        times[i].to + haulage.between(stops[i].target, stops[j].target) <= times[j].from
+        drive = haulage.between(refills[stops[i].refill].site, refills[stops[j].refill].site)
+        times[i].to + drive <= times[j].from
       }
     }
 }
 
 // The stop is in the trip and in the refill, and it's long enough to pump its liters.
-spec fn is_time_for(load: Load, haulage: Haulage, stop: Stop, time: Span) -> Bool {
-  load.trip.from + stop.target.depot_drive <= time.from
-    and time.to + stop.target.depot_drive <= load.trip.to
-    and stop.target.window.from <= time.from
-    and time.to <= stop.target.window.to
+spec fn is_time_for(
+  load: Load,
+  haulage: Haulage,
+  stop: Stop,
+  time: Span,
+  refills: [Refill],
+) -> Bool {
+  refill = refills.get(stop.refill) else return false
+  load.trip.from + refill.site.depot_drive <= time.from
+    and time.to + refill.site.depot_drive <= load.trip.to
+    and refill.rise.span.from <= time.from
+    and time.to <= refill.rise.span.to
     and stop.liters * 60 <= (time.to - time.from) * haulage.pump_rate
 }
 
@@ -75,7 +86,8 @@ pub fn Round.new(load: Load, haulage: Haulage) -> Round {
 
 // Makes each stop as early as it can be, in the given order. Returns none if they don't fit in the
 // load or in the trip.
-pub fn schedule(load: Load, haulage: Haulage, take stops: List<Stop>) -> Round? {
+pub fn schedule(load: Load, haulage: Haulage, take stops: List<Stop>, refills: [Refill]) -> Round? {
+  claim if result is some(round) { round.is_feasible(refills) }
   claim if result is some(round) {
     round.load == load and round.haulage == haulage and round.stops == old stops
   }
@@ -84,12 +96,14 @@ pub fn schedule(load: Load, haulage: Haulage, take stops: List<Stop>) -> Round? 
 
   var times = List<Span>()
   for at, stop in stops {
-    invariant is_timetable(load, haulage, stops[..at], times)
+    invariant is_timetable(load, haulage, stops[..at], times, refills)
 
-    open = try reach(load, stop.target)
+    refill = refills[stop.refill]
+    open = try reach(load, refill)
     var from: Int = open.from
     if at > 0 {
-      from = max(from, times[at - 1].to + haulage.between(stops[at - 1].target, stop.target))
+      drive = haulage.between(refills[stops[at - 1].refill].site, refill.site)
+      from = max(from, times[at - 1].to + drive)
     }
 
     to = from + (stop.liters * units.minute).ceil_div(haulage.pump_rate)
@@ -101,11 +115,11 @@ pub fn schedule(load: Load, haulage: Haulage, take stops: List<Stop>) -> Round? 
 }
 
 // Adds a stop as late in the order as it fits.
-pub fn Round.with_stop(self, stop: Stop) -> Round? {
+pub fn Round.with_stop(self, stop: Stop, refills: [Refill]) -> Round? {
+  claim if result is some(round) { round.is_feasible(refills) }
   claim if result is some(round) {
     round.load == @load and every refill: Int {
-      round.credit(refill)
-        == @credit(refill) + if stop.target.refill == refill { stop.liters } else { 0 }
+      round.credit(refill) == @credit(refill) + if stop.refill == refill { stop.liters } else { 0 }
     }
   }
 
@@ -116,7 +130,7 @@ pub fn Round.with_stop(self, stop: Stop) -> Round? {
   for position in reverse 0..@stops.size + 1 {
     var stops = @stops
     stops.insert(position, stop)
-    if schedule(@load, @haulage, stops) is some(round) { return round }
+    if schedule(@load, @haulage, stops, refills) is some(round) { return round }
   }
 
   none
@@ -124,13 +138,13 @@ pub fn Round.with_stop(self, stop: Stop) -> Round? {
 
 // The liters that this round is credited with at one refill.
 pub spec fn Round.credit(self, refill: Int) -> Int {
-  @stops.sum(stop => if stop.target.refill == refill { stop.liters } else { 0 })
+  @stops.sum(stop => if stop.refill == refill { stop.liters } else { 0 })
 }
 
 pub fn Round.liters_at(self, refill: Size) -> Int {
   claim result == @credit(refill)
 
-  @stops.sum(stop => if stop.target.refill == refill { stop.liters } else { 0 })
+  @stops.sum(stop => if stop.refill == refill { stop.liters } else { 0 })
 }
 
 // The liters that no stop accounts for.

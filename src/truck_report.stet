@@ -2,14 +2,16 @@
 import ./findings { Findings }
 import ./layout { estimate, liters, names, section }
 import ./local_time { LocalClock }
+import ./refills { Refill }
 
 // The first two totals don't depend on which truck is credited with which refill.
 pub fn totals_section(found: Findings) -> Text {
   plan = found.matching.plan
   loaded = plan.logbook.loads.sum(load => load.liters)
+  poured = plan.refills.sum(refill => refill.liters())
   rows: List<List<Text>> = [
     ["Loaded, by the logbook", "{plan.rounds.size}", liters(loaded)],
-    ["Poured, by the readings", "{plan.poured.size}", liters(plan.poured.sum())],
+    ["Poured, by the readings", "{plan.refills.size}", liters(poured)],
     [
       "Credited to trucks' stops",
       "{plan.rounds.sum(round => round.stops.size)}",
@@ -51,7 +53,7 @@ fn doubts(found: Findings, load: Size, clock: LocalClock) -> Text {
     "{truck_name(found, rival)} at {clock.show_time(found.matching.plan.rounds[rival].load.trip.from)}"
   })
 
-  queues: List<Text> = found.queues(load).map(target => found.histories[target.tank].tank.name)
+  queues: List<Text> = found.queues(load).map(refill => tank_name(found, refill))
   var notes = List<Text>()
   if not own.is_return_logged { notes.push("no return time was logged") }
   if not unseen.is_empty() { notes.push("no readings then from {names(unseen)}") }
@@ -62,15 +64,15 @@ fn doubts(found: Findings, load: Size, clock: LocalClock) -> Text {
 
 pub fn truckless_section(found: Findings, clock: LocalClock) -> Text {
   var rows = List<List<Text>>()
-  for position, sighting in found.matching.sightings {
+  for position, refill in found.matching.plan.refills {
     if not found.matching.lacks_truck(position) { continue }
     rows.push([
-      found.histories[sighting.target.tank].tank.name,
-      clock.show(sighting.target.window.from),
-      clock.show(sighting.target.window.to),
-      liters(sighting.liters),
+      tank_name(found, refill),
+      clock.show(refill.rise.span.from),
+      clock.show(refill.rise.span.to),
+      liters(refill.liters()),
       liters(found.matching.plan.uncredited[position]),
-      if sighting.is_watched { "" } else { "rose while the sensor was silent" },
+      if refill.rise.is_watched { "" } else { "rose while the sensor was silent" },
     ])
   }
 
@@ -96,13 +98,13 @@ pub fn rounds_section(found: Findings, clock: LocalClock) -> Text {
     ])
 
     for at, stop in round.stops {
-      refill = found.refills[stop.target.refill]
-      others = found.matching.loads_near[stop.target.refill].filter(other => {
+      refill = found.matching.plan.refills[stop.refill]
+      others = found.matching.loads_near[stop.refill].filter(other => {
         found.matching.plan.rounds[other].load.truck != round.load.truck
       })
 
       rows.push([
-        "  {found.histories[stop.target.tank].tank.name}",
+        "  {tank_name(found, refill)}",
         clock.show(round.times[at].from),
         clock.show_end(round.times[at]),
         "",
@@ -119,6 +121,10 @@ pub fn rounds_section(found: Findings, clock: LocalClock) -> Text {
     ["Truck, tank", "From", "To", ">Load", ">Credited", ">Rise", ">Drawn meanwhile", "Also out"],
     rows,
   )
+}
+
+fn tank_name(found: Findings, refill: Refill) -> Text {
+  found.histories[refill.site.tank].tank.name
 }
 
 fn truck_name(found: Findings, load: Size) -> Text {

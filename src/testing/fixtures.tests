@@ -1,7 +1,10 @@
 // Small tanks, gauges and refills, for the tests that call a module directly.
+import ../demand { Estimate }
 import ../gauge { Gauge, Reading, Sensor }
 import ../pours { Mark, Pour }
 import ../readings { Sample }
+import ../refills { Refill, Site }
+import ../rises { Rise }
 import ../spans { Span }
 import ../tanks { Tank }
 import ../units { Millimeters }
@@ -36,9 +39,18 @@ pub fn hourly_samples(levels: [F64]) -> List<Sample> {
   })
 }
 
-// A refill that was read only at its two ends.
-pub fn one_step(window: Span, liters: Int) -> Pour {
-  Pour { marks: [Mark { time: window.from, poured: 0 }, Mark { time: window.to, poured: liters }] }
+// A refill that was read only at its two ends. Its margin is 200 L.
+pub fn one_step(site: Site, window: Span, liters: Int, is_watched: Bool = true) -> Refill {
+  marks: List<Mark> = [
+    Mark { time: window.from, poured: 0 },
+    Mark { time: window.to, poured: liters },
+  ]
+  Refill {
+    site,
+    rise: Rise { span: window, liters, noise: 200, is_watched },
+    drawn: Estimate {},
+    pour: Pour { marks },
+  }
 }
 
 // A span in hours from the first midnight.
