@@ -10,6 +10,8 @@ import ./refills { Refill }
 import ./spans { Instant, Span }
 import ./units { Minimum }
 
+part proofs/findings
+
 pub type Findings {
   pub readonly period: Span,
   pub readonly histories: List<History>,  // In the order of the tanks.
@@ -61,7 +63,8 @@ pub fn work_out(records: Records, assumed: Assumptions) -> Findings {
   })
 
   refills = histories.flat_map(own => own.refills)
-  Findings {
+  proof each_tank_has_its_refills(histories)
+  found = Findings {
     period,
     histories,
     matching: matching.assemble(records.logbook, refills, assumed.haulage),
@@ -69,6 +72,9 @@ pub fn work_out(records: Records, assumed: Assumptions) -> Findings {
     minimum: assumed.minimum,
     days,
   }
+
+  proof found.stops_follow_the_plan()
+  found
 }
 
 // A load's refills that began from an empty reading, in the order of its stops. People who have

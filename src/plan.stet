@@ -26,7 +26,8 @@ pub type Plan {
   // The same water is never credited twice.
   claim @uncredited.size == @refills.size and every at, refill in @refills {
     @uncredited[at] >= 0
-      and @rounds.sum(round => round.credit(at)) + @uncredited[at] == refill.liters()
+      and @rounds.sum(round => round.credit(at)) + @uncredited[at]
+        == refill.rise.liters + refill.drawn.liters
   }
 
   // No load is credited with more of a refill than was poured in its part.
@@ -98,6 +99,9 @@ pub proof fn never_more_than_loaded(plan: Plan, load: Size) {
 // No stop is larger than its refill.
 pub proof fn never_more_than_poured(plan: Plan) {
   claim every round in plan.rounds {
-    every stop in round.stops { stop.liters <= plan.refills[stop.refill].liters() }
+    every stop in round.stops {
+      refill = plan.refills[stop.refill]
+      stop.liters <= refill.rise.liters + refill.drawn.liters
+    }
   }
 }
