@@ -29,9 +29,11 @@ proof fn Findings.stops_follow_the_plan(self) {
   require identical(@matching.plan.refills, @histories.flat_map(own => own.refills))
   claim @stops_are_at_refills()
 
+  // Each refill in the plan comes from the history of the tank that it names.
   prove every refill in @matching.plan.refills {
     refill.site.tank < @histories.size and @histories[refill.site.tank].refills.has(refill)
   }
 
+  // The plan's timetables put each stop within its refill, and this bounds its liters.
   plan.never_more_than_poured(@matching.plan)
 }
