@@ -81,7 +81,8 @@ These are the ones that README.md leaves out, and they use its terms. The tolera
   tolerance, it says nothing. The halves meet at the reading nearest the middle of the time that was
   seen. Even a short half can make a night tight, which the owner accepts.
 - A night that would leak says nothing if its level changed just once, between two readings on one side
-  of the night's middle. A reading at the middle is on both sides, which the owner accepts.
+  of the night's middle. A reading at the middle is on both sides. That can miss a real leak, which the
+  owner accepts.
 - A leak's nights have no tight night between them, and those that say nothing are skipped. It's taken
   to run, by day too, halfway to the nearest tight nights, or else to the ends of the report.
 - One of a leak's nights begins a new row if its rate, and that of the leak's next night if any, differ
